@@ -1,0 +1,45 @@
+# Notes
+
+## Open questions
+The brief is silent on these. Each has the answer that the app gives today.
+
+1. **Does a week that can't be compared end a run?** No. If the lead declared nothing, or fewer than four replied, the week neither adds to the run nor ends it. Otherwise a lead could leave the top of the board by keeping quiet for a week.
+2. **May members see their own color again?** No. The brief says that no screen shows one, so the app only says that their reply is in.
+3. **May anyone see the lead's color before the close?** Only the lead who declared it. Members pick "without seeing anyone else's", and a director may be a member too.
+4. **What is "trouble"?** A week in which the lead declares a gloomier color than the last one declared. The team saw it first if its answer was already that gloomy, and had stayed so.
+5. **Must a week be over before it's closed?** No, the director decides. The page warns them if the week hasn't begun.
+
+## Rules that always hold
+### Who may see and do what
+- A visitor sees no project. Nor does someone who has joined, until a director puts them on one.
+- A member sees their own projects, and replies for them.
+- A lead sees their own projects, and declares their color. A project has one lead, who isn't also one of its members.
+- A director sees every project. Only a director adds or changes a project, or closes a week.
+- An admin is a director who also gives out roles.
+
+### Replies
+- No screen shows a member's color: not to the lead, a director, an admin or the member.
+- Everyone on a project can see how many have replied, and nobody can see who.
+- Nobody replies for someone else, or for a project that they aren't a member of.
+- Nobody is counted twice. A second reply replaces the first.
+- Nobody can throw out a reply before the close.
+- A reply or a declaration that arrives after its week has closed is refused. It's never counted toward the next week.
+
+### Closing
+- The team's answer appears only after the close, and only with at least four replies.
+- The team's answer is the middle reply. When there are two, the gloomier one stands.
+- Closing a week records every active project, and removes the individual replies.
+- A closed week is never reopened, and its results never change.
+
+### The board
+- Projects are ranked by how many weeks running the lead has been more cheerful than the team.
+
+## Other rules
+- One week is open at a time, for all projects. It's named after its Monday, in UTC, and stays open until it's closed, however late that is.
+- The first project opens the first week. Closing a week opens the next at once. After a late close the app skips to the current week, or from Friday on to the coming one.
+- Projects with equal runs share a rank. The one with the wider gap in its latest result is listed first, and after that they go by name.
+- A lead or a member sees ranks and totals among their own projects only.
+- A reply or a declaration still counts if its sender leaves the project, or changes places in it, before the close. So a director can't steer the answer by taking people off the team.
+- A lead may add a note, which is revealed with their color. Members can't, since their words would give them away.
+- An archived project leaves the board, takes no replies and gets no result at the close. Its history stays, and it can be restored.
+- No two projects have the same name, whatever the case of its letters.
