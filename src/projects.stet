@@ -1,0 +1,34 @@
+// How directors set up projects.
+import calls
+import unicode
+import server/backend { Staff, Tx }
+import ./state { Goal, Project, ProjectName, State }
+
+// What a director's form says about a project.
+pub data Setup { name: ProjectName, goal: Goal = "", lead_id: Text?, member_ids: List<Text> = [] }
+
+export mutation add(_: Staff, edit db: State, edit tx: Tx, setup: Setup) -> Text {
+  id = tx.new_id()
+  db.projects.insert(id, checked_project(db, id, setup))
+  id
+}
+
+// Returns the project to save under `id`, or says what's wrong with the form.
+fn checked_project(db: State, id: Str, setup: Setup) -> Project {
+  if db.projects.find(it => it.name, unicode.name_key(setup.name)) is some((other_id, _))
+      and other_id != id {
+    fail calls.invalid("Another project has that name.", field: "name")
+  }
+
+  lead_id = setup.lead_id else fail calls.invalid("Choose a lead.", field: "lead_id")
+  member_ids = Set.of(setup.member_ids).into_list()
+  if member_ids.has(lead_id) {
+    fail calls.invalid("The lead can't also be one of the members.", field: "member_ids")
+  }
+
+  if not (db.names.has(lead_id) and member_ids.all(member_id => db.names.has(member_id))) {
+    fail calls.invalid("One of those people no longer has an account.")
+  }
+
+  Project { name: setup.name, goal: setup.goal, lead_id, member_ids }
+}
