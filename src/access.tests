@@ -1,15 +1,18 @@
+import calls { Edit }
 import server/access_test { Customer }
 import server/scenarios { anonymous }
 import server/two_worlds
 import ./account { joined, signed_in }
+import ./check_in { DeclarationForm }
 import ./main { play }
 import ./people { invited }
+import ./projects { Setup }
 
-// This fails if a user can see or change what's another's, or use what's only for directors. It
+// This fails if a team can see or change what's another's, or use what's only for directors. It
 // finds each export by itself.
-test "each route keeps users apart" with scenarios {
+test "each route keeps teams apart" with scenarios {
   set_time_limit(5m)
-  access_test.run(play, set_up_users, [
+  access_test.run(play, set_up_team, [
     :shared("/_calls/account/join"),
     :shared("/_calls/reset/*"),
   ])
@@ -37,16 +40,23 @@ const only_for_admins = """
   /_calls/people/set_disabled
   """
 
-// This is called for each of two users, on one server. If the test can't make an export work, it
-// prints a line to add here, and a release waits for that.
-fn set_up_users(name: Str) -> Customer {
-  (user, signed_out, admin) = (joined(name), joined("old-{name}"), signed_in("admin"))
+// This is called for each of two teams, on one server. Each has a project of its own.
+fn set_up_team(name: Str) -> Customer {
+  (signed_out, admin) = (joined("old-{name}"), signed_in("admin"))
   expect signed_out.post("/_calls/sign_out", "").status() == 204
-  ((director, _), (leaver, leaver_id)) =
-    (invited("director-{name}", :director), invited("left-{name}", :director))
+  (director, _) = invited("director-{name}", :director)
+  (leaver, leaver_id) = invited("left-{name}", :director)
+  ((lead, lead_id), (member, member_id)) = (invited("lead-{name}"), invited(name))
+
+  id = director.send(Server.projects.add(Setup { name, lead_id, member_ids: [member_id] }))
+  week = lead.send(Server.check_in.mine()).week
+  declaration = DeclarationForm { color: :green, note: "All is well with {name}." }
+  _ = lead.send(Server.check_in.declare(id, week, Edit.of(none, some(declaration))))
+  member.send(Server.check_in.reply(id, week, :red))
+
   Customer {
-    people: [user],
-    staff: [copy admin, copy director],  // They may see every user's data.
+    people: [lead, member],
+    staff: [copy admin, copy director],  // They may see every project.
     staff_only: ["/_calls/people/*", "/_calls/projects/*"],
     refused: [(signed_out, "/_calls/account/my_name"), (director, only_for_admins)],
     leavers: [(leaver, admin.new_call(Server.people.set_disabled(leaver_id, true)))],

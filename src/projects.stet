@@ -2,12 +2,14 @@
 import calls
 import unicode
 import server/backend { Staff, Tx }
+import ../share/weeks
 import ./state { Goal, Project, ProjectName, State }
 
 // What a director's form says about a project.
 pub data Setup { name: ProjectName, goal: Goal = "", lead_id: Text?, member_ids: List<Text> = [] }
 
 export mutation add(_: Staff, edit db: State, edit tx: Tx, setup: Setup) -> Text {
+  if db.projects.size() == 0 { db.open_week = max(db.open_week, weeks.week_of(tx.now)) }
   id = tx.new_id()
   db.projects.insert(id, checked_project(db, id, setup))
   id

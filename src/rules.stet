@@ -9,7 +9,7 @@ pub State is saved_state.Stored {
 
   fn rules(before: State, after: State, edit tx: saved_state.Tx) {
     // A new table won't compile until it's listed here.
-    State { names, projects } = after
+    State { open_week, names, projects, declarations, replies } = after
     is_director = tx.role >= Role.director.rank()
 
     only_own_name = names.all_changes(before.names, (id, _, _) => id == tx.user_id)
@@ -20,5 +20,50 @@ pub State is saved_state.Stored {
       projects.all_changes(before.projects, (_, _, _) => is_director),
     )
     proved require kept_projects
+
+    kept_week = tx.keeps_rule(
+      "only a director moves the week, and never back",
+      open_week == before.open_week or (is_director and open_week > before.open_week),
+    )
+    proved require kept_week
+
+    kept_replies = tx.keeps_rule(
+      "a reply is a member's own, for the open week",
+      replies.all_changes(before.replies, ((week, project_id, member_id), _, reply) => {
+        reply is none
+          or (week == open_week
+            and member_id == tx.user_id
+            and before.is_member(project_id, member_id))
+      }),
+    )
+    proved require kept_replies
+
+    kept_declarations = tx.keeps_rule(
+      "a declaration is the lead's own, for the open week",
+      declarations.all_changes(before.declarations, ((week, project_id), _, declaration) => {
+        sealed = declaration else return true
+        week == open_week and sealed.owner == tx.user_id and before.is_lead(project_id, tx.user_id)
+      }),
+    )
+    proved require kept_declarations
+
+    kept_until_close = tx.keeps_rule(
+      "no reply or declaration is thrown out before the close",
+      replies.all_changes(before.replies, (key, _, row) => row is not none or key.0 < open_week)
+        and declarations.all_changes(
+          before.declarations,
+          (key, _, row) => row is not none or key.0 < open_week,
+        ),
+    )
+    proved require kept_until_close
   }
+}
+
+// The rules don't use access.stet, so that one slip can't change both a check and its rule.
+fn State.is_member(self, project_id: Str, person_id: Str) -> Bool {
+  @projects.get(project_id) is some(it) and not it.is_archived and it.member_ids.has(person_id)
+}
+
+fn State.is_lead(self, project_id: Str, person_id: Str) -> Bool {
+  @projects.get(project_id) is some(it) and not it.is_archived and it.lead_id == person_id
 }

@@ -1,11 +1,15 @@
 // What the server saves. Rows are held in memory, and each change is synced to a log on disk before
 // the reply is sent. rules.stet has the rules that every change must follow.
+part replies
 part rules
 
 import unicode
 import server/members
+import server/private_rows { Private }
 import server/saved_state
 import server/store
+import ../share/colors { Color }
+import ../share/weeks { Week }
 import ./roles { Role }
 
 // A form shows the message that follows each `where`.
@@ -16,6 +20,7 @@ pub type ProjectName = Text
   where not it.is_blank() and it.char_count() <= 60, "Enter a name of up to 60 characters."
 
 pub type Goal = Text where it.char_count() <= 160, "Keep the goal to 160 characters."
+pub type Note = Text where it.char_count() <= 280, "Keep the note to 280 characters."
 
 pub data Project {
   name: ProjectName,
@@ -33,10 +38,21 @@ pub ProjectIndexes is store.Indexes<Text, Project> {
   }
 }
 
+// A lead's official word on one week.
+pub data Declaration { color: Color, note: Note = "" }
+
 pub type State {
+  pub open_week: Week = 0,  // The first project sets this.
+
   // By user id. Show these to others, and not email addresses.
   pub names: store.Table<Text, UserName> = store.Table(),
   pub projects: store.Table<Text, Project, store.InMemory, ProjectIndexes> = store.Table(),
+
+  // By week and project. Each is owned by the lead who made it.
+  pub declarations: store.Table<(Week, Text), Private<Declaration>> = store.Table(),
+
+  // By week, project and member.
+  replies: store.Table<(Week, Text, Text), Private<Color>> = store.Table(),
 }
 
 pub State is store.Tables

@@ -1,0 +1,14 @@
+// Weeks run from Monday to Sunday in UTC, and are numbered from the one that holds 1970-01-01.
+import time
+
+pub type Week = Int
+
+const days_from_monday_to_epoch = 3
+
+pub fn week_of(moment: Moment) -> Week {
+  (time.date(moment).day_number() + days_from_monday_to_epoch).floor_div(7)
+}
+
+pub fn monday_of(week: Week) -> time.Date {
+  time.Date.from_day_number(7 * week - days_from_monday_to_epoch)
+}

@@ -1,0 +1,90 @@
+// The weekly check-in, in which a lead declares a color and each member replies with one.
+import calls { Edit }
+import server/backend { Tx, User }
+import server/private_rows { Private }
+import ../share/colors { Color }
+import ../share/weeks { Week }
+import ./access { Seat }
+import ./state { Project, State }
+
+pub data DeclarationForm { color: Color, note: state.Note = "" }
+
+// What one project asks of the user this week. `declaration` is only ever their own.
+pub data Question {
+  key project_id: Text,
+  name: Text,
+  goal: Text,
+  seat: Seat,
+  is_answered: Bool,
+  declaration: DeclarationForm?,
+  reply_count: Int,
+  team_size: Int,
+}
+
+pub data CheckIn { week: Week, questions: List<Question> }
+
+export query mine(user: User, db: State) -> CheckIn {
+  questions = access.own_projects(db, user).map(((id, project)) => question(db, user, id, project))
+  CheckIn { week: db.open_week, questions }
+}
+
+fn question(db: State, user: User, project_id: Str, project: Project) -> Question {
+  seat = access.seat_of(user, project) else panic("it's one of their own projects")
+  declaration = own_declaration(db, user, project_id)
+  Question {
+    project_id,
+    name: project.name,
+    goal: project.goal,
+    seat,
+    is_answered: match seat {
+      :lead => declaration is not none
+      :member => db.has_replied(project_id, user.id)
+    },
+    declaration,
+    reply_count: db.reply_count(project_id),
+    team_size: project.member_ids.size,
+  }
+}
+
+fn own_declaration(db: State, user: User, project_id: Str) -> DeclarationForm? {
+  saved = try access.own_declaration(db, user, project_id)
+  DeclarationForm { color: saved.color, note: saved.note }
+}
+
+export mutation reply(
+  user: User,
+  edit db: State,
+  edit tx: Tx,
+  project_id: Text,
+  week: Week,
+  color: Color,
+) {
+  access.check_seat(db, user, project_id, :member)
+  check_is_open(db, week)
+  db.put_reply(tx, project_id, color)
+}
+
+export mutation declare(
+  user: User,
+  edit db: State,
+  project_id: Text,
+  week: Week,
+  change: Edit<DeclarationForm?>,
+) -> DeclarationForm? {
+  access.check_seat(db, user, project_id, :lead)
+  check_is_open(db, week)
+  declaration =
+    change.over(own_declaration(db, user, project_id)) else fail calls.invalid("Choose a color.")
+  saved = state.Declaration { color: declaration.color, note: declaration.note }
+  db.declarations.put((week, project_id), Private(user.id, saved))
+  declaration
+}
+
+// Each call names the week that its sender was shown, so a late one can't count toward the next.
+fn check_is_open(db: State, week: Week) {
+  if week < db.open_week {
+    fail calls.invalid("That week has been closed, so your color wasn't counted.")
+  }
+
+  if week > db.open_week { fail calls.invalid("That week isn't open yet.") }
+}

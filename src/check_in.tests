@@ -1,0 +1,68 @@
+import server/scenarios { TestClient, anonymous, kill, start }
+import ./account { joined }
+import ./main { play }
+import ./office { Office, first_week }
+
+with scenarios
+
+fn only_question(person: TestClient) -> Question {
+  [only] = person.send(Server.check_in.mine()).questions else panic("they should have one project")
+  only
+}
+
+test "a member who replies twice is counted once, and a restart loses nothing" {
+  play(() => {
+    acme = Office()
+    atlas = acme.add_project("Atlas")
+    acme.reply(atlas, [:red, :green])
+    acme.reply(atlas, [:amber])
+    kill()
+    start([])
+    expect only_question(acme.lena).reply_count == 2
+    expect acme.members.map(it => only_question(it).is_answered) == [true, true, false, false]
+  })
+}
+
+test "only a member replies, and only the lead declares" {
+  play(() => {
+    (acme, stranger) = (Office(), joined("mal"))
+    atlas = acme.add_project("Atlas")
+    replying = Server.check_in.reply(atlas, first_week, :red)
+    for person in [acme.lena, acme.dana] {
+      expect person.send(replying) fails e and e.message == "Only the project's members can reply."
+    }
+
+    change = Edit.of(none, some(DeclarationForm { color: :red }))
+    declaring = Server.check_in.declare(atlas, first_week, change)
+    for person in [acme.members[0], acme.dana] {
+      expect person.send(declaring) fails e
+        and e.message == "Only the project's lead can declare its color."
+    }
+
+    expect stranger.send(replying) fails e and e.kind is :not_found
+    expect stranger.send(declaring) fails e and e.kind is :not_found
+    expect anonymous().send(replying) fails e and e.kind is :signed_out
+    expect stranger.send(Server.check_in.mine()).questions.is_empty()
+    expect acme.dana.send(Server.check_in.mine()).questions.is_empty()
+  })
+}
+
+test "nobody replies for a week that isn't open yet" {
+  play(() => {
+    acme = Office()
+    early = Server.check_in.reply(acme.add_project("Atlas"), first_week + 1, :red)
+    expect acme.members[0].send(early) fails e and e.message == "That week isn't open yet."
+  })
+}
+
+test "a lead sees their declaration, and a screen that's behind can't overwrite it" {
+  play(() => {
+    acme = Office()
+    atlas = acme.add_project("Atlas")
+    acme.declare(atlas, :amber, "The vendor is late.")
+    expect acme.declare(atlas, :green) fails e and e.code == "changed_elsewhere"
+    expect only_question(acme.lena).declaration
+      == DeclarationForm { color: :amber, note: "The vendor is late." }
+    expect only_question(acme.members[0]).declaration is none
+  })
+}

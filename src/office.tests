@@ -1,0 +1,50 @@
+// The people and the project that most scenes begin with.
+import calls { Edit }
+import server/scenarios { TestClient }
+import ../share/colors { Color }
+import ../share/weeks { Week }
+import ./check_in { DeclarationForm }
+import ./people { invited }
+import ./projects { Setup }
+import ./state { Note, ProjectName }
+
+// A scene starts on Monday, March 1, 2027.
+pub const first_week: Week = 2983
+
+// Dana is a director. Lena leads each project, and Ann, Bo, Cy and Di are its members.
+pub data Office {
+  dana: TestClient,
+  lena: TestClient,
+  lena_id: Text,
+  members: List<TestClient>,
+  member_ids: List<Text>,
+}
+
+pub fn Office.new() -> Office {
+  ((dana, _), (lena, lena_id)) = (invited("Dana", :director), invited("Lena"))
+  team = ["Ann", "Bo", "Cy", "Di"].map(name => invited(name))
+  Office { dana, lena, lena_id, members: team.map(it => it.0), member_ids: team.map(it => it.1) }
+}
+
+pub fn Office.setup(self, name: ProjectName) -> Setup {
+  Setup { name, lead_id: @lena_id, member_ids: @member_ids }
+}
+
+pub fn Office.add_project(self, name: ProjectName) -> Text {
+  @dana.send(Server.projects.add(@setup(name)))
+}
+
+pub fn Office.week(self) -> Week { @dana.send(Server.check_in.mine()).week }
+
+pub fn Office.declare(self, project_id: Str, color: Color, note: Note = "") {
+  change = Edit.of(none, some(DeclarationForm { color, note }))
+  _ = @lena.send(Server.check_in.declare(project_id, @week(), change))
+}
+
+// The members reply in turn, until the colors run out.
+pub fn Office.reply(self, project_id: Str, replies: [Color]) {
+  week = @week()
+  for i, color in replies {
+    @members[i].send(Server.check_in.reply(project_id, week, color))
+  }
+}
