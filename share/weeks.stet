@@ -12,3 +12,12 @@ pub fn week_of(moment: Moment) -> Week {
 pub fn monday_of(week: Week) -> time.Date {
   time.Date.from_day_number(7 * week - days_from_monday_to_epoch)
 }
+
+// Returns the week that opens when `closed` is closed. A late close skips ahead to the current
+// week, or from Friday on to the coming one, so the team isn't asked about a week that's already
+// over.
+pub fn week_after(closed: Week, now: Moment) -> Week {
+  claim result > closed
+
+  max(closed + 1, week_of(now + 72h))
+}

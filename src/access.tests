@@ -48,7 +48,12 @@ fn set_up_team(name: Str) -> Customer {
   (leaver, leaver_id) = invited("left-{name}", :director)
   ((lead, lead_id), (member, member_id)) = (invited("lead-{name}"), invited(name))
 
-  id = director.send(Server.projects.add(Setup { name, lead_id, member_ids: [member_id] }))
+  id = director.send(Server.projects.add(Setup {
+    name,
+    lead_id,
+    member_ids: [member_id, leaver_id],
+  }))
+
   week = lead.send(Server.check_in.mine()).week
   declaration = DeclarationForm { color: :green, note: "All is well with {name}." }
   _ = lead.send(Server.check_in.declare(id, week, Edit.of(none, some(declaration))))
@@ -57,7 +62,7 @@ fn set_up_team(name: Str) -> Customer {
   Customer {
     people: [lead, member],
     staff: [copy admin, copy director],  // They may see every project.
-    staff_only: ["/_calls/people/*", "/_calls/projects/*"],
+    staff_only: ["/_calls/people/*", "/_calls/projects/*", "/_calls/closing/*"],
     refused: [(signed_out, "/_calls/account/my_name"), (director, only_for_admins)],
     leavers: [(leaver, admin.new_call(Server.people.set_disabled(leaver_id, true)))],
   }

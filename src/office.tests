@@ -2,8 +2,11 @@
 import calls { Edit }
 import server/scenarios { TestClient }
 import ../share/colors { Color }
+import ../share/history { ClosedWeek }
 import ../share/weeks { Week }
+import ./board
 import ./check_in { DeclarationForm }
+import ./closing
 import ./people { invited }
 import ./projects { Setup }
 import ./state { Note, ProjectName }
@@ -47,4 +50,10 @@ pub fn Office.reply(self, project_id: Str, replies: [Color]) {
   for i, color in replies {
     @members[i].send(Server.check_in.reply(project_id, week, color))
   }
+}
+
+pub fn Office.close(self) { @dana.send(Server.closing.close(@week())) }
+
+pub fn Office.history(self, project_id: Str) -> List<ClosedWeek> {
+  @dana.send(Server.board.report(project_id)).weeks
 }

@@ -3,7 +3,9 @@ import server/backend
 import server/http
 import ./account
 import ./account_mail
+import ./board
 import ./check_in
+import ./closing
 import ./people
 import ./projects
 import ./reset
@@ -19,7 +21,9 @@ pub fn config() -> http.Config {
 // A file's add_routes serves its queries and mutations.
 pub fn add(edit router: backend.Router) {
   account.add_routes(edit router)
+  board.add_routes(edit router)
   check_in.add_routes(edit router)
+  closing.add_routes(edit router)
   people.add_routes(edit router)
   projects.add_routes(edit router)
   reset.add_routes(edit router)

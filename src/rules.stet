@@ -9,7 +9,7 @@ pub State is saved_state.Stored {
 
   fn rules(before: State, after: State, edit tx: saved_state.Tx) {
     // A new table won't compile until it's listed here.
-    State { open_week, names, projects, declarations, replies } = after
+    State { open_week, names, projects, declarations, replies, results } = after
     is_director = tx.role >= Role.director.rank()
 
     only_own_name = names.all_changes(before.names, (id, _, _) => id == tx.user_id)
@@ -56,6 +56,32 @@ pub State is saved_state.Stored {
         ),
     )
     proved require kept_until_close
+
+    kept_results = tx.keeps_rule(
+      "a result is recorded as its week closes, and never changes",
+      results.all_changes(before.results, (key, old_result, _) => {
+        old_result is none and key.1 == before.open_week and key.1 < open_week
+      }),
+    )
+    proved require kept_results
+
+    tx.guard_rule(
+      "closing a week removes its replies",
+      open_week == before.open_week or replies.count_under(before.open_week) == 0,
+    )
+  }
+
+  // A release also tests this on the rows that it starts with.
+  fn invariants(before: State, after: State, edit checks: saved_state.Checks) {
+    kept_threshold = checks.keeps_rule(
+      "a result has the team's answer just when at least four replied",
+      after.results.all_new_values(
+        before.results,
+        it => (it.team is not none) == (it.reply_count >= 4),
+        is_right => is_right,
+      ),
+    )
+    proved require kept_threshold
   }
 }
 

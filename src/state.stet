@@ -2,6 +2,7 @@
 // the reply is sent. rules.stet has the rules that every change must follow.
 part replies
 part rules
+part unsealing
 
 import unicode
 import server/members
@@ -41,6 +42,9 @@ pub ProjectIndexes is store.Indexes<Text, Project> {
 // A lead's official word on one week.
 pub data Declaration { color: Color, note: Note = "" }
 
+// What the close of a week revealed about one project.
+pub data WeekResult { declaration: Declaration?, team: Color?, reply_count: Int, team_size: Int }
+
 pub type State {
   pub open_week: Week = 0,  // The first project sets this.
 
@@ -53,6 +57,9 @@ pub type State {
 
   // By week, project and member.
   replies: store.Table<(Week, Text, Text), Private<Color>> = store.Table(),
+
+  // By project and week.
+  pub results: store.Table<(Text, Week), WeekResult> = store.Table(),
 }
 
 pub State is store.Tables

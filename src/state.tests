@@ -22,6 +22,15 @@ fn force_declaration(
   db.declarations.put((week, project_id), Private(lead_id, Declaration { color }))
 }
 
+fn outcome(team: Color?, reply_count: Int) -> WeekResult {
+  WeekResult { declaration: none, team, reply_count, team_size: 5 }
+}
+
+fn force_close(edit db: State) {
+  db.replies.clear()
+  db.open_week = 11
+}
+
 // Week 10 is open. Ann has replied, and Lena has declared.
 fn sample_state() -> State {
   var sample = State { open_week: 10 }
@@ -29,6 +38,7 @@ fn sample_state() -> State {
   sample.projects.insert("attic", Project { ..atlas(), name: "Attic", is_archived: true })
   force_reply(edit sample, 10, "atlas", "ann")
   force_declaration(edit sample, 10, "atlas", "lena", :green)
+  sample.results.insert(("atlas", 9), outcome(none, 0))
   sample
 }
 
@@ -55,7 +65,8 @@ test "only a director adds or changes a project" {
 }
 
 test "only a director moves the week, and never back" {
-  expect not is_allowed("lena", db => db.open_week = 11)
+  expect is_allowed("dana", director, db => force_close(edit db))
+  expect not is_allowed("lena", db => force_close(edit db))
   expect not is_allowed("dana", director, db => db.open_week = 9)
 }
 
@@ -78,4 +89,28 @@ test "a declaration is the lead's own, for the open week" {
 test "no reply or declaration is thrown out before the close" {
   expect not is_allowed("dana", director, db => db.replies.remove((10, "atlas", "ann")))
   expect not is_allowed("dana", director, db => db.declarations.remove((10, "atlas")))
+}
+
+fn may_close_with(week: Week, recorded: WeekResult) -> Bool {
+  is_allowed("dana", director, db => {
+    force_close(edit db)
+    db.results.put(("atlas", week), recorded)
+  })
+}
+
+test "a result is recorded as its week closes, and never changes" {
+  expect may_close_with(10, outcome(:red, 4))
+  expect not may_close_with(each(8, 9, 11), outcome(:red, 4))
+  expect not is_allowed("dana", director, db => db.results.put(("atlas", 10), outcome(:red, 4)))
+  expect not is_allowed("dana", director, db => db.results.remove(("atlas", 9)))
+}
+
+test "closing a week removes its replies" {
+  expect not is_allowed("dana", director, db => db.open_week = 11)
+}
+
+test "a result has the team's answer just when at least four replied" {
+  expect may_close_with(10, outcome(none, 3))
+  expect not may_close_with(10, outcome(:red, 3))
+  expect not may_close_with(10, outcome(none, 4))
 }

@@ -1,0 +1,40 @@
+// What the closed weeks have revealed.
+import server/backend { User }
+import ../share/history { ClosedWeek }
+import ./access
+import ./account
+import ./state { Project, State }
+
+pub data Report {
+  key id: Text,
+  name: Text,
+  goal: Text,
+  lead_name: Text,
+  member_names: List<Text>,
+  is_archived: Bool,
+  weeks: List<ClosedWeek>,
+}
+
+export query report(user: User, db: State, id: Text) -> Report {
+  project = access.visible_project(db, user, id)
+  Report {
+    id,
+    name: project.name,
+    goal: project.goal,
+    lead_name: account.name_of(db, project.lead_id),
+    member_names: project.member_ids.map(member_id => account.name_of(db, member_id)),
+    is_archived: project.is_archived,
+    weeks: closed_weeks(db, id),
+  }
+}
+
+fn closed_weeks(db: State, project_id: Str) -> List<ClosedWeek> {
+  db.results.all().under(project_id).to_list().map((((_, week), saved)) => ClosedWeek {
+    week,
+    lead: saved.declaration?.color,
+    team: saved.team,
+    note: saved.declaration?.note else "",
+    reply_count: saved.reply_count,
+    team_size: saved.team_size,
+  })
+}

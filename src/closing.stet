@@ -1,0 +1,40 @@
+// How a director follows the open week, and closes it.
+import calls
+import server/backend { Staff, Tx, User }
+import ../share/weeks { Week }
+import ./access
+import ./account
+import ./state { State }
+
+// How far a project has got with its check-in. This has no colors, and doesn't say who has replied.
+pub data Turnout {
+  key project_id: Text,
+  name: Text,
+  lead_name: Text,
+  is_declared: Bool,
+  reply_count: Int,
+  team_size: Int,
+}
+
+pub data OpenWeek { week: Week, projects: List<Turnout> }
+
+export query progress(staff: Staff, db: State) -> OpenWeek {
+  projects = access.active_projects(db, User.of_staff(staff)).map(((id, project)) => Turnout {
+    project_id: id,
+    name: project.name,
+    lead_name: account.name_of(db, project.lead_id),
+    is_declared: db.declarations.has((db.open_week, id)),
+    reply_count: db.reply_count(id),
+    team_size: project.member_ids.size,
+  })
+
+  OpenWeek { week: db.open_week, projects }
+}
+
+// `week` is the one that the director was shown, so two who press at once close only one week.
+export mutation close(_: Staff, edit db: State, edit tx: Tx, week: Week) {
+  if db.projects.size() == 0 { fail calls.invalid("Add a project first.") }
+  if week < db.open_week { fail calls.invalid("That week has already been closed.") }
+  if week > db.open_week { fail calls.invalid("That week isn't open yet.") }
+  db.close_week(tx)
+}
