@@ -1,18 +1,44 @@
 // How directors set up projects.
-import calls
+import calls { Edit }
 import unicode
-import server/backend { Staff, Tx }
+import server/backend { Staff, Tx, User }
 import ../share/weeks
+import ./access
 import ./state { Goal, Project, ProjectName, State }
 
 // What a director's form says about a project.
 pub data Setup { name: ProjectName, goal: Goal = "", lead_id: Text?, member_ids: List<Text> = [] }
+
+pub data Settings { setup: Setup, is_archived: Bool }
+
+export query settings(staff: Staff, db: State, id: Text) -> Settings {
+  project = access.visible_project(db, User.of_staff(staff), id)
+  Settings { setup: setup_of(project), is_archived: project.is_archived }
+}
 
 export mutation add(_: Staff, edit db: State, edit tx: Tx, setup: Setup) -> Text {
   if db.projects.size() == 0 { db.open_week = max(db.open_week, weeks.week_of(tx.now)) }
   id = tx.new_id()
   db.projects.insert(id, checked_project(db, id, setup))
   id
+}
+
+export mutation update(staff: Staff, edit db: State, id: Text, change: Edit<Setup>) -> Setup {
+  saved = access.visible_project(db, User.of_staff(staff), id)
+  var project = checked_project(db, id, change.over(setup_of(saved)))
+  project.is_archived = saved.is_archived
+  db.projects.put(id, project)
+  setup_of(project)
+}
+
+export mutation set_archived(staff: Staff, edit db: State, id: Text, is_archived: Bool) {
+  saved = access.visible_project(db, User.of_staff(staff), id)
+  db.projects.put(id, Project { ..saved, is_archived })
+}
+
+fn setup_of(project: Project) -> Setup {
+  Project { name, goal, lead_id, member_ids, .. } = project
+  Setup { name, goal, lead_id, member_ids }
 }
 
 // Returns the project to save under `id`, or says what's wrong with the form.

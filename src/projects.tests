@@ -1,5 +1,8 @@
 import server/scenarios { anonymous }
+import ./board
+import ./check_in
 import ./main { play }
+import ./office { Office }
 import ./people { invited }
 
 with scenarios
@@ -34,5 +37,81 @@ test "each mistake in a new project is explained" {
       lead_id: id,
       member_ids: ["x"],
     })) fails e and e.message == "One of those people no longer has an account."
+  })
+}
+
+test "someone who is listed twice is one member" {
+  play(() => {
+    acme = Office()
+    doubled = Setup { ..acme.setup("Atlas"), member_ids: acme.member_ids + acme.member_ids }
+    atlas = acme.dana.send(Server.projects.add(doubled))
+    expect acme.dana.send(Server.projects.settings(atlas)).setup == acme.setup("Atlas")
+  })
+}
+
+test "a lead can't change or archive their own project" {
+  play(() => {
+    acme = Office()
+    atlas = acme.add_project("Atlas")
+    change = Edit.of(acme.setup("Atlas"), acme.setup("Beacon"))
+    expect acme.lena.send(Server.projects.update(atlas, change)) fails e and e.kind is :forbidden
+    expect acme.lena.send(Server.projects.set_archived(atlas, true)) fails e
+      and e.kind is :forbidden
+  })
+}
+
+test "someone who is taken off a team loses sight of it, but their reply still counts" {
+  play(() => {
+    acme = Office()
+    atlas = acme.add_project("Atlas")
+    acme.reply(atlas, [:red, :red, :green, :green])
+    without_ann = Setup { ..acme.setup("Atlas"), member_ids: acme.member_ids[1..] }
+    _ = acme.dana.send(Server.projects.update(atlas, Edit.of(acme.setup("Atlas"), without_ann)))
+
+    expect acme.members[0].send(Server.board.report(atlas)) fails e and e.kind is :not_found
+    expect acme.reply(atlas, [:green]) fails e and e.kind is :not_found
+    acme.close()
+    expect acme.history(atlas)[0].team == :red
+  })
+}
+
+test "a director who makes themselves lead can't read the last lead's color" {
+  play(() => {
+    acme = Office()
+    (atlas, (eve, eve_id)) = (acme.add_project("Atlas"), invited("Eve", :director))
+    acme.declare(atlas, :red)
+    led_by_eve = Setup { ..acme.setup("Atlas"), lead_id: eve_id }
+    _ = eve.send(Server.projects.update(atlas, Edit.of(acme.setup("Atlas"), led_by_eve)))
+    expect eve.send(Server.check_in.mine()).questions[0].declaration is none
+    acme.close()
+    expect acme.history(atlas)[0].lead == :red
+  })
+}
+
+test "an archived project takes no replies and gets no result, until it's restored" {
+  play(() => {
+    acme = Office()
+    (atlas, _) = (acme.add_project("Atlas"), acme.add_project("Beacon"))
+    acme.reply(atlas, [:red, :red])
+    acme.dana.send(Server.projects.set_archived(atlas, true))
+    expect acme.reply(atlas, [:red]) fails e and e.message == "That project has been archived."
+    acme.close()
+    expect acme.history(atlas).is_empty()
+
+    acme.dana.send(Server.projects.set_archived(atlas, false))
+    acme.reply(atlas, [:red])
+    acme.close()
+    expect acme.history(atlas).map(it => it.reply_count) == [1]
+  })
+}
+
+test "an invitation isn't withdrawn while its person is on a project" {
+  play(() => {
+    (dana, _) = invited("Dana", :director)
+    dana.send(Server.people.invite("Ned", "ned@example.com", :member))
+    ned = dana.send(Server.people.list()).first_where(it => it.is_invited) else never
+    _ = dana.send(Server.projects.add(Setup { name: "Atlas", lead_id: ned.id }))
+    expect dana.send(Server.people.withdraw(ned.id)) fails e
+      and e.message == "Take them off Atlas first."
   })
 }
