@@ -11,3 +11,35 @@ pub data ClosedWeek {
   reply_count: Int = 0,
   team_size: Int = 0,
 }
+
+// How many steps more cheerful the lead was than the team. It's none if either color is missing.
+pub fn ClosedWeek.gap(self) -> Int? { (try @team).gloom - (try @lead).gloom }
+
+pub fn ClosedWeek.is_rosy(self) -> Bool { @gap() is some(gap) and gap > 0 }
+
+// Returns how many weeks running the lead has been more cheerful than the team.
+pub fn rosy_run(history: [ClosedWeek]) -> Int {
+  claim result == defined_run(history)
+
+  // Nobody is ranked for a week in which their team was content, or had no answer.
+  claim result <= history.count(it => it.team == :amber or it.team == :red)
+
+  var run = 0
+  for closed in history {
+    gap = closed.gap() else continue
+    run = if gap > 0 { run + 1 } else { 0 }
+  }
+
+  run
+}
+
+// This spells out each pair of colors, so that it doesn't share a mistake in `gap`.
+spec fn defined_run(history: [ClosedWeek]) -> Int {
+  latest = history.last() else return 0
+  earlier = defined_run(history[..history.size - 1])
+  match (latest.lead, latest.team) {
+    (some(:green), some(:amber | :red)) | (some(:amber), some(:red)) => earlier + 1
+    (none, _) | (_, none) => earlier
+    else => 0
+  }
+}

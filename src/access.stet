@@ -26,9 +26,17 @@ pub fn visible_project(db: State, user: User, id: Str) -> Project {
   fail calls.not_found("That project doesn't exist, or you aren't on it.")
 }
 
-// Returns the projects that the user may see and that aren't archived, each with its id.
+// Returns the projects that the user may see, each with its id.
+pub fn visible_projects(db: State, user: User) -> List<(Text, Project)> {
+  db.projects.all().to_list().filter(((_, project)) => may_see(user, project))
+}
+
 pub fn active_projects(db: State, user: User) -> List<(Text, Project)> {
-  db.projects.all().to_list().filter(((_, it)) => may_see(user, it) and not it.is_archived)
+  visible_projects(db, user).filter(((_, project)) => not project.is_archived)
+}
+
+pub fn archived_projects(db: State, user: User) -> List<(Text, Project)> {
+  visible_projects(db, user).filter(((_, project)) => project.is_archived)
 }
 
 // Returns the active projects that the user leads or is a member of.

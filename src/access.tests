@@ -58,6 +58,8 @@ fn set_up_team(name: Str) -> Customer {
   declaration = DeclarationForm { color: :green, note: "All is well with {name}." }
   _ = lead.send(Server.check_in.declare(id, week, Edit.of(none, some(declaration))))
   member.send(Server.check_in.reply(id, week, :red))
+  old_id = director.send(Server.projects.add(Setup { name: "Old {name}", lead_id }))
+  director.send(Server.projects.set_archived(old_id, true))
 
   Customer {
     people: [lead, member],

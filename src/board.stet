@@ -1,9 +1,33 @@
 // What the closed weeks have revealed.
 import server/backend { User }
 import ../share/history { ClosedWeek }
+import ../share/ranking { Standing }
 import ./access
 import ./account
 import ./state { Project, State }
+
+const weeks_on_board = 12
+
+export query standings(user: User, db: State) -> List<Standing> {
+  ranking.ranked(access.active_projects(db, user).map(((id, project)) => standing(db, id, project)))
+}
+
+fn standing(db: State, id: Str, project: Project) -> Standing {
+  weeks = closed_weeks(db, id)
+  Standing {
+    id,
+    name: project.name,
+    lead_name: account.name_of(db, project.lead_id),
+    run: history.rosy_run(weeks),
+    recent: weeks[max(0, weeks.size - weeks_on_board)..],
+  }
+}
+
+pub data Archived { key id: Text, name: Text }
+
+export query archive(user: User, db: State) -> List<Archived> {
+  access.archived_projects(db, user).map(((id, project)) => Archived { id, name: project.name })
+}
 
 pub data Report {
   key id: Text,

@@ -2,7 +2,7 @@
 import calls { Edit }
 import server/scenarios { TestClient }
 import ../share/colors { Color }
-import ../share/history { ClosedWeek }
+import ../share/history { ClosedWeek, color_of }
 import ../share/weeks { Week }
 import ./board
 import ./check_in { DeclarationForm }
@@ -56,4 +56,20 @@ pub fn Office.close(self) { @dana.send(Server.closing.close(@week())) }
 
 pub fn Office.history(self, project_id: Str) -> List<ClosedWeek> {
   @dana.send(Server.board.report(project_id)).weeks
+}
+
+// Plays and closes a week for each letter. A story has a project's id, the lead's colors and the
+// team's, as in (atlas, "GG-", "AR-"). At a dash the lead says nothing, or only three reply.
+pub fn Office.play_weeks(self, stories: [(Str, Str, Str)]) {
+  for i in 0..stories[0].1.size {
+    for (project_id, lead, team) in stories {
+      if color_of(lead[i]) is some(color) { @declare(project_id, color) }
+      match color_of(team[i]) {
+        some(color) => @reply(project_id, [:green, color, :green, color])
+        none => @reply(project_id, [:red, :red, :red])
+      }
+    }
+
+    @close()
+  }
 }

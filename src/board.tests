@@ -1,0 +1,31 @@
+import server/scenarios
+import ./account { joined }
+import ./main { play }
+import ./office { Office }
+import ./projects { Setup }
+
+with scenarios
+
+test "a run goes back further than the weeks that the board shows" {
+  play(() => {
+    acme = Office()
+    acme.play_weeks([(acme.add_project("Atlas"), "GGGGGGGGGGGGGG", "GAAAAAAAAAAAAR")])
+    [atlas] = acme.lena.send(Server.board.standings()) else never
+    expect atlas.run == 13 and atlas.recent.size == 12 and atlas.recent[11].team == :red
+  })
+}
+
+test "a director sees every project, and others only their own" {
+  play(() => {
+    (acme, stranger) = (Office(), joined("mal"))
+    _ = acme.add_project("Atlas")
+    solo = acme.dana.send(Server.projects.add(Setup { name: "Solo", lead_id: acme.lena_id }))
+    people = [acme.dana, acme.lena, acme.members[0], stranger]
+    expect people.map(it => it.send(Server.board.standings()).size) == [2, 2, 1, 0]
+    expect acme.members[0].send(Server.board.report(solo)) fails e and e.kind is :not_found
+
+    acme.dana.send(Server.projects.set_archived(solo, true))
+    expect people.map(it => it.send(Server.board.standings()).size) == [1, 1, 1, 0]
+    expect people.map(it => it.send(Server.board.archive()).size) == [1, 1, 0, 0]
+  })
+}
