@@ -2,6 +2,7 @@
 import server/backend { User }
 import ../share/history { ClosedWeek }
 import ../share/ranking { Standing }
+import ../share/trouble { Trouble }
 import ./access
 import ./account
 import ./state { Project, State }
@@ -21,6 +22,20 @@ fn standing(db: State, id: Str, project: Project) -> Standing {
     run: history.rosy_run(weeks),
     recent: weeks[max(0, weeks.size - weeks_on_board)..],
   }
+}
+
+pub data ProjectTrouble { project_id: Text, project_name: Text, trouble: Trouble }
+
+// Gives the newest first. Archived projects count too, since they're part of the track record.
+export query troubles(user: User, db: State) -> List<ProjectTrouble> {
+  var found = List<ProjectTrouble>()
+  for (project_id, project) in access.visible_projects(db, user) {
+    for it in trouble.troubles_in(closed_weeks(db, project_id)) {
+      found.push(ProjectTrouble { project_id, project_name: project.name, trouble: it })
+    }
+  }
+
+  found.sorted_by(it => -it.trouble.week)
 }
 
 pub data Archived { key id: Text, name: Text }

@@ -29,3 +29,15 @@ test "a director sees every project, and others only their own" {
     expect people.map(it => it.send(Server.board.archive()).size) == [1, 1, 0, 0]
   })
 }
+
+test "past trouble is listed newest first, for just the projects that someone may see" {
+  play(() => {
+    acme = Office()
+    (atlas, beacon) = (acme.add_project("Atlas"), acme.add_project("Beacon"))
+    acme.play_weeks([(atlas, "GAA", "GGG"), (beacon, "GGR", "RRR")])
+    acme.dana.send(Server.projects.set_archived(beacon, true))
+    expect acme.lena.send(Server.board.troubles()).map(it => (it.project_name, it.trouble.verdict))
+      == [("Beacon", :team_first(2)), ("Atlas", :lead_first)]
+    expect joined("mal").send(Server.board.troubles()).is_empty()
+  })
+}

@@ -1,0 +1,41 @@
+import ./history { history_of }
+
+fn verdicts(lead: Str, team: Str) -> List<Verdict> {
+  troubles_in(history_of(lead, team)).map(it => it.verdict)
+}
+
+test "trouble is a week in which the lead's color gets worse" {
+  found = troubles_in(history_of("RGAA-RAG-R", "----------"))
+  expect found.map(it => (it.week, it.color)) == [(2, :amber), (5, :red), (9, :red)]
+  expect verdicts("", "").is_empty() and verdicts("GGG", "GAR").is_empty()
+}
+
+test "the team's head start runs from when it reached the color and stayed there" {
+  expect verdicts("GGGGA", "AGRAA") == [:team_first(2)]
+  expect verdicts("GGGAAR", "AAAARR") == [:team_first(3), :team_first(1)]
+  expect verdicts("GGA", "AAG") == [:team_first(2)]
+}
+
+test "a warning isn't counted twice" {
+  expect verdicts("GAGA", "AAAA") == [:team_first(1), :team_first(1)]
+}
+
+test "neither a quiet lead nor a thin week cuts a head start short" {
+  expect verdicts("G--R", "GRRR") == [:team_first(2)]
+  expect verdicts("GGGGR", "-R-RR") == [:team_first(3)]
+}
+
+test "a head start is in calendar weeks, even if some were skipped" {
+  var history = history_of("GA", "AA")
+  history[1].week = 4
+  expect troubles_in(history)[0].verdict == :team_first(4)
+}
+
+test "with no warning, the team either turned with the lead or was behind" {
+  expect verdicts("GA", each("GA", "GR")) == [:together]
+  expect verdicts("GR", each("GG", "AA", "-A")) == [:lead_first]
+}
+
+test "there's no verdict if too few replied to tell" {
+  expect verdicts("GA", each("G-", "-A", "--")) == [:unknown]
+}
