@@ -16,6 +16,7 @@ import ./access
 import ./closing
 import ./people
 import ./routes
+import ./secrecy  // so that a release proves it
 import ./state { database }
 
 // Only two things can open what's sealed: a lead's look at their own declaration, and the close.

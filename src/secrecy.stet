@@ -1,0 +1,86 @@
+// Proofs that no screen gives away a color before the close. Nothing calls these functions. Each
+// asks any query about projects, changes a sealed color, asks again, and claims that the answers
+// match.
+import server/backend { Staff, Tx, User }
+import server/private_rows { Private }
+import ../share/colors { Color }
+import ../share/ranking { Standing }
+import ./board
+import ./check_in
+import ./closing
+import ./projects
+import ./state { Declaration, State }
+
+// When you add a query about projects, add it here too.
+pub type Query =
+  | standings
+  | troubles
+  | archive
+  | report(Text)
+  | check_in
+  | progress(Staff)
+  | settings(Staff, Text)
+
+type Answer =
+  | standings(List<Standing>)
+  | troubles(List<board.ProjectTrouble>)
+  | archive(List<board.Archived>)
+  | report(board.Report)
+  | check_in(check_in.CheckIn)
+  | progress(closing.OpenWeek)
+  | settings(projects.Settings)
+
+// `tx` is any member's, and `user` is anyone at all, including that member.
+pub fn reply_is_hidden(
+  edit db: State,
+  user: User,
+  asked: Query,
+  tx: Tx,
+  project_id: Str,
+  other_color: Color,
+) -> ProofOnly<Bool> fails nothing {
+  claim result
+
+  if not db.has_replied(project_id, tx.user_id) { return proof_only(true) }
+  before = outcome(() => ask(db, user, asked))
+  db.put_reply(tx, project_id, other_color)
+  after = outcome(() => ask(db, user, asked))
+  proof_only(identical(before, after))
+}
+
+// `user` is anyone but the lead who made the declaration.
+pub fn declaration_is_hidden(
+  edit db: State,
+  user: User,
+  asked: Query,
+  project_id: Str,
+  other: Declaration,
+) -> ProofOnly<Bool> fails nothing {
+  claim result
+
+  sealed = db.declarations.get((db.open_week, project_id)) else return proof_only(true)
+  if sealed.owner == user.id { return proof_only(true) }
+  before = outcome(() => ask(db, user, asked))
+  db.declarations.put((db.open_week, project_id), Private(sealed.owner, other))
+  after = outcome(() => ask(db, user, asked))
+  proof_only(identical(before, after))
+}
+
+fn ask(db: State, user: User, asked: Query) -> Answer {
+  match asked {
+    :standings => :standings(board.standings(user, db))
+    :troubles => :troubles(board.troubles(user, db))
+    :archive => :archive(board.archive(user, db))
+    :report(id) => :report(board.report(user, db, id))
+    :check_in => :check_in(check_in.mine(user, db))
+    :progress(staff) => :progress(closing.progress(staff, db))
+    :settings(staff, id) => :settings(projects.settings(staff, db, id))
+  }
+}
+
+// A refusal could give a color away too, so it's compared like any other answer.
+type Outcome<E> = answered(Answer) | refused(E)
+
+fn outcome<E>(call: fn() -> Answer fails E) -> Outcome<E> {
+  :answered(call() catch refusal { return :refused(refusal) })
+}

@@ -1,0 +1,94 @@
+// Each test plays a scene twice, changing only a secret, and fails if any route then sends an
+// outsider something different. That includes the mutations, and any route that's added later.
+import calls { Edit }
+import server/scenarios { Reply, TestClient, anonymous }
+import server/two_worlds
+import ./account { joined, signed_in }
+import ./check_in { DeclarationForm }
+import ./main { play }
+import ./office { Office, first_week }
+import ./people { invited }
+
+with scenarios
+
+fn post_reply(member: TestClient, project_id: Str, color: Color) -> Reply {
+  member.post_call(Server.check_in.reply(project_id, first_week, color))
+}
+
+fn post_declaration(lead: TestClient, project_id: Str, color: Color) -> Reply {
+  change = Edit.of(none, some(DeclarationForm { color, note: color.meaning }))
+  lead.post_call(Server.check_in.declare(project_id, first_week, change))
+}
+
+test "of three replies, nobody learns who sent one or its color, even after the close" {
+  set_time_limit(5m)
+  is_closed = each(false, true)
+  two_worlds.run(play, worlds => {
+    acme = Office()
+    atlas = acme.add_project("Atlas")
+    _ = worlds.secretly_either(
+      owner: acme.members[2],
+      outsiders: [signed_in("admin"), acme.lena, acme.members[0]],
+      () => post_reply(acme.members[2], atlas, :red),
+      () => post_reply(acme.members[3], atlas, :green),
+    )
+    acme.reply(atlas, [:green, :red])
+    acme.declare(atlas, :green)
+    _ = acme.members[2].send(Server.check_in.mine())
+    if is_closed { acme.close() }
+  })
+}
+
+test "of four replies, the close reveals nothing but the middle one" {
+  set_time_limit(5m)
+  two_worlds.run(play, worlds => {
+    var acme = Office()
+    (ed, ed_id) = invited("Ed")
+    acme.member_ids.push(ed_id)
+    atlas = acme.add_project("Atlas")
+    _ = worlds.secretly_either(
+      owner: ed,
+      outsiders: [acme.dana, acme.lena],
+      () => post_reply(ed, atlas, :red),
+      () => post_reply(acme.members[3], atlas, :green),
+    )
+    acme.reply(atlas, [:amber, :amber, :green])
+    acme.declare(atlas, :green)
+    _ = ed.send(Server.check_in.mine())
+    acme.close()
+  })
+}
+
+test "nobody else learns the lead's color or note before the close" {
+  set_time_limit(5m)
+  two_worlds.run(
+    play,
+    worlds => {
+      acme = Office()
+      atlas = acme.add_project("Atlas")
+      _ = worlds.secretly_either(
+        owner: acme.lena,
+        outsiders: [acme.dana, acme.members[0]],
+        () => post_declaration(acme.lena, atlas, :green),
+        () => post_declaration(acme.lena, atlas, :red),
+      )
+      acme.reply(atlas, [:green])
+    },
+    except: ["POST /_calls/closing/close"],
+  )
+}
+
+test "someone who isn't on a project learns nothing of its closed weeks" {
+  set_time_limit(5m)
+  two_worlds.run(play, worlds => {
+    acme = Office()
+    atlas = acme.add_project("Atlas")
+    _ = worlds.secretly_either(
+      owner: acme.lena,
+      outsiders: [joined("mal"), anonymous()],
+      () => post_declaration(acme.lena, atlas, :green),
+      () => post_declaration(acme.lena, atlas, :red),
+    )
+    acme.play_weeks([(atlas, "-R", "RR")])
+  })
+}
