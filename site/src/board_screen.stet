@@ -1,10 +1,4 @@
 // The first screen.
-import ../../src/account
-import ./layout { Layout }
+import ./layout { Shell }
 
-view BoardScreen() at "/" in Layout {
-  live name = await Server.account.my_name()
-
-  <h1><a href="/account">{@name}</a></h1>
-  <button on.click={Server.sign_out("/")}>"Sign out"</button>
-}
+view BoardScreen() at "/" in Shell { <main class="flow"><h1>"The board"</h1></main> }

@@ -1,4 +1,12 @@
 // What the screens share.
+import avatar { Avatar }
+import icons { Icon }
+import router
+import widgets/dialog
+import widgets/toasts
+import widgets/tooltips
+import ../../src/account
+import ./melon { Melon }
 import ./sign_in { SignInAgain }
 
 // Goes around every screen.
@@ -6,13 +14,56 @@ pub view Layout(children: view()) {
   <title>"Green on the Outside"</title>
   if Server.session_ended { <SignInAgain/> }
 
-  // Put any header in here too. An invisible screen keeps its typing and its scroll position.
-  <div class.signed-out={Server.session_ended}>
-    <main class="flow narrow">children()</main>
-  </div>
+  // An invisible screen keeps its typing and its scroll position.
+  <div class.signed-out={Server.session_ended}>children()</div>
+  <dialog.ConfirmDialog/>
+  <toasts.ToastList/>
+  <tooltips.Tooltips/>
 
   // The last title wins, and the screen's may be private.
   if Server.session_ended { <title>"Sign in again"</title> }
+}
+
+// Goes around the screens that need an account.
+pub view Shell(children: view()) in Layout {
+  live name = await Server.account.my_name()
+  live is_director = await Server.account.is_director()
+
+  task live { await Server.follow_changes() }
+
+  <div class="shell side">
+    <header class="dark">
+      <a class="brand" href="/"><Melon lead={:green} team={:red}/>"Green on the Outside"</a>
+      <nav>
+        <NavLink section="" icon={icons.list_ordered}>"Board"</NavLink>
+        if @is_director {
+          <NavLink section="people" icon={icons.users}>"People"</NavLink>
+        }
+      </nav>
+      <div class="row account">
+        <a href="/account" aria-label="Your account">
+          <Avatar name={@name}/>
+          <span class="wide-only">{@name}</span>
+        </a>
+        <button
+          class="ghost icon end"
+          aria-label="Sign out"
+          data-tip="Sign out"
+          on.click={Server.sign_out("/")}
+        >
+          <Icon name={icons.log_out}/>
+        </button>
+      </div>
+    </header>
+    children()
+  </div>
+}
+
+view NavLink(section: Str, icon: icons.Drawing, children: view()) {
+  <a href="/{section}" aria-current={if (router.segments().first() else "") == section { "page" }}>
+    <Icon name={icon}/>
+    children()
+  </a>
 }
 
 // An input and its label. If what's typed is refused, Stet puts the reason after the label, inside

@@ -1,0 +1,33 @@
+// How colors are drawn.
+import ../../share/colors { Color }
+
+// style.css has a rule for each of these values of `data-color`.
+pub fn color_name(color: Color?) -> Literal {
+  if color is some(it) { it.name } else { "none" }
+}
+
+// A slice of watermelon. Its rind is the lead's color, and its flesh is the team's.
+pub view Melon(lead: Color?, team: Color?, width: Int = 44) {
+  <svg class="melon" viewBox="0 0 48 24" width={width} height={width / 2} aria-hidden="true">
+    <path class="rind" data-color={color_name(lead)} d="M0 0a24 24 0 0 0 48 0z"/>
+    <path class="pith" d="M5 0a19 19 0 0 0 38 0z"/>
+    <path class="flesh" data-color={color_name(team)} d="M7 0a17 17 0 0 0 34 0z"/>
+    if team is not none {
+      for angle in [-60, -20, 20, 60] {
+        <ellipse cx="24" cy="10.5" rx="0.9" ry="1.6" transform="rotate({angle} 24 0)"/>
+      }
+    }
+  </svg>
+}
+
+pub view Mark(color: Color?) {
+  <span class="mark" data-color={color_name(color)} aria-hidden="true"></span>
+}
+
+// `missing` is what to say if there's no color.
+pub view ColorLabel(color: Color?, missing: Str = "") {
+  <span class="color-label" class.muted={color is none}>
+    <Mark color={color}/>
+    {color?.label else missing}
+  </span>
+}
