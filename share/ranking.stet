@@ -1,9 +1,12 @@
 // The order of the board.
+import fields
 import unicode
 import ./history { ClosedWeek }
 
 // A project as the board lists it. `recent` is the end of its history, and `run` is from all of it.
 pub data Standing { key id: Text, name: Text, lead_name: Text, run: Int, recent: List<ClosedWeek> }
+
+pub Standing is fields.Fields
 
 // Puts the longest run first. Ties go to the wider gap in the latest result, and then by name.
 pub fn ranked(standings: [Standing]) -> List<Standing> {

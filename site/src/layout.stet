@@ -42,7 +42,7 @@ pub view Shell(children: view()) in Layout {
       </nav>
       <div class="row account">
         <a href="/account" aria-label="Your account">
-          <Avatar name={@name}/>
+          <Avatar name={@name} class="light"/>
           <span class="wide-only">{@name}</span>
         </a>
         <button

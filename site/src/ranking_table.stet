@@ -1,0 +1,95 @@
+// The board's table, with a row for each project.
+import extra/data_table
+import ../../share/history { ClosedWeek }
+import ../../share/ranking { Standing }
+import ../../share/weeks { Week }
+import ./melon { ColorLabel, Mark, Melon }
+import ./words
+
+pub view RankingTable(standings: List<Standing>) {
+  live columns = [
+    data_table.column("name", "Project", sortable: false, cell_class: "wrap"),
+    data_table.column("streak", "Weeks running", has_data: false),
+    data_table.column("lead", "Lead said", has_data: false),
+    data_table.column("team", "Team said", has_data: false),
+    data_table.column("strip", "Recent weeks, lead above team", has_data: false),
+  ]
+  live table = data_table.table(standings, it => it.id, @columns)
+  live latest_week = standings.filter_map(it => it.recent.last()?.week).max()
+
+  <data_table.Table table={@table} label="Ranking">
+    view cell(standing, field) {
+      match (field, standing.recent.last()) {
+        ("name", _) => <Title
+          standing={standing}
+          rank={standing.rank_among(standings)}
+          latest_week={@latest_week}
+        />
+        ("streak", _) => <Run standing={standing}/>
+        ("lead", some(latest)) => <ColorLabel color={latest.lead} missing={words.no_declaration}/>
+        ("team", some(latest)) => <ColorLabel color={latest.team} missing={words.no_answer}/>
+        ("strip", some(_)) => <Strip recent={standing.recent}/>
+        ("strip", none) => <span class="muted">"No closed weeks yet"</span>
+        else => <span class="muted">"–"</span>
+      }
+    }
+  </data_table.Table>
+  if @table.page_count > 1 { <data_table.Footer table={@table}/> }
+  if @latest_week is some(week) {
+    <p class="muted">
+      "These are the results for the week of {words.week_date(week)}. Each slice's rind is the lead's color, and its flesh is the team's."
+    </p>
+  }
+}
+
+view Title(standing: Standing, rank: Int?, latest_week: Week?) {
+  live latest = standing.recent.last()
+
+  <div class="title">
+    <span class="rank">
+      if rank is some(place) { "{place}" }
+    </span>
+    <Melon lead={@latest?.lead} team={@latest?.team} width={56}/>
+    <div>
+      <a href="/projects/{standing.id}">{standing.name}</a>
+      <small class="muted">
+        "Led by {standing.lead_name}"
+        // A project that has just been restored has no result for the latest week.
+        if @latest is some(closed) and closed.week != latest_week {
+          ", as of {words.week_date(closed.week)}"
+        }
+      </small>
+    </div>
+  </div>
+}
+
+view Run(standing: Standing) {
+  if standing.run == 0 {
+    <span class="run muted">"–"</span>
+  } else {
+    <span class="run">
+      <strong>{words.week_count(standing.run)}</strong>
+      if standing.recent.last()?.gap() is none {
+        " "
+        <span
+          class="badge"
+          data-tip="A week with a color missing neither adds to a run nor ends it."
+        >
+          "on hold"
+        </span>
+      }
+    </span>
+  }
+}
+
+view Strip(recent: [ClosedWeek]) {
+  <div class="strip">
+    for closed in recent {
+      summary = words.week_summary(closed)
+      <span role="img" aria-label={summary} data-tip={summary} class.rosy={closed.is_rosy()}>
+        <Mark color={closed.lead}/>
+        <Mark color={closed.team}/>
+      </span>
+    }
+  </div>
+}

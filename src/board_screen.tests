@@ -1,0 +1,70 @@
+import test_tabs { css }
+import server/scenarios
+import ./account { joined, signed_in }
+import ./main { play }
+import ./office { Office }
+import ./projects
+
+with scenarios, test_tabs
+
+test "the board ranks the projects, and totals their latest week" {
+  play(() => {
+    acme = Office()
+    ids = ["Calm", "Long", "Melon", "Quiet", "Wary"].map(name => acme.add_project(name))
+    acme.play_weeks([
+      (ids[0], "GGR", "RRR"),
+      (ids[1], "GGA", "AAR"),
+      (ids[2], "GGG", "GGR"),
+      (ids[3], "GGG", "GA-"),
+      (ids[4], "RR-", "GGG"),
+    ])
+    _ = acme.add_project("New")
+
+    tab = acme.dana.open_tab("/")
+    expect tab.texts(css(".title a")) == ["Long", "Melon", "Quiet", "Calm", "New", "Wary"]
+    expect tab.texts(css(".rank")) == ["1", "2", "2", "", "", ""]
+    expect tab.texts(css(".run")) == ["3 weeks", "1 week", "1 week on hold", "–", "–", "–"]
+    expect tab.texts(css("td:nth-child(3)"))
+      == ["Amber", "Green", "Green", "Red", "–", "Not declared"]
+    expect tab.texts(css("td:nth-child(4)"))
+      == ["Red", "Red", "Too few replies", "Red", "–", "Green"]
+    expect tab.texts(css(".stats dd")) == ["2 of 6", "1", "3 weeks", "1"]
+    expect tab.has_text(css("main"), "results for the week of Mar 15, 2027")
+  })
+}
+
+test "a row's slice and strip draw the lead's colors and the team's" {
+  play(() => {
+    acme = Office()
+    acme.play_weeks([(acme.add_project("Atlas"), "AG", "-R")])
+    tab = acme.members[0].open_tab("/")
+    expect tab.attribute(css("td .rind"), "data-color") == "green"
+    expect tab.attribute(css("td .flesh"), "data-color") == "red"
+    expect tab.attribute(css(".rosy"), "aria-label") == "Mar 8. Lead: Green. Team: Red."
+    expect tab.attribute(css(".rosy .mark:first-child"), "data-color") == "green"
+    expect tab.attribute(css(".rosy .mark:last-child"), "data-color") == "red"
+  })
+}
+
+test "an archived project leaves the ranking, and comes back with its result's date" {
+  play(() => {
+    acme = Office()
+    (atlas, _) = (acme.add_project("Atlas"), acme.add_project("Beacon"))
+    acme.play_weeks([(atlas, "G", "R")])
+    acme.dana.send(Server.projects.set_archived(atlas, true))
+    acme.close()
+    tab = acme.dana.open_tab("/")
+    expect tab.texts(css(".title a")) == ["Beacon"] and tab.texts(css(".archive a")) == ["Atlas"]
+
+    acme.dana.send(Server.projects.set_archived(atlas, false))
+    tab.reload()
+    expect tab.texts(css(".title small")) == ["Led by Lena, as of Mar 1, 2027", "Led by Lena"]
+  })
+}
+
+test "an empty board says what to do next" {
+  play(() => {
+    expect signed_in("admin").open_tab("/").is_visible("Invite your people")
+    expect joined("ned").open_tab("/").is_visible("You aren't on a project yet")
+  })
+}
