@@ -1,4 +1,5 @@
 // A project's history, which is a list of its closed weeks with the oldest first.
+import fields
 import ./colors { Color }
 import ./weeks { Week }
 
@@ -11,6 +12,8 @@ pub data ClosedWeek {
   reply_count: Int = 0,
   team_size: Int = 0,
 }
+
+pub ClosedWeek is fields.Fields
 
 // How many steps more cheerful the lead was than the team. It's none if either color is missing.
 pub fn ClosedWeek.gap(self) -> Int? { (try @team).gloom - (try @lead).gloom }

@@ -7,17 +7,17 @@
   --radius: 10px;
   --font-heading: "Iowan Old Style", Charter, Georgia, "Liberation Serif", serif;
   --rind: #12301f;
-  --green: light-dark(#23914f, #3fb970);
-  --amber: light-dark(#eba312, #f5b73a);
-  --red: light-dark(#e03e4d, #f4626d);
-  --rosy: light-dark(#e03e4d1c, #f4626d2b);
+  --green: #279a55;
+  --amber: #eba312;
+  --red: #e64553;
+  --rosy: #e6455322;
 }
 
 /* Each color has a shape too, for people who can't tell them apart. */
 [data-color=green] { --color: var(--green); --shape: circle(50%) }
 [data-color=amber] { --color: var(--amber); --shape: polygon(50% 0, 100% 100%, 0 100%) }
 [data-color=red] { --color: var(--red); --shape: inset(4% round 15%) }
-[data-color=none] { --color: light-dark(#d3cfc8, #55514b); --shape: inset(40% 10%) }
+[data-color=none] { --color: #8c867c66; --shape: inset(40% 10%) }
 
 h1 { font-size: 2.1rem; letter-spacing: -0.015em }
 h2 { font-family: var(--font-heading); font-size: 1.4rem }

@@ -1,6 +1,7 @@
 // Wording that several screens share.
 import locale
 import ../../share/history { ClosedWeek }
+import ../../share/trouble { Trouble, Verdict }
 import ../../share/weeks { Week }
 
 pub const no_declaration = "Not declared"
@@ -13,4 +14,29 @@ pub fn week_count(count: Int) -> Text { count.with_noun("week", "weeks") }
 pub fn week_summary(closed: ClosedWeek) -> Text {
   (lead, team) = (closed.lead?.label else no_declaration, closed.team?.label else no_answer)
   "{short_week_date(closed.week)}. Lead: {lead}. Team: {team}."
+}
+
+pub fn verdict_text(verdict: Verdict) -> Text {
+  match verdict {
+    :team_first(weeks_early) => "{week_count(weeks_early)} early"
+    :together => "Same week"
+    :lead_first => "Lead first"
+    :unknown => "Can't tell"
+  }
+}
+
+pub fn track_record(troubles: [Trouble]) -> Text {
+  team_first = troubles.count(it => it.verdict is :team_first(_))
+  unknown = troubles.count(it => it.verdict is :unknown)
+  judged = troubles.size - unknown
+  if troubles.is_empty() { return "No trouble has been declared yet." }
+  if judged == 0 { return "Too few replied to tell who saw the trouble first." }
+
+  record = "The team saw trouble first in {team_first} of {judged.with_noun("case", "cases")}."
+  if unknown == 0 { record } else { "{record} In {unknown} more, too few replied to tell." }
+}
+
+// Someone who replied may have left the team since, so there can be more replies than members.
+pub fn turnout(reply_count: Int, team_size: Int) -> Text {
+  "{reply_count} of {max(reply_count, team_size)}"
 }

@@ -1,0 +1,80 @@
+import test_tabs { BrowserTab, css }
+import server/scenarios
+import ./account { joined }
+import ./main { play }
+import ./office { Office }
+
+with scenarios, test_tabs
+
+fn open_project(lead: Str, team: Str) -> BrowserTab {
+  acme = Office()
+  acme.play_weeks([(acme.add_project("Atlas"), lead, team)])
+  tab = acme.members[0].open_tab("/")
+  tab.click("Atlas")
+  tab
+}
+
+// Reads one attribute of each `tag` in a group of the chart.
+fn drawn(tab: BrowserTab, group: Str, tag: Str, attribute: Str) -> List<Text> {
+  List.filled_by(tab.count(css("{group} {tag}")), i => {
+    tab.attribute(css("{group} {tag}:nth-of-type({i + 1})"), attribute) else never
+  })
+}
+
+test "the chart draws each color in its row and week, and breaks where one is missing" {
+  play(() => {
+    tab = open_project("GGGGR", "GR-RR")
+
+    // The five columns are centered at 10% to 90%. Green's row is at 32, and red's at 160.
+    expect drawn(tab, "g.lead", "circle", "cy") == ["24", "24", "24", "24", "152"]
+    expect drawn(tab, "g.team", "circle", "cy") == ["40", "168", "168", "168"]
+    expect drawn(tab, "g.team", "circle", "cx") == ["10%", "30%", "70%", "90%"]
+    expect drawn(tab, "g.team", "line", "x2") == ["30%", "90%"]
+    expect drawn(tab, "figure svg", "rect", "x") == ["20%", "60%"]
+    expect tab.texts(css("text.date")) == ["Mar 1", "Mar 8", "Mar 15", "Mar 22", "Mar 29"]
+
+    expect tab.attribute(css(".head-start"), "x1") == "30%"
+    expect tab.attribute(css(".head-start"), "x2") == "90%"
+    expect tab.texts(css(".flag text")) == ["3 weeks early"]
+  })
+}
+
+test "the chart and the table say who saw each trouble first" {
+  play(() => {
+    tab = open_project("GARGAGA", "AARGGG-")
+    expect tab.texts(css(".flag text")) == ["1 week early", "Same week", "Lead first", "Can't tell"]
+    expect tab.is_visible(
+      "The team saw trouble first in 1 of 3 cases. In 1 more, too few replied to tell."
+    )
+    expect tab.texts(css("tbody tr:first-child > *"))
+      == ["Apr 12, 2027", "Amber", "Too few replies", "3 of 4", "Can't tell", ""]
+    expect tab.texts(css("tbody tr:nth-child(6) > *"))
+      == ["Mar 8, 2027", "Amber", "Amber", "4 of 4", "Team, 1 week early", ""]
+  })
+}
+
+test "the headline says how the lead and the team stand" {
+  (lead, team, headline) = each(
+    ("GG", "AR", "The lead has been more cheerful for 2 weeks running."),
+    ("GG", "GA", "The lead is more cheerful than the team."),
+    ("GA", "AA", "The lead and the team agree."),
+    ("GR", "AA", "The lead is more worried than the team."),
+    ("G-", "AA", "A color is missing, so the run stays at 1 week."),
+    ("GG", "G-", "A color is missing, so there's nothing to compare."),
+  )
+  play(() => {
+    expect open_project(lead, team).texts(css(".latest h2")) == [headline]
+  })
+}
+
+test "a new project's page lists its people, and a stranger can't open it" {
+  play(() => {
+    acme = Office()
+    address = "/projects/{acme.add_project("Atlas")}"
+    expect acme.lena.open_tab(address).texts(css(".people .name"))
+      == ["Lena", "Ann", "Bo", "Cy", "Di"]
+    expect joined("mal")
+      .open_tab(address)
+      .is_visible("That project doesn't exist, or you aren't on it.")
+  })
+}
