@@ -5,6 +5,7 @@ import site
 import ./layout { Layout }
 import ./account_screen
 import ./people_screen
+import ./project_forms
 import ./project_screen
 import ./board_screen
 import ./reset_screens

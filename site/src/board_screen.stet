@@ -1,4 +1,5 @@
 // The first screen, which ranks the projects that the user may see.
+import icons { Icon }
 import ../../share/ranking { Standing }
 import ../../src/account
 import ../../src/board
@@ -20,6 +21,9 @@ view BoardScreen() at "/" in Shell {
         </h1>
         <p>"Ranked by how many weeks running the lead has been more cheerful than the team."</p>
       </hgroup>
+      if @is_director {
+        <a class="button" href="/new-project"><Icon name={icons.plus}/>"New project"</a>
+      }
     </header>
     if @standings.is_empty() {
       <NoProjects is_director={@is_director}/>

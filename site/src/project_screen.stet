@@ -3,6 +3,7 @@ import avatar { Avatar }
 import extra/data_table
 import ../../share/history { ClosedWeek }
 import ../../share/trouble
+import ../../src/account
 import ../../src/board { Report }
 import ./history_chart { HistoryChart }
 import ./layout { Shell }
@@ -11,11 +12,15 @@ import ./words
 
 view ProjectScreen(id: Text) at "/projects/{id}" in Shell {
   live report = await Server.board.report(id)
+  live is_director = await Server.account.is_director()
 
   <title>{@report.name}</title>
   <main class="flow">
     <header>
       <hgroup><h1>{@report.name}</h1><p>{@report.goal}</p></hgroup>
+      if @is_director {
+        <a class="button" href="/projects/{id}/edit">"Edit project"</a>
+      }
     </header>
     if @report.is_archived {
       <p class="alert">"This project has been archived, and takes no more replies."</p>

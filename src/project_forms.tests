@@ -1,0 +1,64 @@
+import test_tabs { BrowserTab, css, role }
+import server/scenarios
+import ./account { signed_in }
+import ./main { play }
+import ./office { Office }
+import ./projects
+
+with scenarios, test_tabs
+
+fn pick(tab: BrowserTab, field: Str, name: Str) {
+  tab.type(field, "{name}@")
+  tab.click(role(:option, name: "{name} ({name.lower_ascii()}@example.com)"))
+}
+
+test "a director adds a project, and is told of each mistake on the way" {
+  play(() => {
+    tab = Office().dana.open_tab("/")
+    tab.click("New project")
+    tab.type("Name", "Atlas")
+    pick(tab, "Members", "Bo")
+    pick(tab, "Members", "Ann")
+    tab.click("Add project")
+    expect tab.is_visible("Choose a lead.")
+    pick(tab, "Lead", "Bo")
+    tab.click("Add project")
+    expect tab.is_visible("The lead can't also be one of the members.")
+
+    pick(tab, "Lead", "Lena")
+    tab.click("Add project")
+    expect tab.texts(css("h1")) == ["Atlas"]
+    expect tab.texts(css(".people .name")) == ["Lena", "Bo", "Ann"]
+  })
+}
+
+test "one director's edit doesn't undo another's" {
+  play(() => {
+    acme = Office()
+    atlas = acme.add_project("Atlas")
+    first = acme.dana.open_tab("/projects/{atlas}/edit")
+    second = signed_in("admin").open_tab("/projects/{atlas}/edit")
+    second.type("Goal", "Ship by June")
+    pick(first, "Members", "Dana")
+    first.click("Save")
+    second.click("Save")
+    expect second.address() == "/projects/{atlas}/edit"
+    second.click("Save")
+
+    saved = acme.dana.send(Server.projects.settings(atlas)).setup
+    expect saved.goal == "Ship by June" and saved.member_ids.size == 5
+  })
+}
+
+test "a director archives a project and restores it, and its lead is offered neither" {
+  play(() => {
+    acme = Office()
+    address = "/projects/{acme.add_project("Atlas")}"
+    tab = acme.dana.open_tab(address)
+    for button in ["Edit project", "Archive", "Archive it"] { tab.click(button) }
+    expect tab.has_text(css("main"), "has been archived")
+    for button in ["Edit project", "Restore"] { tab.click(button) }
+    expect tab.address() == address and not tab.has_text(css("main"), "has been archived")
+    expect not acme.lena.open_tab(address).is_visible("Edit project")
+  })
+}
