@@ -21,6 +21,7 @@
 
 h1 { font-size: 2.1rem; letter-spacing: -0.015em }
 h2 { font-family: var(--font-heading); font-size: 1.4rem }
+main form { max-width: none }
 .stats dd:first-of-type { font-family: var(--font-heading); font-size: 2rem }
 
 .shell > header { --sidebar: var(--rind); --accent: #ffffff1f; --secondary: #ffffff14; --muted-foreground: #b9cdbf; background: var(--rind) }

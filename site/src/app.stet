@@ -4,6 +4,7 @@ import calls { CallError }
 import site
 import ./layout { Layout }
 import ./account_screen
+import ./check_in_screen
 import ./people_screen
 import ./project_forms
 import ./project_screen

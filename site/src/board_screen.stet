@@ -1,8 +1,10 @@
 // The first screen, which ranks the projects that the user may see.
 import icons { Icon }
+import locale
 import ../../share/ranking { Standing }
 import ../../src/account
 import ../../src/board
+import ../../src/check_in { CheckIn }
 import ./layout { Shell }
 import ./melon { Melon }
 import ./ranking_table { RankingTable }
@@ -12,6 +14,7 @@ view BoardScreen() at "/" in Shell {
   live standings = await Server.board.standings()
   live archive = await Server.board.archive()
   live is_director = await Server.account.is_director()
+  live mine = await Server.check_in.mine()
 
   <main class="flow">
     <header>
@@ -25,6 +28,7 @@ view BoardScreen() at "/" in Shell {
         <a class="button" href="/new-project"><Icon name={icons.plus}/>"New project"</a>
       }
     </header>
+    <CheckInPrompt mine={@mine}/>
     if @standings.is_empty() {
       <NoProjects is_director={@is_director}/>
     } else {
@@ -40,6 +44,17 @@ view BoardScreen() at "/" in Shell {
       </section>
     }
   </main>
+}
+
+view CheckInPrompt(mine: CheckIn) {
+  live waiting = mine.questions.filter(it => not it.is_answered).map(it => it.name)
+
+  if not @waiting.is_empty() {
+    <div class="card row prompt">
+      <p>"We still need your color for {locale.list(@waiting)}."</p>
+      <a class="button primary end" href="/check-in">"Check in now"</a>
+    </div>
+  }
 }
 
 view NoProjects(is_director: Bool) {

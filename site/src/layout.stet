@@ -6,6 +6,7 @@ import widgets/dialog
 import widgets/toasts
 import widgets/tooltips
 import ../../src/account
+import ../../src/check_in
 import ./melon { Melon }
 import ./sign_in { SignInAgain }
 
@@ -28,6 +29,8 @@ pub view Layout(children: view()) {
 pub view Shell(children: view()) in Layout {
   live name = await Server.account.my_name()
   live is_director = await Server.account.is_director()
+  live mine = await Server.check_in.mine()
+  live waiting = @mine.questions.count(question => not question.is_answered)
 
   task live { await Server.follow_changes() }
 
@@ -36,6 +39,10 @@ pub view Shell(children: view()) in Layout {
       <a class="brand" href="/"><Melon lead={:green} team={:red}/>"Green on the Outside"</a>
       <nav>
         <NavLink section="" icon={icons.list_ordered}>"Board"</NavLink>
+        <NavLink section="check-in" icon={icons.vote}>
+          "Check in"
+          if @waiting > 0 { <span class="waiting" aria-hidden="true">"{@waiting}"</span> }
+        </NavLink>
         if @is_director {
           <NavLink section="people" icon={icons.users}>"People"</NavLink>
         }

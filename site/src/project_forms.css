@@ -1,1 +1,2 @@
 .picker { --gap: 0.4rem }
+.picker > :global(input) { width: 100% }
