@@ -1,5 +1,6 @@
 // How a director follows the open week, and closes it.
 import calls
+import fields
 import server/backend { Staff, Tx, User }
 import ../share/weeks { Week }
 import ./access
@@ -15,6 +16,8 @@ pub data Turnout {
   reply_count: Int,
   team_size: Int,
 }
+
+pub Turnout is fields.Fields
 
 pub data OpenWeek { week: Week, projects: List<Turnout> }
 

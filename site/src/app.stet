@@ -5,6 +5,7 @@ import site
 import ./layout { Layout }
 import ./account_screen
 import ./check_in_screen
+import ./closing_screen
 import ./people_screen
 import ./project_forms
 import ./project_screen

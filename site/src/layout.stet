@@ -44,6 +44,7 @@ pub view Shell(children: view()) in Layout {
           if @waiting > 0 { <span class="waiting" aria-hidden="true">"{@waiting}"</span> }
         </NavLink>
         if @is_director {
+          <NavLink section="week" icon={icons.calendar_check}>"This week"</NavLink>
           <NavLink section="people" icon={icons.users}>"People"</NavLink>
         }
       </nav>

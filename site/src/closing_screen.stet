@@ -1,0 +1,103 @@
+// The screen on which a director follows the open week, and closes it.
+import icons { Icon }
+import locale
+import router
+import extra/data_table
+import widgets/dialog
+import widgets/toasts
+import ../../share/colors { min_replies }
+import ../../share/weeks { Week }
+import ../../src/closing { OpenWeek, Turnout }
+import ./layout { Shell }
+import ./turnout { ReplyMeter }
+import ./words
+
+view ClosingScreen() at "/week" in Shell {
+  live open = await Server.closing.progress()
+
+  <title>"This week"</title>
+  <main class="flow">
+    if @open.projects.is_empty() {
+      <h1>"This week"</h1>
+      <p class="empty">"There's nothing to close until there's an active project."</p>
+    } else {
+      <header>
+        <hgroup>
+          <h1>"Week of {words.week_date(@open.week)}"</h1>
+          <p>"Every color stays sealed until you close the week, even from you."</p>
+        </hgroup>
+        <button class="primary" on.click={await close(copy @open)}>"Close the week"</button>
+      </header>
+      <Totals projects={@open.projects}/>
+      <TurnoutTable projects={@open.projects}/>
+    }
+  </main>
+}
+
+// `shown` is a copy, so if another director closes it meanwhile, this can't close the next week.
+fn close(shown: OpenWeek) {
+  date = words.week_date(shown.week)
+  detail = warnings(shown, weeks.week_of(Clock.now())).join(" ")
+  if await dialog.confirm("Close the week of {date}?", detail: detail, accept: "Close and reveal") {
+    await Server.closing.close(shown.week)
+    toasts.show("The week of {date} is closed.", kind: :success)
+    router.push("/")
+  }
+}
+
+fn warnings(open: OpenWeek, current_week: Week) -> List<Text> {
+  var found = List<Text>()
+  if open.week > current_week { found.push("That week hasn't begun yet.") }
+
+  short = open.projects.filter(it => it.reply_count < min_replies).map(it => it.name)
+  if not short.is_empty() { found.push("Too few have replied for {locale.list(short)}.") }
+
+  silent = open.projects.filter(it => not it.is_declared).map(it => it.name)
+  if not silent.is_empty() {
+    found.push("No color has been declared for {locale.list(silent)}.")
+  }
+
+  found.push("Later replies will be refused, and the week can't be reopened.")
+  found
+}
+
+view Totals(projects: [Turnout]) {
+  live asked = projects.sum(it => max(it.team_size, it.reply_count))
+
+  <dl class="stats">
+    <div>
+      <dt>"Leads who have declared"</dt>
+      <dd>"{projects.count(it => it.is_declared)} of {projects.size}"</dd>
+    </div>
+    <div>
+      <dt>"Teams with enough replies"</dt>
+      <dd>"{projects.count(it => it.reply_count >= min_replies)} of {projects.size}"</dd>
+    </div>
+    <div><dt>"Replies in"</dt><dd>"{projects.sum(it => it.reply_count)} of {@asked}"</dd></div>
+  </dl>
+}
+
+view TurnoutTable(projects: List<Turnout>) {
+  live columns = [
+    data_table.column("name", "Project"),
+    data_table.column("lead_name", "Lead"),
+    data_table.column("is_declared", "Lead's color"),
+    data_table.column("replies", "Team's replies", has_data: false),
+  ]
+  live table = data_table.table(projects, it => it.project_id, @columns, default_sort: "name")
+
+  <data_table.Table table={@table} label="Turnout">
+    view cell(project, field) {
+      match field {
+        "name" => <a href="/projects/{project.project_id}">{project.name}</a>
+        "is_declared" if project.is_declared => <span class="badge">
+          <Icon name={icons.lock_keyhole}/>"Sealed"
+        </span>
+        "is_declared" => <span class="muted">"Not yet"</span>
+        "replies" => <ReplyMeter reply_count={project.reply_count} team_size={project.team_size}/>
+        else => "{@table.cell_text(project, field)}"
+      }
+    }
+  </data_table.Table>
+  if @table.page_count > 1 { <data_table.Footer table={@table}/> }
+}
