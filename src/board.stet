@@ -1,4 +1,5 @@
 // What the closed weeks have revealed.
+import fields
 import server/backend { User }
 import ../share/history { ClosedWeek }
 import ../share/ranking { Standing }
@@ -25,6 +26,8 @@ fn standing(db: State, id: Str, project: Project) -> Standing {
 }
 
 pub data ProjectTrouble { project_id: Text, project_name: Text, trouble: Trouble }
+
+pub ProjectTrouble is fields.Fields
 
 // Gives the newest first. Archived projects count too, since they're part of the track record.
 export query troubles(user: User, db: State) -> List<ProjectTrouble> {

@@ -12,6 +12,7 @@ import ./project_screen
 import ./board_screen
 import ./reset_screens
 import ./sign_in { Welcome }
+import ./trouble_screen
 
 // The page's settings, which an ordinary app leaves as they are.
 const config = site.Config {}

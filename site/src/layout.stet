@@ -43,6 +43,7 @@ pub view Shell(children: view()) in Layout {
           "Check in"
           if @waiting > 0 { <span class="waiting" aria-hidden="true">"{@waiting}"</span> }
         </NavLink>
+        <NavLink section="hindsight" icon={icons.telescope}>"Hindsight"</NavLink>
         if @is_director {
           <NavLink section="week" icon={icons.calendar_check}>"This week"</NavLink>
           <NavLink section="people" icon={icons.users}>"People"</NavLink>
