@@ -42,4 +42,5 @@ The brief is silent on these. Each has the answer that the app gives today.
 - A reply or a declaration still counts if its sender leaves the project, or changes places in it, before the close. So a director can't steer the answer by taking people off the team.
 - A lead may add a note, which is revealed with their color. Members can't, since their words would give them away.
 - An archived project leaves the board, takes no replies and gets no result at the close. Its history stays, and it can be restored.
+- A director can have a reminder mailed to everyone who hasn't checked in, at most once an hour, and isn't told who got it.
 - No two projects have the same name, whatever the case of its letters.

@@ -64,7 +64,9 @@ fn set_up_team(name: Str) -> Customer {
   Customer {
     people: [lead, member],
     staff: [copy admin, copy director],  // They may see every project.
-    staff_only: ["/_calls/people/*", "/_calls/projects/*", "/_calls/closing/*"],
+    staff_only: [
+      "/_calls/people/*", "/_calls/projects/*", "/_calls/closing/*", "/_calls/reminders/*",
+    ],
     refused: [(signed_out, "/_calls/account/my_name"), (director, only_for_admins)],
     leavers: [(leaver, admin.new_call(Server.people.set_disabled(leaver_id, true)))],
   }

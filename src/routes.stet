@@ -8,6 +8,7 @@ import ./check_in
 import ./closing
 import ./people
 import ./projects
+import ./reminders
 import ./reset
 import ./state { database }
 
@@ -26,10 +27,12 @@ pub fn add(edit router: backend.Router) {
   closing.add_routes(edit router)
   people.add_routes(edit router)
   projects.add_routes(edit router)
+  reminders.add_routes(edit router)
   reset.add_routes(edit router)
   backend.add_sign_out(edit router, database)
   router.background(() => account_mail.send_codes(database))
   router.background(() => account_mail.send_links(database))
+  router.background(() => reminders.mail_queued())
 }
 
 // Says who sent each request.

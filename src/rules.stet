@@ -9,7 +9,7 @@ pub State is saved_state.Stored {
 
   fn rules(before: State, after: State, edit tx: saved_state.Tx) {
     // A new table won't compile until it's listed here.
-    State { open_week, names, projects, declarations, replies, results } = after
+    State { open_week, reminded_at: _, names, projects, declarations, replies, results } = after
     is_director = tx.role >= Role.director.rank()
 
     only_own_name = names.all_changes(before.names, (id, _, _) => id == tx.user_id)

@@ -47,6 +47,7 @@ pub data WeekResult { declaration: Declaration?, team: Color?, reply_count: Int,
 
 pub type State {
   pub open_week: Week = 0,  // The first project sets this.
+  pub reminded_at: Moment? = none,
 
   // By user id. Show these to others, and not email addresses.
   pub names: store.Table<Text, UserName> = store.Table(),

@@ -8,6 +8,7 @@ import widgets/toasts
 import ../../share/colors { min_replies }
 import ../../share/weeks { Week }
 import ../../src/closing { OpenWeek, Turnout }
+import ../../src/reminders
 import ./layout { Shell }
 import ./turnout { ReplyMeter }
 import ./words
@@ -24,14 +25,22 @@ view ClosingScreen() at "/week" in Shell {
       <header>
         <hgroup>
           <h1>"Week of {words.week_date(@open.week)}"</h1>
-          <p>"Every color stays sealed until you close the week, even from you."</p>
+          <p>"Closing it reveals each lead's color beside the team's answer."</p>
         </hgroup>
+        <button on.click={await remind(@open.week)}>
+          <Icon name={icons.mail}/>"Send a reminder"
+        </button>
         <button class="primary" on.click={await close(copy @open)}>"Close the week"</button>
       </header>
       <Totals projects={@open.projects}/>
       <TurnoutTable projects={@open.projects}/>
     }
   </main>
+}
+
+fn remind(week: Week) {
+  await Server.reminders.send(week)
+  toasts.show("Anyone who hasn't checked in will get an email.", kind: :success)
 }
 
 // `shown` is a copy, so if another director closes it meanwhile, this can't close the next week.

@@ -1,0 +1,45 @@
+import test_tabs { css }
+import server/scenarios { checkpoint, last_as_reply, wait }
+import ./main { play }
+import ./office { Office, first_week }
+import ./people
+import ./projects
+
+with scenarios
+
+test "a reminder goes once to each person who hasn't checked in" with test_tabs {
+  play(() => {
+    acme = Office()
+    ids = ["Atlas", "Beacon", "Old"].map(name => acme.add_project(name))
+    acme.dana.send(Server.projects.set_archived(ids[2], true))
+    acme.dana.send(Server.people.set_disabled(acme.member_ids[3], true))
+    acme.reply(ids[0], [:red, :red])
+    acme.reply(ids[1], [:red])
+    acme.declare(ids[0], :green)
+
+    (tab, since) = (acme.dana.open_tab("/week"), checkpoint())
+    tab.click("Send a reminder")
+    wait(1m)
+    tab.click("Send a reminder")
+    expect tab.has_text(css("body"), "A reminder went out less than an hour ago.")
+    wait(1m)
+    names = ["dana", "lena", "ann", "bo", "cy", "di"]
+    expect names.map(name => since.outgoing_calls("MAIL {name}@example.com").size)
+      == [0, 1, 0, 1, 1, 0]
+    expect last_as_reply(since.outgoing_calls("MAIL")).body.contains("https://app.example/check-in")
+  })
+}
+
+test "only a director sends a reminder, for the open week, and again after an hour" {
+  play(() => {
+    acme = Office()
+    _ = acme.add_project("Atlas")
+    reminding = Server.reminders.send(first_week)
+    expect acme.lena.send(reminding) fails e and e.kind is :forbidden
+    acme.dana.send(reminding)
+    wait(1h)
+    acme.dana.send(reminding)
+    acme.close()
+    expect acme.dana.send(reminding) fails e and e.message == "That week isn't open."
+  })
+}
