@@ -6,6 +6,7 @@ import ./layout { Layout }
 import ./account_screen
 import ./check_in_screen
 import ./closing_screen
+import ./guide_screen
 import ./people_screen
 import ./project_forms
 import ./project_screen

@@ -70,6 +70,7 @@ view NoProjects(is_director: Bool) {
       <h2>"You aren't on a project yet"</h2>
       <p>"Ask a director to add you to one, and it will appear here."</p>
     }
+    <a class="button" href="/guide">"See how it works"</a>
   </div>
 }
 

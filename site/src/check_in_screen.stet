@@ -17,6 +17,7 @@ view CheckInScreen() at "/check-in" in Shell {
         <h1>"How is it really going?"</h1>
         if not @mine.questions.is_empty() { <p>"Week of {words.week_date(@mine.week)}"</p> }
       </hgroup>
+      <a href="/guide">"Who sees my color?"</a>
     </header>
     if @mine.questions.is_empty() {
       <p class="empty">"You aren't the lead or a member of any active project."</p>

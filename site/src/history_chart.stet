@@ -49,7 +49,7 @@ pub view HistoryChart(history: [ClosedWeek]) {
           height={height}
           style.min-width="{history.size * min_column_width}px"
           role="img"
-          aria-label="The lead's color and the team's, by week. The table below has the same facts."
+          aria-label="The lead's color and the team's, by week"
         >
           for color in Color.all {
             <line class="grid" x1="0" x2="100%" y1={row_y(color)} y2={row_y(color)}/>

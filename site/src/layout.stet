@@ -54,8 +54,16 @@ pub view Shell(children: view()) in Layout {
           <Avatar name={@name} class="light"/>
           <span class="wide-only">{@name}</span>
         </a>
+        <a
+          class="button ghost icon end"
+          href="/guide"
+          aria-label="How it works"
+          data-tip="How it works"
+        >
+          <Icon name={icons.info}/>
+        </a>
         <button
-          class="ghost icon end"
+          class="ghost icon"
           aria-label="Sign out"
           data-tip="Sign out"
           on.click={Server.sign_out("/")}
