@@ -17,7 +17,7 @@ pub view RankingTable(standings: List<Standing>) {
   live table = data_table.table(standings, it => it.id, @columns)
   live latest_week = standings.filter_map(it => it.recent.last()?.week).max()
 
-  <data_table.Table table={@table} label="Ranking">
+  <data_table.Table table={@table} label="Ranking" class="ranking">
     view cell(standing, field) {
       match (field, standing.recent.last()) {
         ("name", _) => <Title
