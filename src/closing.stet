@@ -36,7 +36,10 @@ export query progress(staff: Staff, db: State) -> OpenWeek {
 
 // `week` is the one that the director was shown, so two who press at once close only one week.
 export mutation close(_: Staff, edit db: State, edit tx: Tx, week: Week) {
-  if db.projects.size() == 0 { fail calls.invalid("Add a project first.") }
+  if db.projects.all().values().all(project => project.is_archived) {
+    fail calls.invalid("Add a project first.")
+  }
+
   if week < db.open_week { fail calls.invalid("That week has already been closed.") }
   if week > db.open_week { fail calls.invalid("That week isn't open yet.") }
   db.close_week(tx)

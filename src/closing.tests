@@ -6,6 +6,7 @@ import ./account { signed_in }
 import ./check_in { DeclarationForm }
 import ./main { play }
 import ./office { Office, first_week }
+import ./projects
 
 with scenarios
 
@@ -50,6 +51,8 @@ test "a color that arrives after the close is refused, and doesn't count toward 
 test "only a director follows a week or closes it, and only while it's open" {
   play(() => {
     acme = Office()
+    expect acme.close() fails e and e.message == "Add a project first."
+    acme.dana.send(Server.projects.set_archived(acme.add_project("Old"), true))
     expect acme.close() fails e and e.message == "Add a project first."
     _ = acme.add_project("Atlas")
     expect acme.lena.send(Server.closing.close(first_week)) fails e and e.kind is :forbidden
