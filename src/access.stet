@@ -22,6 +22,12 @@ fn may_see(user: User, project: Project) -> Bool {
 
 // Someone else's project is refused in the same words as one that doesn't exist.
 pub fn visible_project(db: State, user: User, id: Str) -> Project {
+  claim succeeds
+    == (db.projects.row(id) is some(saved)
+      and (user.role >= Role.director.rank()
+        or saved.lead_id == user.id
+        or saved.member_ids.has(user.id)))
+
   if db.projects.get(id) is some(project) and may_see(user, project) { return project }
   fail calls.not_found("That project doesn't exist, or you aren't on it.")
 }

@@ -65,6 +65,14 @@ pub State is saved_state.Stored {
     )
     proved require kept_results
 
+    kept_counts = tx.keeps_rule(
+      "a result counts the replies that its project had that week",
+      results.all_changes(before.results, (key, _, recorded) => {
+        recorded?.reply_count == before.replies.count_under((key.1, key.0))
+      }),
+    )
+    proved require kept_counts
+
     tx.guard_rule(
       "closing a week removes its replies",
       open_week == before.open_week or replies.count_under(before.open_week) == 0,

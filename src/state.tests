@@ -31,20 +31,25 @@ fn force_close(edit db: State) {
   db.open_week = 11
 }
 
-// Week 10 is open. Ann has replied, and Lena has declared.
-fn sample_state() -> State {
+// Week 10 is open. Lena has declared, and Ann is among those who have replied.
+fn sample_state(reply_count: Int) -> State {
   var sample = State { open_week: 10 }
   sample.projects.insert("atlas", atlas())
   sample.projects.insert("attic", Project { ..atlas(), name: "Attic", is_archived: true })
-  force_reply(edit sample, 10, "atlas", "ann")
+  for id in ["ann", "cy", "di", "ed"][..reply_count] { force_reply(edit sample, 10, "atlas", id) }
   force_declaration(edit sample, 10, "atlas", "lena", :green)
   sample.results.insert(("atlas", 9), outcome(none, 0))
   sample
 }
 
 // Returns whether the rules let `user_id` make this edit to the sample.
-fn is_allowed(user_id: Str, role: Int = 0, make_edit: fn(edit State)) -> Bool {
-  before = sample_state()
+fn is_allowed(
+  user_id: Str,
+  role: Int = 0,
+  reply_count: Int = 4,
+  make_edit: fn(edit State),
+) -> Bool {
+  before = sample_state(reply_count)
   var after = copy before, tx = saved_state.fake_tx(user_id, Moment.epoch(), role)
   make_edit(edit after)
   saved_state.run_rules(before, after, edit tx)
@@ -91,8 +96,8 @@ test "no reply or declaration is thrown out before the close" {
   expect not is_allowed("dana", director, db => db.declarations.remove((10, "atlas")))
 }
 
-fn may_close_with(week: Week, recorded: WeekResult) -> Bool {
-  is_allowed("dana", director, db => {
+fn may_close_with(week: Week, recorded: WeekResult, reply_count: Int = 4) -> Bool {
+  is_allowed("dana", director, reply_count, db => {
     force_close(edit db)
     db.results.put(("atlas", week), recorded)
   })
@@ -105,12 +110,17 @@ test "a result is recorded as its week closes, and never changes" {
   expect not is_allowed("dana", director, db => db.results.remove(("atlas", 9)))
 }
 
+test "a result counts the replies that its project had that week" {
+  expect not may_close_with(10, outcome(:red, 4), reply_count: 3)
+  expect not may_close_with(10, outcome(none, 3), reply_count: 4)
+}
+
 test "closing a week removes its replies" {
   expect not is_allowed("dana", director, db => db.open_week = 11)
 }
 
 test "a result has the team's answer just when at least four replied" {
-  expect may_close_with(10, outcome(none, 3))
-  expect not may_close_with(10, outcome(:red, 3))
+  expect may_close_with(10, outcome(none, 3), reply_count: 3)
+  expect not may_close_with(10, outcome(:red, 3), reply_count: 3)
   expect not may_close_with(10, outcome(none, 4))
 }
