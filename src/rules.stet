@@ -9,7 +9,8 @@ pub State is saved_state.Stored {
 
   fn rules(before: State, after: State, edit tx: saved_state.Tx) {
     // A new table won't compile until it's listed here.
-    State { open_week, reminded_at: _, names, projects, declarations, replies, results } = after
+    State { open_week, reminded_at: _, names, projects, declarations: _, replies: _, results: _ } =
+      after
     is_director = tx.role >= Role.director.rank()
 
     only_own_name = names.all_changes(before.names, (id, _, _) => id == tx.user_id)
@@ -27,56 +28,8 @@ pub State is saved_state.Stored {
     )
     proved require kept_week
 
-    kept_replies = tx.keeps_rule(
-      "a reply is a member's own, for the open week",
-      replies.all_changes(before.replies, ((week, project_id, member_id), _, reply) => {
-        reply is none
-          or (week == open_week
-            and member_id == tx.user_id
-            and before.is_member(project_id, member_id))
-      }),
-    )
-    proved require kept_replies
-
-    kept_declarations = tx.keeps_rule(
-      "a declaration is the lead's own, for the open week",
-      declarations.all_changes(before.declarations, ((week, project_id), _, declaration) => {
-        sealed = declaration else return true
-        week == open_week and sealed.owner == tx.user_id and before.is_lead(project_id, tx.user_id)
-      }),
-    )
-    proved require kept_declarations
-
-    kept_until_close = tx.keeps_rule(
-      "no reply or declaration is thrown out before the close",
-      replies.all_changes(before.replies, (key, _, row) => row is not none or key.0 < open_week)
-        and declarations.all_changes(
-          before.declarations,
-          (key, _, row) => row is not none or key.0 < open_week,
-        ),
-    )
-    proved require kept_until_close
-
-    kept_results = tx.keeps_rule(
-      "a result is recorded as its week closes, and never changes",
-      results.all_changes(before.results, (key, old_result, _) => {
-        old_result is none and key.1 == before.open_week and key.1 < open_week
-      }),
-    )
-    proved require kept_results
-
-    kept_counts = tx.keeps_rule(
-      "a result counts the replies that its project had that week",
-      results.all_changes(before.results, (key, _, recorded) => {
-        recorded?.reply_count == before.replies.count_under((key.1, key.0))
-      }),
-    )
-    proved require kept_counts
-
-    tx.guard_rule(
-      "closing a week removes its replies",
-      open_week == before.open_week or replies.count_under(before.open_week) == 0,
-    )
+    keep_check_in_rules(before, after, edit tx)
+    keep_closing_rules(before, after, edit tx)
   }
 
   // A release also tests this on the rows that it starts with.
@@ -91,6 +44,65 @@ pub State is saved_state.Stored {
     )
     proved require kept_threshold
   }
+}
+
+fn keep_check_in_rules(before: State, after: State, edit tx: saved_state.Tx) {
+  State { open_week, declarations, replies, .. } = after
+
+  kept_replies = tx.keeps_rule(
+    "a reply is a member's own, for the open week",
+    replies.all_changes(before.replies, ((week, project_id, member_id), _, reply) => {
+      reply is none
+        or (week == open_week
+          and member_id == tx.user_id
+          and before.is_member(project_id, member_id))
+    }),
+  )
+  proved require kept_replies
+
+  kept_declarations = tx.keeps_rule(
+    "a declaration is the lead's own, for the open week",
+    declarations.all_changes(before.declarations, ((week, project_id), _, declaration) => {
+      sealed = declaration else return true
+      week == open_week and sealed.owner == tx.user_id and before.is_lead(project_id, tx.user_id)
+    }),
+  )
+  proved require kept_declarations
+
+  kept_until_close = tx.keeps_rule(
+    "no reply or declaration is thrown out before the close",
+    replies.all_changes(before.replies, (key, _, row) => row is not none or key.0 < open_week)
+      and declarations.all_changes(
+        before.declarations,
+        (key, _, row) => row is not none or key.0 < open_week,
+      ),
+  )
+  proved require kept_until_close
+}
+
+fn keep_closing_rules(before: State, after: State, edit tx: saved_state.Tx) {
+  State { open_week, replies, results, .. } = after
+
+  kept_results = tx.keeps_rule(
+    "a result is recorded as its week closes, and never changes",
+    results.all_changes(before.results, (key, old_result, _) => {
+      old_result is none and key.1 == before.open_week and key.1 < open_week
+    }),
+  )
+  proved require kept_results
+
+  kept_counts = tx.keeps_rule(
+    "a result counts the replies that its project had that week",
+    results.all_changes(before.results, (key, _, recorded) => {
+      recorded?.reply_count == before.replies.count_under((key.1, key.0))
+    }),
+  )
+  proved require kept_counts
+
+  tx.guard_rule(
+    "closing a week removes its replies",
+    open_week == before.open_week or replies.count_under(before.open_week) == 0,
+  )
 }
 
 // The rules don't use access.stet, so that one slip can't change both a check and its rule.
