@@ -30,6 +30,10 @@ test "the board ranks the projects, and totals their latest week" {
       == ["Red", "Red", "Too few replies", "Red", "–", "Green"]
     expect tab.texts(css(".stats dd")) == ["2 of 6", "1", "3 weeks", "1"]
     expect tab.has_text(css("main"), "results for the week of Mar 15, 2027")
+
+    acme.play_weeks([(ids[1], "G", "-")])
+    tab.reload()
+    expect tab.texts(css(".stats dd")) == ["0 of 6", "0", "3 weeks", "6"]
   })
 }
 

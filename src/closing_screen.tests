@@ -1,8 +1,10 @@
+import calls { Edit }
 import test_tabs { css }
 import server/scenarios { wait }
 import ./account { signed_in }
 import ./main { play }
 import ./office { Office, first_week }
+import ./projects { Setup }
 
 with scenarios, test_tabs
 
@@ -50,6 +52,19 @@ test "a director who is still deciding when another closes the week doesn't clos
 
     tab.click("Close the week")
     expect tab.has_text(css("dialog"), "That week hasn't begun yet.")
+  })
+}
+
+test "the turnout still adds up after someone who replied has left the team" {
+  play(() => {
+    acme = Office()
+    atlas = acme.add_project("Atlas")
+    acme.reply(atlas, [:red, :red, :red, :red])
+    without_ann = Setup { ..acme.setup("Atlas"), member_ids: acme.member_ids[1..] }
+    _ = acme.dana.send(Server.projects.update(atlas, Edit.of(acme.setup("Atlas"), without_ann)))
+    tab = acme.dana.open_tab("/week")
+    expect tab.texts(css(".meter")) == ["4 of 4"]
+    expect tab.texts(css(".stats dd")) == ["0 of 1", "1 of 1", "4 of 4"]
   })
 }
 

@@ -30,6 +30,8 @@ test "the chart draws each color in its row and week, and breaks where one is mi
     expect drawn(tab, "g.team", "circle", "cy") == ["40", "168", "168", "168"]
     expect drawn(tab, "g.team", "circle", "cx") == ["10%", "30%", "70%", "90%"]
     expect drawn(tab, "g.team", "line", "x2") == ["30%", "90%"]
+    expect drawn(tab, "g.lead", "line", "y2") == ["24", "24", "24", "152"]
+    expect drawn(tab, "figure svg", "rect", "height") == ["128", "128"]
     expect drawn(tab, "figure svg", "rect", "x") == ["20%", "60%"]
     expect tab.texts(css("text.date")) == ["Mar 1", "Mar 8", "Mar 15", "Mar 22", "Mar 29"]
 
@@ -64,6 +66,14 @@ test "the headline says how the lead and the team stand" {
   )
   play(() => {
     expect open_project(lead, team).texts(css(".latest h2")) == [headline]
+  })
+}
+
+test "the slice has the lead's color outside and the team's inside" {
+  play(() => {
+    tab = open_project("RG", "GA")
+    expect tab.attribute(css(".latest .rind"), "data-color") == "green"
+    expect tab.attribute(css(".latest .flesh"), "data-color") == "amber"
   })
 }
 
