@@ -6,7 +6,7 @@ The brief is silent on these. Each has the answer that the app gives today.
 1. **Does a week that can't be compared end a run?** No. If the lead declared nothing, or fewer than four replied, the week neither adds to the run nor ends it. Otherwise a lead could leave the top of the board by keeping quiet for a week.
 2. **May members see their own color again?** No. The brief says that no screen shows one, so the app only says that their reply is in.
 3. **May anyone see the lead's color before the close?** Only the lead who declared it. Members pick "without seeing anyone else's", and a director may be a member too.
-4. **What is "trouble"?** A week in which the lead declares a gloomier color than the last one declared. The team saw it first if its answer was already that gloomy, and had stayed so.
+4. **What is "trouble"?** A week in which the lead declares a gloomier color than the last one declared. The team saw it first if its answer was already that gloomy, and stayed so up to the week before.
 5. **Must a week be over before it's closed?** No, the director decides. The page warns them if the week hasn't begun.
 
 ## Rules that always hold
@@ -28,7 +28,7 @@ The brief is silent on these. Each has the answer that the app gives today.
 ### Closing
 - The team's answer appears only after the close, and only with at least four replies.
 - The team's answer is the middle reply. When there are two, the gloomier one stands.
-- Closing a week records every active project, and removes the individual replies.
+- Closing a week records every active project, and removes the individual replies. With no active project, there's nothing to close.
 - A closed week is never reopened, and its results never change.
 
 ### The board
