@@ -59,9 +59,18 @@ export mutation reply(
   week: Week,
   color: Color,
 ) {
+  spec is_member = (old db).projects.row(project_id) is some(project)
+    and not project.is_archived
+    and project.member_ids.has(user.id)
+  claim succeeds == (is_member and week == old db.open_week)
+  claim if succeeds { db.adds_reply(old db, (week, project_id, tx.user_id), color) }
+
+  // A late reply is refused, and isn't counted toward any week.
+  claim if week < old db.open_week { fails and identical(db, old db) }
+
   access.check_seat(db, user, project_id, :member)
   check_is_open(db, week)
-  db.put_reply(tx, project_id, color)
+  db.put_reply(tx, week, project_id, color)
 }
 
 export mutation declare(
@@ -71,6 +80,22 @@ export mutation declare(
   week: Week,
   change: Edit<DeclarationForm?>,
 ) -> DeclarationForm? {
+  spec is_lead = (old db).projects.row(project_id) is some(project)
+    and not project.is_archived
+    and project.lead_id == user.id
+  claim if succeeds { is_lead and week == old db.open_week }
+
+  // The lead's color and note are saved as they were sent, unless their screen was out of date.
+  claim if is_lead
+      and week == old db.open_week
+      and change.over(own_declaration(old db, user, project_id)) returns some(sent) {
+    succeeds
+      and db.declarations.row((week, project_id))
+        == Private(user.id, state.Declaration { color: sent.color, note: sent.note })
+  }
+
+  claim if week < old db.open_week { fails and identical(db, old db) }
+
   access.check_seat(db, user, project_id, :lead)
   check_is_open(db, week)
   declaration =

@@ -13,6 +13,7 @@ import server/http
 import server/private_rows
 import server/saved_state
 import ./access
+import ./check_in
 import ./closing
 import ./people
 import ./routes
@@ -22,6 +23,9 @@ import ./state { database }
 // Only two things can open what's sealed: a lead's look at their own declaration, and the close.
 claim never uses private_rows.read_as except [access.own_declaration, state.State.close_week]
 claim never uses state.State.close_week except [closing.close]
+
+// So what's claimed of check_in.reply is true of every reply.
+claim never uses state.State.put_reply except [check_in.reply]
 
 fn main() {
   system.private_file_modes()  // so that this machine's other users can't read what it saves

@@ -2,9 +2,10 @@
 // color.
 part of state
 
-// A second reply replaces the first, so nobody is counted twice.
-pub fn State.put_reply(edit self, tx: saved_state.Tx, project_id: Str, color: Color) {
-  @replies.put((@open_week, project_id, tx.user_id), Private(tx.user_id, color))
+// A second reply replaces the first, so nobody is counted twice. It's saved under the week that its
+// sender named, so the rules would refuse a late one.
+pub fn State.put_reply(edit self, tx: saved_state.Tx, week: Week, project_id: Str, color: Color) {
+  @replies.put((week, project_id, tx.user_id), Private(tx.user_id, color))
 }
 
 pub fn State.has_replied(self, project_id: Str, member_id: Str) -> Bool {
@@ -13,4 +14,11 @@ pub fn State.has_replied(self, project_id: Str, member_id: Str) -> Bool {
 
 pub fn State.reply_count(self, project_id: Str) -> Int {
   @replies.count_under((@open_week, project_id))
+}
+
+// Whether this is `before` with one reply saved, and nothing else changed.
+pub spec fn State.adds_reply(self, before: State, key: (Week, Text, Text), color: Color) -> Bool {
+  @replies.row(key) == Private(key.2, color)
+    and @replies.differs_only_at(before.replies, key)
+    and identical(self, State { ..before, replies: @replies })
 }

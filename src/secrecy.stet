@@ -43,7 +43,7 @@ pub fn reply_is_hidden(
 
   if not db.has_replied(project_id, tx.user_id) { return proof_only(true) }
   before = outcome(() => ask(db, user, asked))
-  db.put_reply(tx, project_id, other_color)
+  db.put_reply(tx, db.open_week, project_id, other_color)
   after = outcome(() => ask(db, user, asked))
   proof_only(identical(before, after))
 }
