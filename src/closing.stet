@@ -36,6 +36,10 @@ export query progress(staff: Staff, db: State) -> OpenWeek {
 
 // `week` is the one that the director was shown, so two who press at once close only one week.
 export mutation close(_: Staff, edit db: State, edit tx: Tx, week: Week) {
+  spec has_active_project = any id: Text { (old db).projects.row(id)?.is_archived == false }
+  claim succeeds == (has_active_project and week == old db.open_week)
+  claim if succeeds { db.open_week > week }
+
   if db.projects.all().values().all(project => project.is_archived) {
     fail calls.invalid("Add a project first.")
   }

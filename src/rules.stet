@@ -30,6 +30,7 @@ pub State is saved_state.Stored {
 
     keep_check_in_rules(before, after, edit tx)
     keep_closing_rules(before, after, edit tx)
+    keep_result_rules(before, after, edit tx)
   }
 
   // A release also tests this on the rows that it starts with.
@@ -91,6 +92,39 @@ fn keep_closing_rules(before: State, after: State, edit tx: saved_state.Tx) {
   )
   proved require kept_results
 
+  is_closing = open_week != before.open_week
+  kept_every_project = tx.keeps_rule(
+    "closing a week records every active project",
+    not is_closing
+      or before.projects.all()
+        .to_list()
+        .all(((id, project)) => project.is_archived or results.has((id, before.open_week))),
+  )
+  proved require kept_every_project
+
+  are_removed = not is_closing or replies.count_under(before.open_week) == 0
+  tx.guard_rule("closing a week removes its replies", are_removed)
+
+  // Adding the first project moves the week too, and a proof doesn't know that nobody has replied.
+  if not tx.skips_proof {
+    proved require are_removed or before.projects.size() == 0
+  }
+}
+
+// These settle each field of a result, so it can say no more of the replies than their number and
+// their middle.
+fn keep_result_rules(before: State, after: State, edit tx: saved_state.Tx) {
+  State { results, .. } = after
+
+  kept_teams = tx.keeps_rule(
+    "a result is an active project's, and has the size of its team",
+    results.all_changes(before.results, (key, _, recorded) => {
+      project = before.projects.get(key.0) else return false
+      not project.is_archived and recorded?.team_size == project.member_ids.size
+    }),
+  )
+  proved require kept_teams
+
   kept_counts = tx.keeps_rule(
     "a result counts the replies that its project had that week",
     results.all_changes(before.results, (key, _, recorded) => {
@@ -99,10 +133,47 @@ fn keep_closing_rules(before: State, after: State, edit tx: saved_state.Tx) {
   )
   proved require kept_counts
 
-  tx.guard_rule(
-    "closing a week removes its replies",
-    open_week == before.open_week or replies.count_under(before.open_week) == 0,
+  kept_answers = tx.keeps_rule(
+    "a team's answer is the middle one of that project's replies",
+    results.all_changes(before.results, ((project_id, week), _, recorded) => {
+      recorded is some(it) and has_middle_reply(it, before.replies, (week, project_id))
+    }),
   )
+  proved require kept_answers
+
+  kept_word = tx.keeps_rule(
+    "a result has just what that project's lead declared",
+    results.all_changes(before.results, ((project_id, week), _, recorded) => {
+      recorded is some(it) and has_declaration(it, before.declarations.get((week, project_id)))
+    }),
+  )
+  proved require kept_word
+}
+
+fn has_declaration(recorded: WeekResult, declared: Private<Declaration>?) -> Bool {
+  sealed = declared else return recorded.declaration is none
+  recorded.declaration is some(revealed) and sealed == Private(sealed.owner, revealed)
+}
+
+fn has_middle_reply(
+  recorded: WeekResult,
+  replies: store.Table<(Week, Text, Text), Private<Color>>,
+  prefix: (Week, Text),
+) -> Bool {
+  answer = recorded.team else return true
+  is_middle(answer, replies.all().under(prefix).values())
+}
+
+// Lined up from green to red, the replies have `answer` in the middle, or second of two there.
+fn is_middle(answer: Color, replies: [Private<Color>]) -> Bool {
+  (greens, reds) = (count_sealed(replies, :green), count_sealed(replies, :red))
+  middle = replies.size / 2
+  answer
+    == if middle < greens { :green } else if middle < replies.size - reds { :amber } else { :red }
+}
+
+fn count_sealed(replies: [Private<Color>], color: Color) -> Int {
+  replies.count(sealed => sealed == Private(sealed.owner, color))
 }
 
 // The rules don't use access.stet, so that one slip can't change both a check and its rule.

@@ -8,8 +8,8 @@ fn atlas() -> Project {
   Project { name: "Atlas", goal: "", lead_id: "lena", member_ids: ["ann", "bo"] }
 }
 
-fn force_reply(edit db: State, week: Week, project_id: Str, member_id: Str) {
-  db.replies.put((week, project_id, member_id), Private(member_id, Color.red))
+fn force_reply(edit db: State, week: Week, project_id: Str, member_id: Str, color: Color = :red) {
+  db.replies.put((week, project_id, member_id), Private(member_id, color))
 }
 
 fn force_declaration(
@@ -22,105 +22,167 @@ fn force_declaration(
   db.declarations.put((week, project_id), Private(lead_id, Declaration { color }))
 }
 
-fn outcome(team: Color?, reply_count: Int) -> WeekResult {
-  WeekResult { declaration: none, team, reply_count, team_size: 5 }
+// What closing the sample should record for Atlas.
+const true_result = WeekResult {
+  declaration: Declaration { color: :green },
+  team: :red,
+  reply_count: 4,
+  team_size: 2,
 }
 
-fn force_close(edit db: State) {
+fn force_close(edit db: State, recorded: WeekResult = true_result) {
+  db.results.put(("atlas", 10), recorded)
   db.replies.clear()
   db.open_week = 11
 }
 
+const four_reds: [Color] = [:red, :red, :red, :red]
+
 // Week 10 is open. Lena has declared, and Ann is among those who have replied.
-fn sample_state(reply_count: Int) -> State {
+fn sample_state(replies: [Color]) -> State {
   var sample = State { open_week: 10 }
   sample.projects.insert("atlas", atlas())
   sample.projects.insert("attic", Project { ..atlas(), name: "Attic", is_archived: true })
-  for id in ["ann", "cy", "di", "ed"][..reply_count] { force_reply(edit sample, 10, "atlas", id) }
+  for i, color in replies {
+    force_reply(edit sample, 10, "atlas", ["ann", "cy", "di", "ed", "flo"][i], color)
+  }
+
   force_declaration(edit sample, 10, "atlas", "lena", :green)
-  sample.results.insert(("atlas", 9), outcome(none, 0))
+  sample.results.insert(("atlas", 9), true_result)
   sample
 }
 
-// Returns whether the rules let `user_id` make this edit to the sample.
-fn is_allowed(
+// Returns the first rule that `user_id` breaks by making this edit to the sample. The tests name
+// it, since another rule might refuse the same edit.
+fn broken_by(
   user_id: Str,
   role: Int = 0,
-  reply_count: Int = 4,
+  replies: [Color] = four_reds,
   make_edit: fn(edit State),
-) -> Bool {
-  before = sample_state(reply_count)
+) -> Text? {
+  before = sample_state(replies)
   var after = copy before, tx = saved_state.fake_tx(user_id, Moment.epoch(), role)
   make_edit(edit after)
   saved_state.run_rules(before, after, edit tx)
-  tx.broken_rule is none
+  "{try tx.broken_rule}"
 }
 
 test "only a director sets someone else's name" {
-  expect is_allowed("ann", db => db.names.put("ann", "Ann"))
-  expect not is_allowed("bo", db => db.names.put("ann", "Ann"))
-  expect is_allowed("dana", director, db => db.names.put("ann", "Ann"))
+  rule = "only a director sets someone else's name"
+  expect broken_by("ann", db => db.names.put("ann", "Ann")) is none
+  expect broken_by("bo", db => db.names.put("ann", "Ann")) == rule
+  expect broken_by("dana", director, db => db.names.put("ann", "Ann")) is none
 }
 
 test "only a director adds or changes a project" {
+  rule = "only a director adds or changes a project"
   renamed = Project { ..atlas(), name: "Beacon" }
   id = each("atlas", "beacon")
-  expect is_allowed("dana", director, db => db.projects.put(id, renamed))
-  expect not is_allowed("lena", db => db.projects.put(id, renamed))
+  expect broken_by("dana", director, db => db.projects.put(id, renamed)) is none
+  expect broken_by("lena", db => db.projects.put(id, renamed)) == rule
 }
 
 test "only a director moves the week, and never back" {
-  expect is_allowed("dana", director, db => force_close(edit db))
-  expect not is_allowed("lena", db => force_close(edit db))
-  expect not is_allowed("dana", director, db => db.open_week = 9)
+  rule = "only a director moves the week, and never back"
+  expect broken_by("dana", director, db => force_close(edit db)) is none
+  expect broken_by("lena", db => force_close(edit db)) == rule
+  expect broken_by("dana", director, db => db.open_week = 9) == rule
 }
 
 test "a reply is a member's own, for the open week" {
-  expect is_allowed("bo", db => force_reply(edit db, 10, "atlas", "bo"))
-  expect not is_allowed("bo", db => force_reply(edit db, each(9, 11), "atlas", "bo"))
-  expect not is_allowed("bo", db => force_reply(edit db, 10, "attic", "bo"))
-  expect not is_allowed("ann", db => force_reply(edit db, 10, "atlas", "bo"))
-  expect not is_allowed("lena", db => force_reply(edit db, 10, "atlas", "lena"))
+  rule = "a reply is a member's own, for the open week"
+  expect broken_by("bo", db => force_reply(edit db, 10, "atlas", "bo")) is none
+  expect broken_by("bo", db => force_reply(edit db, each(9, 11), "atlas", "bo")) == rule
+  expect broken_by("bo", db => force_reply(edit db, 10, "attic", "bo")) == rule
+  expect broken_by("ann", db => force_reply(edit db, 10, "atlas", "bo")) == rule
+  expect broken_by("lena", db => force_reply(edit db, 10, "atlas", "lena")) == rule
 }
 
 test "a declaration is the lead's own, for the open week" {
-  expect is_allowed("lena", db => force_declaration(edit db, 10, "atlas", "lena"))
-  expect not is_allowed("lena", db => force_declaration(edit db, each(9, 11), "atlas", "lena"))
-  expect not is_allowed("lena", db => force_declaration(edit db, 10, "attic", "lena"))
-  expect not is_allowed("lena", db => force_declaration(edit db, 10, "atlas", "ann"))
-  expect not is_allowed("ann", db => force_declaration(edit db, 10, "atlas", "ann"))
+  rule = "a declaration is the lead's own, for the open week"
+  expect broken_by("lena", db => force_declaration(edit db, 10, "atlas", "lena")) is none
+  expect broken_by("lena", db => force_declaration(edit db, each(9, 11), "atlas", "lena")) == rule
+  expect broken_by("lena", db => force_declaration(edit db, 10, "attic", "lena")) == rule
+  expect broken_by("lena", db => force_declaration(edit db, 10, "atlas", "ann")) == rule
+  expect broken_by("ann", db => force_declaration(edit db, 10, "atlas", "ann")) == rule
 }
 
 test "no reply or declaration is thrown out before the close" {
-  expect not is_allowed("dana", director, db => db.replies.remove((10, "atlas", "ann")))
-  expect not is_allowed("dana", director, db => db.declarations.remove((10, "atlas")))
+  rule = "no reply or declaration is thrown out before the close"
+  expect broken_by("dana", director, db => db.replies.remove((10, "atlas", "ann"))) == rule
+  expect broken_by("dana", director, db => db.declarations.remove((10, "atlas"))) == rule
 }
 
-fn may_close_with(week: Week, recorded: WeekResult, reply_count: Int = 4) -> Bool {
-  is_allowed("dana", director, reply_count, db => {
+// The same, for a close that's right until it's spoiled.
+fn broken_by_close(spoil: fn(edit State)) -> Text? {
+  broken_by("dana", director, db => {
     force_close(edit db)
-    db.results.put(("atlas", week), recorded)
+    spoil(edit db)
   })
 }
 
-test "a result is recorded as its week closes, and never changes" {
-  expect may_close_with(10, outcome(:red, 4))
-  expect not may_close_with(each(8, 9, 11), outcome(:red, 4))
-  expect not is_allowed("dana", director, db => db.results.put(("atlas", 10), outcome(:red, 4)))
-  expect not is_allowed("dana", director, db => db.results.remove(("atlas", 9)))
+fn broken_by_result(recorded: WeekResult, replies: [Color] = four_reds) -> Text? {
+  broken_by("dana", director, replies, db => force_close(edit db, recorded))
 }
 
-test "a result counts the replies that its project had that week" {
-  expect not may_close_with(10, outcome(:red, 4), reply_count: 3)
-  expect not may_close_with(10, outcome(none, 3), reply_count: 4)
+test "a result is recorded as its week closes, and never changes" {
+  rule = "a result is recorded as its week closes, and never changes"
+  expect broken_by_result(true_result) is none
+  (week, other) = (each(8, 9, 11), WeekResult { ..true_result, team: :amber })
+  expect broken_by_close(db => db.results.put(("atlas", week), other)) == rule
+  expect broken_by("dana", director, db => db.results.put(("atlas", 10), true_result)) == rule
+  expect broken_by("dana", director, db => db.results.remove(("atlas", 9))) == rule
+}
+
+test "closing a week records every active project" {
+  rule = "closing a week records every active project"
+  expect broken_by_close(db => db.results.remove(("atlas", 10))) == rule
 }
 
 test "closing a week removes its replies" {
-  expect not is_allowed("dana", director, db => db.open_week = 11)
+  rule = "closing a week removes its replies"
+  expect broken_by_close(db => force_reply(edit db, 10, "atlas", "ann")) == rule
+}
+
+test "a result is an active project's, and has the size of its team" {
+  rule = "a result is an active project's, and has the size of its team"
+  empty = WeekResult { declaration: none, team: none, reply_count: 0, team_size: 2 }
+  expect broken_by_close(db => db.results.put((each("attic", "nowhere"), 10), empty)) == rule
+  expect broken_by_result(WeekResult { ..true_result, team_size: 4 }) == rule
+}
+
+test "a result counts the replies that its project had that week" {
+  rule = "a result counts the replies that its project had that week"
+  expect broken_by_result(true_result, four_reds[..3]) == rule
+  expect broken_by_result(WeekResult { ..true_result, team: none, reply_count: 3 }) == rule
+}
+
+test "a team's answer is the middle one of that project's replies" {
+  rule = "a team's answer is the middle one of that project's replies"
+  team = each(Color.all)
+  of_four = broken_by_result(WeekResult { ..true_result, team }, [:red, :green, :green, :red])
+  expect if team == :red { of_four is none } else { of_four == rule }
+
+  of_five = broken_by_result(WeekResult { ..true_result, team, reply_count: 5 }, [
+    :amber, :red, :green, :green, :red,
+  ])
+  expect if team == :amber { of_five is none } else { of_five == rule }
+}
+
+test "a result has just what that project's lead declared" {
+  rule = "a result has just what that project's lead declared"
+  wrong: [Declaration?] = [
+    none,
+    Declaration { color: :red },
+    Declaration { color: :green, note: "Hm." },
+  ]
+  expect broken_by_result(WeekResult { ..true_result, declaration: each(wrong) }) == rule
 }
 
 test "a result has the team's answer just when at least four replied" {
-  expect may_close_with(10, outcome(none, 3), reply_count: 3)
-  expect not may_close_with(10, outcome(:red, 3), reply_count: 3)
-  expect not may_close_with(10, outcome(none, 4))
+  rule = "a result has the team's answer just when at least four replied"
+  of_three = WeekResult { ..true_result, reply_count: 3 }
+  expect broken_by_result(WeekResult { ..of_three, team: none }, four_reds[..3]) is none
+  expect broken_by_result(of_three, four_reds[..3]) == rule
+  expect broken_by_result(WeekResult { ..true_result, team: none }) == rule
 }

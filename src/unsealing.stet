@@ -4,7 +4,18 @@ part of state
 // Records a result for each active project, removes what was sealed, and opens the next week.
 pub fn State.close_week(edit self, tx: saved_state.Tx) {
   week = @open_week
-  for project_id in @projects.all().keys() {
+  project_ids = @projects.all().keys()
+  for done, project_id in project_ids {
+    invariant every i in 0..done {
+      @projects.row(project_ids[i])?.is_archived == true
+        or @results.row((project_ids[i], week)) is not none
+    }
+
+    invariant every key: (Text, Week) {
+      identical(@results.row(key), (old @results).row(key))
+        or (@results.row(key) is some(it) and has_middle_reply(it, @replies, (key.1, key.0)))
+    }
+
     project = @projects.get(project_id) else panic("its key was just listed")
     if project.is_archived { continue }
     @results.insert((project_id, week), @unseal(project_id, project))
@@ -16,13 +27,27 @@ pub fn State.close_week(edit self, tx: saved_state.Tx) {
 }
 
 fn State.unseal(self, project_id: Str, project: Project) -> WeekResult {
-  replies = @replies.all().under((@open_week, project_id)).values().map(sealed => opened(sealed))
+  claim has_middle_reply(result, @replies, (@open_week, project_id))
+  claim has_declaration(result, @declarations.row((@open_week, project_id)))
+
+  replies = @replies.all().under((@open_week, project_id)).values()
   WeekResult {
     declaration: @declarations.get((@open_week, project_id)).map(sealed => opened(sealed)),
-    team: colors.team_answer(replies),
+    team: unsealed_answer(replies),
     reply_count: replies.size,
     team_size: project.member_ids.size,
   }
+}
+
+fn unsealed_answer(replies: [Private<Color>]) -> Color? {
+  claim (result is none) == (replies.size < 4)
+  claim if result is some(answer) { is_middle(answer, replies) }
+
+  sent = replies.map(sealed => opened(sealed))
+  prove every i in 0..sent.size { replies[i] == Private(replies[i].owner, sent[i]) }
+  prove sent.count(it => it == :green) == count_sealed(replies, :green)
+  prove sent.count(it => it == :red) == count_sealed(replies, :red)
+  colors.team_answer(sent)
 }
 
 fn opened<T: Copy + Owned>(sealed: Private<T>) -> T {
