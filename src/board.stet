@@ -11,7 +11,18 @@ import ./state { Project, State }
 const weeks_on_board = 12
 
 export query standings(user: User, db: State) -> List<Standing> {
-  ranking.ranked(access.active_projects(db, user).map(((id, project)) => standing(db, id, project)))
+  claim succeeds
+    and is_permutation(
+      result.map(it => it.id),
+      access.ids_where(db, it => access.is_open_to(user, it) and not it.is_archived),
+    )
+
+  projects = access.active_projects(db, user)
+  unranked = projects.map(((id, project)) => standing(db, id, project))
+  prove unranked.map(it => it.id) == projects.map(row => row.0)
+  board = ranking.ranked(unranked)
+  proof permutation_map(board, unranked, it => it.id)
+  board
 }
 
 fn standing(db: State, id: Str, project: Project) -> Standing {
@@ -31,19 +42,30 @@ pub ProjectTrouble is fields.Fields
 
 // Gives the newest first. Archived projects count too, since they're part of the track record.
 export query troubles(user: User, db: State) -> List<ProjectTrouble> {
-  var found = List<ProjectTrouble>()
-  for (project_id, project) in access.visible_projects(db, user) {
-    for it in trouble.troubles_in(closed_weeks(db, project_id)) {
-      found.push(ProjectTrouble { project_id, project_name: project.name, trouble: it })
-    }
+  claim succeeds and every it in result {
+    db.projects.row(it.project_id) is some(project) and access.is_open_to(user, project)
   }
 
-  found.sorted_by(it => -it.trouble.week)
+  projects = access.visible_projects(db, user)
+  projects
+    .flat_map(((id, project)) => troubles_of(db, id, project))
+    .sorted_by(it => -it.trouble.week)
+}
+
+fn troubles_of(db: State, project_id: Str, project: Project) -> List<ProjectTrouble> {
+  claim every it in result { it.project_id == project_id }
+
+  found = trouble.troubles_in(closed_weeks(db, project_id))
+  found.map(it => ProjectTrouble { project_id, project_name: project.name, trouble: it })
 }
 
 pub data Archived { key id: Text, name: Text }
 
 export query archive(user: User, db: State) -> List<Archived> {
+  claim succeeds
+    and result.map(it => it.id)
+      == access.ids_where(db, it => access.is_open_to(user, it) and it.is_archived)
+
   access.archived_projects(db, user).map(((id, project)) => Archived { id, name: project.name })
 }
 
@@ -58,6 +80,8 @@ pub data Report {
 }
 
 export query report(user: User, db: State, id: Text) -> Report {
+  claim succeeds == (db.projects.row(id) is some(saved) and access.is_open_to(user, saved))
+
   project = access.visible_project(db, user, id)
   Report {
     id,

@@ -24,6 +24,11 @@ pub data Question {
 pub data CheckIn { week: Week, questions: List<Question> }
 
 export query mine(user: User, db: State) -> CheckIn {
+  claim succeeds and result.week == db.open_week
+  claim succeeds
+    and result.questions.map(it => it.project_id)
+      == access.ids_where(db, it => access.is_on(user, it) and not it.is_archived)
+
   questions = access.own_projects(db, user).map(((id, project)) => question(db, user, id, project))
   CheckIn { week: db.open_week, questions }
 }

@@ -5,6 +5,7 @@ import server/backend { Staff, Tx, User }
 import ../share/weeks { Week }
 import ./access
 import ./account
+import ./roles { Role }
 import ./state { State }
 
 // How far a project has got with its check-in. This has no colors, and doesn't say who has replied.
@@ -22,6 +23,8 @@ pub Turnout is fields.Fields
 pub data OpenWeek { week: Week, projects: List<Turnout> }
 
 export query progress(staff: Staff, db: State) -> OpenWeek {
+  claim if staff.role >= Role.director.rank() { succeeds and result.projects.map(it => it.project_id) == access.ids_where(db, it => not it.is_archived) }
+
   projects = access.active_projects(db, User.of_staff(staff)).map(((id, project)) => Turnout {
     project_id: id,
     name: project.name,
