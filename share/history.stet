@@ -37,7 +37,7 @@ pub fn rosy_run(history: [ClosedWeek]) -> Int {
 }
 
 // This spells out each pair of colors, so that it doesn't share a mistake in `gap`.
-spec fn defined_run(history: [ClosedWeek]) -> Int {
+pub spec fn defined_run(history: [ClosedWeek]) -> Int {
   latest = history.last() else return 0
   earlier = defined_run(history[..history.size - 1])
   match (latest.lead, latest.team) {

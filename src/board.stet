@@ -7,6 +7,7 @@ import ../share/trouble { Trouble }
 import ./access
 import ./account
 import ./state { Project, State }
+import ../share/weeks { Week }
 
 const weeks_on_board = 12
 
@@ -17,6 +18,9 @@ export query standings(user: User, db: State) -> List<Standing> {
       access.ids_where(db, it => access.is_open_to(user, it) and not it.is_archived),
     )
 
+  claim succeeds and every it in result { shows_history(it, closed_weeks(db, it.id)) }
+  claim succeeds and ranking.is_in_order(result)
+
   projects = access.active_projects(db, user)
   unranked = projects.map(((id, project)) => standing(db, id, project))
   prove unranked.map(it => it.id) == projects.map(row => row.0)
@@ -26,6 +30,8 @@ export query standings(user: User, db: State) -> List<Standing> {
 }
 
 fn standing(db: State, id: Str, project: Project) -> Standing {
+  claim result.id == id and shows_history(result, closed_weeks(db, id))
+
   weeks = closed_weeks(db, id)
   Standing {
     id,
@@ -34,6 +40,11 @@ fn standing(db: State, id: Str, project: Project) -> Standing {
     run: history.rosy_run(weeks),
     recent: weeks[max(0, weeks.size - weeks_on_board)..],
   }
+}
+
+spec fn shows_history(shown: Standing, weeks: [ClosedWeek]) -> Bool {
+  shown.run == history.defined_run(weeks)
+    and shown.recent == weeks[max(0, weeks.size - weeks_on_board)..]
 }
 
 pub data ProjectTrouble { project_id: Text, project_name: Text, trouble: Trouble }
@@ -81,6 +92,7 @@ pub data Report {
 
 export query report(user: User, db: State, id: Text) -> Report {
   claim succeeds == (db.projects.row(id) is some(saved) and access.is_open_to(user, saved))
+  claim if succeeds { result.weeks == closed_weeks(db, id) }
 
   project = access.visible_project(db, user, id)
   Report {
@@ -95,7 +107,25 @@ export query report(user: User, db: State, id: Text) -> Report {
 }
 
 fn closed_weeks(db: State, project_id: Str) -> List<ClosedWeek> {
-  db.results.all().under(project_id).to_list().map((((_, week), saved)) => ClosedWeek {
+  // It has each of that project's results and no others, with the oldest first.
+  claim every closed in result {
+    db.results.row((project_id, closed.week)) is some(saved)
+      and closed.lead == saved.declaration?.color
+      and closed.team == saved.team
+  }
+
+  claim every week: Week {
+    if db.results.row((project_id, week)) is not none {
+      any closed in result { closed.week == week }
+    }
+  }
+
+  claim every i in 1..result.size { result[i - 1].week < result[i].week }
+
+  rows = db.results.all().under(project_id).to_list()
+  prove every row in rows { row.0.0 == project_id }
+  prove every i in 1..rows.size { rows[i - 1].0 < rows[i].0 }
+  rows.map((((_, week), saved)) => ClosedWeek {
     week,
     lead: saved.declaration?.color,
     team: saved.team,
