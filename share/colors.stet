@@ -6,6 +6,9 @@ pub table Color | label: Str | gloom: Int | meaning: Str {
   red           | "Red"      | 2          | "Off track"
 }
 
+// The other claims compare colors by their gloom, as the code does.
+claim Color.green.gloom < Color.amber.gloom < Color.red.gloom
+
 // With fewer replies than this, the middle one would say too much about each person.
 pub const min_replies = 4
 

@@ -17,9 +17,14 @@ pub fn Trouble.weeks_early(self) -> Int? {
 }
 
 pub fn troubles_in(history: [ClosedWeek]) -> List<Trouble> {
+  claim lists_troubles(result, history)
+
   var troubles = List<Trouble>()
   var last_declared: Color? = none
   for i, closed in history {
+    invariant last_declared == last_color(history[..i])
+    invariant lists_troubles(troubles, history[..i])
+
     color = closed.lead else continue
     if last_declared is some(previous) and color.gloom > previous.gloom {
       troubles.push(Trouble {
@@ -36,6 +41,21 @@ pub fn troubles_in(history: [ClosedWeek]) -> List<Trouble> {
 }
 
 fn judge(earlier: [ClosedWeek], closed: ClosedWeek, color: Color) -> Verdict {
+  claim is_verdict(result, earlier, closed, color)
+
+  // A team that was ahead of its lead the week before always gets the credit.
+  claim if earlier.last() is some(last)
+      and last.team == color
+      and last.lead == :green
+      and color != :green {
+    result is :team_first(_)
+  }
+
+  // A head start is never zero, which the chart would divide by.
+  claim if result is :team_first(weeks_early) and earlier.all(it => it.week < closed.week) {
+    weeks_early >= 1
+  }
+
   if warning_start(earlier, color) is some(start) { return :team_first(closed.week - start) }
   if closed.team is none { return :unknown }
   if not reaches(closed.team, color) { return :lead_first }
@@ -56,6 +76,14 @@ fn warning_start(earlier: [ClosedWeek], color: Color) -> Week? {
     }
   }
 
+  // No warning is missed, or dated later than it began.
+  claim (result is none) == every i in 0..earlier.size { not warns_from(earlier, i, color) }
+  claim if result is some(week) {
+    any i in 0..earlier.size {
+      first_warns_at(earlier, i, color) and earlier[i].week == week
+    }
+  }
+
   last_break = earlier.find_last_where(it => {
     reaches(it.lead, color) or (it.team is not none and not reaches(it.team, color))
   })
@@ -64,3 +92,58 @@ fn warning_start(earlier: [ClosedWeek], color: Color) -> Week? {
 }
 
 fn reaches(said: Color?, color: Color) -> Bool { said is some(it) and it.gloom >= color.gloom }
+
+// The rest is what NOTES.md says about trouble, for the claims above. It calls none of their code.
+
+// Whether `found` has just the weeks of trouble, in order, each with its color and its verdict.
+spec fn lists_troubles(found: [Trouble], history: [ClosedWeek]) -> Bool {
+  closed = history.last() else return found.is_empty()
+  earlier = history[..history.size - 1]
+  if not is_worse(closed.lead, last_color(earlier)) { return lists_troubles(found, earlier) }
+  last = found.last() else return false
+  last.week == closed.week
+    and closed.lead == last.color
+    and is_verdict(last.verdict, earlier, closed, last.color)
+    and lists_troubles(found[..found.size - 1], earlier)
+}
+
+spec fn last_color(history: [ClosedWeek]) -> Color? {
+  latest = try history.last()
+  if latest.lead is none { last_color(history[..history.size - 1]) } else { latest.lead }
+}
+
+spec fn is_worse(now: Color?, was: Color?) -> Bool {
+  (was, now) is (some(:green), some(:amber | :red)) | (some(:amber), some(:red))
+}
+
+spec fn is_verdict(
+  verdict: Verdict,
+  earlier: [ClosedWeek],
+  closed: ClosedWeek,
+  color: Color,
+) -> Bool {
+  if any i in 0..earlier.size { warns_from(earlier, i, color) } {
+    return verdict is :team_first(weeks_early) and any i in 0..earlier.size {
+      first_warns_at(earlier, i, color) and weeks_early == closed.week - earlier[i].week
+    }
+  }
+
+  match (earlier.last()?.team, closed.team) {
+    (_, some(team)) if team.gloom < color.gloom => verdict is :lead_first
+    (some(_), some(_)) => verdict is :together
+    else => verdict is :unknown
+  }
+}
+
+// Whether the team answered at `start`, and has been at `color` or worse ever since, unlike the
+// lead. A missing color counts against neither.
+spec fn warns_from(earlier: [ClosedWeek], start: Int, color: Color) -> Bool {
+  0 <= start < earlier.size and earlier[start].team is not none and every i in start..earlier.size {
+    ClosedWeek { lead, team, .. } = earlier[i]
+    (team else :red).gloom >= color.gloom and (lead?.gloom else -1) < color.gloom
+  }
+}
+
+spec fn first_warns_at(earlier: [ClosedWeek], start: Int, color: Color) -> Bool {
+  warns_from(earlier, start, color) and every i in 0..start { not warns_from(earlier, i, color) }
+}

@@ -53,6 +53,13 @@ pub ProjectTrouble is fields.Fields
 
 // Gives the newest first. Archived projects count too, since they're part of the track record.
 export query troubles(user: User, db: State) -> List<ProjectTrouble> {
+  spec visible = access.projects_where(db, it => access.is_open_to(user, it))
+  claim succeeds
+    and is_permutation(result, visible.flat_map(((id, project)) => troubles_of(db, id, project)))
+  claim succeeds
+    and every i in 1..result.size { result[i - 1].trouble.week >= result[i].trouble.week }
+
+  // Nobody hears of trouble on a project that they may not open.
   claim succeeds and every it in result {
     db.projects.row(it.project_id) is some(project) and access.is_open_to(user, project)
   }
@@ -65,6 +72,7 @@ export query troubles(user: User, db: State) -> List<ProjectTrouble> {
 
 fn troubles_of(db: State, project_id: Str, project: Project) -> List<ProjectTrouble> {
   claim every it in result { it.project_id == project_id }
+  claim result.map(it => it.trouble) == trouble.troubles_in(closed_weeks(db, project_id))
 
   found = trouble.troubles_in(closed_weeks(db, project_id))
   found.map(it => ProjectTrouble { project_id, project_name: project.name, trouble: it })
