@@ -2,9 +2,8 @@
 // functions, and doesn't test the user itself. One that's only for directors takes `Staff`.
 import calls
 import server/backend { User }
-import server/private_rows
 import ./roles { Role }
-import ./state { Declaration, Project, State }
+import ./state { Project, State }
 
 pub type Seat = lead | member
 
@@ -72,7 +71,9 @@ pub fn own_projects(db: State, user: User) -> List<(Text, Project)> {
 }
 
 fn visible_where(db: State, user: User, is_wanted: fn(Project) -> Bool) -> List<(Text, Project)> {
-  db.projects.all().to_list().filter(((_, project)) => may_see(user, project) and is_wanted(project))
+  db.projects.all()
+    .to_list()
+    .filter(((_, project)) => may_see(user, project) and is_wanted(project))
 }
 
 // Fails unless the user may give this project a color from that seat.
@@ -85,14 +86,4 @@ pub fn check_seat(db: State, user: User, project_id: Str, seat: Seat) {
       :member => "Only the project's members can reply."
     })
   }
-}
-
-// Until the close, a declaration can be read only by the lead who made it.
-pub fn own_declaration(db: State, user: User, project_id: Str) -> Declaration? {
-  claim if result is not none {
-    db.declarations.row((db.open_week, project_id))?.owner == user.id
-  }
-
-  sealed = try db.declarations.get((db.open_week, project_id))
-  try sealed.read(private_rows.read_as(user.id))
 }

@@ -1,7 +1,6 @@
 // The weekly check-in, in which a lead declares a color and each member replies with one.
 import calls { Edit }
 import server/backend { Tx, User }
-import server/private_rows { Private }
 import ../share/colors { Color }
 import ../share/weeks { Week }
 import ./access { Seat }
@@ -52,7 +51,7 @@ fn question(db: State, user: User, project_id: Str, project: Project) -> Questio
 }
 
 fn own_declaration(db: State, user: User, project_id: Str) -> DeclarationForm? {
-  saved = try access.own_declaration(db, user, project_id)
+  saved = try db.own_declaration(user, project_id)
   DeclarationForm { color: saved.color, note: saved.note }
 }
 
@@ -94,9 +93,8 @@ export mutation declare(
   claim if is_lead
       and week == old db.open_week
       and change.over(own_declaration(old db, user, project_id)) returns some(sent) {
-    succeeds
-      and db.declarations.row((week, project_id))
-        == Private(user.id, state.Declaration { color: sent.color, note: sent.note })
+    wanted = state.Declaration { color: sent.color, note: sent.note }
+    succeeds and db.adds_declaration(old db, (week, project_id), user.id, wanted)
   }
 
   claim if week < old db.open_week { fails and identical(db, old db) }
@@ -106,7 +104,7 @@ export mutation declare(
   declaration =
     change.over(own_declaration(db, user, project_id)) else fail calls.invalid("Choose a color.")
   saved = state.Declaration { color: declaration.color, note: declaration.note }
-  db.declarations.put((week, project_id), Private(user.id, saved))
+  db.put_declaration(user, week, project_id, saved)
   declaration
 }
 

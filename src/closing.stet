@@ -23,13 +23,16 @@ pub Turnout is fields.Fields
 pub data OpenWeek { week: Week, projects: List<Turnout> }
 
 export query progress(staff: Staff, db: State) -> OpenWeek {
-  claim if staff.role >= Role.director.rank() { succeeds and result.projects.map(it => it.project_id) == access.ids_where(db, it => not it.is_archived) }
+  claim if staff.role >= Role.director.rank() {
+    succeeds
+      and result.projects.map(it => it.project_id) == access.ids_where(db, it => not it.is_archived)
+  }
 
   projects = access.active_projects(db, User.of_staff(staff)).map(((id, project)) => Turnout {
     project_id: id,
     name: project.name,
     lead_name: account.name_of(db, project.lead_id),
-    is_declared: db.declarations.has((db.open_week, id)),
+    is_declared: db.is_declared(id),
     reply_count: db.reply_count(id),
     team_size: project.member_ids.size,
   })

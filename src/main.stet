@@ -12,7 +12,6 @@ import server/earlier_pages
 import server/http
 import server/private_rows
 import server/saved_state
-import ./access
 import ./check_in
 import ./closing
 import ./people
@@ -21,11 +20,13 @@ import ./secrecy  // so that a release proves it
 import ./state { database }
 
 // Only two things can open what's sealed: a lead's look at their own declaration, and the close.
-claim never uses private_rows.read_as except [access.own_declaration, state.State.close_week]
+claim never uses private_rows.read_as except [state.State.own_declaration, state.State.close_week]
 claim never uses state.State.close_week except [closing.close]
+claim never uses state.State.own_declaration except [check_in.mine, check_in.declare]
 
-// So what's claimed of check_in.reply is true of every reply.
+// A color is only saved by these two mutations, so their claims cover every one.
 claim never uses state.State.put_reply except [check_in.reply]
+claim never uses state.State.put_declaration except [check_in.declare]
 
 fn main() {
   system.private_file_modes()  // so that this machine's other users can't read what it saves

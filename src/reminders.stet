@@ -47,7 +47,7 @@ fn stragglers(db: State) -> Set<Text> {
   var found = Set<Text>()
   for (id, project) in db.projects.all().to_list() {
     if project.is_archived { continue }
-    if not db.declarations.has((db.open_week, id)) { found.add(project.lead_id) }
+    if not db.is_declared(id) { found.add(project.lead_id) }
     for member_id in project.member_ids {
       if not db.has_replied(id, member_id) { found.add(member_id) }
     }

@@ -2,7 +2,6 @@
 // asks any query about projects, changes a sealed color, asks again, and claims that the answers
 // match.
 import server/backend { Staff, Tx, User }
-import server/private_rows { Private }
 import ../share/colors { Color }
 import ../share/ranking { Standing }
 import ./board
@@ -53,15 +52,15 @@ pub fn declaration_is_hidden(
   edit db: State,
   user: User,
   asked: Query,
+  lead: User,
   project_id: Str,
   other: Declaration,
 ) -> ProofOnly<Bool> fails nothing {
   claim result
 
-  sealed = db.declarations.get((db.open_week, project_id)) else return proof_only(true)
-  if sealed.owner == user.id { return proof_only(true) }
+  if db.own_declaration(lead, project_id) is none or lead.id == user.id { return proof_only(true) }
   before = outcome(() => ask(db, user, asked))
-  db.declarations.put((db.open_week, project_id), Private(sealed.owner, other))
+  db.put_declaration(lead, db.open_week, project_id, other)
   after = outcome(() => ask(db, user, asked))
   proof_only(identical(before, after))
 }

@@ -1,10 +1,12 @@
 // What the server saves. Rows are held in memory, and each change is synced to a log on disk before
 // the reply is sent. rules.stet has the rules that every change must follow.
+part declarations
 part replies
 part rules
 part unsealing
 
 import unicode
+import server/backend { User }
 import server/members
 import server/private_rows { Private }
 import server/saved_state
@@ -54,7 +56,7 @@ pub type State {
   pub projects: store.Table<Text, Project, store.InMemory, ProjectIndexes> = store.Table(),
 
   // By week and project. Each is owned by the lead who made it.
-  pub declarations: store.Table<(Week, Text), Private<Declaration>> = store.Table(),
+  declarations: store.Table<(Week, Text), Private<Declaration>> = store.Table(),
 
   // By week, project and member.
   replies: store.Table<(Week, Text, Text), Private<Color>> = store.Table(),
