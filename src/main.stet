@@ -15,6 +15,7 @@ import server/saved_state
 import ./check_in
 import ./closing
 import ./people
+import ./reminders
 import ./routes
 import ./secrecy  // so that a release proves it
 import ./state { database }
@@ -23,6 +24,9 @@ import ./state { database }
 claim never uses private_rows.read_as except [state.State.own_declaration, state.State.close_week]
 claim never uses state.State.close_week except [closing.close]
 claim never uses state.State.own_declaration except [check_in.mine, check_in.declare]
+
+// Only a member's own check-in and the reminders can tell who has replied.
+claim never uses state.State.has_replied except [check_in.mine, reminders.Reminding.save]
 
 // A color is only saved by these two mutations, so their claims cover every one.
 claim never uses state.State.put_reply except [check_in.reply]

@@ -20,5 +20,9 @@ pub fn State.reply_count(self, project_id: Str) -> Int {
 pub spec fn State.adds_reply(self, before: State, key: (Week, Text, Text), color: Color) -> Bool {
   @replies.row(key) == Private(key.2, color)
     and @replies.differs_only_at(before.replies, key)
-    and identical(self, State { ..before, replies: @replies })
+    and @differs_only_in_replies(before)
+}
+
+pub spec fn State.differs_only_in_replies(self, other: State) -> Bool {
+  identical(self, State { ..other, replies: @replies })
 }

@@ -65,6 +65,22 @@ pub fn declaration_is_hidden(
   proof_only(identical(before, after))
 }
 
+// All that a query tells of the replies is how many each project has, and whether the user's is in.
+pub fn who_replied_is_hidden(db: State, other: State, user: User, asked: Query) -> ProofOnly<Bool>
+    fails nothing {
+  proved require db.differs_only_in_replies(other)
+  proved require every id: Text { db.reply_count(id) == other.reply_count(id) }
+  proved require every id: Text {
+    db.has_replied(id, user.id) == other.has_replied(id, user.id)
+  }
+
+  claim result
+
+  first = outcome(() => ask(db, user, asked))
+  second = outcome(() => ask(other, user, asked))
+  proof_only(identical(first, second))
+}
+
 fn ask(db: State, user: User, asked: Query) -> Answer {
   match asked {
     :standings => :standings(board.standings(user, db))
