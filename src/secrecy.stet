@@ -1,26 +1,33 @@
-// Proofs that no screen gives away a color before the close. Nothing calls these functions. Each
-// asks any query about projects, changes a sealed color, asks again, and claims that the answers
-// match.
+// Proofs that no screen gives away a color before the close, or who has replied. Nothing calls
+// these functions. Each asks any query twice, with only a secret changed, and claims that the
+// answers match.
 import server/backend { Staff, Tx, User }
 import ../share/colors { Color }
 import ../share/ranking { Standing }
+import ./account
 import ./board
 import ./check_in
 import ./closing
 import ./projects
 import ./state { Declaration, State }
 
-// When you add a query about projects, add it here too.
-pub type Query =
-  | standings
-  | troubles
-  | archive
-  | report(Text)
-  | check_in
-  | progress(Staff)
-  | settings(Staff, Text)
+// secrecy.tests fails if the server has a query that's missing here.
+pub table Query | route: Str {
+  my_name       | "account/my_name"
+  standings     | "board/standings"
+  troubles      | "board/troubles"
+  archive       | "board/archive"
+  report        | "board/report"
+  check_in      | "check_in/mine"
+  progress      | "closing/progress"
+  settings      | "projects/settings"
+}
+
+// A query, and any arguments that it may need.
+pub data Call { query: Query, staff: Staff, id: Text }
 
 type Answer =
+  | my_name(Text)
   | standings(List<Standing>)
   | troubles(List<board.ProjectTrouble>)
   | archive(List<board.Archived>)
@@ -33,7 +40,7 @@ type Answer =
 pub fn reply_is_hidden(
   edit db: State,
   user: User,
-  asked: Query,
+  asked: Call,
   tx: Tx,
   project_id: Str,
   other_color: Color,
@@ -51,7 +58,7 @@ pub fn reply_is_hidden(
 pub fn declaration_is_hidden(
   edit db: State,
   user: User,
-  asked: Query,
+  asked: Call,
   lead: User,
   project_id: Str,
   other: Declaration,
@@ -66,7 +73,7 @@ pub fn declaration_is_hidden(
 }
 
 // All that a query tells of the replies is how many each project has, and whether the user's is in.
-pub fn who_replied_is_hidden(db: State, other: State, user: User, asked: Query) -> ProofOnly<Bool>
+pub fn who_replied_is_hidden(db: State, other: State, user: User, asked: Call) -> ProofOnly<Bool>
     fails nothing {
   proved require db.differs_only_in_replies(other)
   proved require every id: Text { db.reply_count(id) == other.reply_count(id) }
@@ -81,15 +88,17 @@ pub fn who_replied_is_hidden(db: State, other: State, user: User, asked: Query) 
   proof_only(identical(first, second))
 }
 
-fn ask(db: State, user: User, asked: Query) -> Answer {
-  match asked {
+fn ask(db: State, user: User, asked: Call) -> Answer {
+  Call { query, staff, id } = asked
+  match query {
+    :my_name => :my_name(account.my_name(user, db))
     :standings => :standings(board.standings(user, db))
     :troubles => :troubles(board.troubles(user, db))
     :archive => :archive(board.archive(user, db))
-    :report(id) => :report(board.report(user, db, id))
+    :report => :report(board.report(user, db, id))
     :check_in => :check_in(check_in.mine(user, db))
-    :progress(staff) => :progress(closing.progress(staff, db))
-    :settings(staff, id) => :settings(projects.settings(staff, db, id))
+    :progress => :progress(closing.progress(staff, db))
+    :settings => :settings(projects.settings(staff, db, id))
   }
 }
 

@@ -1,5 +1,6 @@
-// Each test plays a scene twice, changing only a secret, and fails if any route then sends an
-// outsider something different. That includes the mutations, and any route that's added later.
+// Each test but the last plays a scene twice, changing only a secret, and fails if any route then
+// sends an outsider something different. That includes the mutations, and any route that's added
+// later.
 import calls { Edit }
 import server/scenarios { Reply, TestClient, anonymous }
 import server/two_worlds
@@ -90,5 +91,25 @@ test "someone who isn't on a project learns nothing of its closed weeks" {
       () => post_declaration(acme.lena, atlas, :red),
     )
     acme.play_weeks([(atlas, "-R", "RR")])
+  })
+}
+
+const mutations = """
+  account/change_password account/join account/sign_in check_in/declare check_in/reply closing/close
+  people/invite people/set_disabled people/set_role people/withdraw projects/add
+  projects/set_archived projects/update reminders/send reset/send_link reset/set_password
+  """
+
+// These aren't passed the State, so the proofs can't change it under them.
+const account_queries = "account/is_admin account/is_director people/list"
+const library_routes = "live session sign_out /* /assets/* /healthz"
+
+// If this fails for a new query, add it to `Query`, and not to these lists.
+test "the proofs leave out no query" {
+  play(() => {
+    served = scenarios.served_routes().map(((_, path)) => path.replace("/_calls/", ""))
+    others = "{mutations} {account_queries} {library_routes}"
+    queries = served.filter(route => not others.words().list().has(route))
+    expect queries.sorted() == Query.all.map(it => "{it.route}").sorted()
   })
 }
