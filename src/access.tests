@@ -3,17 +3,21 @@ import server/access_test { Customer }
 import server/request_search
 import server/scenarios { anonymous }
 import server/two_worlds
+import ../share/colors { Color }
 import ./account { joined, signed_in }
+import ./board
 import ./check_in { DeclarationForm }
+import ./closing
 import ./main { play }
-import ./people { invited }
+import ./office { first_week }
+import ./people { id_of, invited, invitee }
 import ./projects { Setup }
 
 // This fails if a team can see or change what's another's, or use what's only for directors. It
 // finds each export by itself.
 test "each route keeps teams apart" with scenarios {
   set_time_limit(5m)
-  access_test.run(play, set_up_team, [
+  access_test.run(play_after_trouble, set_up_team, [
     :shared("/_calls/account/join"),
     :shared("/_calls/reset/*"),
   ])
@@ -21,19 +25,24 @@ test "each route keeps teams apart" with scenarios {
 
 test "no request breaks a rule or panics" (seed: request_search.Seed) with scenarios {
   set_time_limit(5m)
-  request_search.run(play, seed, set_up_team)
+  request_search.run(play_after_trouble, seed, set_up_team)
 }
 
 test "only directors can tell what a member's email address is" with scenarios {
   set_time_limit(5m)
   two_worlds.run(play, worlds => {
-    (admin, (bo, _)) = (signed_in("admin"), invited("bo"))
+    (admin, (bo, bo_id)) = (signed_in("admin"), invited("bo"))
+    _ = admin.send(Server.projects.add(Setup { name: "Atlas", lead_id: bo_id }))
     _ = worlds.secretly_either(
       owner: admin,
       outsiders: [bo, anonymous()],
       () => admin.post_call(Server.people.invite("Ann", "ann@example.com", :member)),
       () => admin.post_call(Server.people.invite("Ann", "amy@example.com", :member)),
     )
+
+    closing_call = Server.closing.close(first_week)
+    expect [bo, anonymous(), admin].map(it => it.post_call(closing_call).status())
+      == [403, 401, 200]
   })
 }
 
@@ -43,6 +52,30 @@ const only_for_admins = """
   /_calls/people/set_disabled
   """
 
+// Starts with a project for each team that has been through trouble. A week closes for everyone, so
+// if a team's set-up did this, it would clear the other team's sealed colors.
+fn play_after_trouble(scene: fn()) {
+  play(() => {
+    admin = signed_in("admin")
+    lead_id = id_of(admin, "admin")
+    ids = access_test.names.map(name => admin.send(Server.projects.add(Setup {
+      name: "Old {name}",
+      lead_id,
+    })))
+
+    for i, color in [Color.green, :red] {
+      change = Edit.of(none, some(DeclarationForm { color }))
+      for id in ids {
+        _ = admin.send(Server.check_in.declare(id, first_week + i, change))
+      }
+
+      admin.send(Server.closing.close(first_week + i))
+    }
+
+    scene()
+  })
+}
+
 // This is called for each of two teams, on one server. Each has a project of its own.
 fn set_up_team(name: Str) -> Customer {
   (signed_out, admin) = (joined("old-{name}"), signed_in("admin"))
@@ -51,6 +84,14 @@ fn set_up_team(name: Str) -> Customer {
   (leaver, leaver_id) = invited("left-{name}", :director)
   ((lead, lead_id), (member, member_id)) = (invited("lead-{name}"), invited(name))
 
+  troubled =
+    director.send(Server.board.standings()).first_where(it => it.name == "Old {name}") else never
+  was = director.send(Server.projects.settings(troubled.id)).setup
+  _ = director.send(Server.projects.update(troubled.id, Edit.of(was, Setup { ..was, lead_id })))
+  director.send(Server.projects.set_archived(troubled.id, true))
+
+  // Adding and withdrawing only work once, so they come after any other change to the team's
+  // access.
   id = director.send(Server.projects.add(Setup {
     name,
     lead_id,
@@ -60,9 +101,8 @@ fn set_up_team(name: Str) -> Customer {
   week = lead.send(Server.check_in.mine()).week
   declaration = DeclarationForm { color: :green, note: "All is well with {name}." }
   _ = lead.send(Server.check_in.declare(id, week, Edit.of(none, some(declaration))))
-  member.send(Server.check_in.reply(id, week, :red))
-  old_id = director.send(Server.projects.add(Setup { name: "Old {name}", lead_id }))
-  director.send(Server.projects.set_archived(old_id, true))
+  for color in [Color.red, :amber] { member.send(Server.check_in.reply(id, week, color)) }
+  admin.send(Server.people.withdraw(invitee("gone-{name}")))
 
   Customer {
     people: [lead, member],

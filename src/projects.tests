@@ -108,7 +108,7 @@ test "an archived project takes no replies and gets no result, until it's restor
 test "an invitation isn't withdrawn while its person is on a project" {
   play(() => {
     (dana, _) = invited("Dana", :director)
-    dana.send(Server.people.invite("Ned", "ned@example.com", :member))
+    _ = dana.send(Server.people.invite("Ned", "ned@example.com", :member))
     ned = dana.send(Server.people.list()).first_where(it => it.is_invited) else never
     _ = dana.send(Server.projects.add(Setup { name: "Atlas", lead_id: ned.id }))
     expect dana.send(Server.people.withdraw(ned.id)) fails e

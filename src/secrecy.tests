@@ -8,7 +8,7 @@ import ./account { joined, signed_in }
 import ./check_in { DeclarationForm }
 import ./main { play }
 import ./office { Office, first_week }
-import ./people { invited }
+import ./people { invited, invitee }
 
 with scenarios
 
@@ -20,6 +20,9 @@ fn post_declaration(lead: TestClient, project_id: Str, color: Color) -> Reply {
   change = Edit.of(none, some(DeclarationForm { color, note: color.meaning }))
   lead.post_call(Server.check_in.declare(project_id, first_week, change))
 }
+
+// two_worlds only finds an id for people.withdraw if an outsider has used one.
+fn withdraw_someone(director: TestClient) { director.send(Server.people.withdraw(invitee("Ned"))) }
 
 test "of three replies, nobody learns who sent one or its color, even after the close" {
   set_time_limit(5m)
@@ -37,6 +40,7 @@ test "of three replies, nobody learns who sent one or its color, even after the 
     acme.declare(atlas, :green)
     _ = acme.members[2].send(Server.check_in.mine())
     if is_closed { acme.close() }
+    withdraw_someone(signed_in("admin"))
   })
 }
 
@@ -57,6 +61,7 @@ test "of four replies, the close reveals nothing but the middle one" {
     acme.declare(atlas, :green)
     _ = ed.send(Server.check_in.mine())
     acme.close()
+    withdraw_someone(acme.dana)
   })
 }
 
@@ -74,6 +79,7 @@ test "nobody else learns the lead's color or note before the close" {
         () => post_declaration(acme.lena, atlas, :red),
       )
       acme.reply(atlas, [:green])
+      withdraw_someone(acme.dana)
     },
     except: ["POST /_calls/closing/close"],
   )

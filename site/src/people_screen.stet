@@ -78,7 +78,7 @@ view InviteDialog(is_admin: Bool, on.close) {
   <dialog.Dialog aria-label="New invitation" on.close={on.close()}>
     <form
       on.submit={
-        await Server.people.invite(form)
+        _ = await Server.people.invite(form)
         form.reset()
         toasts.show("The invitation is on its way.", kind: :success)
       }
