@@ -1,8 +1,6 @@
 import calls { Edit }
-import tasks
 import server/scenarios { wait }
 import ../share/history { ClosedWeek }
-import ./account { signed_in }
 import ./check_in { DeclarationForm }
 import ./main { play }
 import ./office { Office, first_week }
@@ -71,29 +69,6 @@ test "a week that's overdue still takes replies, and the next is the current one
     acme.close()
     expect acme.history(atlas).map(it => (it.week, it.reply_count)) == [(first_week, 1)]
     expect acme.week() == first_week + 2
-  })
-}
-
-test "when replies race with two directors, one week closes, and counts just those accepted" {
-  play(() => {
-    simulate(only: [], () => {
-      acme = Office()
-      atlas = acme.add_project("Atlas")
-      callers = acme.members + [acme.dana, signed_in("admin")]
-      accepted = tasks.map_index(6, i => {
-        call = if i < 4 {
-          Server.check_in.reply(atlas, first_week, :red)
-        } else {
-          Server.closing.close(first_week)
-        }
-
-        callers[i].post_call(call).status() == 200
-      })
-
-      expect accepted[4] != accepted[5]
-      expect acme.history(atlas).map(it => it.reply_count) == [accepted[..4].count(it => it)]
-      expect acme.dana.send(Server.closing.progress()).projects[0].reply_count == 0
-    })
   })
 }
 

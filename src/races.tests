@@ -1,0 +1,103 @@
+// Colors that are sent just as their week closes.
+import calls { Edit }
+import random
+import sim
+import tasks
+import server/scenarios { TestClient, set_disk_fault, wait }
+import ../share/colors { Color }
+import ../share/history { ClosedWeek }
+import ../share/weeks { Week }
+import ./account { signed_in }
+import ./board
+import ./check_in { DeclarationForm }
+import ./closing
+import ./main { play }
+import ./office { Office }
+
+with scenarios
+
+// Sends a call that races with the close, which is the only reason that it may be refused.
+fn is_in_time(call: fn() fails calls.CallError) -> Bool {
+  call() catch refusal {
+    expect refusal.kind is :invalid and refusal.message.contains("been closed")
+    return false
+  }
+
+  true
+}
+
+type Racer = member(Int) | lead | director(Int)
+
+const racers: [Racer] = [
+  :member(0), :member(1), :member(2), :member(3), :lead, :director(0), :director(1),
+]
+
+const replies: [Color] = [:green, :green, :amber, :red]
+
+// Starts each racer `gap` after the one before, checks that one week closes with just the colors
+// that were accepted, and returns who was in time.
+fn race(acme: Office, admin: TestClient, atlas: Str, order: [Racer], gap: Duration) -> List<Racer> {
+  (week, directors) = (acme.week(), [acme.dana, admin])
+  declaration = Edit.of(none, some(DeclarationForm { color: :green }))
+  accepted = tasks.map_index(order.size, i => is_in_time(() => {
+    wait(gap * i)
+    match order[i] {
+      :member(n) => acme.members[n].send(Server.check_in.reply(atlas, week, replies[n]))
+      :lead => _ = acme.lena.send(Server.check_in.declare(atlas, week, declaration))
+      :director(n) => directors[n].send(Server.closing.close(week))
+    }
+  }))
+
+  var in_time = List<Racer>()
+  for i, racer in order {
+    if accepted[i] { in_time.push(racer) }
+  }
+
+  expect in_time.count(it => it is :director(_)) == 1
+  reply_count = in_time.count(it => it is :member(_))
+  expect acme.history(atlas).last() == ClosedWeek {
+    week,
+    lead: if in_time.has(:lead) { :green } else { none },
+    team: if reply_count == 4 { :amber } else { none },
+    reply_count,
+    team_size: 4,
+  }
+
+  next = acme.dana.send(Server.closing.progress())
+  expect next.week == week + 1
+  expect next.projects[0].reply_count == 0 and not next.projects[0].is_declared
+  in_time
+}
+
+// One simulation only has time for a few orders of the server's tasks, so each seed starts another.
+test "when colors race with two directors, one week closes, and counts just those accepted" (
+  seed: sim.Seed,
+) {
+  var order = List.filled_by(racers.size, i => racers[i]), rng = random.new(seed)
+  rng.shuffle(edit order)
+  play(() => {
+    (acme, admin) = (Office(), signed_in("admin"))
+    atlas = acme.add_project("Atlas")
+    _ = simulate(only: [], () => race(acme, admin, atlas, order, 0s))
+  })
+}
+
+fn orders_of(left: [Racer]) -> List<List<Racer>> {
+  if left.is_empty() { return [[]] }
+  left.flat_map(first => orders_of(left.filter(it => it != first)).map(rest => [first] + rest))
+}
+
+test "in all 720 orders of five colors and a close, just those before the close are counted" {
+  set_time_limit(2m)
+  orders = orders_of(racers[..6])
+  first = each(racers[..6])
+  play(() => {
+    (acme, admin) = (Office(), signed_in("admin"))
+    atlas = acme.add_project("Atlas")
+    set_disk_fault(:slow(100ms))  // So the last call is sent before the first has been saved.
+    for order in orders.filter(it => it[0] == first) {
+      closer = order.find(:director(0)) else never
+      expect race(acme, admin, atlas, order, 5ms) == order[..closer + 1]
+    }
+  })
+}
