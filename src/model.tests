@@ -1,0 +1,163 @@
+// Takes generated steps on the server and on a plain model of NOTES.md, and compares what each
+// person is told. It's for the cases where features meet, such as a new lead in the middle of a
+// week.
+import calls { Edit }
+import random
+import sim
+import server/scenarios { TestClient, kill, start }
+import ../share/colors { Color }
+import ../share/history { ClosedWeek }
+import ../share/weeks { Week }
+import ./board
+import ./check_in { DeclarationForm }
+import ./closing
+import ./main { play }
+import ./office { Office, first_week }
+import ./projects { Setup }
+
+// People are numbered, with Lena as 0.
+data ModelProject {
+  id: Text,
+  lead: Int = 0,
+  members: List<Int> = [1, 2, 3, 4],
+  is_archived: Bool = false,
+  declared: (Int, DeclarationForm)? = none,
+  replies: Map<Int, Color> = Map(),
+  weeks: List<ClosedWeek> = [],
+}
+
+fn ModelProject.has(self, person: Int) -> Bool { @lead == person or @members.has(person) }
+
+fn ModelProject.declared_by(self, person: Int) -> DeclarationForm? {
+  (declarer, declaration) = try @declared
+  if declarer == person { declaration } else { none }
+}
+
+fn ModelProject.close(edit self, week: Week) {
+  sorted = @replies.values().sorted_by(color => Int(color))
+  if not @is_archived {
+    @weeks.push(ClosedWeek {
+      week,
+      lead: @declared.map(it => it.1.color),
+      note: @declared.map(it => Text(it.1.note)) else "",
+      team: if sorted.size >= 4 { sorted[sorted.size / 2] } else { none },
+      reply_count: sorted.size,
+      team_size: @members.size,
+    })
+  }
+
+  @declared = none
+  @replies.clear()
+}
+
+data World {
+  director: TestClient,
+  people: List<TestClient>,
+  ids: List<Text>,
+  projects: List<ModelProject>,
+  week: Week = first_week,
+}
+
+fn World.reply(edit self, at: Int, person: Int, week: Week, color: Color) {
+  edit project = @projects[at]
+  is_valid = project.members.has(person) and not project.is_archived and week == @week
+  status = @people[person].post_call(Server.check_in.reply(project.id, week, color)).status()
+  expect if is_valid { status == 200 } else { status is 400 | 403 | 404 }
+  if is_valid { project.replies[person] = color }
+}
+
+fn World.declare(edit self, at: Int, person: Int, week: Week, color: Color) {
+  edit project = @projects[at]
+  is_valid = project.lead == person and not project.is_archived and week == @week
+  declaration = DeclarationForm { color, note: "From {person}, in week {week}" }
+  change = Edit.of(project.declared_by(person), some(declaration))
+  status = @people[person].post_call(Server.check_in.declare(project.id, week, change)).status()
+  expect if is_valid { status == 200 } else { status is 400 | 403 | 404 }
+  if is_valid { project.declared = (person, declaration) }
+}
+
+fn World.set_team(edit self, at: Int, lead: Int, left_out: Int) {
+  edit project = @projects[at]
+  project.lead = lead
+  project.members = [0, 1, 2, 3, 4].filter(it => it != lead and it != left_out)
+  was = @director.send(Server.projects.settings(project.id)).setup
+  setup = Setup { ..was, lead_id: @ids[lead], member_ids: project.members.map(it => @ids[it]) }
+  _ = @director.send(Server.projects.update(project.id, Edit.of(was, setup)))
+}
+
+fn World.set_archived(edit self, at: Int, is_archived: Bool) {
+  @projects[at].is_archived = is_archived
+  @director.send(Server.projects.set_archived(@projects[at].id, is_archived))
+}
+
+fn World.close(edit self, week: Week) {
+  is_valid = week == @week and @projects.any(it => not it.is_archived)
+  expect @director.post_call(Server.closing.close(week)).status()
+    == if is_valid { 200 } else { 400 }
+  if not is_valid { return }
+  for edit project in @projects { project.close(week) }
+  @week += 1
+}
+
+fn World.check_director(self) {
+  open = @director.send(Server.closing.progress())
+  expect open.week == @week
+  expect open.projects.map(it => (it.project_id, it.is_declared, it.reply_count, it.team_size))
+    == @projects
+      .filter(it => not it.is_archived)
+      .map(it => (it.id, it.declared is not none, Int(it.replies.size), Int(it.members.size)))
+  for project in @projects {
+    expect @director.send(Server.board.report(project.id)).weeks == project.weeks
+  }
+}
+
+fn World.check_person(self, person: Int) {
+  own = @projects.filter(it => it.has(person) and not it.is_archived)
+  expect @people[person].send(Server.board.standings()).map(it => it.id).sorted()
+    == own.map(it => it.id)
+  questions = @people[person].send(Server.check_in.mine()).questions
+  expect questions.map(it => it.project_id) == own.map(it => it.id)
+  for i, asked in questions {
+    project = own[i]
+    (is_lead, declaration) = (project.lead == person, project.declared_by(person))
+    expect (asked.seat is :lead) == is_lead and asked.declaration == declaration
+    expect asked.is_answered
+      == if is_lead { declaration is not none } else { project.replies.has(person) }
+    expect asked.reply_count == project.replies.size and asked.team_size == project.members.size
+  }
+}
+
+test "the server agrees with a plain model" (seed: sim.Seed) with scenarios {
+  set_time_limit(2m)
+  play(() => {
+    acme = Office()
+    var rng = random.new(seed)
+    var world = World {
+      director: acme.dana,
+      people: [acme.lena] + acme.members,
+      ids: [acme.lena_id] + acme.member_ids,
+      projects: ["Atlas", "Beacon"].map(name => ModelProject { id: acme.add_project(name) }),
+    }
+
+    for _ in 0..40 {
+      (at, person, color) = (rng.below(2), rng.below(5), Color.all[rng.below(3)])
+      week = world.week + [-1, 0, 0, 0, 0, 0, 0, 1][rng.below(8)]
+      match rng.below(16) {
+        0..=3 => for everyone in 0..5 { world.reply(at, everyone, week, Color.all[rng.below(3)]) }
+        4..=5 => world.reply(at, person, week, color)
+        6..=7 => world.declare(at, world.projects[at].lead, week, color)
+        8 => world.declare(at, person, week, color)
+        9..=10 => world.set_team(at, person, left_out: rng.below(10))
+        11 => world.set_archived(at, not world.projects[at].is_archived)
+        12..=14 => world.close(week)
+        else => {
+          kill()
+          start([])
+        }
+      }
+
+      world.check_director()
+      world.check_person(person)
+    }
+  })
+}
