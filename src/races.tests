@@ -6,9 +6,7 @@ import tasks
 import server/scenarios { TestClient, set_disk_fault, wait }
 import ../share/colors { Color }
 import ../share/history { ClosedWeek }
-import ../share/weeks { Week }
 import ./account { signed_in }
-import ./board
 import ./check_in { DeclarationForm }
 import ./closing
 import ./main { play }

@@ -20,9 +20,15 @@ pub fn State.reply_count(self, project_id: Str) -> Int {
 pub spec fn State.adds_reply(self, before: State, key: (Week, Text, Text), color: Color) -> Bool {
   @replies.row(key) == Private(key.2, color)
     and @replies.differs_only_at(before.replies, key)
-    and @differs_only_in_replies(before)
+    and identical(self, State { ..before, replies: @replies })
 }
 
-pub spec fn State.differs_only_in_replies(self, other: State) -> Bool {
-  identical(self, State { ..other, replies: @replies })
+// Whether they differ only in who else has replied to each project, and with what color. This reads
+// the table itself, so that the proof would catch a leak in the functions above too.
+pub spec fn State.differs_only_in_repliers(self, other: State, viewer_id: Str) -> Bool {
+  identical(self, State { ..other, replies: @replies }) and every id: Text {
+    (sent, own) = ((@open_week, id), (@open_week, id, viewer_id))
+    @replies.count_under(sent) == other.replies.count_under(sent)
+      and @replies.has(own) == other.replies.has(own)
+  }
 }

@@ -75,12 +75,7 @@ pub fn declaration_is_hidden(
 // All that a query tells of the replies is how many each project has, and whether the user's is in.
 pub fn who_replied_is_hidden(db: State, other: State, user: User, asked: Call) -> ProofOnly<Bool>
     fails nothing {
-  proved require db.differs_only_in_replies(other)
-  proved require every id: Text { db.reply_count(id) == other.reply_count(id) }
-  proved require every id: Text {
-    db.has_replied(id, user.id) == other.has_replied(id, user.id)
-  }
-
+  proved require db.differs_only_in_repliers(other, user.id)
   claim result
 
   first = outcome(() => ask(db, user, asked))
