@@ -1,7 +1,8 @@
-import server/scenarios { TestClient, anonymous, kill, start }
+import server/scenarios { TestClient, anonymous, checkpoint, kill, start, wait }
 import ./account { joined }
 import ./main { play }
 import ./office { Office, first_week }
+import ./reminders
 
 with scenarios
 
@@ -64,5 +65,23 @@ test "a lead sees their declaration, and a screen that's behind can't overwrite 
     expect only_question(acme.lena).declaration
       == DeclarationForm { color: :amber, note: "The vendor is late." }
     expect only_question(acme.members[0]).declaration is none
+  })
+}
+
+test "no color or note reaches the log or the mail, even if it's refused" {
+  play(() => {
+    acme = Office()
+    (atlas, since) = (acme.add_project("Atlas"), checkpoint())
+    acme.declare(atlas, :amber, "The vendor is late.")
+    acme.reply(atlas, [:amber, :amber])
+    acme.dana.send(Server.reminders.send(first_week))
+    wait(1m)
+    acme.close()
+    expect acme.members[2].send(Server.check_in.reply(atlas, first_week, :amber)) fails e
+      and e.kind is :invalid
+    wait(1m)
+
+    expect since.was_logged("check_in/reply") and since.outgoing_calls("MAIL").size == 2
+    expect since.places_reached("amber").is_empty() and since.places_reached("vendor").is_empty()
   })
 }

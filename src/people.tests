@@ -68,3 +68,19 @@ test "an admin can disable another, even the first, but not themselves" with sce
     expect ann.send(Server.people.set_disabled(ann_id, true)) fails e and e.kind is :forbidden
   })
 }
+
+test "only an admin gives out roles" with scenarios {
+  play(() => {
+    (admin, (ann, _), (bo, bo_id)) = (signed_in("admin"), invited("ann", :director), invited("bo"))
+    expect [admin, ann, bo].map(it => it.send(Server.account.is_admin())) == [true, false, false]
+    for role in Role.all {
+      for person in [ann, bo] {
+        expect person.send(Server.people.set_role(bo_id, role)) fails e and e.kind is :forbidden
+      }
+    }
+
+    expect not bo.send(Server.account.is_director())
+    admin.send(Server.people.set_role(bo_id, :director))
+    expect signed_in("bo").send(Server.account.is_director())
+  })
+}

@@ -37,6 +37,9 @@ test "each mistake in a new project is explained" {
       lead_id: id,
       member_ids: ["x"],
     })) fails e and e.message == "One of those people no longer has an account."
+
+    expect dana.send(Server.projects.add(Setup { name: "B", lead_id: "x" })) fails e
+      and e.message == "One of those people no longer has an account."
   })
 }
 
@@ -106,11 +109,20 @@ test "an archived project takes no replies and gets no result, until it's restor
 }
 
 test "an invitation isn't withdrawn while its person is on a project" {
+  is_lead = each(true, false)
   play(() => {
-    (dana, _) = invited("Dana", :director)
+    (dana, dana_id) = invited("Dana", :director)
     _ = dana.send(Server.people.invite("Ned", "ned@example.com", :member))
     ned = dana.send(Server.people.list()).first_where(it => it.is_invited) else never
-    _ = dana.send(Server.projects.add(Setup { name: "Atlas", lead_id: ned.id }))
+    _ = dana.send(
+      Server.projects.add(
+        if is_lead {
+          Setup { name: "Atlas", lead_id: ned.id }
+        } else {
+          Setup { name: "Atlas", lead_id: dana_id, member_ids: [ned.id] }
+        }
+      )
+    )
     expect dana.send(Server.people.withdraw(ned.id)) fails e
       and e.message == "Take them off Atlas first."
   })

@@ -1,5 +1,5 @@
 import test_tabs { css }
-import server/scenarios { checkpoint, last_as_reply, wait }
+import server/scenarios { checkpoint, last_as_reply, set_peer, wait }
 import ./main { play }
 import ./office { Office, first_week }
 import ./people
@@ -37,9 +37,41 @@ test "only a director sends a reminder, for the open week, and again after an ho
     reminding = Server.reminders.send(first_week)
     expect acme.lena.send(reminding) fails e and e.kind is :forbidden
     acme.dana.send(reminding)
-    wait(1h)
+    wait(59m)
+    expect acme.dana.send(reminding) fails e
+      and e.message == "A reminder went out less than an hour ago."
+    wait(1m)
     acme.dana.send(reminding)
     acme.close()
     expect acme.dana.send(reminding) fails e and e.message == "That week isn't open."
+  })
+}
+
+test "a lead who has declared isn't reminded" {
+  play(() => {
+    acme = Office()
+    acme.declare(acme.add_project("Atlas"), :green)
+    since = checkpoint()
+    acme.dana.send(Server.reminders.send(first_week))
+    wait(1m)
+    expect since.outgoing_calls("MAIL").size == 4
+    expect since.outgoing_calls("MAIL lena@example.com").is_empty()
+  })
+}
+
+test "a reminder that's held up is still mailed, unless its week has closed" {
+  is_closed = each(false, true)
+  play(() => {
+    acme = Office()
+    _ = acme.add_project("Atlas")
+    set_peer("smtp", :down)
+    acme.dana.send(Server.reminders.send(first_week))
+    wait(10s)
+    if is_closed { acme.close() }
+
+    since = checkpoint()
+    set_peer("smtp", :ok)
+    wait(10m)
+    expect since.outgoing_calls("MAIL").size == if is_closed { 0 } else { 5 }
   })
 }
