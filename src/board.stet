@@ -4,10 +4,10 @@ import server/backend { User }
 import ../share/history { ClosedWeek }
 import ../share/ranking { Standing }
 import ../share/trouble { Trouble }
+import ../share/weeks { Week }
 import ./access
 import ./account
 import ./state { Project, State }
-import ../share/weeks { Week }
 
 const weeks_on_board = 12
 

@@ -27,6 +27,9 @@ pub fn State.close_week(edit self, tx: saved_state.Tx) {
 }
 
 fn State.unseal(self, project_id: Str, project: Project) -> WeekResult {
+  claim result.team_size == project.member_ids.size
+  claim result.reply_count == @replies.count_under((@open_week, project_id))
+  claim (result.team is none) == (result.reply_count < 4)
   claim has_middle_reply(result, @replies, (@open_week, project_id))
   claim has_declaration(result, @declarations.row((@open_week, project_id)))
 
