@@ -10,24 +10,44 @@ That needs Node 22.15 or later. Sign in at http://127.0.0.1:8081, invite a lead 
 The admin is a director who also gives out roles, and can demote or disable another admin. Anyone can join, but sees no project until a director puts them on one. To allow only invitations, change share/joining.stet.
 
 ## What's proved
-- Changing a member's sealed color changes no answer to any query about projects, whoever asks. The same goes for a lead's color and note, for everyone but that lead (src/secrecy.stet, which lists those queries by hand).
-- Given some replies, the team's answer is the middle one, or the gloomier of two, and there's none for fewer than four (share/colors.stet).
-- No mutation saves a reply unless it's a member's own for the open week, or a declaration unless it's the lead's. None throws one out before the close (src/rules.stet).
-- A result is only saved as its week closes, and never changes. It has a team's answer just when that project had at least four replies. Only a director changes a project or moves the week on, and it never moves back (src/rules.stet).
-- Given a project's history, its run is counted as NOTES.md says. Ranking puts the longest run first, and drops no project (share/history.stet, share/ranking.stet).
-- A team's warning starts at a week in which it really gave that color or a gloomier one, and no later answer before the trouble took it back (share/trouble.stet).
-- The check for opening a project lets through its lead, its members and the directors, and nobody else (src/access.stet).
+The proofs are about the server's own code. They take Stet's word for its store and for who is signed in, and say nothing of the page or of timing.
+
+**Checking in** (src/check_in.stet, src/rules.stet)
+- A reply is accepted just when it's from a member of an active project, and names the open week. It's saved with the color that was sent, in place of that member's last one, and nothing else changes.
+- So is a lead's declaration, with its note, unless their screen was out of date.
+- A late reply or declaration is refused, and changes nothing.
+- No mutation saves a reply unless it's a member's own for the open week, or a declaration unless it's the lead's. None throws one out before the close.
+
+**Closing** (src/closing.stet, src/rules.stet)
+- A director's close is accepted just when it names the open week, and a project is active.
+- Every active project then gets a result, and no other does. It has that project's declaration and its number of replies. With at least four it has the middle one, or the gloomier of two, and otherwise no answer.
+- The close removes that week's replies.
+- A result is only saved as its week closes, and never changes. Only a director changes a project or moves the week on, and it never moves back.
+
+**The board** (src/board.stet, share/)
+- A project's history has the colors of each of its saved results, in order, and no others. Its run on the board is counted from all of that, as NOTES.md says.
+- The board goes by run, then by the latest gap, and then by name. Given that board, a project's rank is the place of the first one with the same run, and it has none without a run. That the page shows this rank is only tested.
+- The list of past trouble has just the weeks in which a lead's color got worse, each with the verdict and the head start that NOTES.md gives. So no warning is missed, cut short or made up.
+
+**Who sees what** (src/access.stet, src/secrecy.stet)
+- A project opens for its lead, its members and the directors, and for nobody else. The board, the archive and past trouble cover just the projects that someone may open. Their check-in has just the active ones that they're on, and a director's week has every active one.
+- All that a query can tell of the open week's replies is how many each project has, and whether the asker's is in. So none gives away a member's color, or who else has replied. Nor does one depend on a lead's sealed color or note, except for that lead. This covers every query but the three about accounts, which aren't passed the data.
+
+## What's checked
+- The compiler checks that only the close and a lead's own check-in can unseal a color, and that only a member's own check-in and the reminders ask who has replied (src/main.stet). That covers new routes too, but not a new method of State that reads its hidden tables.
+- That only a director sets someone else's name is checked on every change, and not proved. The proved rules in src/rules.stet are checked then too.
 
 ## What's only tested
-- That the close gives every active project a result with the right colors, and that the right history feeds the board. That it removes the replies is checked on every change.
-- That neither the close nor any other call gives away a member's color, or who replied.
-- That each query uses the check above, and that lists have only the projects that someone may see.
-- Finding trouble and the other verdicts on it, ties on the board, dates, reminders and accounts.
-- Late replies, races, lost messages and crashes.
+- That src/secrecy.stet lists every query, by comparing it with the server's routes.
+- That no mutation or query about accounts gives away a sealed color, or who replied.
+- That a director's routes refuse everyone else, and that only an admin gives out roles.
+- The names, notes and counts that the queries return. src/model.tests compares the notes and counts with a plain model, as teams change and the server restarts.
+- Which week opens next, setting up projects, reminders and accounts, and that no color reaches the log or the mail.
+- Races, lost messages and crashes. Four replies, a declaration and the close are sent in all 720 orders, and race with a second close in about 200 simulated runs.
 - Everything that the page shows.
 
 ## What it can't hide
-A red answer means that at least half of the replies were red. People who pool their own replies may be able to work out another's, and so could a director who fills a team with accounts of their own. Someone who watches the count go up may guess who has just replied.
+A red answer means that at least half of the replies were red. People who pool their own replies may be able to work out another's, and so could a director who fills a team with accounts of their own. Someone who watches the count go up may guess who has just replied, and a full count says that everyone has.
 
 Whoever runs the server can read replies from its disk or its backups, even after the close. Its log and its mail show who replied, though not with what color.
 
