@@ -13,6 +13,11 @@ pub fn State.close_week(edit self, tx: saved_state.Tx) {
 
     invariant every key: (Text, Week) {
       identical(@results.row(key), (old @results).row(key))
+        or ((old @results).row(key) is none and (old self).may_record(key, @results.row(key)))
+    }
+
+    invariant every key: (Text, Week) {
+      identical(@results.row(key), (old @results).row(key))
         or (@results.row(key) is some(it) and has_middle_reply(it, @replies, (key.1, key.0)))
     }
 
@@ -24,6 +29,18 @@ pub fn State.close_week(edit self, tx: saved_state.Tx) {
   _ = @replies.remove_range(:under(week))
   _ = @declarations.remove_range(:under(week))
   @open_week = weeks.week_after(week, tx.now)
+}
+
+// What the rules ask of a new result, apart from its answer, which needs an invariant of its own.
+spec fn State.may_record(self, key: (Text, Week), row: WeekResult?) -> Bool {
+  (project_id, week) = key
+  (some(project), some(recorded)) = (@projects.row(project_id), row) else return false
+  week == @open_week
+    and not project.is_archived
+    and recorded.team_size == project.member_ids.size
+    and recorded.reply_count == @replies.count_under((week, project_id))
+    and (recorded.team is none) == (recorded.reply_count < 4)
+    and has_declaration(recorded, @declarations.row((week, project_id)))
 }
 
 fn State.unseal(self, project_id: Str, project: Project) -> WeekResult {
