@@ -14,7 +14,7 @@ The proofs are about the server's own code. They take Stet's word for its store 
 
 **Checking in** (src/check_in.stet, src/rules.stet)
 - A reply is accepted just when it's from a member of an active project, and names the open week. It's saved with the color that was sent, in place of that member's last one, and nothing else changes.
-- So is a lead's declaration, with its note, unless their screen was out of date.
+- The same goes for the lead's declaration and its note, unless their screen was out of date.
 - A late reply or declaration is refused, and changes nothing.
 - No mutation saves a reply unless it's a member's own for the open week, or a declaration unless it's the lead's. None throws one out before the close.
 
@@ -31,7 +31,7 @@ The proofs are about the server's own code. They take Stet's word for its store 
 
 **Who sees what** (src/access.stet, src/secrecy.stet)
 - A project opens for its lead, its members and the directors, and for nobody else. The board, the archive and past trouble cover just the projects that someone may open. Their check-in has just the active ones that they're on, and a director's week has every active one.
-- All that a query can tell of the open week's replies is how many each project has, and whether the asker's is in. So none gives away a member's color, or who else has replied. Nor does one depend on a lead's sealed color or note, except for that lead. This covers every query but the three about accounts, which aren't passed the data.
+- All that a query can tell of the open week's replies is how many each project has, and whether the asker's is in. So none gives away a member's color, or who else has replied. Nor does one depend on a lead's sealed color or note, except for that lead. This covers every query but the list of people, and the two that give the asker's role.
 
 ## What's checked
 - The compiler checks that only the close and a lead's own check-in can unseal a color, and that only a member's own check-in and the reminders ask who has replied (src/main.stet). That covers new routes too, but not a new method of State that reads its hidden tables.
@@ -39,7 +39,7 @@ The proofs are about the server's own code. They take Stet's word for its store 
 
 ## What's only tested
 - That src/secrecy.stet lists every query, by comparing it with the server's routes.
-- That no mutation or query about accounts gives away a sealed color, or who replied.
+- That neither those three queries nor any mutation gives away a sealed color, or who replied.
 - That a director's routes refuse everyone else, and that only an admin gives out roles.
 - The names, notes and counts that the queries return. src/model.tests compares the notes and counts with a plain model, as teams change and the server restarts.
 - Which week opens next, setting up projects, reminders and accounts, and that no color reaches the log or the mail.
