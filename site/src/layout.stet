@@ -38,15 +38,15 @@ pub view Shell(children: view()) in Layout {
     <header class="dark">
       <a class="brand" href="/"><Melon lead={:green} team={:red}/>"Green on the Outside"</a>
       <nav>
-        <NavLink section="" icon={icons.list_ordered}>"Board"</NavLink>
-        <NavLink section="check-in" icon={icons.vote}>
+        <NavLink to="/" icon={icons.list_ordered}>"Board"</NavLink>
+        <NavLink to="/check-in" icon={icons.vote}>
           "Check in"
           if @waiting > 0 { <span class="waiting" aria-hidden="true">"{@waiting}"</span> }
         </NavLink>
-        <NavLink section="hindsight" icon={icons.telescope}>"Hindsight"</NavLink>
+        <NavLink to="/hindsight" icon={icons.telescope}>"Hindsight"</NavLink>
         if @is_director {
-          <NavLink section="week" icon={icons.calendar_check}>"This week"</NavLink>
-          <NavLink section="people" icon={icons.users}>"People"</NavLink>
+          <NavLink to="/week" icon={icons.calendar_check}>"This week"</NavLink>
+          <NavLink to="/people" icon={icons.users}>"People"</NavLink>
         }
       </nav>
       <div class="row account">
@@ -76,8 +76,10 @@ pub view Shell(children: view()) in Layout {
   </div>
 }
 
-view NavLink(section: Str, icon: icons.Drawing, children: view()) {
-  <a href="/{section}" aria-current={if (router.segments().first() else "") == section { "page" }}>
+view NavLink(to: Href, icon: icons.Drawing, children: view()) {
+  live section = "/{router.segments().first() else ""}"
+
+  <a href={to} aria-current={if @section == to.text() { "page" }}>
     <Icon name={icon}/>
     children()
   </a>
