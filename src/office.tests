@@ -37,6 +37,12 @@ pub fn Office.add_project(self, name: ProjectName) -> Text {
   @dana.send(Server.projects.add(@setup(name)))
 }
 
+pub fn Office.set_team(self, project_id: Str, lead_id: Str, member_ids: [Text]) {
+  was = @dana.send(Server.projects.settings(project_id)).setup
+  change = Edit.of(was, Setup { ..was, lead_id, member_ids })
+  _ = @dana.send(Server.projects.update(project_id, change))
+}
+
 pub fn Office.week(self) -> Week { @dana.send(Server.check_in.mine()).week }
 
 pub fn Office.declare(self, project_id: Str, color: Color, note: Note = "") {

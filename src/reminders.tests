@@ -75,3 +75,37 @@ test "a reminder that's held up is still mailed, unless its week has closed" {
     expect since.outgoing_calls("MAIL").size == if is_closed { 0 } else { 5 }
   })
 }
+
+test "reminders that are held up come once, and not to someone who has since replied or left" {
+  play(() => {
+    acme = Office()
+    atlas = acme.add_project("Atlas")
+    set_peer("smtp", :down)
+    for _ in 0..3 {
+      acme.dana.send(Server.reminders.send(first_week))
+      wait(1h)
+    }
+
+    acme.reply(atlas, [:red])
+    acme.set_team(atlas, acme.lena_id, acme.member_ids[..3])
+
+    since = checkpoint()
+    set_peer("smtp", :ok)
+    wait(20m)
+    expect ["ann", "bo", "di"].map(name => since.outgoing_calls("MAIL {name}@example.com").size)
+      == [0, 1, 0]
+  })
+}
+
+test "a new lead is reminded, though the last one had declared" {
+  play(() => {
+    acme = Office()
+    atlas = acme.add_project("Atlas")
+    acme.declare(atlas, :green)
+    acme.set_team(atlas, acme.member_ids[0], acme.member_ids[1..])
+    since = checkpoint()
+    acme.dana.send(Server.reminders.send(first_week))
+    wait(1m)
+    expect since.outgoing_calls("MAIL ann@example.com").size == 1
+  })
+}
