@@ -4,7 +4,7 @@
 import calls { Edit }
 import random
 import sim
-import server/scenarios { TestClient, kill, start }
+import server/scenarios { TestClient, checkpoint, kill, set_peer, start, wait }
 import ../share/colors { Color }
 import ../share/history { ClosedWeek }
 import ../share/weeks { Week }
@@ -14,6 +14,7 @@ import ./closing
 import ./main { play }
 import ./office { Office, first_week }
 import ./projects { Setup }
+import ./reminders
 
 // People are numbered, with Lena as 0.
 data ModelProject {
@@ -31,6 +32,11 @@ fn ModelProject.has(self, person: Int) -> Bool { @lead == person or @members.has
 fn ModelProject.declared_by(self, person: Int) -> DeclarationForm? {
   (declarer, declaration) = try @declared
   if declarer == person { declaration } else { none }
+}
+
+fn ModelProject.awaits(self, person: Int) -> Bool {
+  if @is_archived or not @has(person) { return false }
+  if @lead == person { @declared_by(person) is none } else { not @replies.has(person) }
 }
 
 fn ModelProject.close(edit self, week: Week) {
@@ -56,6 +62,16 @@ data World {
   ids: List<Text>,
   projects: List<ModelProject>,
   week: Week = first_week,
+}
+
+fn World.new() -> World {
+  acme = Office()
+  World {
+    director: acme.dana,
+    people: [acme.lena] + acme.members,
+    ids: [acme.lena_id] + acme.member_ids,
+    projects: ["Atlas", "Beacon"].map(name => ModelProject { id: acme.add_project(name) }),
+  }
 }
 
 fn World.reply(edit self, at: Int, person: Int, week: Week, color: Color) {
@@ -99,6 +115,28 @@ fn World.close(edit self, week: Week) {
   @week += 1
 }
 
+fn World.take_step(edit self, edit rng: random.Rng, person: Int) {
+  (at, color) = (rng.below(2), Color.all[rng.below(3)])
+  week = @week + [-1, 0, 0, 0, 0, 0, 0, 1][rng.below(8)]
+  match rng.below(16) {
+    0..=3 => for everyone in 0..5 { @reply(at, everyone, week, Color.all[rng.below(3)]) }
+    4..=5 => @reply(at, person, week, color)
+    6..=7 => @declare(at, @projects[at].lead, week, color)
+    8 => @declare(at, person, week, color)
+    9..=10 => @set_team(at, person, left_out: rng.below(10))
+    11 => @set_archived(at, not @projects[at].is_archived)
+    12..=14 => @close(week)
+    else => {
+      kill()
+      start([])
+    }
+  }
+}
+
+fn World.awaited(self) -> List<Int> {
+  [0, 1, 2, 3, 4].filter(person => @projects.any(it => it.awaits(person)))
+}
+
 fn World.check_director(self) {
   open = @director.send(Server.closing.progress())
   expect open.week == @week
@@ -121,8 +159,7 @@ fn World.check_person(self, person: Int) {
     project = own[i]
     (is_lead, declaration) = (project.lead == person, project.declared_by(person))
     expect (asked.seat is :lead) == is_lead and asked.declaration == declaration
-    expect asked.is_answered
-      == if is_lead { declaration is not none } else { project.replies.has(person) }
+    expect asked.is_answered != project.awaits(person)
     expect asked.reply_count == project.replies.size and asked.team_size == project.members.size
   }
 }
@@ -130,34 +167,41 @@ fn World.check_person(self, person: Int) {
 test "the server agrees with a plain model" (seed: sim.Seed) with scenarios {
   set_time_limit(2m)
   play(() => {
-    acme = Office()
-    var rng = random.new(seed)
-    var world = World {
-      director: acme.dana,
-      people: [acme.lena] + acme.members,
-      ids: [acme.lena_id] + acme.member_ids,
-      projects: ["Atlas", "Beacon"].map(name => ModelProject { id: acme.add_project(name) }),
-    }
-
+    var world = World(), rng = random.new(seed)
     for _ in 0..40 {
-      (at, person, color) = (rng.below(2), rng.below(5), Color.all[rng.below(3)])
-      week = world.week + [-1, 0, 0, 0, 0, 0, 0, 1][rng.below(8)]
-      match rng.below(16) {
-        0..=3 => for everyone in 0..5 { world.reply(at, everyone, week, Color.all[rng.below(3)]) }
-        4..=5 => world.reply(at, person, week, color)
-        6..=7 => world.declare(at, world.projects[at].lead, week, color)
-        8 => world.declare(at, person, week, color)
-        9..=10 => world.set_team(at, person, left_out: rng.below(10))
-        11 => world.set_archived(at, not world.projects[at].is_archived)
-        12..=14 => world.close(week)
-        else => {
-          kill()
-          start([])
-        }
-      }
-
+      person = rng.below(5)
+      world.take_step(edit rng, person)
       world.check_director()
       world.check_person(person)
+    }
+  })
+}
+
+// The relay is down while the steps are taken, so the mail goes out after them.
+test "one mail reaches each who was reminded and is still awaited" (seed: sim.Seed) with scenarios {
+  set_time_limit(2m)
+  play(() => {
+    var world = World(), rng = random.new(seed), reminded = List<Int>()
+    world.set_archived(1, rng.below(4) > 0)  // With two projects, few have answered for both.
+    set_peer("smtp", :down)
+    for _ in 0..12 {
+      week = copy world.week
+      if rng.below(3) == 0 {
+        world.director.send(Server.reminders.send(week))
+        reminded = world.awaited()
+        wait(1h)
+      }
+
+      world.take_step(edit rng, rng.below(5))
+      if world.week != week { reminded.clear() }
+    }
+
+    since = checkpoint()
+    set_peer("smtp", :ok)
+    wait(20m)
+    for person, name in ["lena", "ann", "bo", "cy", "di"] {
+      is_due = reminded.has(person) and world.awaited().has(person)
+      expect since.outgoing_calls("MAIL {name}@example.com").size == if is_due { 1 } else { 0 }
     }
   })
 }
