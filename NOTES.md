@@ -42,8 +42,8 @@ The brief is silent on these. Each has the answer that the app gives today.
 - With no head start, the lead was first if the team's answer that week is less gloomy. If it's as gloomy, they turned together, provided that the team had an answer at the close before. Otherwise there's no verdict.
 - A lead or a member sees ranks and totals among their own projects only.
 - A reply or a declaration still counts if its sender leaves the project, or changes places in it, before the close. So a director can't steer the answer by taking people off the team.
-- A new lead isn't shown the last lead's declaration, and replaces it by declaring.
+- A new lead isn't shown the last lead's declaration, and replaces it by declaring. They're asked and reminded until they do.
 - A lead may add a note, which is revealed with their color. Members can't, since their words would give them away.
 - An archived project leaves the board, takes no replies and gets no result at the close. Its history stays, and it can be restored.
-- A director can have a reminder mailed to everyone who hasn't checked in, at most once an hour, and isn't told who got it.
+- A director can have a reminder mailed to everyone who hasn't checked in, at most once an hour, and isn't told who got it. If the mail is held up, each person gets one copy, and none if their color is no longer needed.
 - No two projects have the same name, whatever the case of its letters.

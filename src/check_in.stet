@@ -34,20 +34,22 @@ export query mine(user: User, db: State) -> CheckIn {
 
 fn question(db: State, user: User, project_id: Str, project: Project) -> Question {
   seat = access.seat_of(user, project) else panic("it's one of their own projects")
-  declaration = own_declaration(db, user, project_id)
   Question {
     project_id,
     name: project.name,
     goal: project.goal,
     seat,
-    is_answered: match seat {
-      :lead => declaration is not none
-      :member => db.has_replied(project_id, user.id)
-    },
-    declaration,
+    is_answered: has_answered(db, project_id, project, user.id),
+    declaration: own_declaration(db, user, project_id),
     reply_count: db.reply_count(project_id),
     team_size: project.member_ids.size,
   }
+}
+
+// The reminders go by this too, so they agree with each person's own screen.
+pub fn has_answered(db: State, project_id: Str, project: Project, person_id: Str) -> Bool {
+  if person_id == project.lead_id { return db.has_declared(project_id, person_id) }
+  db.has_replied(project_id, person_id)
 }
 
 fn own_declaration(db: State, user: User, project_id: Str) -> DeclarationForm? {

@@ -16,6 +16,10 @@ pub fn State.is_declared(self, project_id: Str) -> Bool {
   @declarations.has((@open_week, project_id))
 }
 
+pub fn State.has_declared(self, project_id: Str, lead_id: Str) -> Bool {
+  @declarations.get((@open_week, project_id))?.owner == lead_id
+}
+
 // Until the close, a declaration can be read only by the lead who made it.
 pub fn State.own_declaration(self, user: User, project_id: Str) -> Declaration? {
   claim (result is not none) == (@declarations.row((@open_week, project_id))?.owner == user.id)

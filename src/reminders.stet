@@ -8,6 +8,7 @@ import server/jobs
 import server/mail
 import ../share/weeks { Week }
 import ./account_mail
+import ./check_in
 import ./mail_settings { Mailer }
 import ./state { database, State }
 
@@ -20,6 +21,8 @@ Reminders is jobs.Queue {
   name = "reminders"
   Value = Reminder
 }
+
+const job_owner = "everyone"
 
 // Checking the mail settings needs a port, so the transaction is in Reminding's `save`.
 export mutation send(_: Staff, week: Week) -> After<Reminding, ()> {
@@ -37,23 +40,31 @@ Reminding is backend.Change {
     }
 
     db.reminded_at = tx.now
-    for person_id in stragglers(db) {
-      Reminders {}.add(edit tx, "everyone", Reminder { person_id, week: @week })
+    Reminders {}.remove_for(edit tx, job_owner)  // Any that are still held up would be duplicates.
+    for person_id in stragglers(db, _ => true) {
+      Reminders {}.add(edit tx, job_owner, Reminder { person_id, week: @week })
     }
   }
 }
 
-fn stragglers(db: State) -> Set<Text> {
+// Returns the wanted people who have yet to give an active project a color.
+fn stragglers(db: State, is_wanted: fn(Str) -> Bool) -> Set<Text> {
   var found = Set<Text>()
   for (id, project) in db.projects.all().to_list() {
     if project.is_archived { continue }
-    if not db.is_declared(id) { found.add(project.lead_id) }
-    for member_id in project.member_ids {
-      if not db.has_replied(id, member_id) { found.add(member_id) }
+    for person_id in [project.lead_id] + project.member_ids {
+      if is_wanted(person_id) and not check_in.has_answered(db, id, project, person_id) {
+        found.add(person_id)
+      }
     }
   }
 
   found
+}
+
+// A reminder may wait for days if the relay is down.
+fn is_still_due(db: State, reminder: Reminder) -> Bool {
+  reminder.week == db.open_week and not stragglers(db, id => id == reminder.person_id).is_empty()
 }
 
 // Mails the reminders until the server stops.
@@ -64,7 +75,7 @@ pub fn mail_queued() {
 
 fn mail_one(mailer: Mailer, site_url: Href, job: jobs.Job<Reminder>) {
   person = database.members().get(job.value.person_id) else return
-  if person.disabled or job.value.week != database.state().open_week { return }
+  if person.disabled or not is_still_due(database.state(), job.value) { return }
   address = smtp.Address.parse_international(person.name) else return
 
   link: Href = "{site_url}/check-in"
