@@ -1,8 +1,8 @@
-import server/scenarios { anonymous }
+import server/scenarios { anonymous, wait }
 import ./board
 import ./check_in
 import ./main { play }
-import ./office { Office }
+import ./office { Office, first_week }
 import ./people { invited }
 
 with scenarios
@@ -105,6 +105,22 @@ test "an archived project takes no replies and gets no result, until it's restor
     acme.reply(atlas, [:red])
     acme.close()
     expect acme.history(atlas).map(it => it.reply_count) == [1]
+  })
+}
+
+test "after a spell with no active project, the team is asked about the current week" {
+  is_restored = each(false, true)
+  play(() => {
+    acme = Office()
+    atlas = acme.add_project("Atlas")
+    acme.dana.send(Server.projects.set_archived(atlas, true))
+    wait(24h * 28)
+    if is_restored { acme.dana.send(Server.projects.set_archived(atlas, false)) }
+    id = if is_restored { atlas } else { acme.add_project("Beacon") }
+
+    acme.play_weeks([(id, "GA", "AA")])
+    expect acme.dana.send(Server.board.troubles())[0].trouble.verdict == :team_first(1)
+    expect acme.history(id)[0].week == first_week + 4
   })
 }
 
