@@ -26,7 +26,11 @@ claim never uses state.State.close_week except [closing.close]
 claim never uses state.State.own_declaration except [check_in.mine, check_in.declare]
 
 // Only a member's own check-in and the reminders can tell who has replied.
-claim never uses state.State.has_replied except [check_in.mine, reminders.Reminding.save, reminders.mail_queued]
+claim never uses state.State.has_replied except [
+  check_in.mine,
+  reminders.Reminding.save,
+  reminders.mail_queued,
+]
 
 // A color is only saved by these two mutations, so their claims cover every one.
 claim never uses state.State.put_reply except [check_in.reply]

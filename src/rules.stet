@@ -28,6 +28,17 @@ pub State is saved_state.Stored {
     )
     proved require kept_week
 
+    // With no active project, nobody could have closed the week on time.
+    kept_current = tx.keeps_rule(
+      "after an idle spell, nobody is asked about a week that's over",
+      projects.all_changes(before.projects, (_, _, project) => {
+        project?.is_archived != false
+          or open_week >= weeks.week_of(tx.now)
+          or before.is_week_in_use()
+      }),
+    )
+    proved require kept_current
+
     keep_check_in_rules(before, after, edit tx)
     keep_closing_rules(before, after, edit tx)
     keep_result_rules(before, after, edit tx)
@@ -174,6 +185,13 @@ fn is_middle(answer: Color, replies: [Private<Color>]) -> Bool {
 
 fn count_sealed(replies: [Private<Color>], color: Color) -> Int {
   replies.count(sealed => sealed == Private(sealed.owner, color))
+}
+
+// Whether the open week has an active project, or any sealed color.
+pub fn State.is_week_in_use(self) -> Bool {
+  @projects.all().values().any(project => not project.is_archived)
+    or @replies.count_under(@open_week) > 0
+    or @declarations.count_under(@open_week) > 0
 }
 
 // The rules don't use access.stet, so that one slip can't change both a check and its rule.
