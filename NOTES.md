@@ -36,7 +36,8 @@ The brief is silent on these. Each has the answer that the app gives today.
 
 ## Other rules
 - One week is open at a time, for all projects. It's named after its Monday, in UTC, and stays open until it's closed, however late that is.
-- The first project opens the first week. Closing a week opens the next at once. After a late close the app skips to the current week, or from Friday on to the coming one.
+- Adding or restoring a project while none is active skips ahead to the current week, unless a color is still sealed for the open one.
+- Closing a week opens the next at once. After a late close the app skips to the current week, or from Friday on to the coming one.
 - Projects with equal runs share a rank. The one with the wider gap in its latest result is listed first, and after that they go by name.
 - A team's head start is in calendar weeks, from the first of its unbroken answers that were that gloomy. A week with too few replies doesn't break them, and only those since the lead was last that gloomy count.
 - With no head start, the lead was first if the team's answer that week is less gloomy. If it's as gloomy, they turned together, provided that the team had an answer at the close before. Otherwise there's no verdict.

@@ -17,7 +17,7 @@ export query settings(staff: Staff, db: State, id: Text) -> Settings {
 }
 
 export mutation add(_: Staff, edit db: State, edit tx: Tx, setup: Setup) -> Text {
-  if db.projects.size() == 0 { db.open_week = max(db.open_week, weeks.week_of(tx.now)) }
+  skip_idle_weeks(edit db, tx.now)
   id = tx.new_id()
   db.projects.insert(id, checked_project(db, id, setup))
   id
@@ -31,9 +31,21 @@ export mutation update(staff: Staff, edit db: State, id: Text, change: Edit<Setu
   setup_of(project)
 }
 
-export mutation set_archived(staff: Staff, edit db: State, id: Text, is_archived: Bool) {
+export mutation set_archived(
+  staff: Staff,
+  edit db: State,
+  edit tx: Tx,
+  id: Text,
+  is_archived: Bool,
+) {
   saved = access.visible_project(db, User.of_staff(staff), id)
+  if not is_archived { skip_idle_weeks(edit db, tx.now) }
   db.projects.put(id, Project { ..saved, is_archived })
+}
+
+// Nobody can close a week while no project is active, so it may be long over.
+fn skip_idle_weeks(edit db: State, now: Moment) {
+  if not db.is_week_in_use() { db.open_week = max(db.open_week, weeks.week_of(now)) }
 }
 
 fn setup_of(project: Project) -> Setup {

@@ -1,4 +1,5 @@
 import server/scenarios { anonymous, wait }
+import ../share/colors { Color }
 import ./board
 import ./check_in
 import ./main { play }
@@ -121,6 +122,23 @@ test "after a spell with no active project, the team is asked about the current 
     acme.play_weeks([(id, "GA", "AA")])
     expect acme.dana.send(Server.board.troubles())[0].trouble.verdict == :team_first(1)
     expect acme.history(id)[0].week == first_week + 4
+  })
+}
+
+test "archiving the only project by mistake loses nothing, even if its week is overdue" {
+  (lead, reply_count) = each((some(Color.green), 0), (none, 1))
+  play(() => {
+    acme = Office()
+    atlas = acme.add_project("Atlas")
+    if lead is some(color) { acme.declare(atlas, color) } else { acme.reply(atlas, [:red]) }
+    wait(24h * 14)
+    for is_archived in [true, false] {
+      acme.dana.send(Server.projects.set_archived(atlas, is_archived))
+    }
+
+    acme.close()
+    expect acme.history(atlas).map(it => (it.week, it.lead, it.reply_count))
+      == [(first_week, lead, reply_count)]
   })
 }
 

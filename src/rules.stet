@@ -113,13 +113,11 @@ fn keep_closing_rules(before: State, after: State, edit tx: saved_state.Tx) {
   )
   proved require kept_every_project
 
-  are_removed = not is_closing or replies.count_under(before.open_week) == 0
-  tx.guard_rule("closing a week removes its replies", are_removed)
-
-  // Adding the first project moves the week too, and a proof doesn't know that nobody has replied.
-  if not tx.skips_proof {
-    proved require are_removed or before.projects.size() == 0
-  }
+  kept_removal = tx.keeps_rule(
+    "closing a week removes its replies",
+    not is_closing or replies.count_under(before.open_week) == 0,
+  )
+  proved require kept_removal
 }
 
 // These settle each field of a result, so it can say no more of the replies than their number and
@@ -189,6 +187,12 @@ fn count_sealed(replies: [Private<Color>], color: Color) -> Int {
 
 // Whether the open week has an active project, or any sealed color.
 pub fn State.is_week_in_use(self) -> Bool {
+  // The mutations use this too. If it were wrongly false, they'd break the rules about closing.
+  claim if result {
+    (any id: Text { @projects.row(id)?.is_archived == false })
+      or @replies.size() + @declarations.size() > 0
+  }
+
   @projects.all().values().any(project => not project.is_archived)
     or @replies.count_under(@open_week) > 0
     or @declarations.count_under(@open_week) > 0

@@ -89,6 +89,20 @@ test "only a director moves the week, and never back" {
   expect broken_by("dana", director, db => db.open_week = 9) == rule
 }
 
+test "after an idle spell, nobody is asked about a week that's over" {
+  rule = "after an idle spell, nobody is asked about a week that's over"
+  before = State { open_week: -5 }
+  var after = State { open_week: each(-5, -1, 0) }
+  after.projects.insert("atlas", atlas())
+  var tx = saved_state.fake_tx("dana", Moment.epoch(), director)  // That's in week 0.
+  saved_state.run_rules(before, after, edit tx)
+  expect if after.open_week == 0 {
+    tx.broken_rule is none
+  } else {
+    tx.broken_rule.map(it => "{it}") == rule
+  }
+}
+
 test "a reply is a member's own, for the open week" {
   rule = "a reply is a member's own, for the open week"
   expect broken_by("bo", db => force_reply(edit db, 10, "atlas", "bo")) is none
