@@ -88,3 +88,16 @@ test "a new project's page lists its people, and a stranger can't open it" {
       .is_visible("That project doesn't exist, or you aren't on it.")
   })
 }
+
+test "a long link in the lead's note doesn't push the result off a phone" {
+  set_time_limit(2m)
+  play(() => {
+    acme = Office()
+    atlas = acme.add_project("Atlas")
+    acme.declare(atlas, :red, "See https://example.com/{"x".repeat(80)}")
+    acme.close()
+    tab = acme.lena.open_tab("/projects/{atlas}")
+    tab.resize(390, 800)
+    expect not tab.overflows_horizontally(css("main"))
+  })
+}
