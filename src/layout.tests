@@ -3,7 +3,8 @@ import server/scenarios
 import ./account { joined }
 import ./main { play }
 import ./office { Office }
-import ./projects
+import ./people
+import ./projects { Setup }
 
 with scenarios, test_tabs
 
@@ -46,5 +47,36 @@ test "every link that someone is shown leads to a screen that they may open" {
     }
 
     expect found.size == screen_count
+  })
+}
+
+test "each screen fits its window, with every text at its longest and in one word" {
+  set_time_limit(5m)
+  play(() => {
+    acme = Office()
+    invitation = Server.people.invite("W".repeat(100), "{"w".repeat(64)}@example.com", :member)
+    long_id = acme.dana.send(invitation)
+    var setup = Setup { ..acme.setup("W".repeat(60)), goal: "W".repeat(160) }
+    setup.member_ids.push(long_id)
+    id = acme.dana.send(Server.projects.add(setup))
+    _ = acme.dana.send(Server.projects.add(Setup { name: "Beacon", lead_id: long_id }))
+    acme.dana.send(Server.projects.set_archived(acme.add_project("M".repeat(60)), true))
+    acme.play_weeks([(id, "G", "R")])
+    acme.declare(id, :red, "W".repeat(280))
+    acme.close()
+
+    for (person, addresses) in [
+      (acme.lena, Text("/ /check-in")),
+      (acme.dana, "/ /hindsight /week /people /projects/{id} /projects/{id}/edit"),
+    ] {
+      tab = person.open_tab("/")
+      for address in addresses.words() {
+        tab.visit(address)
+        for width in [390, 1200] {
+          tab.resize(width, 800)
+          expect not tab.overflows_horizontally(css("html, main, .card"))
+        }
+      }
+    }
   })
 }
