@@ -19,5 +19,9 @@ pub fn monday_of(week: Week) -> time.Date {
 pub fn week_after(closed: Week, now: Moment) -> Week {
   claim result > closed
 
+  // It's never over already. Nor does it skip far ahead, which couldn't be undone.
+  claim result >= week_of(now)
+  claim result == closed + 1 or result <= week_of(now) + 1
+
   max(closed + 1, week_of(now + 72h))
 }

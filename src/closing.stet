@@ -44,7 +44,9 @@ export query progress(staff: Staff, db: State) -> OpenWeek {
 export mutation close(_: Staff, edit db: State, edit tx: Tx, week: Week) {
   spec has_active_project = any id: Text { (old db).projects.row(id)?.is_archived == false }
   claim succeeds == (has_active_project and week == old db.open_week)
-  claim if succeeds { db.open_week > week }
+  claim if succeeds {
+    db.open_week > week and db.open_week == weeks.week_after(week, tx.now)
+  }
 
   if db.projects.all().values().all(project => project.is_archived) {
     fail calls.invalid("Add a project first.")

@@ -93,7 +93,7 @@ fn keep_check_in_rules(before: State, after: State, edit tx: saved_state.Tx) {
 }
 
 fn keep_closing_rules(before: State, after: State, edit tx: saved_state.Tx) {
-  State { open_week, replies, results, .. } = after
+  State { open_week, declarations, replies, results, .. } = after
 
   kept_results = tx.keeps_rule(
     "a result is recorded as its week closes, and never changes",
@@ -114,8 +114,10 @@ fn keep_closing_rules(before: State, after: State, edit tx: saved_state.Tx) {
   proved require kept_every_project
 
   kept_removal = tx.keeps_rule(
-    "closing a week removes its replies",
-    not is_closing or replies.count_under(before.open_week) == 0,
+    "closing a week removes what was sealed",
+    not is_closing
+      or (replies.count_under(before.open_week) == 0
+        and declarations.count_under(before.open_week) == 0),
   )
   proved require kept_removal
 }

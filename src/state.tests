@@ -33,6 +33,7 @@ const true_result = WeekResult {
 fn force_close(edit db: State, recorded: WeekResult = true_result) {
   db.results.put(("atlas", 10), recorded)
   db.replies.clear()
+  db.declarations.clear()
   db.open_week = 11
 }
 
@@ -153,9 +154,10 @@ test "closing a week records every active project" {
   expect broken_by_close(db => db.results.remove(("atlas", 10))) == rule
 }
 
-test "closing a week removes its replies" {
-  rule = "closing a week removes its replies"
+test "closing a week removes what was sealed" {
+  rule = "closing a week removes what was sealed"
   expect broken_by_close(db => force_reply(edit db, 10, "atlas", "ann")) == rule
+  expect broken_by_close(db => force_declaration(edit db, 10, "atlas", "lena", :green)) == rule
 }
 
 test "a result is an active project's, and has the size of its team" {
