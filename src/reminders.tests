@@ -1,5 +1,6 @@
 import test_tabs { css }
 import server/scenarios { checkpoint, last_as_reply, set_peer, wait }
+import ./check_in
 import ./main { play }
 import ./office { Office, first_week }
 import ./people
@@ -94,6 +95,20 @@ test "reminders that are held up come once, and not to someone who has since rep
     wait(20m)
     expect ["ann", "bo", "di"].map(name => since.outgoing_calls("MAIL {name}@example.com").size)
       == [0, 1, 0]
+  })
+}
+
+// Given a count, a director could shrink a team to one person and learn whether they had replied.
+test "a director's answer is the same whether or not anyone is reminded" {
+  replier = each(0, 1)
+  play(() => {
+    acme = Office()
+    atlas = acme.add_project("Atlas")
+    acme.declare(atlas, :green)
+    acme.members[replier].send(Server.check_in.reply(atlas, first_week, :red))
+    acme.set_team(atlas, acme.lena_id, acme.member_ids[..1])
+    answer = acme.dana.post_call(Server.reminders.send(first_week))
+    expect answer.status() == 200 and answer.body == "null"
   })
 }
 
