@@ -120,6 +120,8 @@ fn closed_weeks(db: State, project_id: Str) -> List<ClosedWeek> {
     db.results.row((project_id, closed.week)) is some(saved)
       and closed.lead == saved.declaration?.color
       and closed.team == saved.team
+      and closed.note == (saved.declaration?.note else "")
+      and (closed.reply_count, closed.team_size) == (saved.reply_count, saved.team_size)
   }
 
   claim every week: Week {

@@ -28,6 +28,13 @@ export query mine(user: User, db: State) -> CheckIn {
     and result.questions.map(it => it.project_id)
       == access.ids_where(db, it => access.is_on(user, it) and not it.is_archived)
 
+  // A member is told that their reply is sealed just when it's there to be counted.
+  claim succeeds and every it in result.questions {
+    if db.projects.row(it.project_id)?.lead_id != user.id {
+      it.is_answered == db.has_replied(it.project_id, user.id)
+    }
+  }
+
   questions = access.own_projects(db, user).map(((id, project)) => question(db, user, id, project))
   CheckIn { week: db.open_week, questions }
 }

@@ -9,6 +9,8 @@ pub fn State.put_reply(edit self, tx: saved_state.Tx, week: Week, project_id: St
 }
 
 pub fn State.has_replied(self, project_id: Str, member_id: Str) -> Bool {
+  claim result == (@replies.row((@open_week, project_id, member_id)) is not none)
+
   @replies.has((@open_week, project_id, member_id))
 }
 

@@ -11,6 +11,9 @@ pub table Role.rank(self) -> Int {
   :admin    => 5
 }
 
+// The other claims ask for a director's rank, as the code does. Whoever joins is given 0.
+claim 0 == Role.member.rank() and Role.member.rank() < Role.director.rank() < Role.admin.rank()
+
 pub fn with_rank(rank: Int) -> Role {
   Role.all.filter(role => role.rank() <= rank).max_by(role => role.rank()) else :member
 }
