@@ -5,7 +5,7 @@ A project health board. Each week a project's lead declares it green, amber or r
 ## Starting it
     ADMIN_EMAIL=you@example.com ADMIN_PASSWORD=choose-a-password stet run --watch
 
-That needs Node 22.15 or later. Sign in at http://127.0.0.1:8081, invite a lead and four members under People, and add a project. Their invitations are printed in place of being mailed. `stet prove` and `stet test` check the code.
+That needs Node 22.15 or later. Sign in at http://127.0.0.1:8081, invite a lead and four members under People, and add a project. Their invitations are printed in place of being mailed. `stet prove` and `stet test` check the code, and the tests of layout need Chromium.
 
 The admin is a director who also gives out roles, and can demote or disable another admin. Anyone can join, but sees no project until a director puts them on one. To allow only invitations, change share/joining.stet.
 
@@ -16,18 +16,20 @@ The proofs are about the server's own code. They take Stet's word for its store 
 - A reply is accepted just when it's from a member of an active project, and names the open week. It's saved with the color that was sent, in place of that member's last one, and nothing else changes.
 - The same goes for the lead's declaration and its note, unless their screen was out of date.
 - A late reply or declaration is refused, and changes nothing.
-- No mutation saves a reply unless it's a member's own for the open week, or a declaration unless it's the lead's. None throws one out before the close.
+- A member's check-in says that their reply is in just when it is.
+- No mutation saves a reply unless it's a member's own for the open week, or a declaration unless it's the lead's. None throws one out before the close, which discards those of an archived project.
 
 **Closing** (src/closing.stet, src/rules.stet)
 - A director's close is accepted just when it names the open week, and a project is active.
 - Every active project then gets a result, and no other does. It has that project's declaration and its number of replies. With at least four it has the middle one, or the gloomier of two, and otherwise no answer.
-- The close removes that week's replies.
+- The close removes that week's replies and declarations. The week that it opens isn't over, and it never skips past the coming one.
+- Nor is the open week over when a project becomes active, if there was no active project and no sealed color.
 - A result is only saved as its week closes, and never changes. Only a director changes a project or moves the week on, and it never moves back.
 
 **The board** (src/board.stet, share/)
-- A project's history has the colors of each of its saved results, in order, and no others. Its run on the board is counted from all of that, as NOTES.md says.
+- A project's history has the colors, the note and the counts of each of its saved results, in order, and no others. Its run on the board is counted from all of that, as NOTES.md says.
 - The board goes by run, then by the latest gap, and then by name. Given that board, a project's rank is the place of the first one with the same run, and it has none without a run. That the page shows this rank is only tested.
-- The list of past trouble has just the weeks in which a lead's color got worse, each with the verdict and the head start that NOTES.md gives. So no warning is missed, cut short or made up.
+- The list of past trouble has just the weeks in which a lead's color got worse, each with the verdict and the head start that NOTES.md gives. Its questions 4 and 5 say where those can mislead.
 
 **Who sees what** (src/access.stet, src/secrecy.stet)
 - A project opens for its lead, its members and the directors, and for nobody else. The board, the archive and past trouble cover just the projects that someone may open. Their check-in has just the active ones that they're on, and a director's week has every active one.
@@ -41,13 +43,13 @@ The proofs are about the server's own code. They take Stet's word for its store 
 - That src/secrecy.stet lists every query, by comparing it with the server's routes.
 - That neither those three queries nor any mutation gives away a sealed color, or who replied.
 - That a director's routes refuse everyone else, and that only an admin gives out roles.
-- The names, notes and counts that the queries return. src/model.tests compares the notes and counts with a plain model, as teams change and the server restarts.
-- Which week opens next, setting up projects, reminders and accounts, and that no color reaches the log or the mail.
+- The names that the queries return, the open week's counts, what a lead is shown of their own declaration, and who is reminded. src/model.tests compares all but the names with a plain model, as teams change and the server restarts.
+- Just which week opens next, setting up projects and accounts, and that no color reaches the log or the mail.
 - Races, lost messages and crashes. Four replies, a declaration and the close are sent in all 720 orders, and race with a second close in about 200 simulated runs.
-- Everything that the page shows.
+- Everything that the page shows. Every link is followed as each kind of user, and the screens are fitted to a phone with their longest texts.
 
 ## What it can't hide
-A red answer means that at least half of the replies were red. People who pool their own replies may be able to work out another's, and so could a director who fills a team with accounts of their own. Someone who watches the count go up may guess who has just replied, and a full count says that everyone has.
+A red answer means that at least half of the replies were red. If four replies give green, a member who sent another color knows that the other three sent green. People who pool their own replies may be able to work out another's, and a director who fills a team with accounts of their own can read one exactly (question 6 in NOTES.md). Someone who watches the count go up may guess who has just replied, and a full count says that everyone has.
 
 Whoever runs the server can read replies from its disk or its backups, even after the close. Its log and its mail show who replied, though not with what color.
 

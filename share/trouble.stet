@@ -67,7 +67,7 @@ fn judge(earlier: [ClosedWeek], closed: ClosedWeek, color: Color) -> Verdict {
 // Returns the week since which the team's every answer has reached `color`, while the lead's
 // hasn't.
 fn warning_start(earlier: [ClosedWeek], color: Color) -> Week? {
-  // A team is never credited with a warning that it didn't give, or that it later took back.
+  // A team is never credited with a warning that it didn't give, or took back in an earlier week.
   claim if result is some(week) {
     any i in 0..earlier.size {
       earlier[i].week == week and earlier[i].team is not none and every j in i..earlier.size {

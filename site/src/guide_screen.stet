@@ -33,7 +33,7 @@ view GuideScreen() at "/guide" in Shell {
     <HistoryChart history={example_history}/>
     <h2>"What it can't hide"</h2>
     <p>
-      "A red answer means that at least half of the replies were red. People who compare their own replies may be able to work out someone else's, and whoever runs the server can read its disk."
+      "A red answer means that at least half of the replies were red. In a small team, people may be able to work out someone else's reply from their own, and so could a director who filled it with made-up members. Whoever runs the server can read its disk."
     </p>
   </main>
 }
