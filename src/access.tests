@@ -9,7 +9,7 @@ import ./board
 import ./check_in { DeclarationForm }
 import ./closing
 import ./main { play }
-import ./office { first_week }
+import ./office { first_week, skip_to, start_of }
 import ./people { id_of, invited, invitee }
 import ./projects { Setup }
 
@@ -70,6 +70,7 @@ fn play_after_trouble(scene: fn()) {
       }
 
       admin.send(Server.closing.close(first_week + i))
+      skip_to(start_of(first_week + i + 1))
     }
 
     scene()

@@ -8,7 +8,7 @@ with scenarios
 
 test "a run goes back further than the weeks that the board shows" {
   play(() => {
-    acme = Office()
+    var acme = Office()
     acme.play_weeks([(acme.add_project("Atlas"), "GGGGGGGGGGGGGG", "GAAAAAAAAAAAAR")])
     [atlas] = acme.lena.send(Server.board.standings()) else never
     expect atlas.run == 13 and atlas.recent.size == 12 and atlas.recent[11].team == :red
@@ -32,7 +32,7 @@ test "a director sees every project, and others only their own" {
 
 test "past trouble is listed newest first, for just the projects that someone may see" {
   play(() => {
-    acme = Office()
+    var acme = Office()
     (atlas, beacon) = (acme.add_project("Atlas"), acme.add_project("Beacon"))
     acme.play_weeks([(atlas, "GAA", "GGG"), (beacon, "GGR", "RRR")])
     acme.dana.send(Server.projects.set_archived(beacon, true))

@@ -9,7 +9,7 @@ with scenarios, test_tabs
 
 test "the board ranks the projects, and totals their latest week" {
   play(() => {
-    acme = Office()
+    var acme = Office()
     ids = ["Calm", "Long", "Melon", "Quiet", "Wary"].map(name => acme.add_project(name))
     acme.play_weeks([
       (ids[0], "GGR", "RRR"),
@@ -39,7 +39,7 @@ test "the board ranks the projects, and totals their latest week" {
 
 test "a row's slice and strip draw the lead's colors and the team's" {
   play(() => {
-    acme = Office()
+    var acme = Office()
     acme.play_weeks([(acme.add_project("Atlas"), "AG", "-R")])
     tab = acme.members[0].open_tab("/")
     expect tab.attribute(css("td .rind"), "data-color") == "green"
@@ -52,7 +52,7 @@ test "a row's slice and strip draw the lead's colors and the team's" {
 
 test "an archived project leaves the ranking, and comes back with its result's date" {
   play(() => {
-    acme = Office()
+    var acme = Office()
     (atlas, _) = (acme.add_project("Atlas"), acme.add_project("Beacon"))
     acme.play_weeks([(atlas, "G", "R")])
     acme.dana.send(Server.projects.set_archived(atlas, true))

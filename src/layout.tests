@@ -24,7 +24,7 @@ test "every link that someone is shown leads to a screen that they may open" {
   set_time_limit(2m)
   viewer = each(Viewer.all)
   play(() => {
-    acme = Office()
+    var acme = Office()
     acme.play_weeks([(acme.add_project("Atlas"), "GR", "RR")])
     acme.dana.send(Server.projects.set_archived(acme.add_project("Old"), true))
     (person, screen_count) = match viewer {
@@ -53,7 +53,7 @@ test "every link that someone is shown leads to a screen that they may open" {
 test "each screen fits its window, with every text at its longest and in one word" {
   set_time_limit(5m)
   play(() => {
-    acme = Office()
+    var acme = Office()
     invitation = Server.people.invite("W".repeat(100), "{"w".repeat(64)}@example.com", :member)
     long_id = acme.dana.send(invitation)
     var setup = Setup { ..acme.setup("W".repeat(60)), goal: "W".repeat(160) }

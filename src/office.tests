@@ -1,9 +1,11 @@
 // The people and the project that most scenes begin with.
 import calls { Edit }
-import server/scenarios { TestClient }
+import time
+import server/scenarios { TestClient, checkpoint, day, move_clock }
 import ../share/colors { Color }
 import ../share/history { ClosedWeek, color_of }
 import ../share/weeks { Week }
+import ./account { signed_in }
 import ./board
 import ./check_in { DeclarationForm }
 import ./closing
@@ -13,6 +15,17 @@ import ./state { Note, ProjectName }
 
 // A scene starts on Monday, March 1, 2027.
 pub const first_week: Week = 2983
+
+pub fn start_of(week: Week) -> Moment {
+  (time.parse("2027-03-01T00:00:00Z") else never) + day * 7 * (week - first_week)
+}
+
+pub fn scene_time() -> Moment { Moment.checked_from_ms(checkpoint().at) else never }
+
+// Moves the server's date on to `moment`, unless that has passed.
+pub fn skip_to(moment: Moment) {
+  if moment > scene_time() { move_clock(moment - scene_time()) }
+}
 
 // Dana is a director. Lena leads each project, and Ann, Bo, Cy and Di are its members.
 pub data Office {
@@ -58,16 +71,31 @@ pub fn Office.reply(self, project_id: Str, replies: [Color]) {
   }
 }
 
-pub fn Office.close(self) { @dana.send(Server.closing.close(@week())) }
+// Closes the open week, as soon as it has begun.
+pub fn Office.close(self) {
+  week = @week()
+  skip_to(start_of(week))
+  @dana.send(Server.closing.close(week))
+}
+
+// A session lasts for 30 days, so everyone signs in again.
+pub fn Office.return_at(edit self, moment: Moment) {
+  skip_to(moment)
+  @dana = signed_in("Dana")
+  @lena = signed_in("Lena")
+  for edit member in @members { member = signed_in(member.name) }
+}
 
 pub fn Office.history(self, project_id: Str) -> List<ClosedWeek> {
   @dana.send(Server.board.report(project_id)).weeks
 }
 
-// Plays and closes a week for each letter. A story has a project's id, the lead's colors and the
-// team's, as in (atlas, "GG-", "AR-"). At a dash the lead says nothing, or only three reply.
-pub fn Office.play_weeks(self, stories: [(Str, Str, Str)]) {
+// Plays a week for each letter, and closes it on its Friday. A story has a project's id, the lead's
+// colors and the team's, as in (atlas, "GG-", "AR-"). At a dash the lead says nothing, or only
+// three reply.
+pub fn Office.play_weeks(edit self, stories: [(Str, Str, Str)]) {
   for i in 0..stories[0].1.size {
+    @return_at(start_of(@week()) + day * 4)
     for (project_id, lead, team) in stories {
       if color_of(lead[i]) is some(color) { @declare(project_id, color) }
       match color_of(team[i]) {

@@ -9,6 +9,7 @@ import ./main { play }
 import ./office { Office, first_week }
 import ./people { invited }
 import ./projects
+import ./closing
 
 with scenarios
 
@@ -65,7 +66,12 @@ test "runs and head starts can be weeks long after a few minutes" {
     acme = Office()
     atlas = acme.add_project("Atlas")
     wait(24h * 28)
-    acme.play_weeks([(atlas, "GAAAA", "RRRRR")])
+    for color in [Color.green, :amber, :amber, :amber, :amber] {
+      acme.declare(atlas, color)
+      acme.reply(atlas, [:red, :red, :red, :red])
+      acme.dana.send(Server.closing.close(acme.week()))
+    }
+
     expect acme.dana.send(Server.board.troubles())[0].trouble.verdict == :team_first(4)
     expect acme.dana.send(Server.board.standings())[0].run == 5
     expect acme.week() == first_week + 8  // That's four weeks from now.

@@ -7,7 +7,7 @@ import ./office { Office }
 with scenarios, test_tabs
 
 fn open_project(lead: Str, team: Str) -> BrowserTab {
-  acme = Office()
+  var acme = Office()
   acme.play_weeks([(acme.add_project("Atlas"), lead, team)])
   tab = acme.members[0].open_tab("/")
   tab.click("Atlas")

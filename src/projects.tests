@@ -112,7 +112,7 @@ test "an archived project takes no replies and gets no result, until it's restor
 test "after a spell with no active project, the team is asked about the current week" {
   is_restored = each(false, true)
   play(() => {
-    acme = Office()
+    var acme = Office()
     atlas = acme.add_project("Atlas")
     acme.dana.send(Server.projects.set_archived(atlas, true))
     wait(24h * 28)

@@ -10,7 +10,7 @@ import ./account { signed_in }
 import ./check_in { DeclarationForm }
 import ./closing
 import ./main { play }
-import ./office { Office }
+import ./office { Office, start_of }
 
 with scenarios
 
@@ -90,12 +90,13 @@ test "in all 720 orders of five colors and a close, just those before the close 
   orders = orders_of(racers[..6])
   first = each(racers[..6])
   play(() => {
-    (acme, admin) = (Office(), signed_in("admin"))
+    var acme = Office()
     atlas = acme.add_project("Atlas")
     set_disk_fault(:slow(100ms))  // So the last call is sent before the first has been saved.
     for order in orders.filter(it => it[0] == first) {
       closer = order.find(:director(0)) else never
-      expect race(acme, admin, atlas, order, 5ms) == order[..closer + 1]
+      acme.return_at(start_of(acme.week()))
+      expect race(acme, signed_in("admin"), atlas, order, 5ms) == order[..closer + 1]
     }
   })
 }

@@ -88,7 +88,7 @@ test "nobody else learns the lead's color or note before the close" {
 test "someone who isn't on a project learns nothing of its closed weeks" {
   set_time_limit(5m)
   two_worlds.run(play, worlds => {
-    acme = Office()
+    var acme = Office()
     atlas = acme.add_project("Atlas")
     _ = worlds.secretly_either(
       owner: acme.lena,

@@ -7,7 +7,7 @@ with scenarios, test_tabs
 
 test "past trouble is counted and charted, with each bar in proportion" {
   play(() => {
-    acme = Office()
+    var acme = Office()
     (atlas, beacon) = (acme.add_project("Atlas"), acme.add_project("Beacon"))
     expect acme.lena.open_tab("/hindsight").is_visible("No lead's color has got worse yet.")
     acme.play_weeks([(atlas, "GGGGRGA", "RRRRRAA"), (beacon, "GARGGAG", "GGAGGAG")])
