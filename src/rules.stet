@@ -59,7 +59,7 @@ pub State is saved_state.Stored {
 }
 
 fn keep_check_in_rules(before: State, after: State, edit tx: saved_state.Tx) {
-  State { open_week, declarations, replies, .. } = after
+  State { open_week, projects, declarations, replies, .. } = after
 
   kept_replies = tx.keeps_rule(
     "a reply is a member's own, for the open week",
@@ -90,6 +90,18 @@ fn keep_check_in_rules(before: State, after: State, edit tx: saved_state.Tx) {
       ),
   )
   proved require kept_until_close
+
+  kept_team = tx.keeps_rule(
+    "from its first color until the close, a project keeps its people and isn't archived",
+    open_week != before.open_week or projects.all_changes(before.projects, (id, was, now) => {
+      was is none
+        or not after.has_sealed_rows(id)
+        or (now?.lead_id == was?.lead_id
+          and now?.member_ids == was?.member_ids
+          and (now?.is_archived == false or was?.is_archived == true))
+    }),
+  )
+  proved require kept_team
 }
 
 fn keep_closing_rules(before: State, after: State, edit tx: saved_state.Tx) {
@@ -112,6 +124,15 @@ fn keep_closing_rules(before: State, after: State, edit tx: saved_state.Tx) {
         .all(((id, project)) => project.is_archived or results.has((id, before.open_week))),
   )
   proved require kept_every_project
+
+  kept_every_color = tx.keeps_rule(
+    "closing a week records every project that has a color",
+    not is_closing
+      or before.projects.all()
+        .to_list()
+        .all(((id, _)) => not before.has_sealed_rows(id) or results.has((id, before.open_week))),
+  )
+  proved require kept_every_color
 
   kept_removal = tx.keeps_rule(
     "closing a week removes what was sealed",
@@ -207,4 +228,8 @@ fn State.is_member(self, project_id: Str, person_id: Str) -> Bool {
 
 fn State.is_lead(self, project_id: Str, person_id: Str) -> Bool {
   @projects.get(project_id) is some(it) and not it.is_archived and it.lead_id == person_id
+}
+
+fn State.has_sealed_rows(self, project_id: Str) -> Bool {
+  @replies.count_under((@open_week, project_id)) > 0 or @declarations.has((@open_week, project_id))
 }

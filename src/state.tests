@@ -61,7 +61,10 @@ fn broken_by(
   replies: [Color] = four_reds,
   make_edit: fn(edit State),
 ) -> Text? {
-  before = sample_state(replies)
+  broken_from(sample_state(replies), user_id, role, make_edit)
+}
+
+fn broken_from(before: State, user_id: Str, role: Int, make_edit: fn(edit State)) -> Text? {
   var after = copy before, tx = saved_state.fake_tx(user_id, Moment.epoch(), role)
   make_edit(edit after)
   saved_state.run_rules(before, after, edit tx)
@@ -128,6 +131,20 @@ test "no reply or declaration is thrown out before the close" {
   expect broken_by("dana", director, db => db.declarations.remove((10, "atlas"))) == rule
 }
 
+test "from its first color until the close, a project keeps its people and isn't archived" {
+  rule = "from its first color until the close, a project keeps its people and isn't archived"
+  changed = each(
+    Project { ..atlas(), lead_id: "cy" },
+    Project { ..atlas(), member_ids: ["ann", "cy"] },
+    Project { ..atlas(), is_archived: true },
+  )
+  (reply_count, is_declared) = (each(0, 1), each(false, true))
+  var before = sample_state(four_reds[..reply_count])
+  if not is_declared { before.declarations.clear() }
+  broken = broken_from(before, "dana", director, db => db.projects.put("atlas", changed))
+  expect if is_declared or reply_count > 0 { broken == rule } else { broken is none }
+}
+
 // The same, for a close that's right until it's spoiled.
 fn broken_by_close(spoil: fn(edit State)) -> Text? {
   broken_by("dana", director, db => {
@@ -152,6 +169,13 @@ test "a result is recorded as its week closes, and never changes" {
 test "closing a week records every active project" {
   rule = "closing a week records every active project"
   expect broken_by_close(db => db.results.remove(("atlas", 10))) == rule
+}
+
+test "closing a week records every project that has a color" {
+  rule = "closing a week records every project that has a color"
+  var before = sample_state(four_reds)
+  force_reply(edit before, 10, "attic", "ann")
+  expect broken_from(before, "dana", director, db => force_close(edit db)) == rule
 }
 
 test "closing a week removes what was sealed" {
