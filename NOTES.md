@@ -1,16 +1,13 @@
 # Notes
 
 ## Open questions
-The brief is silent on these. Each has the answer that the app gives today. **Settle 5 to 8 before a release,** since each allows a harm that src/open_questions.tests shows.
+The brief is silent on these. Each has the answer that the app gives today. **Settle 5 before a release,** since it allows a harm that src/open_questions.tests shows.
 
 1. **Does a week that can't be compared end a run?** No. If the lead declared nothing, or fewer than four replied, the week neither adds to the run nor ends it. Otherwise a lead could leave the top of the board by keeping quiet for a week. But a run can stay on hold for ever, and a lead who never declares is never ranked. Their last color could stand instead.
 2. **May members see their own color again?** No. The brief says that no screen shows one, so the app only says that their reply is in.
 3. **May anyone see the lead's color before the close?** Only the lead who declared it. Members pick "without seeing anyone else's", and a director may be a member too.
 4. **What is "trouble"?** A week in which the lead declares a gloomier color than the last one declared. The team saw it first if its answer was already that gloomy, and stayed so up to the week before. So a lead's first color is never trouble, even a red that the team had warned of. And a team keeps the credit if it cheers up in that very week, or has had too few replies ever since its warning.
 5. **Must a week be closed on time?** No, the director decides, and is only warned if it hasn't begun. So a run of five weeks can be made in one afternoon, and a week that's closed by mistake is lost. A close that's four weeks late dates today's replies four weeks back, which adds to a head start. The app could refuse to close a week that hasn't begun, and count head starts in closes.
-6. **May a team change in the middle of a week?** Yes. So a director can swap in three accounts of their own once one member has replied, and the team's answer is then that member's color. With the team put back, the result looks like an ordinary "4 of 4". They can also steer an answer by removing or disabling people who haven't replied. Changes could wait for the next week, and each result could name its team, though a mistake in a team would then last a week.
-7. **Does archiving discard the open week's colors?** Yes, if the project is still archived at the close. So a director can make a bad week vanish, and restore the project afterward. The close could record any project that has a sealed color.
-8. **May a new lead replace the last one's declaration?** Yes. So a director can make someone lead for a minute, and the board shows that color beside the real lead's name. A member who is made lead counts on both sides that week, and a new lead inherits the run. Each result could say who declared it.
 
 ## Rules that always hold
 ### Who may see and do what
@@ -25,7 +22,8 @@ The brief is silent on these. Each has the answer that the app gives today. **Se
 - Everyone on a project can see how many have replied, and nobody can see who.
 - Nobody replies for someone else, or for a project that they aren't a member of.
 - Nobody is counted twice in a team's answer. A second reply replaces the first.
-- Nobody can throw out a reply before the close, though it goes uncounted if its project is archived then.
+- Every color that's accepted, and not replaced by its own sender, counts in its week's result.
+- From a project's first color of a week until the close, its lead and members don't change, and it stays active.
 - A reply or a declaration that arrives after its week has closed is refused. It's never counted toward the next week.
 
 ### Closing
@@ -45,8 +43,10 @@ The brief is silent on these. Each has the answer that the app gives today. **Se
 - A team's head start is in calendar weeks, from the first of its unbroken answers that were that gloomy. A week with too few replies doesn't break them, and only those since the lead was last that gloomy count.
 - With no head start, the lead was first if the team's answer that week is less gloomy. If it's as gloomy, they turned together, provided that the team had an answer at the close before. Otherwise there's no verdict.
 - A lead or a member sees ranks and totals among their own projects only.
-- A reply or a declaration still counts if its sender leaves the project, or changes places in it, before the close.
-- A new lead isn't shown the last lead's declaration, and replaces it by declaring. They're asked and reminded until they do.
+- Once a project has a color for the open week, a change of its lead or members waits until the close has recorded the result, and so does archiving it. Until then, who sees it, sends a color or is reminded stays as it was.
+- A director can alter a change that's waiting, or take it back. The last one saved stands, and saving the week's own people, in any order, takes it back.
+- With no color in, changes apply at once. So, always, do a project's name and goal, restoring it, and disabling someone.
+- An invitation can't be withdrawn while its person is on a project, or is waiting to join one.
 - A lead may add a note, which is revealed with their color. Members can't, since their words would give them away.
 - An archived project leaves the board, takes no replies and gets no result at the close. Its history stays, and it can be restored.
 - A director can have a reminder mailed to everyone who hasn't checked in, at most once an hour, and isn't told who got it. If the mail is held up, each person gets one copy, and none if their color is no longer needed.

@@ -55,7 +55,7 @@ test "a director who is still deciding when another closes the week doesn't clos
   })
 }
 
-test "the turnout still adds up after someone who replied has left the team" {
+test "the turnout still adds up after someone who replied is taken off the team" {
   play(() => {
     acme = Office()
     atlas = acme.add_project("Atlas")

@@ -6,7 +6,7 @@ import ./board
 import ./check_in { DeclarationForm }
 import ./main { play }
 import ./office { Office, first_week }
-import ./people { invited }
+import ./people { invited, invitee }
 import ./projects { Setup }
 
 with scenarios
@@ -98,5 +98,23 @@ test "a change applies at once before the first color, and after it the last one
     report = flo.send(Server.board.report(atlas))
     expect report.weeks.map(it => (it.reply_count, it.team_size)) == [(1, 5)]
     expect report.member_names == ["Ann", "Bo", "Cy", "Di", "Ed", "Flo"]
+  })
+}
+
+test "an invitation isn't withdrawn while its person is waiting to join a project, or to leave it" {
+  play(() => {
+    var acme = Office()
+    (leaver, joiner, regulars) = (invitee("Ned"), invitee("Oz"), copy acme.member_ids)
+    acme.member_ids.push(leaver)
+    atlas = acme.add_project("Atlas")
+    acme.reply(atlas, [:red])
+    acme.set_team(atlas, acme.lena_id, regulars + [joiner])
+    expect acme.dana.send(Server.people.withdraw(joiner)) fails e
+      and e.message == "Take them off Atlas first."
+    expect acme.dana.send(Server.people.withdraw(leaver)) fails e
+      and e.message == "They're on Atlas until the week is closed."
+
+    acme.close()
+    acme.dana.send(Server.people.withdraw(leaver))
   })
 }

@@ -22,6 +22,11 @@ data ModelProject {
   lead: Int = 0,
   members: List<Int> = [1, 2, 3, 4],
   is_archived: Bool = false,
+
+  // What a director last saved.
+  wanted_team: (Int, List<Int>) = (0, [1, 2, 3, 4]),
+  wants_archived: Bool = false,
+
   declared: (Int, DeclarationForm)? = none,
   replies: Map<Int, Color> = Map(),
   weeks: List<ClosedWeek> = [],
@@ -39,6 +44,12 @@ fn ModelProject.awaits(self, person: Int) -> Bool {
   if @lead == person { @declared_by(person) is none } else { not @replies.has(person) }
 }
 
+fn ModelProject.catch_up(edit self) {
+  if @declared is not none or not @replies.is_empty() { return }
+  (@lead, @members) = @wanted_team
+  @is_archived = @wants_archived
+}
+
 fn ModelProject.close(edit self, week: Week) {
   sorted = @replies.values().sorted_by(color => Int(color))
   if not @is_archived {
@@ -54,6 +65,7 @@ fn ModelProject.close(edit self, week: Week) {
 
   @declared = none
   @replies.clear()
+  @catch_up()
 }
 
 data World {
@@ -94,15 +106,17 @@ fn World.declare(edit self, at: Int, person: Int, week: Week, color: Color) {
 
 fn World.set_team(edit self, at: Int, lead: Int, left_out: Int) {
   edit project = @projects[at]
-  project.lead = lead
-  project.members = [0, 1, 2, 3, 4].filter(it => it != lead and it != left_out)
+  members = [0, 1, 2, 3, 4].filter(it => it != lead and it != left_out)
+  project.wanted_team = (lead, members)
+  project.catch_up()
   was = @director.send(Server.projects.settings(project.id)).setup
-  setup = Setup { ..was, lead_id: @ids[lead], member_ids: project.members.map(it => @ids[it]) }
+  setup = Setup { ..was, lead_id: @ids[lead], member_ids: members.map(it => @ids[it]) }
   _ = @director.send(Server.projects.update(project.id, Edit.of(was, setup)))
 }
 
 fn World.set_archived(edit self, at: Int, is_archived: Bool) {
-  @projects[at].is_archived = is_archived
+  @projects[at].wants_archived = is_archived
+  @projects[at].catch_up()
   @director.send(Server.projects.set_archived(@projects[at].id, is_archived))
 }
 

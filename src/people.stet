@@ -83,8 +83,13 @@ Invitation is backend.Change {
 export mutation withdraw(staff: Staff, edit db: State, edit tx: Tx, id: Text) {
   members.withdraw_invitation(edit tx, id, members.as_staff(staff), database)
   for project in db.projects.all().values() {
-    if project.lead_id == id or project.member_ids.has(id) {
+    next = project.after_close()
+    if next.lead_id == id or next.member_ids.has(id) {
       fail calls.invalid("Take them off {project.name} first.")
+    }
+
+    if project.lead_id == id or project.member_ids.has(id) {
+      fail calls.invalid("They're on {project.name} until the week is closed.")
     }
   }
 

@@ -4,7 +4,7 @@ import unicode
 import server/backend { Staff, Tx, User }
 import ../share/weeks
 import ./access
-import ./state { Goal, Project, ProjectName, State }
+import ./state { Goal, Project, ProjectName, State, Team }
 
 // What a director's form says about a project.
 pub data Setup { name: ProjectName, goal: Goal = "", lead_id: Text?, member_ids: List<Text> = [] }
@@ -25,10 +25,23 @@ export mutation add(_: Staff, edit db: State, edit tx: Tx, setup: Setup) -> Text
 
 export mutation update(staff: Staff, edit db: State, id: Text, change: Edit<Setup>) -> Setup {
   saved = access.visible_project(db, User.of_staff(staff), id)
-  var project = checked_project(db, id, change.over(setup_of(saved)))
-  project.is_archived = saved.is_archived
+  Project { name, goal, lead_id, member_ids, .. } =
+    checked_project(db, id, change.over(setup_of(saved)))
+  project = if db.has_color(id) {
+    Project { ..saved, name, goal, next_team: change_of_team(saved, Team { lead_id, member_ids }) }
+  } else {
+    Project { ..saved, name, goal, lead_id, member_ids, next_team: none }
+  }
+
   db.projects.put(id, project)
   setup_of(project)
+}
+
+// Saving the same people, in any order, takes back a change that was waiting.
+fn change_of_team(project: Project, wanted: Team) -> Team? {
+  is_same =
+    wanted.lead_id == project.lead_id and wanted.member_ids.sorted() == project.member_ids.sorted()
+  if is_same { none } else { wanted }
 }
 
 export mutation set_archived(
@@ -40,7 +53,9 @@ export mutation set_archived(
 ) {
   saved = access.visible_project(db, User.of_staff(staff), id)
   if not is_archived { skip_idle_weeks(edit db, tx.now) }
-  db.projects.put(id, Project { ..saved, is_archived })
+  waits = is_archived and not saved.is_archived and db.has_color(id)
+  project = Project { ..saved, is_archived: is_archived and not waits, is_archiving: waits }
+  db.projects.put(id, project)
 }
 
 // Nobody can close a week while no project is active, so it may be long over.
@@ -48,8 +63,9 @@ fn skip_idle_weeks(edit db: State, now: Moment) {
   if not db.is_week_in_use() { db.open_week = max(db.open_week, weeks.week_of(now)) }
 }
 
+// The form shows a change that's waiting, so that saving a new goal doesn't undo it.
 fn setup_of(project: Project) -> Setup {
-  Project { name, goal, lead_id, member_ids, .. } = project
+  Project { name, goal, lead_id, member_ids, .. } = project.after_close()
   Setup { name, goal, lead_id, member_ids }
 }
 

@@ -64,7 +64,7 @@ test "a lead can't change or archive their own project" {
   })
 }
 
-test "someone who is taken off a team loses sight of it, but their reply still counts" {
+test "someone who is taken off a team loses sight of it at the close, and their reply counts" {
   play(() => {
     acme = Office()
     atlas = acme.add_project("Atlas")
@@ -72,9 +72,10 @@ test "someone who is taken off a team loses sight of it, but their reply still c
     without_ann = Setup { ..acme.setup("Atlas"), member_ids: acme.member_ids[1..] }
     _ = acme.dana.send(Server.projects.update(atlas, Edit.of(acme.setup("Atlas"), without_ann)))
 
+    expect acme.members[0].send(Server.board.report(atlas)).name == "Atlas"
+    acme.close()
     expect acme.members[0].send(Server.board.report(atlas)) fails e and e.kind is :not_found
     expect acme.reply(atlas, [:green]) fails e and e.kind is :not_found
-    acme.close()
     expect acme.history(atlas)[0].team == :red
   })
 }
@@ -86,8 +87,9 @@ test "a director who makes themselves lead can't read the last lead's color" {
     acme.declare(atlas, :red)
     led_by_eve = Setup { ..acme.setup("Atlas"), lead_id: eve_id }
     _ = eve.send(Server.projects.update(atlas, Edit.of(acme.setup("Atlas"), led_by_eve)))
-    expect eve.send(Server.check_in.mine()).questions[0].declaration is none
+    expect eve.send(Server.check_in.mine()).questions.is_empty()
     acme.close()
+    expect eve.send(Server.check_in.mine()).questions[0].declaration is none
     expect acme.history(atlas)[0].lead == :red
   })
 }
@@ -96,7 +98,6 @@ test "an archived project takes no replies and gets no result, until it's restor
   play(() => {
     acme = Office()
     (atlas, _) = (acme.add_project("Atlas"), acme.add_project("Beacon"))
-    acme.reply(atlas, [:red, :red])
     acme.dana.send(Server.projects.set_archived(atlas, true))
     expect acme.reply(atlas, [:red]) fails e and e.message == "That project has been archived."
     acme.close()

@@ -1,6 +1,5 @@
 import test_tabs { css }
 import server/scenarios { checkpoint, last_as_reply, set_peer, wait }
-import ./check_in
 import ./main { play }
 import ./office { Office, first_week }
 import ./people
@@ -87,8 +86,8 @@ test "reminders that are held up come once, and not to someone who has since rep
       wait(1h)
     }
 
-    acme.reply(atlas, [:red])
     acme.set_team(atlas, acme.lena_id, acme.member_ids[..3])
+    acme.reply(atlas, [:red])
 
     since = checkpoint()
     set_peer("smtp", :ok)
@@ -100,27 +99,29 @@ test "reminders that are held up come once, and not to someone who has since rep
 
 // Given a count, a director could shrink a team to one person and learn whether they had replied.
 test "a director's answer is the same whether or not anyone is reminded" {
-  replier = each(0, 1)
+  has_replied = each(false, true)
   play(() => {
     acme = Office()
     atlas = acme.add_project("Atlas")
-    acme.declare(atlas, :green)
-    acme.members[replier].send(Server.check_in.reply(atlas, first_week, :red))
     acme.set_team(atlas, acme.lena_id, acme.member_ids[..1])
+    acme.declare(atlas, :green)
+    if has_replied { acme.reply(atlas, [:red]) }
     answer = acme.dana.post_call(Server.reminders.send(first_week))
     expect answer.status() == 200 and answer.body == "null"
   })
 }
 
-test "a new lead is reminded, though the last one had declared" {
+test "a change that's waiting doesn't alter who is reminded" {
   play(() => {
     acme = Office()
-    atlas = acme.add_project("Atlas")
-    acme.declare(atlas, :green)
-    acme.set_team(atlas, acme.member_ids[0], acme.member_ids[1..])
+    (atlas, (_, ed_id)) = (acme.add_project("Atlas"), people.invited("Ed"))
+    acme.reply(atlas, [:green])
+    acme.set_team(atlas, acme.member_ids[0], [ed_id])
+    acme.dana.send(Server.projects.set_archived(atlas, true))
     since = checkpoint()
     acme.dana.send(Server.reminders.send(first_week))
     wait(1m)
-    expect since.outgoing_calls("MAIL ann@example.com").size == 1
+    names = ["lena", "ann", "bo", "ed"]
+    expect names.map(name => since.outgoing_calls("MAIL {name}@example.com").size) == [1, 0, 1, 0]
   })
 }

@@ -149,10 +149,11 @@ fn keep_result_rules(before: State, after: State, edit tx: saved_state.Tx) {
   State { results, .. } = after
 
   kept_teams = tx.keeps_rule(
-    "a result is an active project's, and has the size of its team",
+    "a result's project was active or had a color, and it has the size of that team",
     results.all_changes(before.results, (key, _, recorded) => {
       project = before.projects.get(key.0) else return false
-      not project.is_archived and recorded?.team_size == project.member_ids.size
+      (not project.is_archived or before.has_sealed_rows(key.0))
+        and recorded?.team_size == project.member_ids.size
     }),
   )
   proved require kept_teams

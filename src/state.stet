@@ -25,13 +25,31 @@ pub type ProjectName = Text
 pub type Goal = Text where it.char_count() <= 160, "Keep the goal to 160 characters."
 pub type Note = Text where it.char_count() <= 280, "Keep the note to 280 characters."
 
+pub data Team { lead_id: Text, member_ids: List<Text> } where not member_ids.has(lead_id)
+
 pub data Project {
   name: ProjectName,
   goal: Goal,
   lead_id: Text,
   member_ids: List<Text>,
   is_archived: Bool = false,
+
+  // These changes came after the week's first color, so they wait for the close.
+  next_team: Team? = none,
+  is_archiving: Bool = false,
 } where not member_ids.has(lead_id)
+
+pub fn Project.after_close(self) -> Project {
+  team = @next_team else Team { lead_id: @lead_id, member_ids: @member_ids }
+  Project {
+    ..self,
+    lead_id: team.lead_id,
+    member_ids: team.member_ids,
+    is_archived: @is_archived or @is_archiving,
+    next_team: none,
+    is_archiving: false,
+  }
+}
 
 pub data ProjectIndexes { name: store.Index<Text> }
 
@@ -66,6 +84,11 @@ pub type State {
 }
 
 pub State is store.Tables
+
+// Whether the project has a reply or a declaration for the open week.
+pub fn State.has_color(self, project_id: Str) -> Bool {
+  @is_declared(project_id) or @reply_count(project_id) > 0
+}
 
 pub const database = saved_state.Database<State>.new()
 

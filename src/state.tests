@@ -184,8 +184,8 @@ test "closing a week removes what was sealed" {
   expect broken_by_close(db => force_declaration(edit db, 10, "atlas", "lena", :green)) == rule
 }
 
-test "a result is an active project's, and has the size of its team" {
-  rule = "a result is an active project's, and has the size of its team"
+test "a result's project was active or had a color, and it has the size of that team" {
+  rule = "a result's project was active or had a color, and it has the size of that team"
   empty = WeekResult { declaration: none, team: none, reply_count: 0, team_size: 2 }
   expect broken_by_close(db => db.results.put((each("attic", "nowhere"), 10), empty)) == rule
   expect broken_by_result(WeekResult { ..true_result, team_size: 4 }) == rule
@@ -225,4 +225,16 @@ test "a result has the team's answer just when at least four replied" {
   expect broken_by_result(WeekResult { ..of_three, team: none }, four_reds[..3]) is none
   expect broken_by_result(of_three, four_reds[..3]) == rule
   expect broken_by_result(WeekResult { ..true_result, team: none }) == rule
+}
+
+test "a color still counts if an earlier release archived its project" {
+  var before = sample_state(four_reds)
+  force_declaration(edit before, 10, "attic", "lena", :amber)
+  broken = broken_from(before, "dana", director, db => {
+    db.close_week(saved_state.fake_tx("dana", Moment.epoch(), director))
+    expect db.results.get(("attic", 10))?.declaration == Declaration { color: :amber }
+    expect db.projects.get("attic")?.is_archived == true
+  })
+
+  expect broken is none
 }

@@ -1,13 +1,20 @@
 // Closing a week. This is the only code that reads a member's color, which main.stet claims.
 part of state
 
-// Records a result for each active project, removes what was sealed, and opens the next week.
 pub fn State.close_week(edit self, tx: saved_state.Tx) {
+  @record_results()
+  @apply_waiting_changes()
+  _ = @replies.remove_range(:under(@open_week))
+  _ = @declarations.remove_range(:under(@open_week))
+  @open_week = weeks.week_after(@open_week, tx.now)
+}
+
+fn State.record_results(edit self) {
   week = @open_week
   project_ids = @projects.all().keys()
   for done, project_id in project_ids {
     invariant every i in 0..done {
-      @projects.row(project_ids[i])?.is_archived == true
+      (@projects.row(project_ids[i])?.is_archived == true and not @has_sealed_rows(project_ids[i]))
         or @results.row((project_ids[i], week)) is not none
     }
 
@@ -22,13 +29,19 @@ pub fn State.close_week(edit self, tx: saved_state.Tx) {
     }
 
     project = @projects.get(project_id) else panic("its key was just listed")
-    if project.is_archived { continue }
+
+    // An earlier release could archive a project that had a color.
+    if project.is_archived and not @has_color(project_id) { continue }
     @results.insert((project_id, week), @unseal(project_id, project))
   }
+}
 
-  _ = @replies.remove_range(:under(week))
-  _ = @declarations.remove_range(:under(week))
-  @open_week = weeks.week_after(week, tx.now)
+fn State.apply_waiting_changes(edit self) {
+  for (id, project) in @projects.all().to_list() {
+    if project.next_team is not none or project.is_archiving {
+      @projects.put(id, project.after_close())
+    }
+  }
 }
 
 // What the rules ask of a new result, apart from its answer, which needs an invariant of its own.
@@ -36,7 +49,7 @@ spec fn State.may_record(self, key: (Text, Week), row: WeekResult?) -> Bool {
   (project_id, week) = key
   (some(project), some(recorded)) = (@projects.row(project_id), row) else return false
   week == @open_week
-    and not project.is_archived
+    and (not project.is_archived or @has_sealed_rows(project_id))
     and recorded.team_size == project.member_ids.size
     and recorded.reply_count == @replies.count_under((week, project_id))
     and (recorded.team is none) == (recorded.reply_count < 4)
