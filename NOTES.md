@@ -44,7 +44,7 @@ The brief is silent on these. Each has the answer that the app gives today. **Se
 - With no head start, the lead was first if the team's answer that week is less gloomy. If it's as gloomy, they turned together, provided that the team had an answer at the close before. Otherwise there's no verdict.
 - A lead or a member sees ranks and totals among their own projects only.
 - Once a project has a color for the open week, a change of its lead or members waits until the close has recorded the result, and so does archiving it. Until then, who sees it, sends a color or is reminded stays as it was.
-- A director can alter a change that's waiting, or take it back. The last one saved stands, and saving the week's own people, in any order, takes it back.
+- Only directors see a change that's waiting, and they can alter it or take it back. The last one saved stands, and saving the week's own people, in any order, takes it back.
 - With no color in, changes apply at once. So, always, do a project's name and goal, restoring it, and disabling someone.
 - An invitation can't be withdrawn while its person is on a project, or is waiting to join one.
 - A lead may add a note, which is revealed with their color. Members can't, since their words would give them away.

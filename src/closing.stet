@@ -16,6 +16,7 @@ pub data Turnout {
   is_declared: Bool,
   reply_count: Int,
   team_size: Int,
+  has_waiting_change: Bool,
 }
 
 pub Turnout is fields.Fields
@@ -35,6 +36,7 @@ export query progress(staff: Staff, db: State) -> OpenWeek {
     is_declared: db.is_declared(id),
     reply_count: db.reply_count(id),
     team_size: project.member_ids.size,
+    has_waiting_change: project.has_waiting_change(),
   })
 
   OpenWeek { week: db.open_week, projects }

@@ -118,3 +118,14 @@ test "an invitation isn't withdrawn while its person is waiting to join a projec
     acme.dana.send(Server.people.withdraw(leaver))
   })
 }
+
+test "saving the week's own people in another order leaves nothing waiting" {
+  play(() => {
+    acme = Office()
+    atlas = acme.add_project("Atlas")
+    acme.reply(atlas, [:red])
+    acme.set_team(atlas, acme.lena_id, [])
+    acme.set_team(atlas, acme.lena_id, acme.member_ids.reversed())
+    expect acme.dana.send(Server.projects.settings(atlas)).next_team is none
+  })
+}

@@ -62,3 +62,55 @@ test "a director archives a project and restores it, and its lead is offered nei
     expect not acme.lena.open_tab(address).is_visible("Edit project")
   })
 }
+
+test "a director is told that a change of team waits, and can alter it or take it back" {
+  play(() => {
+    acme = Office()
+    atlas = acme.add_project("Atlas")
+    acme.reply(atlas, [:amber])
+    tab = acme.dana.open_tab("/projects/{atlas}/edit")
+    expect tab.has_text(css(".alert"), "waits until this week is closed")
+    pick(tab, "Lead", "Dana")
+    tab.click("Save")
+    notice = "A change of team waits until this week is closed."
+    expect tab.texts(css(".change p")) == ["{notice} Led by Dana, with Ann, Bo, Cy, and Di."]
+    expect tab.texts(css(".people .name")) == ["Lena", "Ann", "Bo", "Cy", "Di"]
+    expect acme.lena.open_tab("/projects/{atlas}").count(css(".change")) == 0
+
+    tab.click("This week")
+    expect tab.is_visible("Change waiting")
+    for link in ["Atlas", "Edit project"] { tab.click(link) }
+    pick(tab, "Members", "Lena")
+    tab.type("Goal", "Ship by June")
+    tab.click("Save")
+    expect tab.texts(css(".change p")) == ["{notice} Led by Dana, with Ann, Bo, Cy, Di, and Lena."]
+
+    tab.click("Keep this week's team")
+    expect tab.count(css(".change")) == 0
+    tab.click("This week")
+    expect not tab.is_visible("Change waiting")
+    acme.close()
+    expect acme.dana.send(Server.projects.settings(atlas)).setup
+      == projects.Setup { ..acme.setup("Atlas"), goal: "Ship by June" }
+  })
+}
+
+test "a director is told that archiving waits, and takes back just that, on either screen" {
+  uses_form = each(false, true)
+  play(() => {
+    acme = Office()
+    atlas = acme.add_project("Atlas")
+    acme.declare(atlas, :green)
+    acme.set_team(atlas, acme.lena_id, [])
+    tab = acme.dana.open_tab("/projects/{atlas}/edit")
+    tab.click("Archive")
+    expect tab.has_text(css("dialog"), "stays on the board until this week's result is recorded")
+    tab.click("Archive it")
+    expect tab.is_visible("Archiving waits until this week is closed.")
+
+    if uses_form { tab.click("Edit project") }
+    tab.click("Keep it active")
+    expect tab.texts(css(".change p"))
+      == ["A change of team waits until this week is closed. Led by Lena, with no members."]
+  })
+}

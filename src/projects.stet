@@ -4,16 +4,37 @@ import unicode
 import server/backend { Staff, Tx, User }
 import ../share/weeks
 import ./access
+import ./account
 import ./state { Goal, Project, ProjectName, State, Team }
 
 // What a director's form says about a project.
 pub data Setup { name: ProjectName, goal: Goal = "", lead_id: Text?, member_ids: List<Text> = [] }
 
-pub data Settings { setup: Setup, is_archived: Bool }
+// Who takes over at the close. Saving `taken_back` keeps this week's people instead.
+pub data NextTeam { lead_name: Text, member_names: List<Text>, taken_back: Setup }
+
+pub data Settings {
+  setup: Setup,
+  is_archived: Bool,
+  has_color: Bool,
+  next_team: NextTeam?,
+  is_archiving: Bool,
+}
 
 export query settings(staff: Staff, db: State, id: Text) -> Settings {
   project = access.visible_project(db, User.of_staff(staff), id)
-  Settings { setup: setup_of(project), is_archived: project.is_archived }
+  setup = setup_of(project)
+  Settings {
+    setup,
+    is_archived: project.is_archived,
+    has_color: db.has_color(id),
+    next_team: project.next_team.map(team => NextTeam {
+      lead_name: account.name_of(db, team.lead_id),
+      member_names: team.member_ids.map(member_id => account.name_of(db, member_id)),
+      taken_back: Setup { ..setup, lead_id: project.lead_id, member_ids: project.member_ids },
+    }),
+    is_archiving: project.is_archiving,
+  }
 }
 
 export mutation add(_: Staff, edit db: State, edit tx: Tx, setup: Setup) -> Text {

@@ -38,9 +38,7 @@ fn State.record_results(edit self) {
 
 fn State.apply_waiting_changes(edit self) {
   for (id, project) in @projects.all().to_list() {
-    if project.next_team is not none or project.is_archiving {
-      @projects.put(id, project.after_close())
-    }
+    if project.has_waiting_change() { @projects.put(id, project.after_close()) }
   }
 }
 

@@ -98,7 +98,13 @@ view TurnoutTable(projects: List<Turnout>) {
   <data_table.Table table={@table} label="Turnout">
     view cell(project, field) {
       match field {
-        "name" => <a href="/projects/{project.project_id}">{project.name}</a>
+        "name" => {
+          <a href="/projects/{project.project_id}">{project.name}</a>
+          if project.has_waiting_change {
+            " "
+            <span class="badge">"Change waiting"</span>
+          }
+        }
         "is_declared" if project.is_declared => <span class="badge">
           <Icon name={icons.lock_keyhole}/>"Sealed"
         </span>

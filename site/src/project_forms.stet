@@ -6,7 +6,7 @@ import widgets/combobox { Option }
 import widgets/dialog
 import ../../share/colors { min_replies }
 import ../../src/people { Person }
-import ../../src/projects { Setup }
+import ../../src/projects { Settings, Setup }
 import ./layout { Field, Shell }
 
 view NewProjectScreen() at "/new-project" in Shell {
@@ -42,6 +42,12 @@ view EditProjectScreen(id: Text) at "/projects/{id}/edit" in Shell {
   <title>"Edit {@settings.setup.name}"</title>
   <main class="flow narrow">
     <h1>"Edit project"</h1>
+    if @settings.has_color {
+      <p class="alert">
+        "A color is already in, so a change of lead or members waits until this week is closed."
+        if @settings.next_team is not none { " The form shows the change that's waiting." }
+      </p>
+    }
     <form
       class="card"
       edits={edit @draft}
@@ -57,7 +63,7 @@ view EditProjectScreen(id: Text) at "/projects/{id}/edit" in Shell {
         <button type="button" on.click={router.push("/projects/{id}")}>"Cancel"</button>
       </footer>
     </form>
-    <Archiving id={id} is_archived={@settings.is_archived}/>
+    <Archiving id={id} settings={@settings}/>
   </main>
 }
 
@@ -115,22 +121,29 @@ fn matching(everyone: [Person], search: Str) -> List<Option> {
   options
 }
 
-view Archiving(id: Text, is_archived: Bool) {
+view Archiving(id: Text, settings: Settings) {
   fn set_archived(should_archive: Bool) {
     await Server.projects.set_archived(id, should_archive)
     router.push("/projects/{id}")
   }
 
   <div class="row">
-    if is_archived {
+    if settings.is_archived {
       <p class="muted">"This project is archived."</p>
       <button class="end" on.click={await set_archived(false)}>"Restore"</button>
+    } else if settings.is_archiving {
+      <p class="muted">"Archiving waits until this week is closed."</p>
+      <button class="end" on.click={await set_archived(false)}>"Keep it active"</button>
     } else {
       <p class="muted">"Is it finished? Archiving keeps its history."</p>
       <button
         class="end"
         on.click={
-          detail = "It will leave the board, and get no result for this week."
+          detail = if settings.has_color {
+            "A color is already in, so it stays on the board until this week's result is recorded."
+          } else {
+            "It will leave the board, and get no result for this week."
+          }
           if await dialog.confirm("Archive this project?", detail: detail, accept: "Archive it") {
             await set_archived(true)
           }

@@ -8,6 +8,7 @@ import ../../src/board { Report }
 import ./history_chart { HistoryChart }
 import ./layout { Shell }
 import ./melon { ColorLabel, Melon }
+import ./waiting_changes { WaitingChanges }
 import ./words
 
 view ProjectScreen(id: Text) at "/projects/{id}" in Shell {
@@ -22,6 +23,7 @@ view ProjectScreen(id: Text) at "/projects/{id}" in Shell {
         <a class="button" href="/projects/{id}/edit">"Edit project"</a>
       }
     </header>
+    if @is_director { <WaitingChanges id={id}/> }
     if @report.is_archived {
       <p class="alert">"This project has been archived, and takes no more replies."</p>
     }

@@ -16,6 +16,11 @@ pub fn week_summary(closed: ClosedWeek) -> Text {
   "{short_week_date(closed.week)}. Lead: {lead}. Team: {team}."
 }
 
+pub fn roster(lead_name: Str, member_names: [Text]) -> Text {
+  members = if member_names.is_empty() { "no members" } else { locale.list(member_names) }
+  "Led by {lead_name}, with {members}."
+}
+
 pub fn verdict_text(verdict: Verdict) -> Text {
   match verdict {
     :team_first(weeks_early) => "{week_count(weeks_early)} early"

@@ -1,0 +1,2 @@
+.change { padding-block: 0.75rem }
+.change p { flex: 1 1 14rem }
