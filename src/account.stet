@@ -11,6 +11,8 @@ pub type UserName = state.UserName
 
 pub fn name_of(db: State, user_id: Str) -> Text { db.names.get(user_id) else "" }
 
+pub fn names_of(db: State, user_ids: [Text]) -> List<Text> { user_ids.map(id => name_of(db, id)) }
+
 export query my_name(user: User, db: State) -> Text { name_of(db, user.id) }
 
 export query is_director(user: User) -> Bool { access.is_director(user) }

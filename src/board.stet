@@ -108,7 +108,7 @@ export query report(user: User, db: State, id: Text) -> Report {
     name: project.name,
     goal: project.goal,
     lead_name: account.name_of(db, project.lead_id),
-    member_names: project.member_ids.map(member_id => account.name_of(db, member_id)),
+    member_names: account.names_of(db, project.member_ids),
     is_archived: project.is_archived,
     weeks: closed_weeks(db, id),
   }

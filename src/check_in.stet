@@ -4,6 +4,7 @@ import server/backend { Tx, User }
 import ../share/colors { Color }
 import ../share/weeks { Week }
 import ./access { Seat }
+import ./account
 import ./state { Project, State }
 
 pub data DeclarationForm { color: Color, note: state.Note = "" }
@@ -17,7 +18,7 @@ pub data Question {
   is_answered: Bool,
   declaration: DeclarationForm?,
   reply_count: Int,
-  team_size: Int,
+  member_names: List<Text>,
 }
 
 pub data CheckIn { week: Week, questions: List<Question> }
@@ -49,7 +50,7 @@ fn question(db: State, user: User, project_id: Str, project: Project) -> Questio
     is_answered: has_answered(db, project_id, project, user.id),
     declaration: own_declaration(db, user, project_id),
     reply_count: db.reply_count(project_id),
-    team_size: project.member_ids.size,
+    member_names: account.names_of(db, project.member_ids),
   }
 }
 

@@ -3,6 +3,7 @@ import server/scenarios { becomes_true, wait }
 import ../share/colors { Color }
 import ./main { play }
 import ./office { Office }
+import ./people { invited }
 
 with scenarios, test_tabs
 
@@ -100,5 +101,21 @@ test "a lead declares and updates a color, and starts afresh the next week" {
     tab.visit("/projects/{atlas}")
     expect tab.texts(css(".latest .color-label")) == ["Amber", "Too few replies"]
     expect tab.is_visible("The lead's note: “The vendor is late.”")
+  })
+}
+
+test "a member's check-in names that week's members, and not those who are waiting to join" {
+  play(() => {
+    acme = Office()
+    (atlas, (_, pa_id)) = (acme.add_project("Atlas"), invited("Pa"))
+    (tab, pooled) = (acme.members[0].open_tab("/check-in"), "whose replies are pooled:")
+    expect tab.has_text(css(".pool"), "{pooled} Ann, Bo, Cy, and Di.")
+    acme.reply(atlas, [:amber])
+    acme.set_team(atlas, acme.lena_id, [acme.member_ids[0], pa_id])
+    tab.reload()
+    expect tab.has_text(css(".pool"), "{pooled} Ann, Bo, Cy, and Di.")
+    acme.close()
+    tab.reload()
+    expect tab.has_text(css(".pool"), "{pooled} Ann and Pa.")
   })
 }

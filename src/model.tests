@@ -16,7 +16,9 @@ import ./office { Office, first_week }
 import ./projects { Setup }
 import ./reminders
 
-// People are numbered, with Lena as 0.
+// People are numbered in this order.
+const names: [Str] = ["Lena", "Ann", "Bo", "Cy", "Di"]
+
 data ModelProject {
   id: Text,
   lead: Int = 0,
@@ -174,7 +176,8 @@ fn World.check_person(self, person: Int) {
     (is_lead, declaration) = (project.lead == person, project.declared_by(person))
     expect (asked.seat is :lead) == is_lead and asked.declaration == declaration
     expect asked.is_answered != project.awaits(person)
-    expect asked.reply_count == project.replies.size and asked.team_size == project.members.size
+    expect asked.reply_count == project.replies.size
+    expect asked.member_names == project.members.map(it => Text(names[it]))
   }
 }
 
@@ -213,7 +216,7 @@ test "one mail reaches each who was reminded and is still awaited" (seed: sim.Se
     since = checkpoint()
     set_peer("smtp", :ok)
     wait(20m)
-    for person, name in ["lena", "ann", "bo", "cy", "di"] {
+    for person, name in names.map(it => it.lower_ascii()) {
       is_due = reminded.has(person) and world.awaited().has(person)
       expect since.outgoing_calls("MAIL {name}@example.com").size == if is_due { 1 } else { 0 }
     }

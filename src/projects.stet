@@ -30,7 +30,7 @@ export query settings(staff: Staff, db: State, id: Text) -> Settings {
     has_color: db.has_color(id),
     next_team: project.next_team.map(team => NextTeam {
       lead_name: account.name_of(db, team.lead_id),
-      member_names: team.member_ids.map(member_id => account.name_of(db, member_id)),
+      member_names: account.names_of(db, team.member_ids),
       taken_back: Setup { ..setup, lead_id: project.lead_id, member_ids: project.member_ids },
     }),
     is_archiving: project.is_archiving,

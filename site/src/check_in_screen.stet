@@ -1,5 +1,6 @@
 // The weekly check-in, with a card for each project that the user is on.
 import icons { Icon }
+import locale
 import ../../share/weeks { Week }
 import ../../src/check_in { Question }
 import ./check_in_forms { DeclarationEditor, ReplyForm }
@@ -45,7 +46,7 @@ view QuestionCard(question: Question, week: Week) {
     }
     <div class="row replies muted">
       "Replies so far"
-      <ReplyMeter reply_count={question.reply_count} team_size={question.team_size}/>
+      <ReplyMeter reply_count={question.reply_count} team_size={question.member_names.size}/>
     </div>
   </section>
 }
@@ -65,4 +66,7 @@ view MemberReply(question: Question, week: Week) {
   } else {
     <ReplyForm question={question} week={week} on.done={@is_replacing = false}/>
   }
+  <p class="pool muted">
+    "This week's members, whose replies are pooled: {locale.list(question.member_names)}."
+  </p>
 }
