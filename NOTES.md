@@ -22,7 +22,7 @@ The brief is silent on these. Each has the answer that the app gives today. **Se
 - Everyone on a project can see how many have replied, and nobody can see who.
 - Nobody replies for someone else, or for a project that they aren't a member of.
 - Nobody is counted twice in a team's answer. A second reply replaces the first.
-- Every color that's accepted, and not replaced by its own sender, counts in its week's result.
+- Every color that's accepted, and not replaced by its own sender, counts in its week's result, and comes from the lead or a member that the result names.
 - From a project's first color of a week until the close, its lead and members don't change, and it stays active.
 - A reply or a declaration that arrives after its week has closed is refused. It's never counted toward the next week.
 
@@ -47,6 +47,8 @@ The brief is silent on these. Each has the answer that the app gives today. **Se
 - Only directors see a change that's waiting, and they can alter it or take it back. The last one saved stands, and saving the week's own people, in any order, takes it back.
 - With no color in, changes apply at once. So, always, do a project's name and goal, restoring it, and disabling someone.
 - An invitation can't be withdrawn while its person is on a project, or is waiting to join one.
+- A member's check-in names that week's members.
+- A result names that week's lead and members, as they were called at the close. That's who was asked, and never who replied. Results from earlier releases have no names.
 - A lead may add a note, which is revealed with their color. Members can't, since their words would give them away.
 - An archived project leaves the board, takes no replies and gets no result at the close. Its history stays, and it can be restored.
 - A director can have a reminder mailed to everyone who hasn't checked in, at most once an hour, and isn't told who got it. If the mail is held up, each person gets one copy, and none if their color is no longer needed.

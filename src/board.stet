@@ -88,6 +88,9 @@ export query archive(user: User, db: State) -> List<Archived> {
   access.archived_projects(db, user).map(((id, project)) => Archived { id, name: project.name })
 }
 
+// Who was asked in one closed week.
+pub data Asked { key week: Week, lead_name: Text, member_names: List<Text> }
+
 pub data Report {
   key id: Text,
   name: Text,
@@ -96,6 +99,7 @@ pub data Report {
   member_names: List<Text>,
   is_archived: Bool,
   weeks: List<ClosedWeek>,
+  asked: List<Asked>,
 }
 
 export query report(user: User, db: State, id: Text) -> Report {
@@ -111,7 +115,14 @@ export query report(user: User, db: State, id: Text) -> Report {
     member_names: account.names_of(db, project.member_ids),
     is_archived: project.is_archived,
     weeks: closed_weeks(db, id),
+    asked: asked_by_week(db, id),
   }
+}
+
+fn asked_by_week(db: State, project_id: Str) -> List<Asked> {
+  db.results.all().under(project_id).to_list().filter_map((((_, week), saved)) => {
+    saved.asked.map(it => Asked { week, lead_name: it.lead_name, member_names: it.member_names })
+  })
 }
 
 fn closed_weeks(db: State, project_id: Str) -> List<ClosedWeek> {

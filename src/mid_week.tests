@@ -11,6 +11,12 @@ import ./projects { Setup }
 
 with scenarios
 
+// Returns the names in a project's first result, with the lead's first.
+fn named(acme: Office, project_id: Str) -> List<Text> {
+  asked = acme.dana.send(Server.board.report(project_id)).asked[0]
+  [asked.lead_name] + asked.member_names
+}
+
 test "accounts that are swapped in after a reply can't be pooled with it, and join the next week" {
   play(() => {
     acme = Office()
@@ -31,6 +37,7 @@ test "accounts that are swapped in after a reply can't be pooled with it, and jo
     acme.close()
     expect acme.history(atlas).map(it => (it.team, it.reply_count, it.team_size))
       == [(some(:red), 4, 4)]
+    expect named(acme, atlas) == ["Lena", "Ann", "Bo", "Cy", "Di"]
     pa.send(Server.check_in.reply(atlas, first_week + 1, :green))
     expect acme.reply(atlas, [:green]) fails e and e.kind is :not_found
   })
@@ -61,6 +68,7 @@ test "a new lead takes over after the close, and a new name at once" {
     expect after.weeks.map(it => (it.lead, it.team, it.reply_count, it.team_size))
       == [(some(:red), none, 1, 4)]
     expect after.lead_name == "Ann"
+    expect named(acme, atlas) == ["Lena", "Ann", "Bo", "Cy", "Di"]
   })
 }
 
@@ -97,6 +105,7 @@ test "a change applies at once before the first color, and after it the last one
     acme.close()
     report = flo.send(Server.board.report(atlas))
     expect report.weeks.map(it => (it.reply_count, it.team_size)) == [(1, 5)]
+    expect named(acme, atlas) == ["Lena", "Ann", "Bo", "Cy", "Di", "Ed"]
     expect report.member_names == ["Ann", "Bo", "Cy", "Di", "Ed", "Flo"]
   })
 }
@@ -116,6 +125,7 @@ test "an invitation isn't withdrawn while its person is waiting to join a projec
 
     acme.close()
     acme.dana.send(Server.people.withdraw(leaver))
+    expect named(acme, atlas).last() == "Ned"
   })
 }
 

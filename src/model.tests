@@ -32,6 +32,7 @@ data ModelProject {
   declared: (Int, DeclarationForm)? = none,
   replies: Map<Int, Color> = Map(),
   weeks: List<ClosedWeek> = [],
+  asked: List<board.Asked> = [],
 }
 
 fn ModelProject.has(self, person: Int) -> Bool { @lead == person or @members.has(person) }
@@ -63,6 +64,9 @@ fn ModelProject.close(edit self, week: Week) {
       reply_count: sorted.size,
       team_size: @members.size,
     })
+
+    member_names = @members.map(it => Text(names[it]))
+    @asked.push(board.Asked { week, lead_name: names[@lead], member_names })
   }
 
   @declared = none
@@ -161,7 +165,8 @@ fn World.check_director(self) {
       .filter(it => not it.is_archived)
       .map(it => (it.id, it.declared is not none, Int(it.replies.size), Int(it.members.size)))
   for project in @projects {
-    expect @director.send(Server.board.report(project.id)).weeks == project.weeks
+    report = @director.send(Server.board.report(project.id))
+    expect report.weeks == project.weeks and report.asked == project.asked
   }
 }
 

@@ -48,10 +48,11 @@ test "the chart and the table say who saw each trouble first" {
     expect tab.is_visible(
       "The team saw trouble first in 1 of 3 cases. In 1 more, too few replied to tell."
     )
+    asked = "Led by Lena, with Ann, Bo, Cy, and Di."
     expect tab.texts(css("tbody tr:first-child > *"))
-      == ["Apr 12, 2027", "Amber", "Too few replies", "3 of 4", "Can't tell", ""]
+      == ["Apr 12, 2027", "Amber", "Too few replies", "3 of 4", asked, "Can't tell", ""]
     expect tab.texts(css("tbody tr:nth-child(6) > *"))
-      == ["Mar 8, 2027", "Amber", "Amber", "4 of 4", "Team, 1 week early", ""]
+      == ["Mar 8, 2027", "Amber", "Amber", "4 of 4", asked, "Team, 1 week early", ""]
   })
 }
 
@@ -99,5 +100,17 @@ test "a long link in the lead's note doesn't push the result off a phone" {
     tab = acme.lena.open_tab("/projects/{atlas}")
     tab.resize(390, 800)
     expect not tab.overflows_horizontally(css("main"))
+  })
+}
+
+test "each week of the history names the people who were asked that week" {
+  play(() => {
+    acme = Office()
+    atlas = acme.add_project("Atlas")
+    acme.reply(atlas, [:red])
+    acme.set_team(atlas, acme.member_ids[0], acme.member_ids[2..])
+    for _ in 0..2 { acme.close() }
+    expect acme.dana.open_tab("/projects/{atlas}").texts(css("tbody tr > :nth-child(5)"))
+      == ["Led by Ann, with Cy and Di.", "Led by Lena, with Ann, Bo, Cy, and Di."]
   })
 }

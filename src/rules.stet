@@ -181,6 +181,22 @@ fn keep_result_rules(before: State, after: State, edit tx: saved_state.Tx) {
     }),
   )
   proved require kept_word
+
+  kept_names = tx.keeps_rule(
+    "a result names that week's lead and all of its members",
+    results.all_changes(before.results, (key, _, recorded) => {
+      recorded is some(it) and before.names_its_people(it, key.0)
+    }),
+  )
+  proved require kept_names
+}
+
+// This doesn't look at the replies, so the names can't tell who sent one.
+fn State.names_its_people(self, recorded: WeekResult, project_id: Str) -> Bool {
+  (some(project), some(asked)) = (@projects.get(project_id), recorded.asked) else return false
+  lead_id = @declarations.get((@open_week, project_id))?.owner else project.lead_id
+  asked.lead_name == (@names.get(lead_id) else "")
+    and asked.member_names == project.member_ids.map(id => Text(@names.get(id) else ""))
 }
 
 fn has_declaration(recorded: WeekResult, declared: Private<Declaration>?) -> Bool {

@@ -64,8 +64,19 @@ pub ProjectIndexes is store.Indexes<Text, Project> {
 // A lead's official word on one week.
 pub data Declaration { color: Color, note: Note = "" }
 
+// Who was asked, whether or not they replied. These are names, since an account can be withdrawn.
+pub data Roster { lead_name: Text, member_names: List<Text> }
+
 // What the close of a week revealed about one project.
-pub data WeekResult { declaration: Declaration?, team: Color?, reply_count: Int, team_size: Int }
+pub data WeekResult {
+  declaration: Declaration?,
+  team: Color?,
+  reply_count: Int,
+  team_size: Int,
+
+  // Results from earlier releases have none. It's frozen so that the board needn't copy the names.
+  asked: Frozen<Roster>? = none,
+}
 
 pub type State {
   pub open_week: Week = 0,  // The first project sets this.

@@ -28,6 +28,7 @@ const true_result = WeekResult {
   team: :red,
   reply_count: 4,
   team_size: 2,
+  asked: Frozen.of(Roster { lead_name: "Lena", member_names: ["Annie", "Bo"] }),
 }
 
 fn force_close(edit db: State, recorded: WeekResult = true_result) {
@@ -42,6 +43,10 @@ const four_reds: [Color] = [:red, :red, :red, :red]
 // Week 10 is open. Lena has declared, and Ann is among those who have replied.
 fn sample_state(replies: [Color]) -> State {
   var sample = State { open_week: 10 }
+  for (id, name) in [("lena", "Lena"), ("ann", "Annie"), ("bo", "Bo")] {
+    sample.names.put(id, name)
+  }
+
   sample.projects.insert("atlas", atlas())
   sample.projects.insert("attic", Project { ..atlas(), name: "Attic", is_archived: true })
   for i, color in replies {
@@ -219,6 +224,17 @@ test "a result has just what that project's lead declared" {
   expect broken_by_result(WeekResult { ..true_result, declaration: each(wrong) }) == rule
 }
 
+test "a result names that week's lead and all of its members" {
+  rule = "a result names that week's lead and all of its members"
+  wrong: [Roster?] = [
+    none,
+    Roster { lead_name: "Bo", member_names: ["Annie", "Bo"] },
+    Roster { lead_name: "Lena", member_names: ["Annie"] },
+  ]
+  asked = each(wrong).map(it => Frozen.of(it))
+  expect broken_by_result(WeekResult { ..true_result, asked }) == rule
+}
+
 test "a result has the team's answer just when at least four replied" {
   rule = "a result has the team's answer just when at least four replied"
   of_three = WeekResult { ..true_result, reply_count: 3 }
@@ -237,4 +253,11 @@ test "a color still counts if an earlier release archived its project" {
   })
 
   expect broken is none
+}
+
+test "if an earlier release replaced a lead who had declared, the result still names them" {
+  var db = sample_state(four_reds)
+  db.projects.put("atlas", Project { ..atlas(), lead_id: "bo", member_ids: ["ann"] })
+  db.close_week(saved_state.fake_tx("dana", Moment.epoch(), director))
+  expect db.results.get(("atlas", 10))?.asked?.lead_name == "Lena"
 }

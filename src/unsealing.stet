@@ -52,9 +52,12 @@ spec fn State.may_record(self, key: (Text, Week), row: WeekResult?) -> Bool {
     and recorded.reply_count == @replies.count_under((week, project_id))
     and (recorded.team is none) == (recorded.reply_count < 4)
     and has_declaration(recorded, @declarations.row((week, project_id)))
+    and @names_its_people(recorded, project_id)
 }
 
 fn State.unseal(self, project_id: Str, project: Project) -> WeekResult {
+  proved require @projects.row(project_id) == project
+  claim @names_its_people(result, project_id)
   claim result.team_size == project.member_ids.size
   claim result.reply_count == @replies.count_under((@open_week, project_id))
   claim (result.team is none) == (result.reply_count < 4)
@@ -62,11 +65,17 @@ fn State.unseal(self, project_id: Str, project: Project) -> WeekResult {
   claim has_declaration(result, @declarations.row((@open_week, project_id)))
 
   replies = @replies.all().under((@open_week, project_id)).values()
+  declared = @declarations.get((@open_week, project_id))
   WeekResult {
-    declaration: @declarations.get((@open_week, project_id)).map(sealed => opened(sealed)),
+    declaration: declared.map(sealed => opened(sealed)),
     team: unsealed_answer(replies),
     reply_count: replies.size,
     team_size: project.member_ids.size,
+    asked: Frozen.of(Roster {
+      // These only differ if an earlier release changed the lead after they had declared.
+      lead_name: @names.get(declared?.owner else project.lead_id) else "",
+      member_names: project.member_ids.map(id => @names.get(id) else ""),
+    }),
   }
 }
 

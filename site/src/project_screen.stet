@@ -4,7 +4,7 @@ import extra/data_table
 import ../../share/history { ClosedWeek }
 import ../../share/trouble
 import ../../src/account
-import ../../src/board { Report }
+import ../../src/board { Asked, Report }
 import ./history_chart { HistoryChart }
 import ./layout { Shell }
 import ./melon { ColorLabel, Melon }
@@ -30,7 +30,7 @@ view ProjectScreen(id: Text) at "/projects/{id}" in Shell {
     if @report.weeks.last() is some(latest) {
       <LatestResult latest={latest} run={history.rosy_run(@report.weeks)}/>
       <HistoryChart history={@report.weeks}/>
-      <WeekTable weeks={@report.weeks}/>
+      <WeekTable weeks={@report.weeks} asked={@report.asked}/>
     } else {
       <p class="empty">"Its colors will appear here once a director has closed a week."</p>
     }
@@ -64,12 +64,13 @@ fn headline(latest: ClosedWeek, run: Int) -> Text {
   }
 }
 
-view WeekTable(weeks: List<ClosedWeek>) {
+view WeekTable(weeks: List<ClosedWeek>, asked: [Asked]) {
   live columns = [
     data_table.column("date", "Week of", has_data: false),
     data_table.column("lead", "Lead said", sortable: false),
     data_table.column("team", "Team said", sortable: false),
     data_table.column("replies", "Replies", has_data: false),
+    data_table.column("asked", "Who was asked", cell_class: "wrap", has_data: false),
     data_table.column("trouble", "Who saw it first", has_data: false),
     data_table.column("note", "Lead's note", sortable: false, cell_class: "wrap"),
   ]
@@ -84,6 +85,9 @@ view WeekTable(weeks: List<ClosedWeek>) {
         "lead" => <ColorLabel color={closed.lead} missing={words.no_declaration}/>
         "team" => <ColorLabel color={closed.team} missing={words.no_answer}/>
         "replies" => "{words.turnout(closed.reply_count, closed.team_size)}"
+        "asked" => if asked.first_where(it => it.week == closed.week) is some(found) {
+          {words.roster(found.lead_name, found.member_names)}
+        }
         "trouble" => if @troubles.first_where(it => it.week == closed.week) is some(found) {
           if found.verdict is :team_first(_) { "Team, " }
           {words.verdict_text(found.verdict)}

@@ -41,7 +41,7 @@ pub fn track_record(troubles: [Trouble]) -> Text {
   if unknown == 0 { record } else { "{record} In {unknown} more, too few replied to tell." }
 }
 
-// Someone who replied may have left the team since, so there can be more replies than members.
+// Earlier releases let someone reply and then leave, so there can be more replies than members.
 pub fn turnout(reply_count: Int, team_size: Int) -> Text {
   "{reply_count} of {max(reply_count, team_size)}"
 }
