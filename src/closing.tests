@@ -1,9 +1,9 @@
 import calls { Edit }
-import server/scenarios { wait }
+import server/scenarios { day, wait }
 import ../share/history { ClosedWeek }
 import ./check_in { DeclarationForm }
 import ./main { play }
-import ./office { Office, first_week }
+import ./office { Office, first_week, skip_to, start_of }
 import ./projects
 
 with scenarios
@@ -81,5 +81,24 @@ test "a week is closed once, with all its replies, even if the server crashes" {
     _ = simulate(() => same_call.post_call(Server.closing.close(first_week)))
     same_call.send(Server.closing.close(first_week))
     expect acme.history(atlas) is [only] and only.team == :red
+  })
+}
+
+test "a week takes replies before its Monday, but can't be closed until then" {
+  play(() => {
+    acme = Office()
+    (atlas, closing) = (acme.add_project("Atlas"), Server.closing.close(first_week + 1))
+    skip_to(start_of(first_week) + day * 4)
+    acme.close()
+    acme.reply(atlas, [:red])
+
+    skip_to(start_of(first_week + 1) - 1m)
+    expect acme.dana.send(closing) fails e and e.message == "That week hasn't begun."
+    open = acme.dana.send(Server.closing.progress())
+    expect open.week == first_week + 1 and open.projects[0].reply_count == 1
+
+    skip_to(start_of(first_week + 1))
+    acme.dana.send(closing)
+    expect acme.history(atlas).map(it => it.reply_count) == [0, 1]
   })
 }
