@@ -6,6 +6,9 @@ pub type Week = Int
 const days_from_monday_to_epoch = 3
 
 pub fn week_of(moment: Moment) -> Week {
+  // A week begins on its Monday, at 00:00 UTC. Day 0 was a Thursday.
+  claim 7 * result - 3 <= time.date(moment).day_number() < 7 * result + 4
+
   (time.date(moment).day_number() + days_from_monday_to_epoch).floor_div(7)
 }
 

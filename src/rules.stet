@@ -116,6 +116,12 @@ fn keep_closing_rules(before: State, after: State, edit tx: saved_state.Tx) {
   proved require kept_results
 
   is_closing = open_week != before.open_week
+  kept_calendar = tx.keeps_rule(
+    "no week is closed before it begins",
+    not is_closing or before.open_week <= weeks.week_of(tx.now),
+  )
+  proved require kept_calendar
+
   kept_every_project = tx.keeps_rule(
     "closing a week records every active project",
     not is_closing

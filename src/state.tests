@@ -40,6 +40,8 @@ fn force_close(edit db: State, recorded: WeekResult = true_result) {
 
 const four_reds: [Color] = [:red, :red, :red, :red]
 
+const sample_monday = Moment.epoch() + 24h * 67  // Week 10 began on March 9, 1970.
+
 // Week 10 is open. Lena has declared, and Ann is among those who have replied.
 fn sample_state(replies: [Color]) -> State {
   var sample = State { open_week: 10 }
@@ -69,8 +71,14 @@ fn broken_by(
   broken_from(sample_state(replies), user_id, role, make_edit)
 }
 
-fn broken_from(before: State, user_id: Str, role: Int, make_edit: fn(edit State)) -> Text? {
-  var after = copy before, tx = saved_state.fake_tx(user_id, Moment.epoch(), role)
+fn broken_from(
+  before: State,
+  user_id: Str,
+  role: Int,
+  now: Moment = sample_monday,
+  make_edit: fn(edit State),
+) -> Text? {
+  var after = copy before, tx = saved_state.fake_tx(user_id, now, role)
   make_edit(edit after)
   saved_state.run_rules(before, after, edit tx)
   "{try tx.broken_rule}"
@@ -171,6 +179,13 @@ test "a result is recorded as its week closes, and never changes" {
   expect broken_by("dana", director, db => db.results.remove(("atlas", 9))) == rule
 }
 
+test "no week is closed before it begins" {
+  rule = "no week is closed before it begins"
+  (before, now) = (sample_state(four_reds), sample_monday - each(0ms, 1ms))
+  broken = broken_from(before, "dana", director, now, db => force_close(edit db))
+  expect if now == sample_monday { broken is none } else { broken == rule }
+}
+
 test "closing a week records every active project" {
   rule = "closing a week records every active project"
   expect broken_by_close(db => db.results.remove(("atlas", 10))) == rule
@@ -247,7 +262,7 @@ test "a color still counts if an earlier release archived its project" {
   var before = sample_state(four_reds)
   force_declaration(edit before, 10, "attic", "lena", :amber)
   broken = broken_from(before, "dana", director, db => {
-    db.close_week(saved_state.fake_tx("dana", Moment.epoch(), director))
+    db.close_week(saved_state.fake_tx("dana", sample_monday, director))
     expect db.results.get(("attic", 10))?.declaration == Declaration { color: :amber }
     expect db.projects.get("attic")?.is_archived == true
   })
@@ -258,6 +273,6 @@ test "a color still counts if an earlier release archived its project" {
 test "if an earlier release replaced a lead who had declared, the result still names them" {
   var db = sample_state(four_reds)
   db.projects.put("atlas", Project { ..atlas(), lead_id: "bo", member_ids: ["ann"] })
-  db.close_week(saved_state.fake_tx("dana", Moment.epoch(), director))
+  db.close_week(saved_state.fake_tx("dana", sample_monday, director))
   expect db.results.get(("atlas", 10))?.asked?.lead_name == "Lena"
 }
