@@ -1,13 +1,13 @@
 # Notes
 
 ## Open questions
-The brief is silent on these. Each has the answer that the app gives today. **Settle 5 before a release,** since it allows a harm that src/open_questions.tests shows.
+The brief is silent on these. Each has the answer that the app gives today.
 
 1. **Does a week that can't be compared end a run?** No. If the lead declared nothing, or fewer than four replied, the week neither adds to the run nor ends it. Otherwise a lead could leave the top of the board by keeping quiet for a week. But a run can stay on hold for ever, and a lead who never declares is never ranked. Their last color could stand instead.
 2. **May members see their own color again?** No. The brief says that no screen shows one, so the app only says that their reply is in.
 3. **May anyone see the lead's color before the close?** Only the lead who declared it. Members pick "without seeing anyone else's", and a director may be a member too.
 4. **What is "trouble"?** A week in which the lead declares a gloomier color than the last one declared. The team saw it first if its answer was already that gloomy, and stayed so up to the week before. So a lead's first color is never trouble, even a red that the team had warned of. And a team keeps the credit if it cheers up in that very week, or has had too few replies ever since its warning.
-5. **Must a week be closed on time?** No, the director decides, and is only warned if it hasn't begun. So a run of five weeks can be made in one afternoon, and a week that's closed by mistake is lost. A close that's four weeks late dates today's replies four weeks back, which adds to a head start. The app could refuse to close a week that hasn't begun, and count head starts in closes.
+5. **Is a head start in calendar weeks?** Yes. So a close that's four weeks late adds to it.
 
 ## Rules that always hold
 ### Who may see and do what
@@ -27,6 +27,7 @@ The brief is silent on these. Each has the answer that the app gives today. **Se
 - A reply or a declaration that arrives after its week has closed is refused. It's never counted toward the next week.
 
 ### Closing
+- No week is closed before it begins, on its Monday at 00:00 UTC.
 - The team's answer appears only after the close, and only with at least four replies.
 - The team's answer is the middle reply. When there are two, the gloomier one stands.
 - Closing a week records every active project, and removes the individual replies. With no active project, there's nothing to close.
@@ -38,7 +39,7 @@ The brief is silent on these. Each has the answer that the app gives today. **Se
 ## Other rules
 - One week is open at a time, for all projects. It's named after its Monday, in UTC, and stays open until it's closed, however late that is.
 - Adding or restoring a project while none is active skips ahead to the current week, unless a color is still sealed for the open one.
-- Closing a week opens the next at once. After a late close the app skips to the current week, or from Friday on to the coming one.
+- Closing a week opens the next at once for check-ins, even before its Monday. After a late close the app skips to the current week, or from Friday on to the coming one.
 - Projects with equal runs share a rank. The one with the wider gap in its latest result is listed first, and after that they go by name.
 - A team's head start is in calendar weeks, from the first of its unbroken answers that were that gloomy. A week with too few replies doesn't break them, and only those since the lead was last that gloomy count.
 - With no head start, the lead was first if the team's answer that week is less gloomy. If it's as gloomy, they turned together, provided that the team had an answer at the close before. Otherwise there's no verdict.

@@ -45,7 +45,9 @@ export query progress(staff: Staff, db: State) -> OpenWeek {
 // `week` is the one that the director was shown, so two who press at once close only one week.
 export mutation close(_: Staff, edit db: State, edit tx: Tx, week: Week) {
   spec has_active_project = any id: Text { (old db).projects.row(id)?.is_archived == false }
-  claim succeeds == (has_active_project and week == old db.open_week)
+  spec has_begun = week <= weeks.week_of(old tx.now)
+  claim succeeds == (has_active_project and week == old db.open_week and has_begun)
+  claim if fails { identical(db, old db) }
   claim if succeeds {
     db.open_week > week and db.open_week == weeks.week_after(week, tx.now)
   }
@@ -56,5 +58,6 @@ export mutation close(_: Staff, edit db: State, edit tx: Tx, week: Week) {
 
   if week < db.open_week { fail calls.invalid("That week has already been closed.") }
   if week > db.open_week { fail calls.invalid("That week isn't open yet.") }
+  if week > weeks.week_of(tx.now) { fail calls.invalid("That week hasn't begun.") }
   db.close_week(tx)
 }

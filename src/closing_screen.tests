@@ -75,3 +75,16 @@ test "a lead isn't offered the screen, and a director with no projects has nothi
     expect not acme.dana.open_tab("/week").is_visible("Close the week")
   })
 }
+
+test "a director is told from when a week can be closed, and is refused until then" {
+  play(() => {
+    acme = Office()
+    _ = acme.add_project("Atlas")
+    acme.close()
+    tab = acme.dana.open_tab("/week")
+    expect tab.is_visible("It can be closed from Monday, Mar 8, 2027, 00:00 UTC.")
+    for button in ["Close the week", "Close and reveal"] { tab.click(button) }
+    expect tab.has_text(css("body"), "That week hasn't begun.")
+    expect acme.week() == first_week + 1
+  })
+}

@@ -4,15 +4,16 @@
 import calls { Edit }
 import random
 import sim
-import server/scenarios { TestClient, checkpoint, kill, set_peer, start, wait }
+import server/scenarios { TestClient, checkpoint, day, kill, set_peer, start, wait }
 import ../share/colors { Color }
 import ../share/history { ClosedWeek }
 import ../share/weeks { Week }
+import ./account { signed_in }
 import ./board
 import ./check_in { DeclarationForm }
 import ./closing
 import ./main { play }
-import ./office { Office, first_week }
+import ./office { Office, first_week, skip_to, start_of }
 import ./projects { Setup }
 import ./reminders
 
@@ -80,6 +81,7 @@ data World {
   ids: List<Text>,
   projects: List<ModelProject>,
   week: Week = first_week,
+  today: Int = 0,  // in days since the first Monday
 }
 
 fn World.new() -> World {
@@ -90,6 +92,15 @@ fn World.new() -> World {
     ids: [acme.lena_id] + acme.member_ids,
     projects: ["Atlas", "Beacon"].map(name => ModelProject { id: acme.add_project(name) }),
   }
+}
+
+fn World.this_week(self) -> Week { first_week + @today / 7 }
+
+fn World.pass_days(edit self, count: Int) {
+  @today += count
+  skip_to(start_of(first_week) + day * @today)
+  @director = signed_in("Dana")
+  @people = names.map(name => signed_in(name))
 }
 
 fn World.reply(edit self, at: Int, person: Int, week: Week, color: Color) {
@@ -121,18 +132,20 @@ fn World.set_team(edit self, at: Int, lead: Int, left_out: Int) {
 }
 
 fn World.set_archived(edit self, at: Int, is_archived: Bool) {
+  if not is_archived and @projects.all(it => it.is_archived) { @week = max(@week, @this_week()) }
   @projects[at].wants_archived = is_archived
   @projects[at].catch_up()
   @director.send(Server.projects.set_archived(@projects[at].id, is_archived))
 }
 
 fn World.close(edit self, week: Week) {
-  is_valid = week == @week and @projects.any(it => not it.is_archived)
+  is_valid = week == @week and week <= @this_week() and @projects.any(it => not it.is_archived)
   expect @director.post_call(Server.closing.close(week)).status()
     == if is_valid { 200 } else { 400 }
   if not is_valid { return }
   for edit project in @projects { project.close(week) }
-  @week += 1
+  is_weekend_near = @today % 7 >= 4
+  @week = max(week + 1, @this_week() + if is_weekend_near { 1 } else { 0 })
 }
 
 fn World.take_step(edit self, edit rng: random.Rng, person: Int) {
@@ -145,7 +158,10 @@ fn World.take_step(edit self, edit rng: random.Rng, person: Int) {
     8 => @declare(at, person, week, color)
     9..=10 => @set_team(at, person, left_out: rng.below(10))
     11 => @set_archived(at, not @projects[at].is_archived)
-    12..=14 => @close(week)
+    12..=14 => {
+      @pass_days([0, 1, 3, 6, 7, 7, 7, 20][rng.below(8)])
+      @close(week)
+    }
     else => {
       kill()
       start([])

@@ -26,6 +26,7 @@ view ClosingScreen() at "/week" in Shell {
         <hgroup>
           <h1>"Week of {words.week_date(@open.week)}"</h1>
           <p>"Closing it reveals each lead's color beside the team's answer."</p>
+          <p>{earliest_close(@open.week)}</p>
         </hgroup>
         <button on.click={await remind(@open.week)}>
           <Icon name={icons.mail}/>"Send a reminder"
@@ -36,6 +37,10 @@ view ClosingScreen() at "/week" in Shell {
       <TurnoutTable projects={@open.projects}/>
     }
   </main>
+}
+
+fn earliest_close(week: Week) -> Text {
+  "It can be closed from Monday, {words.week_date(week)}, 00:00 UTC."
 }
 
 fn remind(week: Week) {
@@ -56,7 +61,11 @@ fn close(shown: OpenWeek) {
 
 fn warnings(open: OpenWeek, current_week: Week) -> List<Text> {
   var found = List<Text>()
-  if open.week > current_week { found.push("That week hasn't begun yet.") }
+
+  // This only warns, since the device's clock may be wrong. The server decides.
+  if open.week > current_week {
+    found.push("That week hasn't begun yet. {earliest_close(open.week)}")
+  }
 
   short = open.projects.filter(it => it.reply_count < min_replies).map(it => it.name)
   if not short.is_empty() { found.push("Too few have replied for {locale.list(short)}.") }

@@ -7,6 +7,7 @@ pub view WaitingChanges(id: Text) {
   live settings = Server.projects.settings(id)
 
   saved = @settings else return
+
   if saved.next_team is some(next) {
     <div class="card row change" role="status">
       <p>
