@@ -2,7 +2,7 @@ import test_tabs { BrowserTab, css }
 import server/scenarios
 import ./account { joined }
 import ./main { play }
-import ./office { Office }
+import ./office { Office, first_week, skip_to, start_of }
 
 with scenarios, test_tabs
 
@@ -112,5 +112,26 @@ test "each week of the history names the people who were asked that week" {
     for _ in 0..2 { acme.close() }
     expect acme.dana.open_tab("/projects/{atlas}").texts(css("tbody tr > :nth-child(5)"))
       == ["Led by Ann, with Cy and Di.", "Led by Lena, with Ann, Bo, Cy, and Di."]
+  })
+}
+
+test "a close that's four weeks late adds nothing to a head start" {
+  play(() => {
+    var acme = Office()
+    atlas = acme.add_project("Atlas")
+    acme.declare(atlas, :green)
+    acme.reply(atlas, [:red, :red, :red, :red])
+    skip_to(start_of(first_week + 4))
+    acme.close()
+    acme.play_weeks([(atlas, "A", "R")])
+
+    tab = acme.dana.open_tab("/projects/{atlas}")
+    expect tab.texts(css("text.date")) == ["Mar 1", "Mar 29"]
+    expect tab.texts(css(".flag text")) == ["1 week early"]
+    expect ["x1", "x2"].map(end => tab.attribute(css(".head-start"), end) else "") == ["25%", "75%"]
+    tab.click("Hindsight")
+    expect tab.texts(css(".head-start")) == ["1 week early"]
+    tab.click("Board")
+    expect tab.texts(css(".run")) == ["2 weeks"]
   })
 }
