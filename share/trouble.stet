@@ -51,10 +51,8 @@ fn judge(earlier: [ClosedWeek], closed: ClosedWeek, color: Color) -> Verdict {
     result is :team_first(_)
   }
 
-  // A head start is never zero, which the chart would divide by.
-  claim if result is :team_first(weeks_early) and earlier.all(it => it.week < closed.week) {
-    weeks_early >= 1
-  }
+  // A head start is never zero, which the chart would divide by, or longer than the record.
+  claim if result is :team_first(weeks_early) { 1 <= weeks_early <= earlier.size }
 
   if warning_start(earlier, color) is some(start) { return :team_first(closed.week - start) }
   if closed.team is none { return :unknown }
@@ -124,7 +122,7 @@ spec fn is_verdict(
 ) -> Bool {
   if any i in 0..earlier.size { warns_from(earlier, i, color) } {
     return verdict is :team_first(weeks_early) and any i in 0..earlier.size {
-      first_warns_at(earlier, i, color) and weeks_early == closed.week - earlier[i].week
+      first_warns_at(earlier, i, color) and weeks_early == earlier[i..].size
     }
   }
 
