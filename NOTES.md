@@ -7,7 +7,6 @@ The brief is silent on these. Each has the answer that the app gives today.
 2. **May members see their own color again?** No. The brief says that no screen shows one, so the app only says that their reply is in.
 3. **May anyone see the lead's color before the close?** Only the lead who declared it. Members pick "without seeing anyone else's", and a director may be a member too.
 4. **What is "trouble"?** A week in which the lead declares a gloomier color than the last one declared. The team saw it first if its answer was already that gloomy, and stayed so up to the week before. So a lead's first color is never trouble, even a red that the team had warned of. And a team keeps the credit if it cheers up in that very week, or has had too few replies ever since its warning.
-5. **Is a head start in calendar weeks?** Yes. So a close that's four weeks late adds to it.
 
 ## Rules that always hold
 ### Who may see and do what
@@ -41,7 +40,7 @@ The brief is silent on these. Each has the answer that the app gives today.
 - Adding or restoring a project while none is active skips ahead to the current week, unless a color is still sealed for the open one.
 - Closing a week opens the next at once for check-ins, even before its Monday. After a late close the app skips to the current week, or from Friday on to the coming one.
 - Projects with equal runs share a rank. The one with the wider gap in its latest result is listed first, and after that they go by name.
-- A team's head start is in calendar weeks, from the first of its unbroken answers that were that gloomy. A week with too few replies doesn't break them, and only those since the lead was last that gloomy count.
+- A team's head start counts the project's results, from the first of its unbroken answers that were that gloomy up to, but not including, the week of trouble. A calendar week with no result adds nothing. A week with too few replies doesn't break them, and only those since the lead was last that gloomy count.
 - With no head start, the lead was first if the team's answer that week is less gloomy. If it's as gloomy, they turned together, provided that the team had an answer at the close before. Otherwise there's no verdict.
 - A lead or a member sees ranks and totals among their own projects only.
 - Once a project has a color for the open week, a change of its lead or members waits until the close has recorded the result, and so does archiving it. Until then, who sees it, sends a color or is reminded stays as it was.

@@ -4,7 +4,7 @@ import ./history { ClosedWeek }
 import ./weeks { Week }
 
 pub type Verdict =
-  | team_first(weeks_early: Int)
+  | team_first(weeks_early: Int)  // Only weeks that have a result count.
   | together
   | lead_first
   | unknown  // Too few replied to tell.
@@ -54,7 +54,7 @@ fn judge(earlier: [ClosedWeek], closed: ClosedWeek, color: Color) -> Verdict {
   // A head start is never zero, which the chart would divide by, or longer than the record.
   claim if result is :team_first(weeks_early) { 1 <= weeks_early <= earlier.size }
 
-  if warning_start(earlier, color) is some(start) { return :team_first(closed.week - start) }
+  if warning_start(earlier, color) is some(start) { return :team_first(earlier.size - start) }
   if closed.team is none { return :unknown }
   if not reaches(closed.team, color) { return :lead_first }
 
@@ -62,31 +62,28 @@ fn judge(earlier: [ClosedWeek], closed: ClosedWeek, color: Color) -> Verdict {
   if earlier.last()?.team is none { :unknown } else { :together }
 }
 
-// Returns the week since which the team's every answer has reached `color`, while the lead's
+// Returns the position since which the team's every answer has reached `color`, while the lead's
 // hasn't.
-fn warning_start(earlier: [ClosedWeek], color: Color) -> Week? {
+fn warning_start(earlier: [ClosedWeek], color: Color) -> Int? {
   // A team is never credited with a warning that it didn't give, or took back in an earlier week.
-  claim if result is some(week) {
-    any i in 0..earlier.size {
-      earlier[i].week == week and earlier[i].team is not none and every j in i..earlier.size {
-        if earlier[j].team is some(team) { team.gloom >= color.gloom }
+  claim if result is some(start) {
+    0 <= start < earlier.size
+      and earlier[start].team is not none
+      and every i in start..earlier.size {
+        if earlier[i].team is some(team) { team.gloom >= color.gloom }
       }
-    }
   }
 
   // No warning is missed, or dated later than it began.
   claim (result is none) == every i in 0..earlier.size { not warns_from(earlier, i, color) }
-  claim if result is some(week) {
-    any i in 0..earlier.size {
-      first_warns_at(earlier, i, color) and earlier[i].week == week
-    }
-  }
+  claim if result is some(start) { first_warns_at(earlier, start, color) }
 
   last_break = earlier.find_last_where(it => {
     reaches(it.lead, color) or (it.team is not none and not reaches(it.team, color))
   })
 
-  earlier[(last_break else -1) + 1..].first_where(it => it.team is not none)?.week
+  after_break = (last_break else -1) + 1
+  after_break + try earlier[after_break..].find_where(it => it.team is not none)
 }
 
 fn reaches(said: Color?, color: Color) -> Bool { said is some(it) and it.gloom >= color.gloom }

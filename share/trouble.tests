@@ -25,10 +25,10 @@ test "neither a quiet lead nor a thin week cuts a head start short" {
   expect verdicts("GGGGR", "-R-RR") == [:team_first(3)]
 }
 
-test "a head start is in calendar weeks, even if some were skipped" {
-  var history = history_of("GA", "AA")
-  history[1].week = 4
-  expect troubles_in(history)[0].verdict == :team_first(4)
+test "a calendar week with no result adds nothing to a head start" {
+  var history = history_of("GGGA", "GA-A")
+  for edit closed in history { closed.week *= 4 }
+  expect troubles_in(history)[0].verdict == :team_first(2)
 }
 
 test "with no warning, the team either turned with the lead or was behind" {

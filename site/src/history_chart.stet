@@ -26,8 +26,8 @@ fn Voice.color_in(self, closed: ClosedWeek) -> Color? {
 fn row_y(color: Color) -> Int { row_height * color.gloom + row_height / 2 }
 fn column_width(history: [ClosedWeek]) -> F64 { 100.0 / F64(history.size) }
 
-fn column_x(history: [ClosedWeek], week: Week) -> F64 {
-  (F64(history.partition_point(it => it.week < week)) + 0.5) * column_width(history)
+fn column_x(history: [ClosedWeek], week: Week, columns_back: Int = 0) -> F64 {
+  (F64(history.partition_point(it => it.week < week) - columns_back) + 0.5) * column_width(history)
 }
 
 pub view HistoryChart(history: [ClosedWeek]) {
@@ -116,7 +116,7 @@ view Flag(history: [ClosedWeek], flagged: Trouble) {
     if flagged.weeks_early() is some(weeks_early) {
       <line
         class="head-start"
-        x1="{column_x(history, flagged.week - weeks_early)}%"
+        x1="{column_x(history, flagged.week, columns_back: weeks_early)}%"
         x2="{@x}%"
         y1={@y}
         y2={@y}
