@@ -72,3 +72,14 @@ test "an empty board says what to do next" {
     expect joined("ned").open_tab("/").is_visible("You aren't on a project yet")
   })
 }
+
+test "a lead who goes quiet is still ranked by the last color that they declared" {
+  (lead, team, run) = each(("G-----", "ARRRRR", "6 weeks"), ("GG---", "GAR-R", "3 weeks"))
+  play(() => {
+    var acme = Office()
+    acme.play_weeks([(acme.add_project("Atlas"), lead, team)])
+    tab = acme.dana.open_tab("/")
+    expect tab.texts(css(".run")) == [run]
+    expect tab.texts(css(".stats dd")) == ["1 of 1", "1", run, "0"]
+  })
+}
