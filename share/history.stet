@@ -40,9 +40,15 @@ pub fn rosy_run(history: [ClosedWeek]) -> Int {
 pub spec fn defined_run(history: [ClosedWeek]) -> Int {
   latest = history.last() else return 0
   earlier = defined_run(history[..history.size - 1])
-  match (latest.lead, latest.team) {
+  match (last_color(history), latest.team) {
     (some(:green), some(:amber | :red)) | (some(:amber), some(:red)) => earlier + 1
     (none, _) | (_, none) => earlier
     else => 0
   }
+}
+
+// The last color that any lead declared.
+pub spec fn last_color(history: [ClosedWeek]) -> Color? {
+  latest = try history.last()
+  if latest.lead is none { last_color(history[..history.size - 1]) } else { latest.lead }
 }

@@ -1,6 +1,6 @@
 // Finds the trouble in a project's history, and says who saw it first.
 import ./colors { Color }
-import ./history { ClosedWeek }
+import ./history { ClosedWeek, last_color }
 import ./weeks { Week }
 
 pub type Verdict =
@@ -100,11 +100,6 @@ spec fn lists_troubles(found: [Trouble], history: [ClosedWeek]) -> Bool {
     and closed.lead == last.color
     and is_verdict(last.verdict, earlier, closed, last.color)
     and lists_troubles(found[..found.size - 1], earlier)
-}
-
-spec fn last_color(history: [ClosedWeek]) -> Color? {
-  latest = try history.last()
-  if latest.lead is none { last_color(history[..history.size - 1]) } else { latest.lead }
 }
 
 spec fn is_worse(now: Color?, was: Color?) -> Bool {
