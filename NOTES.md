@@ -3,7 +3,6 @@
 ## Open questions
 The brief is silent on these. Each has the answer that the app gives today.
 
-1. **Does a week that can't be compared end a run?** No. If the lead declared nothing, or fewer than four replied, the week neither adds to the run nor ends it. Otherwise a lead could leave the top of the board by keeping quiet for a week. But a run can stay on hold for ever, and a lead who never declares is never ranked. Their last color could stand instead.
 2. **May members see their own color again?** No. The brief says that no screen shows one, so the app only says that their reply is in.
 3. **May anyone see the lead's color before the close?** Only the lead who declared it. Members pick "without seeing anyone else's", and a director may be a member too.
 4. **What is "trouble"?** A week in which the lead declares a gloomier color than the last one declared. The team saw it first if its answer was already that gloomy, and stayed so up to the week before. So a lead's first color is never trouble, even a red that the team had warned of. And a team keeps the credit if it cheers up in that very week, or has had too few replies ever since its warning.
@@ -39,6 +38,8 @@ The brief is silent on these. Each has the answer that the app gives today.
 - One week is open at a time, for all projects. It's named after its Monday, in UTC, and stays open until it's closed, however late that is.
 - Adding or restoring a project while none is active skips ahead to the current week, unless a color is still sealed for the open one.
 - Closing a week opens the next at once for check-ins, even before its Monday. After a late close the app skips to the current week, or from Friday on to the coming one.
+- In a closed week with no declaration, the project's last declared color stands, whoever declared it. It counts like a declared one for the run, the board's order and its totals, in past weeks too. It's marked as carried over and has no note, and the lead is still asked and reminded.
+- A week with too few replies, or before the project's first declaration, neither adds to a run nor ends it.
 - Projects with equal runs share a rank. The one with the wider gap in its latest result is listed first, and after that they go by name.
 - A team's head start counts the project's results, from the first of its unbroken answers that were that gloomy up to, but not including, the week of trouble. A calendar week with no result adds nothing. A week with too few replies doesn't break them, and only those since the lead was last that gloomy count.
 - With no head start, the lead was first if the team's answer that week is less gloomy. If it's as gloomy, they turned together, provided that the team had an answer at the close before. Otherwise there's no verdict.

@@ -30,7 +30,8 @@ spec fn may_precede(upper: Standing, lower: Standing) -> Bool {
 
 spec fn defined_gap(standing: Standing) -> Int {
   latest = standing.recent.last() else return 0
-  if (latest.lead, latest.team) is (some(lead), some(team)) { Int(team) - Int(lead) } else { 0 }
+  official = latest.lead else latest.carried
+  if (official, latest.team) is (some(lead), some(team)) { Int(team) - Int(lead) } else { 0 }
 }
 
 // Equal runs share a rank, and a project with no run has none.

@@ -16,3 +16,8 @@ test "projects go by run, then by their latest gap, then by name, and equal runs
   expect board.map(it => "{it.rank_among(board) else 0} {it.name}")
     == ["1 Long", "2 Wide", "2 iris", "2 Zinc", "5 Short", "0 New"]
 }
+
+test "a carried color counts toward the latest gap" {
+  board = ranked([standing("Narrow", 2, "GG", "AA"), standing("Quiet", 2, "G-", "AR")])
+  expect board.map(it => it.name) == ["Quiet", "Narrow"]
+}

@@ -39,3 +39,8 @@ test "with no warning, the team either turned with the lead or was behind" {
 test "there's no verdict if too few replied to tell" {
   expect verdicts("GA", each("G-", "-A", "--")) == [:unknown]
 }
+
+test "trouble and its verdicts go by declared colors alone" {
+  expect verdicts("GG---R", "GAR-RG") == [:team_first(3)]
+  expect verdicts("--A", "RRR").is_empty()
+}

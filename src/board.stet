@@ -142,11 +142,12 @@ fn closed_weeks(db: State, project_id: Str) -> List<ClosedWeek> {
   }
 
   claim every i in 1..result.size { result[i - 1].week < result[i].week }
+  claim history.is_carried_over(result)
 
   rows = db.results.all().under(project_id).to_list()
   prove every row in rows { row.0.0 == project_id }
   prove every i in 1..rows.size { rows[i - 1].0 < rows[i].0 }
-  rows.map((((_, week), saved)) => ClosedWeek {
+  var weeks = rows.map((((_, week), saved)) => ClosedWeek {
     week,
     lead: saved.declaration?.color,
     team: saved.team,
@@ -154,4 +155,7 @@ fn closed_weeks(db: State, project_id: Str) -> List<ClosedWeek> {
     reply_count: saved.reply_count,
     team_size: saved.team_size,
   })
+
+  history.carry_over(edit weeks)
+  weeks
 }

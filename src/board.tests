@@ -2,6 +2,7 @@ import server/scenarios
 import ./account { joined }
 import ./main { play }
 import ./office { Office }
+import ./people { id_of }
 import ./projects { Setup }
 
 with scenarios
@@ -39,5 +40,17 @@ test "past trouble is listed newest first, for just the projects that someone ma
     expect acme.lena.send(Server.board.troubles()).map(it => (it.project_name, it.trouble.verdict))
       == [("Beacon", :team_first(2)), ("Atlas", :lead_first)]
     expect joined("mal").send(Server.board.troubles()).is_empty()
+  })
+}
+
+test "a color is carried past a change of lead, and from before the weeks that the board shows" {
+  play(() => {
+    var acme = Office()
+    atlas = acme.add_project("Atlas")
+    acme.play_weeks([(atlas, "G", "G")])
+    acme.set_team(atlas, id_of(acme.dana, "Dana"), acme.member_ids)
+    acme.play_weeks([(atlas, "-------------", "AAAAAAAAAAAAA")])
+    [shown] = acme.dana.send(Server.board.standings()) else never
+    expect shown.run == 13 and shown.recent.all(it => it.carried == :green)
   })
 }

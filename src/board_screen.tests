@@ -25,7 +25,7 @@ test "the board ranks the projects, and totals their latest week" {
     expect tab.texts(css(".rank")) == ["1", "2", "2", "", "", ""]
     expect tab.texts(css(".run")) == ["3 weeks", "1 week", "1 week on hold", "–", "–", "–"]
     expect tab.texts(css("td:nth-child(3)"))
-      == ["Amber", "Green", "Green", "Red", "–", "Not declared"]
+      == ["Amber", "Green", "Green", "Red", "–", "Red, carried over"]
     expect tab.texts(css("td:nth-child(4)"))
       == ["Red", "Red", "Too few replies", "Red", "–", "Green"]
     expect tab.texts(css(".stats dd")) == ["2 of 6", "1", "3 weeks", "1"]
@@ -81,5 +81,25 @@ test "a lead who goes quiet is still ranked by the last color that they declared
     tab = acme.dana.open_tab("/")
     expect tab.texts(css(".run")) == [run]
     expect tab.texts(css(".stats dd")) == ["1 of 1", "1", run, "0"]
+    expect tab.texts(css("td:nth-child(3)")) == ["Green, carried over"]
+    expect tab.attribute(css("td .rind.carried"), "data-color") == "green"
+    expect tab.count(css(".strip .carried[data-color=green]")) == lead.bytes.count(it => it == '-')
+    expect tab.attribute(css(".strip > :nth-child(3)"), "aria-label")
+      == "Mar 15. Lead: Green, carried over. Team: Red."
+  })
+}
+
+test "there's no color to carry before the first declaration" {
+  play(() => {
+    var acme = Office()
+    atlas = acme.add_project("Atlas")
+    acme.play_weeks([(atlas, "--", "RR")])
+    tab = acme.dana.open_tab("/")
+    expect tab.texts(css("td:nth-child(3)")) == ["Not declared"] and tab.texts(css(".run")) == ["–"]
+    acme.play_weeks([(atlas, "A", "R")])
+    tab.reload()
+    expect tab.texts(css(".run")) == ["1 week"] and tab.count(css(".carried")) == 0
+    tab.click("Hindsight")
+    expect tab.is_visible("No lead's color has got worse yet.")
   })
 }

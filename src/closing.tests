@@ -25,7 +25,7 @@ test "closing reveals each project's colors, but no answer from three replies" {
     expect acme.history(beacon) == [ClosedWeek { ..empty, reply_count: 3 }]
 
     acme.close()
-    expect acme.history(atlas)[1] == ClosedWeek { ..empty, week: first_week + 1 }
+    expect acme.history(atlas)[1] == ClosedWeek { ..empty, week: first_week + 1, carried: :green }
   })
 }
 

@@ -60,6 +60,7 @@ fn ModelProject.close(edit self, week: Week) {
     @weeks.push(ClosedWeek {
       week,
       lead: @declared.map(it => it.1.color),
+      carried: if @declared is none { @weeks.filter_map(it => it.lead).last() } else { none },
       note: @declared.map(it => Text(it.1.note)) else "",
       team: if sorted.size >= 4 { sorted[sorted.size / 2] } else { none },
       reply_count: sorted.size,

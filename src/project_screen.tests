@@ -62,7 +62,8 @@ test "the headline says how the lead and the team stand" {
     ("GG", "GA", "The lead is more cheerful than the team."),
     ("GA", "AA", "The lead and the team agree."),
     ("GR", "AA", "The lead is more worried than the team."),
-    ("G-", "AA", "A color is missing, so the run stays at 1 week."),
+    ("G-", "AA", "The lead has been more cheerful for 2 weeks running."),
+    ("GG", "A-", "A color is missing, so the run stays at 1 week."),
     ("GG", "G-", "A color is missing, so there's nothing to compare."),
   )
   play(() => {
@@ -133,5 +134,23 @@ test "a close that's four weeks late adds nothing to a head start" {
     expect tab.texts(css(".head-start")) == ["1 week early"]
     tab.click("Board")
     expect tab.texts(css(".run")) == ["2 weeks"]
+  })
+}
+
+test "a carried color is marked wherever it's shown, and has no note" {
+  play(() => {
+    var acme = Office()
+    atlas = acme.add_project("Atlas")
+    acme.declare(atlas, :amber, "The vendor is late.")
+    acme.play_weeks([(atlas, "--", "AR")])
+    tab = acme.lena.open_tab("/projects/{atlas}")
+    expect tab.texts(css(".latest .color-label")) == ["Amber, carried over", "Red"]
+    expect tab.attribute(css(".latest .rind.carried"), "data-color") == "amber"
+    expect not tab.has_text(css(".latest"), "vendor")
+    expect drawn(tab, "g.lead", "circle", "cy") == ["88", "88"]
+    expect tab.attribute(css("circle.carried"), "cx") == "75%"
+    expect drawn(tab, "figure svg", "rect", "x") == ["50%"]
+    expect tab.texts(css("tbody tr > :nth-child(2)")) == ["Amber, carried over", "Amber"]
+    expect tab.texts(css("tbody tr > :last-child")) == ["", "The vendor is late."]
   })
 }

@@ -53,10 +53,16 @@ fn race(acme: Office, admin: TestClient, atlas: Str, order: [Racer], gap: Durati
 
   expect in_time.count(it => it is :director(_)) == 1
   reply_count = in_time.count(it => it is :member(_))
-  expect acme.history(atlas).last() == ClosedWeek {
+  history = acme.history(atlas)
+  expect history.last() == ClosedWeek {
     week,
     lead: if in_time.has(:lead) { :green } else { none },
     team: if reply_count == 4 { :amber } else { none },
+    carried: if not in_time.has(:lead) and history.any(it => it.lead == :green) {
+      :green
+    } else {
+      none
+    },
     reply_count,
     team_size: 4,
   }

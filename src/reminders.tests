@@ -125,3 +125,17 @@ test "a change that's waiting doesn't alter who is reminded" {
     expect names.map(name => since.outgoing_calls("MAIL {name}@example.com").size) == [1, 0, 1, 0]
   })
 }
+
+test "a lead whose color was carried over is still asked and reminded" {
+  play(() => {
+    var acme = Office()
+    acme.play_weeks([(acme.add_project("Atlas"), "G-", "GG")])
+    expect acme.lena.send(Server.check_in.mine()).questions is [asked]
+      and not asked.is_answered
+      and asked.declaration is none
+    since = checkpoint()
+    acme.dana.send(Server.reminders.send(acme.week()))
+    wait(1m)
+    expect since.outgoing_calls("MAIL lena@example.com").size == 1
+  })
+}

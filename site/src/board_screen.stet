@@ -84,7 +84,7 @@ view Totals(standings: [Standing]) {
     </div>
     <div>
       <dt>"Green outside, red inside"</dt>
-      <dd>"{@latest.count(it => it.lead == :green and it.team == :red)}"</dd>
+      <dd>"{@latest.count(it => it.official() == :green and it.team == :red)}"</dd>
     </div>
     <div>
       <dt>"Longest current run"</dt>

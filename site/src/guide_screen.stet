@@ -19,7 +19,7 @@ view GuideScreen() at "/guide" in Shell {
     </header>
     <div class="columns">
       <Step title="1. The lead declares" lead={:green} team={none}>
-        "This is the project's official color. It stays sealed, so it can't sway anyone."
+        "This is the project's official color. It stays sealed, so it can't sway anyone. If there's none, the last one is carried over."
       </Step>
       <Step title="2. The members reply" lead={none} team={:red}>
         "Each picks a color alone. Others can see how many have replied, but not who or what."

@@ -14,6 +14,7 @@ svg { display: block; width: 100%; max-width: none; direction: ltr; font-size: 1
 .date { fill: var(--muted-foreground); text-anchor: middle }
 circle { fill: var(--color) }
 .lead { stroke: var(--foreground); stroke-width: 2 }
+circle.carried { fill: var(--card); stroke: var(--color); stroke-width: 3 }
 .team { stroke: var(--team); stroke-width: 2 }
 .team line { stroke-dasharray: 5 3 }
 
@@ -26,6 +27,7 @@ circle { fill: var(--color) }
 .legend span { display: inline-flex; align-items: center; gap: 0.4rem }
 .legend i { flex: none; width: 1.4rem }
 .key-lead { border-top: 2px solid var(--foreground) }
+.legend .key-carried { width: 0.8rem; height: 0.8rem; border: 3px solid; border-radius: 50% }
 .key-team { border-top: 2px dashed var(--team) }
 .key-gap { height: 0.8rem; background: var(--rosy) }
 .key-head-start { height: 6px; border-radius: 3px; background: linear-gradient(90deg, var(--amber) 50%, var(--red) 50%) }

@@ -20,7 +20,7 @@ table Voice | offset: Int {
 }
 
 fn Voice.color_in(self, closed: ClosedWeek) -> Color? {
-  if self is :lead { closed.lead } else { closed.team }
+  if self is :lead { closed.official() } else { closed.team }
 }
 
 fn row_y(color: Color) -> Int { row_height * color.gloom + row_height / 2 }
@@ -68,7 +68,7 @@ view Column(history: [ClosedWeek], closed: ClosedWeek) {
   live x = column_x(history, closed.week)
   live width = column_width(history)
 
-  if closed.is_rosy() and closed.lead is some(lead) and closed.team is some(team) {
+  if closed.is_rosy() and closed.official() is some(lead) and closed.team is some(team) {
     <rect
       class="gap"
       x="{@x - @width / 2.0}%"
@@ -98,6 +98,7 @@ view Series(history: [ClosedWeek], voice: Voice) {
         cx="{x}%"
         cy={y}
         r="5.5"
+        class.carried={voice is :lead and closed.carried is not none}
         data-color={color_name(color)}
         data-tip={words.week_summary(closed)}
       />
@@ -130,6 +131,7 @@ view Flag(history: [ClosedWeek], flagged: Trouble) {
 view Legend() {
   <div class="row legend muted">
     <span><i class="key-lead"></i>"Lead"</span>
+    <span><i class="key-carried"></i>"Lead's color carried over"</span>
     <span><i class="key-team"></i>"Team"</span>
     <span><i class="key-gap"></i>"Lead more cheerful"</span>
     <span>

@@ -1,5 +1,7 @@
 // How colors are drawn.
 import ../../share/colors { Color }
+import ../../share/history { ClosedWeek }
+import ./words
 
 // style.css has a rule for each of these values of `data-color`.
 pub fn color_name(color: Color?) -> Literal {
@@ -7,9 +9,14 @@ pub fn color_name(color: Color?) -> Literal {
 }
 
 // A slice of watermelon. Its rind is the lead's color, and its flesh is the team's.
-pub view Melon(lead: Color?, team: Color?, width: Int = 44) {
+pub view Melon(lead: Color?, team: Color?, width: Int = 44, is_carried: Bool = false) {
   <svg class="melon" viewBox="0 0 48 24" width={width} height={width / 2} aria-hidden="true">
-    <path class="rind" data-color={color_name(lead)} d="M0 0a24 24 0 0 0 48 0z"/>
+    <path
+      class="rind"
+      class.carried={is_carried}
+      data-color={color_name(lead)}
+      d="M0 0a24 24 0 0 0 48 0z"
+    />
     <path class="pith" d="M5 0a19 19 0 0 0 38 0z"/>
     <path class="flesh" data-color={color_name(team)} d="M7 0a17 17 0 0 0 34 0z"/>
     if team is not none {
@@ -20,8 +27,13 @@ pub view Melon(lead: Color?, team: Color?, width: Int = 44) {
   </svg>
 }
 
-pub view Mark(color: Color?) {
-  <span class="mark" data-color={color_name(color)} aria-hidden="true"></span>
+pub view Mark(color: Color?, is_carried: Bool = false) {
+  <span
+    class="mark"
+    class.carried={is_carried}
+    data-color={color_name(color)}
+    aria-hidden="true"
+  ></span>
 }
 
 // `missing` is what to say if there's no color.
@@ -29,5 +41,13 @@ pub view ColorLabel(color: Color?, missing: Str = "") {
   <span class="color-label" class.muted={color is none}>
     <Mark color={color}/>
     {color?.label else missing}
+  </span>
+}
+
+// The lead's color for a week, which says so if it was carried over.
+pub view OfficialLabel(closed: ClosedWeek) {
+  <span class="color-label" class.muted={closed.official() is none}>
+    <Mark color={closed.official()} is_carried={closed.carried is not none}/>
+    {words.official_color(closed)}
   </span>
 }

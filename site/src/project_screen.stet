@@ -7,7 +7,7 @@ import ../../src/account
 import ../../src/board { Asked, Report }
 import ./history_chart { HistoryChart }
 import ./layout { Shell }
-import ./melon { ColorLabel, Melon }
+import ./melon { ColorLabel, Melon, OfficialLabel }
 import ./waiting_changes { WaitingChanges }
 import ./words
 
@@ -40,12 +40,17 @@ view ProjectScreen(id: Text) at "/projects/{id}" in Shell {
 
 view LatestResult(latest: ClosedWeek, run: Int) {
   <div class="latest">
-    <Melon lead={latest.lead} team={latest.team} width={168}/>
+    <Melon
+      lead={latest.official()}
+      team={latest.team}
+      width={168}
+      is_carried={latest.carried is not none}
+    />
     <div>
       <p class="muted">"Week of {words.week_date(latest.week)}"</p>
       <h2>{headline(latest, run)}</h2>
       <div class="row">
-        <span>"Lead: " <ColorLabel color={latest.lead} missing={words.no_declaration}/></span>
+        <span>"Lead: " <OfficialLabel closed={latest}/></span>
         <span>"Team: " <ColorLabel color={latest.team} missing={words.no_answer}/></span>
       </div>
       if not latest.note.is_blank() { <p class="muted">"The lead's note: “{latest.note}”"</p> }
@@ -82,7 +87,7 @@ view WeekTable(weeks: List<ClosedWeek>, asked: [Asked]) {
     view cell(closed, field) {
       match field {
         "date" => "{words.week_date(closed.week)}"
-        "lead" => <ColorLabel color={closed.lead} missing={words.no_declaration}/>
+        "lead" => <OfficialLabel closed={closed}/>
         "team" => <ColorLabel color={closed.team} missing={words.no_answer}/>
         "replies" => "{words.turnout(closed.reply_count, closed.team_size)}"
         "asked" => if asked.first_where(it => it.week == closed.week) is some(found) {

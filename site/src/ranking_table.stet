@@ -3,7 +3,7 @@ import extra/data_table
 import ../../share/history { ClosedWeek }
 import ../../share/ranking { Standing }
 import ../../share/weeks { Week }
-import ./melon { ColorLabel, Mark, Melon }
+import ./melon { ColorLabel, Mark, Melon, OfficialLabel }
 import ./words
 
 pub view RankingTable(standings: List<Standing>) {
@@ -26,7 +26,7 @@ pub view RankingTable(standings: List<Standing>) {
           latest_week={@latest_week}
         />
         ("streak", _) => <Run standing={standing}/>
-        ("lead", some(latest)) => <ColorLabel color={latest.lead} missing={words.no_declaration}/>
+        ("lead", some(latest)) => <OfficialLabel closed={latest}/>
         ("team", some(latest)) => <ColorLabel color={latest.team} missing={words.no_answer}/>
         ("strip", some(_)) => <Strip recent={standing.recent}/>
         ("strip", none) => <span class="muted">"No closed weeks yet"</span>
@@ -38,6 +38,7 @@ pub view RankingTable(standings: List<Standing>) {
   if @latest_week is some(week) {
     <p class="muted">
       "These are the results for the week of {words.week_date(week)}. Each slice's rind is the lead's color, and its flesh is the team's."
+      " If a lead declares nothing, the last color is carried over, with a pale rind and a hollow mark."
     </p>
   }
 }
@@ -49,7 +50,12 @@ view Title(standing: Standing, rank: Int?, latest_week: Week?) {
     <span class="rank">
       if rank is some(place) { "{place}" }
     </span>
-    <Melon lead={@latest?.lead} team={@latest?.team} width={56}/>
+    <Melon
+      lead={@latest?.official()}
+      team={@latest?.team}
+      width={56}
+      is_carried={@latest?.carried is not none}
+    />
     <div>
       <a href="/projects/{standing.id}">{standing.name}</a>
       <small class="muted">
@@ -87,7 +93,7 @@ view Strip(recent: [ClosedWeek]) {
     for closed in recent {
       summary = words.week_summary(closed)
       <span role="img" aria-label={summary} data-tip={summary} class.rosy={closed.is_rosy()}>
-        <Mark color={closed.lead}/>
+        <Mark color={closed.official()} is_carried={closed.carried is not none}/>
         <Mark color={closed.team}/>
       </span>
     }

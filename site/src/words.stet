@@ -11,8 +11,13 @@ pub fn week_date(week: Week) -> Text { locale.date(weeks.monday_of(week)) }
 pub fn short_week_date(week: Week) -> Text { locale.date(weeks.monday_of(week), :month_and_day) }
 pub fn week_count(count: Int) -> Text { count.with_noun("week", "weeks") }
 
+pub fn official_color(closed: ClosedWeek) -> Text {
+  if closed.carried is some(color) { return "{color.label}, carried over" }
+  closed.lead?.label else no_declaration
+}
+
 pub fn week_summary(closed: ClosedWeek) -> Text {
-  (lead, team) = (closed.lead?.label else no_declaration, closed.team?.label else no_answer)
+  (lead, team) = (official_color(closed), closed.team?.label else no_answer)
   "{short_week_date(closed.week)}. Lead: {lead}. Team: {team}."
 }
 
