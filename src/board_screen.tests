@@ -30,6 +30,7 @@ test "the board ranks the projects, and totals their latest week" {
       == ["Red", "Red", "Too few replies", "Red", "–", "Green"]
     expect tab.texts(css(".stats dd")) == ["2 of 6", "1", "3 weeks", "1"]
     expect tab.has_text(css("main"), "results for the week of Mar 15, 2027")
+    expect tab.has_text(css("main"), "“On hold” means that too few replied in the latest week.")
 
     acme.play_weeks([(ids[1], "G", "-")])
     tab.reload()

@@ -40,6 +40,9 @@ pub view RankingTable(standings: List<Standing>) {
       "These are the results for the week of {words.week_date(week)}. Each slice's rind is the lead's color, and its flesh is the team's."
       " If a lead declares nothing, the last color is carried over, with a pale rind and a hollow mark."
     </p>
+    <p class="muted">
+      "“On hold” means that too few replied in the latest week. Such a week neither adds to a run nor ends it, and nor does one before a project's first declaration."
+    </p>
   }
 }
 
@@ -77,12 +80,7 @@ view Run(standing: Standing) {
       <strong>{words.week_count(standing.run)}</strong>
       if standing.recent.last()?.gap() is none {
         " "
-        <span
-          class="badge"
-          data-tip="A week with a color missing neither adds to a run nor ends it."
-        >
-          "on hold"
-        </span>
+        <span class="badge">"on hold"</span>
       }
     </span>
   }
