@@ -64,9 +64,14 @@ test "each screen fits its window, with every text at its longest and in one wor
     acme.play_weeks([(id, "G", "R")])
     acme.declare(id, :red, "W".repeat(280))
     acme.close()
+    acme.close()
+    acme.reply(id, [:red])
+    acme.set_team(id, long_id, acme.member_ids)
+    acme.dana.send(Server.projects.set_archived(id, true))
 
     for (person, addresses) in [
       (acme.lena, Text("/ /check-in")),
+      (acme.members[0], "/check-in"),
       (acme.dana, "/ /hindsight /week /people /projects/{id} /projects/{id}/edit"),
     ] {
       tab = person.open_tab("/")

@@ -15,6 +15,7 @@ pub view WaitingChanges(id: Text) {
         {words.roster(next.lead_name, next.member_names)}
       </p>
       <button
+        class="end"
         on.click={_ = await Server.projects.update(id, Edit.of(saved.setup, next.taken_back))}
       >
         "Keep this week's team"
@@ -24,7 +25,7 @@ pub view WaitingChanges(id: Text) {
   if saved.is_archiving {
     <div class="card row change" role="status">
       <p><strong>"Archiving waits until this week is closed."</strong></p>
-      <button on.click={await Server.projects.set_archived(id, false)}>"Keep it active"</button>
+      <button class="end" on.click={await Server.projects.set_archived(id, false)}>"Keep it active"</button>
     </div>
   }
 }
