@@ -7,10 +7,12 @@ import server/scenarios { TestClient, set_disk_fault, wait }
 import ../share/colors { Color }
 import ../share/history { ClosedWeek }
 import ./account { signed_in }
+import ./board
 import ./check_in { DeclarationForm }
 import ./closing
 import ./main { play }
-import ./office { Office, start_of }
+import ./office { Office, first_week, start_of }
+import ./projects { Setup }
 
 with scenarios
 
@@ -104,5 +106,46 @@ test "in all 720 orders of five colors and a close, just those before the close 
       acme.return_at(start_of(acme.week()))
       expect race(acme, signed_in("admin"), atlas, order, 5ms) == order[..closer + 1]
     }
+  })
+}
+
+test "when a change races with a project's first colors, each one that's accepted is in its result" (
+  seed: sim.Seed,
+) {
+  var order: List<Int> = [0, 1, 2, 3, 4], rng = random.new(seed)
+  rng.shuffle(edit order)
+  play(() => {
+    acme = Office()
+    (atlas, _) = (acme.add_project("Atlas"), acme.add_project("Beacon"))
+    with_ann = Setup { ..acme.setup("Atlas"), member_ids: [acme.member_ids[0]] }
+    with_bo = Setup { ..with_ann, member_ids: [acme.member_ids[1]] }
+    acme.set_team(atlas, acme.lena_id, with_ann.member_ids)
+    replying = Server.check_in.reply(atlas, first_week, :red)
+    declaration = Edit.of(none, some(DeclarationForm { color: :green }))
+    racing = [
+      acme.members[0].new_call(replying),
+      acme.members[1].new_call(replying),
+      acme.lena.new_call(Server.check_in.declare(atlas, first_week, declaration)),
+      acme.dana.new_call(Server.projects.update(atlas, Edit.of(with_ann, with_bo))),
+      acme.dana.new_call(Server.projects.set_archived(atlas, true)),
+    ]
+
+    statuses = simulate(only: [], () => tasks.map_index(5, i => racing[order[i]].send().status()))
+    [ann, bo, lena, swap, archiving] =
+      List.filled_by(5, call => statuses[order.find(call) else never]) else never
+    expect swap == 200 and archiving == 200 and [ann, bo, lena].all(it => it is 200 | 403 | 404)
+
+    acme.close()
+    report = acme.dana.send(Server.board.report(atlas))
+    expect report.is_archived and report.member_names == ["Bo"]
+    if not [ann, bo, lena].has(200) {
+      expect report.weeks.is_empty()
+      return
+    }
+
+    expect report.weeks[0].reply_count == [ann, bo].count(it => it == 200)
+    expect (report.weeks[0].lead == :green) == (lena == 200)
+    if ann == 200 { expect report.asked[0].member_names == ["Ann"] }
+    if bo == 200 { expect report.asked[0].member_names == ["Bo"] }
   })
 }
