@@ -6,7 +6,7 @@ import ../share/weeks { Week }
 import ./access
 import ./account
 import ./roles { Role }
-import ./state { State }
+import ./state { Project, State }
 
 // How far a project has got with its check-in. This has no colors, and doesn't say who has replied.
 pub data Turnout {
@@ -52,6 +52,15 @@ export mutation close(_: Staff, edit db: State, edit tx: Tx, week: Week) {
     db.open_week > week and db.open_week == weeks.week_after(week, tx.now)
   }
 
+  // What was waiting takes effect, and nothing is left to wait.
+  claim if succeeds {
+    every id: Text {
+      if (old db).projects.row(id) is some(was) {
+        db.projects.row(id) is some(now) and has_caught_up(now, was)
+      }
+    }
+  }
+
   if db.projects.all().values().all(project => project.is_archived) {
     fail calls.invalid("Add a project first.")
   }
@@ -60,4 +69,12 @@ export mutation close(_: Staff, edit db: State, edit tx: Tx, week: Week) {
   if week > db.open_week { fail calls.invalid("That week isn't open yet.") }
   if week > weeks.week_of(tx.now) { fail calls.invalid("That week hasn't begun.") }
   db.close_week(tx)
+}
+
+spec fn has_caught_up(now: Project, was: Project) -> Bool {
+  now.lead_id == (was.next_team?.lead_id else was.lead_id)
+    and now.member_ids == (was.next_team?.member_ids else was.member_ids)
+    and now.is_archived == (was.is_archived or was.is_archiving)
+    and now.next_team is none
+    and not now.is_archiving
 }

@@ -37,7 +37,18 @@ fn State.record_results(edit self) {
 }
 
 fn State.apply_waiting_changes(edit self) {
-  for (id, project) in @projects.all().to_list() {
+  claim every id: Text {
+    @projects.row(id) == (old @projects).row(id).map(it => it.after_close())
+  }
+
+  rows = @projects.all().to_list()
+  for done, (id, project) in rows {
+    invariant every i in 0..done { @projects.row(rows[i].0) == rows[i].1.after_close() }
+    invariant every key: Text {
+      was = (old @projects).row(key)
+      @projects.row(key) == was or @projects.row(key) == was.map(it => it.after_close())
+    }
+
     if project.has_waiting_change() { @projects.put(id, project.after_close()) }
   }
 }

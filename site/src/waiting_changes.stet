@@ -25,7 +25,9 @@ pub view WaitingChanges(id: Text) {
   if saved.is_archiving {
     <div class="card row change" role="status">
       <p><strong>"Archiving waits until this week is closed."</strong></p>
-      <button class="end" on.click={await Server.projects.set_archived(id, false)}>"Keep it active"</button>
+      <button class="end" on.click={await Server.projects.set_archived(id, false)}>
+        "Keep it active"
+      </button>
     </div>
   }
 }
