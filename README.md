@@ -49,7 +49,9 @@ The proofs are about the server's own code. They take Stet's word for its store 
 - Everything that the page shows. Every link is followed as each kind of user, and the screens are fitted to a phone with their longest texts.
 
 ## What it can't hide
-A red answer means that at least half of the replies were red. If four replies give green, a member who sent another color knows that the other three sent green. People who pool their own replies may be able to work out another's, and a director who fills a team with accounts of their own can read one exactly (question 6 in NOTES.md). Someone who watches the count go up may guess who has just replied, and a full count says that everyone has.
+A red answer means that at least half of the replies were red. If four replies give green, a member who sent another color knows that the other three sent green. People who pool their own replies may be able to work out another's. Someone who watches the count go up may guess who has just replied, and a full count says that everyone has.
+
+A director can still pack a team with accounts of their own before its first color of the week, and so read one member's color exactly. The check-in and the result name those accounts, though two accounts can have the same name. A director can also disable members at any time, which keeps them from replying, and so can steer an answer or prevent one.
 
 Whoever runs the server can read replies from its disk or its backups, even after the close. Its log and its mail show who replied, though not with what color.
 

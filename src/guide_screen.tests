@@ -13,5 +13,7 @@ test "a newcomer tries the middle answer, and sees an example chart" with scenar
     tab.click("Add green")
     expect tab.texts(answer) == ["Green"] and tab.texts(css(".middle")) == ["Green"]
     expect tab.texts(css(".flag text")) == ["3 weeks early", "2 weeks early"]
+    expect tab.has_text(css("main"), "a director can still pack it")
+    expect tab.has_text(css("main"), "or disable members")
   })
 }

@@ -33,7 +33,10 @@ view GuideScreen() at "/guide" in Shell {
     <HistoryChart history={example_history}/>
     <h2>"What it can't hide"</h2>
     <p>
-      "A red answer means that at least half of the replies were red. In a small team, people may be able to work out someone else's reply from their own, and so could a director who filled it with made-up members. Whoever runs the server can read its disk."
+      "A red answer means that at least half of the replies were red. In a small team, people may be able to work out someone else's reply from their own. Whoever runs the server can read its disk."
+    </p>
+    <p>
+      "A team is fixed from its first color of the week until the close. But a director can still pack it with made-up members before that, to read one person's color, or disable members to keep them from replying. So look at the names in your check-in before you reply."
     </p>
   </main>
 }
