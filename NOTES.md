@@ -1,11 +1,10 @@
 # Notes
 
 ## Open questions
-The brief is silent on these. Each has the answer that the app gives today.
+Both are about data that an earlier release left. Each has the answer that the app gives today.
 
-2. **May members see their own color again?** No. The brief says that no screen shows one, so the app only says that their reply is in.
-3. **May anyone see the lead's color before the close?** Only the lead who declared it. Members pick "without seeing anyone else's", and a director may be a member too.
-4. **What is "trouble"?** A week in which the lead declares a gloomier color than the last one declared. The team saw it first if its answer was already that gloomy, and stayed so up to the week before. So a lead's first color is never trouble, even a red that the team had warned of. And a team keeps the credit if it cheers up in that very week, or has had too few replies ever since its warning.
+1. **What if a team was changed after a color, in the week that's open at the upgrade?** Every sealed color counts, even an archived project's, and the result's lead is whoever declared. But someone who replied and was then taken off isn't named, since that would tell who replied. And a lead who was put in after a declaration can still replace it. These are the only exceptions to the rule that every color counts and comes from someone named.
+2. **What about weeks that were already closed early?** They stay closed, since a result never changes. The open week may then be some way off, and can't be closed until its Monday.
 
 ## Rules that always hold
 ### Who may see and do what
@@ -41,6 +40,8 @@ The brief is silent on these. Each has the answer that the app gives today.
 - In a closed week with no declaration, the project's last declared color stands, whoever declared it. It counts like a declared one for the run, the board's order and its totals, in past weeks too. It's marked as carried over and has no note, and the lead is still asked and reminded.
 - A week with too few replies, or before the project's first declaration, neither adds to a run nor ends it.
 - Projects with equal runs share a rank. The one with the wider gap in its latest result is listed first, and after that they go by name.
+- Trouble is a week in which the lead declares a gloomier color than the last one declared, so a first color never is. It and its verdicts go by declared colors alone.
+- The team saw trouble first if its answer was already that gloomy, and stayed so up to the week before. It keeps the credit if it cheers up in that very week, or has had too few replies ever since its warning.
 - A team's head start counts the project's results, from the first of its unbroken answers that were that gloomy up to, but not including, the week of trouble. A calendar week with no result adds nothing. A week with too few replies doesn't break them, and only those since the lead was last that gloomy count.
 - With no head start, the lead was first if the team's answer that week is less gloomy. If it's as gloomy, they turned together, provided that the team had an answer at the close before. Otherwise there's no verdict.
 - A lead or a member sees ranks and totals among their own projects only.
@@ -50,6 +51,7 @@ The brief is silent on these. Each has the answer that the app gives today.
 - An invitation can't be withdrawn while its person is on a project, or is waiting to join one.
 - A member's check-in names that week's members.
 - A result names that week's lead and members, as they were called at the close. That's who was asked, and never who replied. Results from earlier releases have no names.
+- Before the close, only the lead who declared a color can see it.
 - A lead may add a note, which is revealed with their color. Members can't, since their words would give them away.
 - An archived project leaves the board, takes no replies and gets no result at the close. Its history stays, and it can be restored.
 - A director can have a reminder mailed to everyone who hasn't checked in, at most once an hour, and isn't told who got it. If the mail is held up, each person gets one copy, and none if their color is no longer needed.

@@ -17,19 +17,22 @@ The proofs are about the server's own code. They take Stet's word for its store 
 - The same goes for the lead's declaration and its note, unless their screen was out of date.
 - A late reply or declaration is refused, and changes nothing.
 - A member's check-in says that their reply is in just when it is.
-- No mutation saves a reply unless it's a member's own for the open week, or a declaration unless it's the lead's. None throws one out before the close, which discards those of an archived project.
+- No mutation saves a reply unless it's a member's own for the open week, or a declaration unless it's the lead's. None throws one out before the close.
+- From a project's first color of a week until the close, no mutation changes its lead or its members, or archives it.
 
 **Closing** (src/closing.stet, src/rules.stet)
-- A director's close is accepted just when it names the open week, and a project is active.
-- Every active project then gets a result, and no other does. It has that project's declaration and its number of replies. With at least four it has the middle one, or the gloomier of two, and otherwise no answer.
+- A director's close is accepted just when it names the open week, that week has begun, and a project is active. One that's refused changes nothing, and no mutation moves on from a week before its Monday.
+- Every project that's active or has a color then gets a result, and no other does. It has that project's declaration and its number of replies. With at least four it has the middle one, or the gloomier of two, and otherwise no answer.
+- A result names that week's lead and all of its members, whoever replied. Question 1 in NOTES.md has the exceptions for a week that an earlier release began.
+- The close then applies every change that was waiting. That the right change is left waiting is only tested.
 - The close removes that week's replies and declarations. The week that it opens isn't over, and it never skips past the coming one.
 - Nor is the open week over when a project becomes active, if there was no active project and no sealed color.
 - A result is only saved as its week closes, and never changes. Only a director changes a project or moves the week on, and it never moves back.
 
 **The board** (src/board.stet, share/)
-- A project's history has the colors, the note and the counts of each of its saved results, in order, and no others. Its run on the board is counted from all of that, as NOTES.md says.
+- A project's history has the colors, the note and the counts of each of its saved results, in order, and no others. A week with no declaration carries the last color declared, if there is one. Its run on the board is counted from all of that, as NOTES.md says.
 - The board goes by run, then by the latest gap, and then by name. Given that board, a project's rank is the place of the first one with the same run, and it has none without a run. That the page shows this rank is only tested.
-- The list of past trouble has just the weeks in which a lead's color got worse, each with the verdict and the head start that NOTES.md gives. Its questions 4 and 5 say where those can mislead.
+- The list of past trouble has just the weeks in which a lead's color got worse, each with the verdict and the head start that NOTES.md gives. A head start counts results, whatever their dates.
 
 **Who sees what** (src/access.stet, src/secrecy.stet)
 - A project opens for its lead, its members and the directors, and for nobody else. The board, the archive and past trouble cover just the projects that someone may open. Their check-in has just the active ones that they're on, and a director's week has every active one.
@@ -43,9 +46,10 @@ The proofs are about the server's own code. They take Stet's word for its store 
 - That src/secrecy.stet lists every query, by comparing it with the server's routes.
 - That neither those three queries nor any mutation gives away a sealed color, or who replied.
 - That a director's routes refuse everyone else, and that only an admin gives out roles.
-- The names that the queries return, the open week's counts, what a lead is shown of their own declaration, and who is reminded. src/model.tests compares all but the names with a plain model, as teams change and the server restarts.
+- The names that the queries return, the open week's counts, what a lead is shown of their own declaration, and who is reminded. src/model.tests compares those with a plain model, as teams change, days pass and the server restarts. Of the names, it compares just a check-in's and a result's.
+- That a change applies at once when no color is in, that the last one saved is the one that waits, and taking it back.
 - Just which week opens next, setting up projects and accounts, and that no color reaches the log or the mail.
-- Races, lost messages and crashes. Four replies, a declaration and the close are sent in all 720 orders, and race with a second close in about 200 simulated runs.
+- Races, lost messages and crashes. Four replies, a declaration and the close are sent in all 720 orders, and race with a second close in about 200 simulated runs. A change of team and archiving race with a project's first colors too.
 - Everything that the page shows. Every link is followed as each kind of user, and the screens are fitted to a phone with their longest texts.
 
 ## What it can't hide
@@ -69,3 +73,5 @@ For a hosting service, run `stet release --verify --target x86_64-linux-gnu` and
 - DATA is the folder that it saves in, which has to be on a disk that lasts. After the first start, set DATA_THERE=1, so that it won't start empty if that disk is missing. Back it up with `out/backup --from FOLDER --to NEW_FOLDER`, and never with cp.
 - ADMIN_EMAIL and ADMIN_PASSWORD add an admin. Use an address that's yours, since its mail can reset the password. If no admin can sign in, a new address adds another.
 - SMTP is the mail relay's HOST:PORT, and SMTP_LOGIN is user:password@HOST if it needs a login. MAIL_FROM is the sender's address, and SITE_URL is where a mail's links lead.
+
+Once a week has closed or a change has waited, a release from before results had names won't start on the data. So take a backup before upgrading from one, and read the questions in NOTES.md.
