@@ -1,15 +1,9 @@
 // Closing a week. This is the only code that reads a member's color, which main.stet claims.
 part of state
 
+// Records the results, applies the changes that waited, removes what was sealed, and opens the next
+// week.
 pub fn State.close_week(edit self, tx: saved_state.Tx) {
-  @record_results()
-  @apply_waiting_changes()
-  _ = @replies.remove_range(:under(@open_week))
-  _ = @declarations.remove_range(:under(@open_week))
-  @open_week = weeks.week_after(@open_week, tx.now)
-}
-
-fn State.record_results(edit self) {
   week = @open_week
   project_ids = @projects.all().keys()
   for done, project_id in project_ids {
@@ -33,6 +27,21 @@ fn State.record_results(edit self) {
     // An earlier release could archive a project that had a color.
     if project.is_archived and not @has_color(project_id) { continue }
     @results.insert((project_id, week), @unseal(project_id, project))
+  }
+
+  @apply_waiting_changes()
+  _ = @replies.remove_range(:under(week))
+  _ = @declarations.remove_range(:under(week))
+  @open_week = weeks.week_after(week, tx.now)
+
+  // Nothing was thrown out but the closed week's colors.
+  prove @open_week > week
+  prove every key: (Week, Text, Text) {
+    key.0 == week or identical(@replies.row(key), (old @replies).row(key))
+  }
+
+  prove every key: (Week, Text) {
+    key.0 == week or identical(@declarations.row(key), (old @declarations).row(key))
   }
 }
 
