@@ -54,6 +54,6 @@ Both are about data that an earlier release left. Each has the answer that the a
 - Before the close, only the lead who declared a color can see it.
 - A lead may add a note, which is revealed with their color. Members can't, since their words would give them away.
 - An archived project leaves the board, takes no replies and gets no result at the close. Its history stays, and it can be restored.
-- A director can have a reminder mailed to everyone who hasn't checked in, at most once an hour, and isn't told who got it. If the mail is held up, each person gets one copy, and none if their color is no longer needed.
+- A director can have a reminder mailed to everyone who hasn't checked in, at most once an hour, and isn't told who got it. If the mail is held up, each person gets one copy, and none if their color is no longer needed, or the relay has been down for three days.
 - A director can invite, disable or enable anyone who isn't a director or an admin. Someone who is disabled stays on their teams, and counts toward their size.
 - No two projects have the same name, whatever the case of its letters.

@@ -174,6 +174,13 @@ fn World.awaited(self) -> List<Int> {
   [0, 1, 2, 3, 4].filter(person => @projects.any(it => it.awaits(person)))
 }
 
+// Returns who was reminded.
+fn World.remind(self) -> List<Int> {
+  @director.send(Server.reminders.send(@week))
+  wait(1h)
+  @awaited()
+}
+
 fn World.check_director(self) {
   open = @director.send(Server.closing.progress())
   expect open.week == @week
@@ -224,15 +231,13 @@ test "one mail reaches each who was reminded and is still awaited" (seed: sim.Se
     world.set_archived(1, rng.below(4) > 0)  // With two projects, few have answered for both.
     set_peer("smtp", :down)
     for _ in 0..12 {
-      week = copy world.week
-      if rng.below(3) == 0 {
-        world.director.send(Server.reminders.send(week))
-        reminded = world.awaited()
-        wait(1h)
-      }
-
+      (week, today) = (copy world.week, copy world.today)
+      if rng.below(3) == 0 { reminded = world.remind() }
       world.take_step(edit rng, rng.below(5))
       if world.week != week { reminded.clear() }
+
+      // The queue gives up on a mail after three days, so the director sends it again.
+      if world.today > today and not reminded.is_empty() { reminded = world.remind() }
     }
 
     since = checkpoint()

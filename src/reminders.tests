@@ -76,6 +76,22 @@ test "a reminder that's held up is still mailed, unless its week has closed" {
   })
 }
 
+test "a reminder is given up after three days without a relay" {
+  (hours, mail_count) = each((71, 5), (80, 0))
+  play(() => {
+    acme = Office()
+    _ = acme.add_project("Atlas")
+    set_peer("smtp", :down)
+    acme.dana.send(Server.reminders.send(first_week))
+    wait(1h * hours)
+
+    since = checkpoint()
+    set_peer("smtp", :ok)
+    wait(20m)
+    expect since.outgoing_calls("MAIL").size == mail_count
+  })
+}
+
 test "reminders that are held up come once, and not to someone who has since replied or left" {
   play(() => {
     acme = Office()
