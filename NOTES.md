@@ -1,25 +1,24 @@
 # Notes
 
 ## Open questions
-Both are about data that an earlier release left. Each has the answer that the app gives today.
-
-1. **What if a team was changed after a color, in the week that's open at the upgrade?** Every sealed color counts, even an archived project's, and the result's lead is whoever declared. But someone who replied and was then taken off isn't named, since that would tell who replied. And a lead who was put in after a declaration can still replace it. These are the only exceptions to the rule that every color counts and comes from someone named.
-2. **What about weeks that were already closed early?** They stay closed, since a result never changes. The open week may then be some way off, and can't be closed until its Monday.
+There are none.
 
 ## Rules that always hold
 ### Who may see and do what
 - A visitor sees no project. Nor does someone who has joined, until a director puts them on one.
 - A member sees their own projects, and replies for them.
 - A lead sees their own projects, and declares their color. A project has one lead, who isn't also one of its members.
-- A director sees every project. Only a director adds or changes a project, or closes a week.
+- A director sees every project. Only a director adds or changes a project, closes a week, or opens or drops a follow-up.
+- Whoever may open a project sees its follow-ups, and nobody else does.
 - An admin is a director who also gives out roles.
 
 ### Replies
 - No screen shows a member's color: not to the lead, a director, an admin or the member.
+- No screen, answer, mail or log gives a member's sealed worries, even to that member, or how many ticked one. All that comes out is each result's list, after the close.
 - Everyone on a project can see how many have replied, and nobody can see who.
 - Nobody replies for someone else, or for a project that they aren't a member of.
 - Nobody is counted twice in a team's answer. A second reply replaces the first.
-- Every color that's accepted, and not replaced by its own sender, counts in its week's result, and comes from the lead or a member that the result names.
+- Every color that's accepted, and not replaced by its own sender, counts in its week's result, and comes from the lead or a member that the result names. The only exceptions are under Data from earlier releases.
 - From a project's first color of a week until the close, its lead and members don't change, and it stays active.
 - A reply or a declaration that arrives after its week has closed is refused. It's never counted toward the next week.
 
@@ -27,11 +26,16 @@ Both are about data that an earlier release left. Each has the answer that the a
 - No week is closed before it begins, on its Monday at 00:00 UTC.
 - The team's answer appears only after the close, and only with at least four replies.
 - The team's answer is the middle reply. When there are two, the gloomier one stands.
+- A result shows a worry just when at least four replied, and at least two, and at least a third of them, ticked it.
 - Closing a week records every active project, and removes the individual replies. With no active project, there's nothing to close.
 - A closed week is never reopened, and its results never change.
 
 ### The board
 - Projects are ranked by how many weeks running the lead has been more cheerful than the team.
+
+### Follow-ups
+- A follow-up is cleared only by two good results, and is never reworded, deleted or reopened.
+- A project has at most one open follow-up for each subject.
 
 ## Other rules
 - One week is open at a time, for all projects. It's named after its Monday, in UTC, and stays open until it's closed, however late that is.
@@ -50,10 +54,33 @@ Both are about data that an earlier release left. Each has the answer that the a
 - With no color in, changes apply at once. So, always, do a project's name and goal, restoring it, and disabling someone.
 - An invitation can't be withdrawn while its person is on a project, or is waiting to join one.
 - A member's check-in names that week's members.
-- A result names that week's lead and members, as they were called at the close. That's who was asked, and never who replied. Results from earlier releases have no names.
+- A result names that week's lead and members, as they were called at the close. That's who was asked, and never who replied. The history keeps them behind a button in each row.
 - Before the close, only the lead who declared a color can see it.
 - A lead may add a note, which is revealed with their color. Members can't, since their words would give them away.
 - An archived project leaves the board, takes no replies and gets no result at the close. Its history stays, and it can be restored.
 - A director can have a reminder mailed to everyone who hasn't checked in, at most once an hour, and isn't told who got it. If the mail is held up, each person gets one copy, and none if their color is no longer needed, or the relay has been down for three days.
 - A director can invite, disable or enable anyone who isn't a director or an admin. Someone who is disabled stays on their teams, and counts toward their size.
 - No two projects have the same name, whatever the case of its letters.
+
+### Worries
+- With any color, a member may tick up to two of Schedule, Scope, Quality, Staffing, Dependencies and Direction. A reply with more, with one twice, or with anything else is refused whole, and an earlier one stands. Leads tick none.
+- Worries are part of their reply, so they're sealed, replaced, refused and removed with it.
+- Worries are always listed in that order, and never with a count of ticks.
+- A worry's streak is how many results running have shown it. A result with too few replies neither adds to it nor ends it, and nor does a week with no result. Any other result without it ends it.
+- The board and the project's page show each worry that has a streak. The history shows each result's worries.
+
+### Following up
+- A director can open a follow-up on an active project, even one that's waiting to be archived. Its subject is a worry that has a streak, or "The gap" if the project has a run. Either may be on hold. Anything else is refused, with the reason.
+- What will be done, and the reason for dropping it, each take 1 to 280 characters, and can't be blank.
+- Only results recorded after it was opened count toward it, which includes that of the week that was open then.
+- A result with a team's answer is good if it doesn't show that worry or, for the gap, if the lead isn't more cheerful, by a declared or carried color. Otherwise it's bad. Too few replies is neither.
+- Two good results with no bad one between them clear it, as of the second one's week. Nobody can clear it by hand.
+- Any director can drop an open one, even on an archived project. Cleared or dropped is final, though its subject can get a new follow-up.
+- Archiving leaves it open, and restoring carries on where it was.
+- The project's page lists its follow-ups, newest first, with the day that each was opened in the reader's time zone. The lead's and members' check-ins show the open ones.
+- The board marks a project "Needs a follow-up" when its run or any streak is 3 or more, and it has none open on any subject. Everyone who sees its row sees the mark.
+
+### Data from earlier releases
+- Older results have no worries, and the oldest have no names. A reply that an earlier release sealed counts, with no worries.
+- If such a release changed a team after a color in the open week, every sealed color counts, even an archived project's, and the result's lead is whoever declared. But someone who replied and was then taken off isn't named, since that would tell who replied. And a lead who was put in after a declaration can still replace it.
+- Weeks that were closed early stay closed. The open week may then be some way off, and can't be closed until its Monday.
