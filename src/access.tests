@@ -102,7 +102,10 @@ fn set_up_team(name: Str) -> Customer {
   week = lead.send(Server.check_in.mine()).week
   declaration = DeclarationForm { color: :green, note: "All is well with {name}." }
   _ = lead.send(Server.check_in.declare(id, week, Edit.of(none, some(declaration))))
-  for color in [Color.red, :amber] { member.send(Server.check_in.reply(id, week, color)) }
+  for color in [Color.red, :amber] {
+    member.send(Server.check_in.reply(id, week, color, [:scope, :quality]))
+  }
+
   admin.send(Server.people.withdraw(invitee("gone-{name}")))
 
   Customer {

@@ -3,6 +3,7 @@ import calls { Edit }
 import server/backend { Tx, User }
 import ../share/colors { Color }
 import ../share/weeks { Week }
+import ../share/worries { Ticks }
 import ./access { Seat }
 import ./account
 import ./state { Project, State }
@@ -72,19 +73,22 @@ export mutation reply(
   project_id: Text,
   week: Week,
   color: Color,
+  worries: Ticks = [],
 ) {
   spec is_member = (old db).projects.row(project_id) is some(project)
     and not project.is_archived
     and project.member_ids.has(user.id)
   claim succeeds == (is_member and week == old db.open_week)
-  claim if succeeds { db.adds_reply(old db, (week, project_id, tx.user_id), color) }
+  claim if succeeds {
+    db.adds_reply(old db, (week, project_id, tx.user_id), color, worries)
+  }
 
   // A late reply is refused, and isn't counted toward any week.
   claim if week < old db.open_week { fails and identical(db, old db) }
 
   access.check_seat(db, user, project_id, :member)
   check_is_open(db, week)
-  db.put_reply(tx, week, project_id, color)
+  db.put_reply(tx, week, project_id, color, worries)
 }
 
 export mutation declare(

@@ -56,6 +56,31 @@ test "nobody replies for a week that isn't open yet" {
   })
 }
 
+// The page can't send these, since they don't fit the type.
+const bad_worries: [Str] = [
+  `["staffing","scope","schedule"]`,
+  `["staffing","staffing"]`,
+  `["staffing","budget"]`,
+  `"staffing"`,
+]
+
+// Sends an amber reply with any JSON for its worries, and returns the status.
+pub fn post_worries(member: TestClient, project_id: Str, worries: Str) -> Int {
+  body = "\{\"project_id\":\"{project_id}\",\"week\":{first_week},\"color\":\"amber\",\"worries\":{worries}}"
+  member.post("/_calls/check_in/reply", body).status()
+}
+
+test "a reply with three worries, one twice or an unknown one is refused whole" {
+  play(() => {
+    acme = Office()
+    (atlas, ann) = (acme.add_project("Atlas"), acme.members[0])
+    for worries in bad_worries { expect post_worries(ann, atlas, worries) == 400 }
+    expect not only_question(ann).is_answered
+    expect post_worries(ann, atlas, `["staffing","scope"]`) == 200
+    expect only_question(ann).is_answered
+  })
+}
+
 test "a lead sees their declaration, and a screen that's behind can't overwrite it" {
   play(() => {
     acme = Office()
@@ -68,20 +93,23 @@ test "a lead sees their declaration, and a screen that's behind can't overwrite 
   })
 }
 
-test "no color or note reaches the log or the mail, even if it's refused" {
+test "no color, worry or note reaches the log or the mail, even if it's refused" {
   play(() => {
     acme = Office()
     (atlas, since) = (acme.add_project("Atlas"), checkpoint())
     acme.declare(atlas, :amber, "The vendor is late.")
-    acme.reply(atlas, [:amber, :amber])
+    replying = Server.check_in.reply(atlas, first_week, :amber, [:staffing])
+    for member in acme.members[..2] { member.send(replying) }
+    for worries in bad_worries { expect post_worries(acme.members[2], atlas, worries) == 400 }
     acme.dana.send(Server.reminders.send(first_week))
     wait(1m)
     acme.close()
-    expect acme.members[2].send(Server.check_in.reply(atlas, first_week, :amber)) fails e
-      and e.kind is :invalid
+    expect acme.members[2].send(replying) fails e and e.kind is :invalid
     wait(1m)
 
     expect since.was_logged("check_in/reply") and since.outgoing_calls("MAIL").size == 2
-    expect since.places_reached("amber").is_empty() and since.places_reached("vendor").is_empty()
+    for secret in ["amber", "vendor", "staffing", "Staffing", "budget"] {
+      expect since.places_reached(secret).is_empty()
+    }
   })
 }

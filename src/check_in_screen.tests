@@ -38,12 +38,13 @@ test "a member replies, changes their mind, and is never shown their color" {
   })
 }
 
-test "a color that was picked isn't kept on the device" {
+test "a color or a worry that was picked isn't kept on the device" {
   play(() => {
     acme = Office()
     _ = acme.add_project("Atlas")
     tab = acme.members[0].open_tab("/check-in")
     pick(tab, :amber)
+    tab.click("Staffing")
     tab.set_network(:offline)
     tab.click("Seal my reply")
     wait(each(1s, 1m))
@@ -117,5 +118,27 @@ test "a member's check-in names that week's members, and not those who are waiti
     acme.close()
     tab.reload()
     expect tab.has_text(css(".pool"), "{pooled} Ann and Pa.")
+  })
+}
+
+test "a member ticks up to two worries and is never shown them, and a lead has none to tick" {
+  play(() => {
+    acme = Office()
+    _ = acme.add_project("Atlas")
+    tab = acme.members[0].open_tab("/check-in")
+    expect tab.texts(css(".ticks label"))
+      == ["Schedule", "Scope", "Quality", "Staffing", "Dependencies", "Direction"]
+    pick(tab, :green)
+    for label in ["Scope", "Staffing", "Direction"] { tab.click(label) }
+    tab.click("Seal my reply")
+    expect tab.is_visible("Tick at most two different worries.")
+    expect tab.texts(css(".meter")) == ["0 of 4, needs 4 more"]
+
+    tab.click("Scope")
+    tab.click("Seal my reply")
+    expect tab.is_visible("Your reply is sealed.") and not tab.screen().contains("Staffing")
+    tab.click("Replace it")
+    expect tab.count(css("input:checked")) == 0
+    expect acme.lena.open_tab("/check-in").count(css("input[type=checkbox]")) == 0
   })
 }

@@ -212,11 +212,11 @@ fn has_declaration(recorded: WeekResult, declared: Private<Declaration>?) -> Boo
 
 fn has_middle_reply(
   recorded: WeekResult,
-  replies: store.Table<(Week, Text, Text), Private<Color>>,
+  replies: store.Table<(Week, Text, Text), Reply>,
   prefix: (Week, Text),
 ) -> Bool {
   answer = recorded.team else return true
-  is_middle(answer, replies.all().under(prefix).values())
+  is_middle(answer, replies.all().under(prefix).values().map(it => it.color))
 }
 
 // Lined up from green to red, the replies have `answer` in the middle, or second of two there.

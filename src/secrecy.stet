@@ -1,9 +1,10 @@
-// Proofs that no screen gives away a color before the close, or who has replied. Nothing calls
-// these functions. Each asks any query twice, with only a secret changed, and claims that the
+// Proofs that no screen gives away a color or a worry before the close, or who has replied. Nothing
+// calls these functions. Each asks any query twice, with only a secret changed, and claims that the
 // answers match.
 import server/backend { Staff, Tx, User }
 import ../share/colors { Color }
 import ../share/ranking { Standing }
+import ../share/worries { Ticks }
 import ./account
 import ./board
 import ./check_in
@@ -44,12 +45,13 @@ pub fn reply_is_hidden(
   tx: Tx,
   project_id: Str,
   other_color: Color,
+  other_worries: Ticks,
 ) -> ProofOnly<Bool> fails nothing {
   claim result
 
   if not db.has_replied(project_id, tx.user_id) { return proof_only(true) }
   before = outcome(() => ask(db, user, asked))
-  db.put_reply(tx, db.open_week, project_id, other_color)
+  db.put_reply(tx, db.open_week, project_id, other_color, other_worries)
   after = outcome(() => ask(db, user, asked))
   proof_only(identical(before, after))
 }

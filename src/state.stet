@@ -13,6 +13,7 @@ import server/saved_state
 import server/store
 import ../share/colors { Color }
 import ../share/weeks { Week }
+import ../share/worries { Ticks, Worry }
 import ./roles { Role }
 
 // A form shows the message that follows each `where`.
@@ -61,6 +62,16 @@ pub ProjectIndexes is store.Indexes<Text, Project> {
   }
 }
 
+// A member's word on one week. Each part is sealed by itself, so that the rules can count replies
+// without the right to open one.
+data Reply { color: Private<Color>, worries: List<Private<Worry>> }
+
+// Earlier releases saved just the color.
+pub Reply is store.Row {
+  version = 2
+  fn upgrade(take color: Private<Color>) -> Reply { Reply { color, worries: [] } }
+}
+
 // A lead's official word on one week.
 pub data Declaration { color: Color, note: Note = "" }
 
@@ -90,7 +101,7 @@ pub type State {
   declarations: store.Table<(Week, Text), Private<Declaration>> = store.Table(),
 
   // By week, project and member.
-  replies: store.Table<(Week, Text, Text), Private<Color>> = store.Table(),
+  replies: store.Table<(Week, Text, Text), Reply> = store.Table(),
 
   // By project and week.
   pub results: store.Table<(Text, Week), WeekResult> = store.Table(),

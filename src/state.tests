@@ -9,7 +9,7 @@ fn atlas() -> Project {
 }
 
 fn force_reply(edit db: State, week: Week, project_id: Str, member_id: Str, color: Color = :red) {
-  db.replies.put((week, project_id, member_id), Private(member_id, color))
+  db.replies.put((week, project_id, member_id), seal(member_id, color, []))
 }
 
 fn force_declaration(

@@ -1,4 +1,4 @@
-// Closing a week. This is the only code that reads a member's color, which main.stet claims.
+// Closing a week. This is the only code that reads a member's reply, which main.stet claims.
 part of state
 
 // Records the results, applies the changes that waited, removes what was sealed, and opens the next
@@ -88,7 +88,7 @@ fn State.unseal(self, project_id: Str, project: Project) -> WeekResult {
   declared = @declarations.get((@open_week, project_id))
   WeekResult {
     declaration: declared.map(sealed => opened(sealed)),
-    team: unsealed_answer(replies),
+    team: unsealed_answer(replies.map(it => it.color)),
     reply_count: replies.size,
     team_size: project.member_ids.size,
     asked: Frozen.of(Roster {

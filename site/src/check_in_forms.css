@@ -9,3 +9,5 @@ fieldset { margin: 0 }
 
 /* The radio button covers its tile unseen, so it still takes clicks and keys. */
 .tile input { position: absolute; inset: 0; width: 100%; height: 100%; margin: 0; opacity: 0; cursor: inherit }
+
+.ticks { display: grid; grid-template-columns: repeat(auto-fill, minmax(max(8rem, 30%), 1fr)); gap: 0.6rem 0.5rem; width: 100% }

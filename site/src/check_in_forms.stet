@@ -2,10 +2,11 @@
 import editing { Draft }
 import ../../share/colors { Color, min_replies }
 import ../../share/weeks { Week }
+import ../../share/worries { Worry }
 import ../../src/check_in { Question }
 import ./melon { ColorLabel }
 
-// The color is kept off the device, so the next person to use it can't find it there.
+// The reply is kept off the device, so the next person to use it can't find it there.
 pub view ReplyForm(question: Question, week: Week, on.done) {
   <form
     data-never-store=""
@@ -24,13 +25,21 @@ pub view ReplyForm(question: Question, week: Week, on.done) {
         }
       </div>
     </fieldset>
+    <fieldset name="worries">
+      <legend>"What worries you? Tick up to two, or none."</legend>
+      <div class="ticks">
+        for worry in Worry.all {
+          <label><input type="checkbox" name="worries" value={worry.name}/>{worry.label}</label>
+        }
+      </div>
+    </fieldset>
     <div class="row">
       <button class="primary">"Seal my reply"</button>
       if question.is_answered {
         <button type="button" on.click={on.done()}>"Cancel"</button>
       } else {
         <small class="muted">
-          "Only the middle of {min_replies} or more replies is ever shown."
+          "Only the middle of {min_replies} or more replies is ever shown, with any worry that at least two, and at least a third, ticked."
         </small>
       }
     </div>
