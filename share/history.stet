@@ -2,6 +2,7 @@
 import fields
 import ./colors { Color }
 import ./weeks { Week }
+import ./worries { Worry }
 
 // `lead` is none if the lead declared nothing, and `team` is none if too few replied.
 pub data ClosedWeek {
@@ -12,6 +13,7 @@ pub data ClosedWeek {
   note: Text = "",
   reply_count: Int = 0,
   team_size: Int = 0,
+  worries: List<Worry> = [],
 }
 
 pub ClosedWeek is fields.Fields

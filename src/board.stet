@@ -131,6 +131,7 @@ fn closed_weeks(db: State, project_id: Str) -> List<ClosedWeek> {
     db.results.row((project_id, closed.week)) is some(saved)
       and closed.lead == saved.declaration?.color
       and closed.team == saved.team
+      and closed.worries == saved.worries
       and closed.note == (saved.declaration?.note else "")
       and (closed.reply_count, closed.team_size) == (saved.reply_count, saved.team_size)
   }
@@ -154,6 +155,7 @@ fn closed_weeks(db: State, project_id: Str) -> List<ClosedWeek> {
     note: saved.declaration?.note else "",
     reply_count: saved.reply_count,
     team_size: saved.team_size,
+    worries: saved.worries,
   })
 
   history.carry_over(edit weeks)

@@ -5,6 +5,7 @@ import server/scenarios { TestClient, checkpoint, day, move_clock }
 import ../share/colors { Color }
 import ../share/history { ClosedWeek, color_of }
 import ../share/weeks { Week }
+import ../share/worries { Ticks }
 import ./account { signed_in }
 import ./board
 import ./check_in { DeclarationForm }
@@ -71,6 +72,14 @@ pub fn Office.reply(self, project_id: Str, replies: [Color]) {
   }
 }
 
+// The same, but each member sends `color` with their own worries.
+pub fn Office.tick(self, project_id: Str, ticks: [Ticks], color: Color = :amber) {
+  week = @week()
+  for i, ticked in ticks {
+    @members[i].send(Server.check_in.reply(project_id, week, color, ticked))
+  }
+}
+
 // Closes the open week, as soon as it has begun.
 pub fn Office.close(self) {
   week = @week()
@@ -106,4 +115,19 @@ pub fn Office.play_weeks(edit self, stories: [(Str, Str, Str)]) {
 
     @close()
   }
+}
+
+pub const no_worries: [Ticks] = [[], [], [], []]
+
+// Plays one week with a reply for each of `ticks`, and closes it on its Friday.
+pub fn Office.play_ticks(
+  edit self,
+  project_id: Str,
+  ticks: [Ticks],
+  lead: Color = :green,
+) {
+  @return_at(start_of(@week()) + day * 4)
+  @declare(project_id, lead)
+  @tick(project_id, ticks)
+  @close()
 }

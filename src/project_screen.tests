@@ -50,9 +50,9 @@ test "the chart and the table say who saw each trouble first" {
     )
     asked = "Led by Lena, with Ann, Bo, Cy, and Di."
     expect tab.texts(css("tbody tr:first-child > *"))
-      == ["Apr 12, 2027", "Amber", "Too few replies", "3 of 4", asked, "Can't tell", ""]
+      == ["Apr 12, 2027", "Amber", "Too few replies", "3 of 4", asked, "Can't tell", "", ""]
     expect tab.texts(css("tbody tr:nth-child(6) > *"))
-      == ["Mar 8, 2027", "Amber", "Amber", "4 of 4", asked, "Team, 1 week early", ""]
+      == ["Mar 8, 2027", "Amber", "Amber", "4 of 4", asked, "Team, 1 week early", "", ""]
   })
 }
 

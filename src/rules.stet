@@ -149,8 +149,8 @@ fn keep_closing_rules(before: State, after: State, edit tx: saved_state.Tx) {
   proved require kept_removal
 }
 
-// These settle each field of a result, so it can say no more of the replies than their number and
-// their middle.
+// These settle each field of a result, so it can say no more of the replies than their number,
+// their middle and the worries that enough of them share.
 fn keep_result_rules(before: State, after: State, edit tx: saved_state.Tx) {
   State { results, .. } = after
 
@@ -179,6 +179,14 @@ fn keep_result_rules(before: State, after: State, edit tx: saved_state.Tx) {
     }),
   )
   proved require kept_answers
+
+  kept_worries = tx.keeps_rule(
+    "a result shows just the worries that enough of its replies ticked",
+    results.all_changes(before.results, ((project_id, week), _, recorded) => {
+      recorded is some(it) and has_shared_worries(it, before.replies, (week, project_id))
+    }),
+  )
+  proved require kept_worries
 
   kept_word = tx.keeps_rule(
     "a result has just what that project's lead declared",
@@ -229,6 +237,22 @@ fn is_middle(answer: Color, replies: [Private<Color>]) -> Bool {
 
 fn count_sealed(replies: [Private<Color>], color: Color) -> Int {
   replies.count(sealed => sealed == Private(sealed.owner, color))
+}
+
+fn has_shared_worries(
+  recorded: WeekResult,
+  replies: store.Table<(Week, Text, Text), Reply>,
+  prefix: (Week, Text),
+) -> Bool {
+  recorded.worries == shared_worries(replies.all().under(prefix).values())
+}
+
+// Their order is fixed, so it can't tell which had more ticks.
+fn shared_worries(replies: [Reply]) -> List<Worry> {
+  Worry.all.filter(worry => {
+    ticks = replies.count(it => it.worries.any(sealed => sealed == Private(sealed.owner, worry)))
+    replies.size >= 4 and ticks >= 2 and 3 * ticks >= replies.size
+  })
 }
 
 // Whether the open week has an active project, or any sealed color.

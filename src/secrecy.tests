@@ -65,6 +65,29 @@ test "of four replies, the close reveals nothing but the middle one" {
   })
 }
 
+// Staffing has three ticks in one world and two in the other, and Scope has one or none.
+test "nobody learns a member's worries, or how many ticked one, even after the close" {
+  set_time_limit(5m)
+  is_closed = each(false, true)
+  two_worlds.run(play, worlds => {
+    var acme = Office()
+    (ed, ed_id) = invited("Ed")
+    acme.member_ids.push(ed_id)
+    (atlas, di) = (acme.add_project("Atlas"), acme.members[3])
+    _ = worlds.secretly_either(
+      owner: ed,
+      outsiders: [acme.dana, acme.lena],
+      () => ed.post_call(Server.check_in.reply(atlas, first_week, :red, [:staffing, :scope])),
+      () => di.post_call(Server.check_in.reply(atlas, first_week, :red)),
+    )
+    acme.tick(atlas, [[:staffing, :quality], [:staffing], [:quality]])
+    acme.declare(atlas, :green)
+    _ = ed.send(Server.check_in.mine())
+    if is_closed { acme.close() }
+    withdraw_someone(acme.dana)
+  })
+}
+
 test "nobody else learns the lead's color or note before the close" {
   set_time_limit(5m)
   two_worlds.run(

@@ -87,6 +87,8 @@ pub data WeekResult {
 
   // Results from earlier releases have none. It's frozen so that the board needn't copy the names.
   asked: Frozen<Roster>? = none,
+
+  worries: List<Worry> = [],
 }
 
 pub type State {

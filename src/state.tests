@@ -229,6 +229,26 @@ test "a team's answer is the middle one of that project's replies" {
   expect if team == :amber { of_five is none } else { of_five == rule }
 }
 
+test "a result shows just the worries that enough of its replies ticked" {
+  rule = "a result shows just the worries that enough of its replies ticked"
+  var before = sample_state(four_reds)
+  for id in ["ann", "cy"] {
+    before.replies.put((10, "atlas", id), seal(id, :red, [:staffing, :scope]))
+  }
+
+  before.replies.put((10, "atlas", "di"), seal("di", :red, [:quality]))
+  lists: [List<Worry>] = [
+    [:scope, :staffing],
+    [],
+    [:scope],
+    [:staffing, :scope],
+    [:scope, :quality, :staffing],
+  ]
+  recorded = WeekResult { ..true_result, worries: each(lists) }
+  broken = broken_from(before, "dana", director, db => force_close(edit db, recorded))
+  expect if recorded.worries == lists[0] { broken is none } else { broken == rule }
+}
+
 test "a result has just what that project's lead declared" {
   rule = "a result has just what that project's lead declared"
   wrong: [Declaration?] = [
@@ -275,4 +295,14 @@ test "if an earlier release replaced a lead who had declared, the result still n
   db.projects.put("atlas", Project { ..atlas(), lead_id: "bo", member_ids: ["ann"] })
   db.close_week(saved_state.fake_tx("dana", sample_monday, director))
   expect db.results.get(("atlas", 10))?.asked?.lead_name == "Lena"
+}
+
+test "replies that an earlier release sealed count, with no worries" {
+  var db = sample_state([])
+  for id in ["ann", "cy", "di", "ed"] {
+    db.replies.put((10, "atlas", id), Reply.upgrade(Private(id, Color.red)))
+  }
+
+  db.close_week(saved_state.fake_tx("dana", sample_monday, director))
+  expect db.results.get(("atlas", 10)) == true_result
 }

@@ -96,6 +96,7 @@ fn State.unseal(self, project_id: Str, project: Project) -> WeekResult {
       lead_name: @names.get(declared?.owner else project.lead_id) else "",
       member_names: project.member_ids.map(id => @names.get(id) else ""),
     }),
+    worries: unsealed_worries(replies),
   }
 }
 
@@ -108,6 +109,11 @@ fn unsealed_answer(replies: [Private<Color>]) -> Color? {
   prove sent.count(it => it == :green) == count_sealed(replies, :green)
   prove sent.count(it => it == :red) == count_sealed(replies, :red)
   colors.team_answer(sent)
+}
+
+fn unsealed_worries(replies: [Reply]) -> List<Worry> {
+  sent = replies.map(reply => reply.worries.map(sealed => opened(sealed)))
+  Worry.all.filter(worry => worries.is_shown(sent.count(ticks => ticks.has(worry)), sent.size))
 }
 
 fn opened<T: Copy + Owned>(sealed: Private<T>) -> T {

@@ -77,6 +77,7 @@ view WeekTable(weeks: List<ClosedWeek>, asked: [Asked]) {
     data_table.column("replies", "Replies", has_data: false),
     data_table.column("asked", "Who was asked", cell_class: "wrap", has_data: false),
     data_table.column("trouble", "Who saw it first", has_data: false),
+    data_table.column("shown", "Worries", cell_class: "wrap", has_data: false),
     data_table.column("note", "Lead's note", sortable: false, cell_class: "wrap"),
   ]
   live table = data_table.table(weeks.reversed(), it => "{it.week}", @columns)
@@ -97,6 +98,7 @@ view WeekTable(weeks: List<ClosedWeek>, asked: [Asked]) {
           if found.verdict is :team_first(_) { "Team, " }
           {words.verdict_text(found.verdict)}
         }
+        "shown" => "{closed.worries.map(it => it.label).join(", ")}"
         else => "{closed.note}"
       }
     }

@@ -1,0 +1,100 @@
+// Scenes in which members say what worries them.
+import test_tabs { css }
+import server/scenarios { kill, start }
+import ../share/worries { Ticks }
+import ./check_in { post_worries }
+import ./closing
+import ./main { play }
+import ./office { Office, first_week, no_worries }
+import ./people { invited }
+
+with scenarios, test_tabs
+
+// The team's answer, the turnout and the worries in each row of a project's history.
+fn history_rows(acme: Office, project_id: Str) -> List<Text> {
+  tab = acme.members[0].open_tab("/projects/{project_id}")
+  List.filled_by(tab.count(css("tbody tr")), row => {
+    cells = tab.texts(css("tbody tr:nth-child({row + 1}) > *"))
+    "{cells[2]}, {cells[3]}: {cells[6]}"
+  })
+}
+
+fn every_screen(acme: Office, project_id: Str) -> List<Text> {
+  [acme.dana, acme.lena, acme.members[0]].flat_map(person => {
+    tab = person.open_tab("/")
+    "/ /check-in /hindsight /week /projects/{project_id}".words().list().map(address => {
+      tab.visit(address)
+      tab.screen()
+    })
+  })
+}
+
+test "worries change no screen until the close, which shows the shared ones in their order" {
+  play(() => {
+    acme = Office()
+    atlas = acme.add_project("Atlas")
+    acme.declare(atlas, :green)
+    acme.reply(atlas, [:red, :green, :amber, :amber])
+    with_no_ticks = every_screen(acme, atlas)
+
+    [ann, bo, cy, di] = acme.members else never
+    ann.send(Server.check_in.reply(atlas, first_week, :red, [:staffing, :schedule]))
+    bo.send(Server.check_in.reply(atlas, first_week, :green, [:staffing]))
+    cy.send(Server.check_in.reply(atlas, first_week, :amber, [:schedule, :staffing]))
+    di.send(Server.check_in.reply(atlas, first_week, :amber, [:quality]))
+    expect every_screen(acme, atlas) == with_no_ticks
+
+    kill()
+    start([])
+    acme.close()
+    expect history_rows(acme, atlas) == ["Amber, 4 of 4: Schedule, Staffing"]
+  })
+}
+
+test "a second reply replaces its sender's worries, unless it's refused" {
+  play(() => {
+    var acme = Office()
+    atlas = acme.add_project("Atlas")
+    acme.tick(atlas, [[:scope], [:scope], [:quality], [:quality]])
+    acme.members[1].send(Server.check_in.reply(atlas, first_week, :amber))
+    expect post_worries(acme.members[2], atlas, `["scope","schedule","staffing"]`) == 400
+    expect post_worries(acme.members[3], atlas, `["scope","scope"]`) == 400
+    acme.close()
+
+    // Had the late one counted toward this week, Scope would have two ticks.
+    acme.tick(atlas, [[:scope], [], [], []])
+    expect acme.members[1].send(Server.check_in.reply(atlas, first_week, :amber, [:scope])) fails e
+      and e.message == "That week has been closed, so your color wasn't counted."
+    acme.close()
+    expect history_rows(acme, atlas) == ["Amber, 4 of 4: ", "Amber, 4 of 4: Quality"]
+  })
+}
+
+test "a worry needs a third of the replies, and not of the team" {
+  play(() => {
+    var acme = Office()
+    for (member, id) in ["Ed", "Flo", "Gus", "Hal", "Ida"].map(name => invited(name)) {
+      acme.members.push(member)
+      acme.member_ids.push(id)
+    }
+
+    atlas = acme.add_project("Atlas")
+    ticks: [Ticks] = [[:scope], [:scope], [:quality], [:quality], [:quality], [], [], [], []]
+    for reply_count in [6, 7, 9] { acme.play_ticks(atlas, ticks[..reply_count]) }
+    expect history_rows(acme, atlas)
+      == ["Amber, 9 of 9: Quality", "Amber, 7 of 9: Quality", "Amber, 6 of 9: Scope, Quality"]
+  })
+}
+
+test "the boxes that a member ticks are the worries that count" {
+  play(() => {
+    acme = Office()
+    atlas = acme.add_project("Atlas")
+    acme.tick(atlas, [[:direction, :scope], [:dependencies], []])
+    tab = acme.members[3].open_tab("/check-in")
+    tab.click(css(".tile[data-color=green] input"))
+    for label in ["Direction", "Dependencies", "Seal my reply"] { tab.click(label) }
+    acme.close()
+    expect acme.history(atlas)[0].worries == [:dependencies, :direction]
+  })
+}
