@@ -2,9 +2,11 @@
 import fields
 import unicode
 import ./history { ClosedWeek }
+import ./streaks { Streak }
 
-// A project as the board lists it. `recent` is the end of its history, and `run` is from all of it.
-pub data Standing { key id: Text, name: Text, lead_name: Text, run: Int, recent: List<ClosedWeek> }
+// A project as the board lists it. `recent` is the end of its history, and `run` and `streaks` are
+// from all of it.
+pub data Standing { key id: Text, name: Text, lead_name: Text, run: Int, recent: List<ClosedWeek>, streaks: List<Streak> = [] }
 
 pub Standing is fields.Fields
 

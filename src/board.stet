@@ -3,6 +3,7 @@ import fields
 import server/backend { User }
 import ../share/history { ClosedWeek }
 import ../share/ranking { Standing }
+import ../share/streaks
 import ../share/trouble { Trouble }
 import ../share/weeks { Week }
 import ./access
@@ -39,12 +40,14 @@ fn standing(db: State, id: Str, project: Project) -> Standing {
     lead_name: account.name_of(db, project.lead_id),
     run: history.rosy_run(weeks),
     recent: weeks[max(0, weeks.size - weeks_on_board)..],
+    streaks: streaks.streaks_in(weeks),
   }
 }
 
 spec fn shows_history(shown: Standing, weeks: [ClosedWeek]) -> Bool {
   shown.run == history.defined_run(weeks)
     and shown.recent == weeks[max(0, weeks.size - weeks_on_board)..]
+    and streaks.lists_streaks(shown.streaks, weeks)
 }
 
 pub data ProjectTrouble { project_id: Text, project_name: Text, trouble: Trouble }

@@ -19,6 +19,16 @@ fn history_rows(acme: Office, project_id: Str) -> List<Text> {
   })
 }
 
+// Returns the streaks on the board, and checks that the project's page has the same.
+fn shown_streaks(acme: Office) -> List<Text> {
+  tab = acme.dana.open_tab("/")
+  on_board = tab.texts(css(".streaks li"))
+  tab.click("Atlas")
+  expect tab.texts(css(".streaks li")) == on_board
+  tab.close()
+  on_board
+}
+
 fn every_screen(acme: Office, project_id: Str) -> List<Text> {
   [acme.dana, acme.lena, acme.members[0]].flat_map(person => {
     tab = person.open_tab("/")
@@ -48,6 +58,7 @@ test "worries change no screen until the close, which shows the shared ones in t
     start([])
     acme.close()
     expect history_rows(acme, atlas) == ["Amber, 4 of 4: Schedule, Staffing"]
+    expect shown_streaks(acme) == ["Schedule, 1 week", "Staffing, 1 week"]
   })
 }
 
@@ -83,6 +94,7 @@ test "a worry needs a third of the replies, and not of the team" {
     for reply_count in [6, 7, 9] { acme.play_ticks(atlas, ticks[..reply_count]) }
     expect history_rows(acme, atlas)
       == ["Amber, 9 of 9: Quality", "Amber, 7 of 9: Quality", "Amber, 6 of 9: Scope, Quality"]
+    expect shown_streaks(acme) == ["Quality, 3 weeks"]
   })
 }
 
@@ -96,5 +108,23 @@ test "the boxes that a member ticks are the worries that count" {
     for label in ["Direction", "Dependencies", "Seal my reply"] { tab.click(label) }
     acme.close()
     expect acme.history(atlas)[0].worries == [:dependencies, :direction]
+  })
+}
+
+test "too few replies neither add to a streak nor end it, and any other week without it does" {
+  play(() => {
+    var acme = Office()
+    atlas = acme.add_project("Atlas")
+    two_of_four: [Ticks] = [[:staffing], [:staffing], [], []]
+    for _ in 0..2 { acme.play_ticks(atlas, two_of_four, lead: :amber) }
+    both: Ticks = [:staffing, :scope]
+    acme.play_ticks(atlas, [both, both, both], lead: :amber)
+    expect history_rows(acme, atlas)[0] == "Too few replies, 3 of 4: "
+    expect shown_streaks(acme) == ["Staffing, 2 weeks"]
+
+    acme.play_ticks(atlas, two_of_four, lead: :amber)
+    expect shown_streaks(acme) == ["Staffing, 3 weeks"]
+    acme.play_ticks(atlas, [[:staffing], [], [], []], lead: :amber)
+    expect shown_streaks(acme).is_empty()
   })
 }

@@ -2,12 +2,14 @@
 import avatar { Avatar }
 import extra/data_table
 import ../../share/history { ClosedWeek }
+import ../../share/streaks { Streak, streaks_in }
 import ../../share/trouble
 import ../../src/account
 import ../../src/board { Asked, Report }
 import ./history_chart { HistoryChart }
 import ./layout { Shell }
 import ./melon { ColorLabel, Melon, OfficialLabel }
+import ./streak_list { StreakList }
 import ./waiting_changes { WaitingChanges }
 import ./words
 
@@ -28,7 +30,7 @@ view ProjectScreen(id: Text) at "/projects/{id}" in Shell {
       <p class="alert">"This project has been archived, and takes no more replies."</p>
     }
     if @report.weeks.last() is some(latest) {
-      <LatestResult latest={latest} run={history.rosy_run(@report.weeks)}/>
+      <LatestResult latest={latest} run={history.rosy_run(@report.weeks)} worries={streaks_in(@report.weeks)}/>
       <HistoryChart history={@report.weeks}/>
       <WeekTable weeks={@report.weeks} asked={@report.asked}/>
     } else {
@@ -38,7 +40,7 @@ view ProjectScreen(id: Text) at "/projects/{id}" in Shell {
   </main>
 }
 
-view LatestResult(latest: ClosedWeek, run: Int) {
+view LatestResult(latest: ClosedWeek, run: Int, worries: [Streak]) {
   <div class="latest">
     <Melon
       lead={latest.official()}
@@ -53,6 +55,7 @@ view LatestResult(latest: ClosedWeek, run: Int) {
         <span>"Lead: " <OfficialLabel closed={latest}/></span>
         <span>"Team: " <ColorLabel color={latest.team} missing={words.no_answer}/></span>
       </div>
+      <StreakList streaks={worries}/>
       if not latest.note.is_blank() { <p class="muted">"The lead's note: “{latest.note}”"</p> }
     </div>
   </div>

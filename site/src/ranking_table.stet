@@ -4,6 +4,7 @@ import ../../share/history { ClosedWeek }
 import ../../share/ranking { Standing }
 import ../../share/weeks { Week }
 import ./melon { ColorLabel, Mark, Melon, OfficialLabel }
+import ./streak_list { StreakList }
 import ./words
 
 pub view RankingTable(standings: List<Standing>) {
@@ -42,6 +43,7 @@ pub view RankingTable(standings: List<Standing>) {
     </p>
     <p class="muted">
       "“On hold” means that too few replied in the latest week. Such a week neither adds to a run nor ends it, and nor does one before a project's first declaration."
+      " Too few replies leave a worry's weeks as they were, too."
     </p>
   }
 }
@@ -68,6 +70,7 @@ view Title(standing: Standing, rank: Int?, latest_week: Week?) {
           ", as of {words.week_date(closed.week)}"
         }
       </small>
+      <StreakList streaks={standing.streaks}/>
     </div>
   </div>
 }

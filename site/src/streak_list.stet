@@ -1,0 +1,13 @@
+// The worries that have a streak.
+import ../../share/streaks { Streak }
+import ./words
+
+pub view StreakList(streaks: [Streak]) {
+  if not streaks.is_empty() {
+    <ul class="row streaks" aria-label="Worries">
+      for streak in streaks {
+        <li class="badge">"{streak.worry.label}, {words.week_count(streak.weeks)}"</li>
+      }
+    </ul>
+  }
+}
