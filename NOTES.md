@@ -77,7 +77,7 @@ There are none.
 - Two good results with no bad one between them clear it, as of the second one's week. Nobody can clear it by hand.
 - Any director can drop an open one, even on an archived project. Cleared or dropped is final, though its subject can get a new follow-up.
 - Archiving leaves it open, and restoring carries on where it was.
-- The project's page lists its follow-ups, newest first, with the day that each was opened in the reader's time zone. The lead's and members' check-ins show the open ones.
+- The project's page lists its follow-ups, newest first, with when each was opened in the reader's time zone. The lead's and members' check-ins show the open ones.
 - The board marks a project "Needs a follow-up" when its run or any streak is 3 or more, and it has none open on any subject. Everyone who sees its row sees the mark.
 
 ### Data from earlier releases

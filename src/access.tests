@@ -8,6 +8,7 @@ import ./account { joined, signed_in }
 import ./board
 import ./check_in { DeclarationForm }
 import ./closing
+import ./follow_ups
 import ./main { play }
 import ./office { first_week, skip_to, start_of }
 import ./people { id_of, invited, invitee }
@@ -52,21 +53,26 @@ const only_for_admins = """
   /_calls/people/set_disabled
   """
 
-// Starts with a project for each team that has been through trouble. A week closes for everyone, so
-// if a team's set-up did this, it would clear the other team's sealed colors.
+// Starts with a project for each team that has been through trouble, and has worries. A week closes
+// for everyone, so if a team's set-up did this, it would clear the other team's sealed colors.
 fn play_after_trouble(scene: fn()) {
   play(() => {
     admin = signed_in("admin")
     lead_id = id_of(admin, "admin")
+    worriers = ["Ann", "Bo", "Cy", "Di"].map(name => invited(name))
     ids = access_test.names.map(name => admin.send(Server.projects.add(Setup {
       name: "Old {name}",
       lead_id,
+      member_ids: worriers.map(it => it.1),
     })))
 
     for i, color in [Color.green, :red] {
       change = Edit.of(none, some(DeclarationForm { color }))
       for id in ids {
         _ = admin.send(Server.check_in.declare(id, first_week + i, change))
+        for (member, _) in worriers {
+          member.send(Server.check_in.reply(id, first_week + i, :red, [:scope, :quality]))
+        }
       }
 
       admin.send(Server.closing.close(first_week + i))
@@ -89,6 +95,8 @@ fn set_up_team(name: Str) -> Customer {
     director.send(Server.board.standings()).first_where(it => it.name == "Old {name}") else never
   was = director.send(Server.projects.settings(troubled.id)).setup
   _ = director.send(Server.projects.update(troubled.id, Edit.of(was, Setup { ..was, lead_id })))
+  opening = Server.follow_ups.open(troubled.id, :worry(:scope), "We'll cut {name} down.")
+  _ = director.send(opening)
   director.send(Server.projects.set_archived(troubled.id, true))
 
   // Adding and withdrawing only work once, so they come after any other change to the team's
@@ -113,6 +121,7 @@ fn set_up_team(name: Str) -> Customer {
     staff: [copy admin, copy director],  // They may see every project.
     staff_only: [
       "/_calls/people/*", "/_calls/projects/*", "/_calls/closing/*", "/_calls/reminders/*",
+      "/_calls/follow_ups/*",
     ],
     refused: [(signed_out, "/_calls/account/my_name"), (director, only_for_admins)],
     leavers: [(leaver, admin.new_call(Server.people.set_disabled(leaver_id, true)))],

@@ -8,6 +8,7 @@ import ../share/trouble { Trouble }
 import ../share/weeks { Week }
 import ./access
 import ./account
+import ./follow_ups
 import ./state { Project, State }
 
 const weeks_on_board = 12
@@ -103,6 +104,7 @@ pub data Report {
   is_archived: Bool,
   weeks: List<ClosedWeek>,
   asked: List<Asked>,
+  follow_ups: List<follow_ups.Listed>,
 }
 
 export query report(user: User, db: State, id: Text) -> Report {
@@ -119,6 +121,7 @@ export query report(user: User, db: State, id: Text) -> Report {
     is_archived: project.is_archived,
     weeks: closed_weeks(db, id),
     asked: asked_by_week(db, id),
+    follow_ups: follow_ups.listed(db, db.follow_ups.all().under(id).to_list()),
   }
 }
 
@@ -128,7 +131,7 @@ fn asked_by_week(db: State, project_id: Str) -> List<Asked> {
   })
 }
 
-fn closed_weeks(db: State, project_id: Str) -> List<ClosedWeek> {
+pub fn closed_weeks(db: State, project_id: Str) -> List<ClosedWeek> {
   // It has each of that project's results and no others, with the oldest first.
   claim every closed in result {
     db.results.row((project_id, closed.week)) is some(saved)

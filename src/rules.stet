@@ -9,8 +9,17 @@ pub State is saved_state.Stored {
 
   fn rules(before: State, after: State, edit tx: saved_state.Tx) {
     // A new table won't compile until it's listed here.
-    State { open_week, reminded_at: _, names, projects, declarations: _, replies: _, results: _ } =
-      after
+    State {
+      open_week,
+      reminded_at: _,
+      names,
+      projects,
+      declarations: _,
+      replies: _,
+      results: _,
+      follow_ups: _,
+    } = after
+
     is_director = tx.role >= Role.director.rank()
 
     only_own_name = names.all_changes(before.names, (id, _, _) => id == tx.user_id)
@@ -42,6 +51,7 @@ pub State is saved_state.Stored {
     keep_check_in_rules(before, after, edit tx)
     keep_closing_rules(before, after, edit tx)
     keep_result_rules(before, after, edit tx)
+    keep_follow_up_rules(before, after, edit tx)
   }
 
   // A release also tests this on the rows that it starts with.
@@ -203,6 +213,33 @@ fn keep_result_rules(before: State, after: State, edit tx: saved_state.Tx) {
     }),
   )
   proved require kept_names
+}
+
+fn keep_follow_up_rules(before: State, after: State, edit tx: saved_state.Tx) {
+  State { follow_ups, .. } = after
+
+  kept_record = tx.keeps_rule(
+    "a follow-up is never reworded, deleted or reopened",
+    follow_ups.all_changes(before.follow_ups, (_, old_row, new_row) => {
+      was = old_row else return true
+      now = new_row else return false
+      now == was or (was.progress is :open(_) and now == FollowUp { ..was, progress: now.progress })
+    }),
+  )
+  proved require kept_record
+
+  kept_opener = tx.keeps_rule(
+    "only a director opens a follow-up, in their own name and with no good weeks",
+    follow_ups.all_changes(before.follow_ups, (_, old_row, new_row) => {
+      (none, some(opened)) = (old_row, new_row) else return true
+      is_by_director(tx, opened.opener_id) and opened.progress == :open(0)
+    }),
+  )
+  proved require kept_opener
+}
+
+fn is_by_director(tx: saved_state.Tx, director_id: Str) -> Bool {
+  tx.role >= Role.director.rank() and tx.user_id == director_id
 }
 
 // This doesn't look at the replies, so the names can't tell who sent one.

@@ -12,6 +12,7 @@ import server/private_rows { Private }
 import server/saved_state
 import server/store
 import ../share/colors { Color }
+import ../share/subjects { Subject }
 import ../share/weeks { Week }
 import ../share/worries { Ticks, Worry }
 import ./roles { Role }
@@ -25,6 +26,10 @@ pub type ProjectName = Text
 
 pub type Goal = Text where it.char_count() <= 160, "Keep the goal to 160 characters."
 pub type Note = Text where it.char_count() <= 280, "Keep the note to 280 characters."
+
+pub type FollowUpText = Text
+  where not it.is_blank() and it.char_count() <= 280,
+    "Write 1 to 280 characters, and not just spaces."
 
 pub data Team { lead_id: Text, member_ids: List<Text> } where not member_ids.has(lead_id)
 
@@ -91,6 +96,32 @@ pub data WeekResult {
   worries: List<Worry> = [],
 }
 
+pub type Progress =
+  | open(good_weeks: Int)
+  | cleared(week: Week)
+  | dropped(director_id: Text, reason: FollowUpText)
+
+// What a director has said will be done about a worry or the gap.
+pub data FollowUp {
+  subject: Subject,
+  text: FollowUpText,
+  opener_id: Text,
+  opened_at: Moment,
+  progress: Progress,
+}
+
+pub fn FollowUp.is_open(self) -> Bool { @progress is :open(_) }
+
+pub data FollowUpIndexes { open: store.Index<Text>, open_subject: store.Index<(Text, Text)> }
+
+pub FollowUpIndexes is store.Indexes<(Text, Text), FollowUp> {
+  fn add_keys(edit self, key: (Text, Text), follow_up: FollowUp) {
+    if not follow_up.is_open() { return }
+    @open.add(key.0)
+    @open_subject.add_unique((key.0, follow_up.subject.label()))
+  }
+}
+
 pub type State {
   pub open_week: Week = 0,  // The first project sets this.
   pub reminded_at: Moment? = none,
@@ -107,6 +138,10 @@ pub type State {
 
   // By project and week.
   pub results: store.Table<(Text, Week), WeekResult> = store.Table(),
+
+  // By project and id, which puts the oldest first.
+  pub follow_ups: store.Table<(Text, Text), FollowUp, store.InMemory, FollowUpIndexes> =
+    store.Table(),
 }
 
 pub State is store.Tables
@@ -114,6 +149,11 @@ pub State is store.Tables
 // Whether the project has a reply or a declaration for the open week.
 pub fn State.has_color(self, project_id: Str) -> Bool {
   @is_declared(project_id) or @reply_count(project_id) > 0
+}
+
+// Returns the project's open follow-ups, each with its key.
+pub fn State.open_follow_ups(self, project_id: Str) -> List<((Text, Text), FollowUp)> {
+  @follow_ups.all_with_key(it => it.open, project_id).to_list()
 }
 
 pub const database = saved_state.Database<State>.new()

@@ -306,3 +306,42 @@ test "replies that an earlier release sealed count, with no worries" {
   db.close_week(saved_state.fake_tx("dana", sample_monday, director))
   expect db.results.get(("atlas", 10)) == true_result
 }
+
+const follow_up_key = (Text("atlas"), Text("first"))
+
+fn follow_up_at(progress: Progress, subject: Subject = :worry(:scope)) -> FollowUp {
+  FollowUp { subject, text: "Cut it.", opener_id: "dana", opened_at: sample_monday, progress }
+}
+
+fn sample_with(follow_up: FollowUp, replies: [Color] = four_reds) -> State {
+  var sample = sample_state(replies)
+  sample.follow_ups.insert(follow_up_key, follow_up)
+  sample
+}
+
+// Returns the first rule that Dana breaks by saving `now` in place of `was`.
+fn broken_by_follow_up(was: FollowUp, now: FollowUp, role: Int = director) -> Text? {
+  broken_from(sample_with(was), "dana", role, db => db.follow_ups.put(follow_up_key, now))
+}
+
+test "a follow-up is never reworded, deleted or reopened" {
+  rule = "a follow-up is never reworded, deleted or reopened"
+  open = follow_up_at(:open(0))
+  expect broken_by_follow_up(open, FollowUp { ..open, text: "Keep it." }) == rule
+  expect broken_by_follow_up(open, FollowUp { ..open, subject: :gap }) == rule
+  expect broken_from(sample_with(open), "dana", director, db => db.follow_ups.clear()) == rule
+
+  ended = follow_up_at(each(Progress.cleared(9), :dropped("dana", "No time.")))
+  expect broken_by_follow_up(ended, open) == rule
+  expect broken_by_follow_up(ended, follow_up_at(:dropped("dana", "No money."))) == rule
+}
+
+test "only a director opens a follow-up, in their own name and with no good weeks" {
+  rule = "only a director opens a follow-up, in their own name and with no good weeks"
+  (key, open) = (follow_up_key, follow_up_at(:open(0)))
+  expect broken_by("dana", director, db => db.follow_ups.put(key, open)) is none
+  expect broken_by("dana", db => db.follow_ups.put(key, open)) == rule
+  expect broken_by("dirk", director, db => db.follow_ups.put(key, open)) == rule
+  ahead = follow_up_at(each(Progress.open(1), :cleared(9)))
+  expect broken_by("dana", director, db => db.follow_ups.put(key, ahead)) == rule
+}

@@ -6,6 +6,7 @@ import ../../share/streaks { Streak, streaks_in }
 import ../../share/trouble
 import ../../src/account
 import ../../src/board { Asked, Report }
+import ./follow_up_list { FollowUps }
 import ./history_chart { HistoryChart }
 import ./layout { Shell }
 import ./melon { ColorLabel, Melon, OfficialLabel }
@@ -32,6 +33,7 @@ view ProjectScreen(id: Text) at "/projects/{id}" in Shell {
     if @report.weeks.last() is some(latest) {
       <LatestResult latest={latest} run={history.rosy_run(@report.weeks)} worries={streaks_in(@report.weeks)}/>
       <HistoryChart history={@report.weeks}/>
+      <FollowUps report={@report} is_director={@is_director}/>
       <WeekTable weeks={@report.weeks} asked={@report.asked}/>
     } else {
       <p class="empty">"Its colors will appear here once a director has closed a week."</p>

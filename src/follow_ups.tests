@@ -1,0 +1,94 @@
+import test_tabs { css }
+import server/scenarios { TestClient }
+import ../share/worries { Ticks }
+import ./account { joined }
+import ./main { play }
+import ./office { Office, no_worries }
+import ./projects
+
+with scenarios, test_tabs
+
+const staffing = Subject.worry(:staffing)
+const shows_staffing: [Ticks] = [[:staffing], [:staffing], [], []]
+const too_few: [Ticks] = [[:staffing, :scope], [:staffing, :scope], [:staffing, :scope]]
+
+fn follow_up(acme: Office, project_id: Str, subject: Subject) -> Text {
+  acme.dana.send(Server.follow_ups.open(project_id, subject, "Two testers join in March"))
+}
+
+test "a director opens follow-ups, which the team sees newest first, and a stranger doesn't" {
+  play(() => {
+    var acme = Office()
+    (atlas, beacon) = (acme.add_project("Atlas"), acme.add_project("Beacon"))
+    acme.play_ticks(atlas, shows_staffing)
+    tab = acme.dana.open_tab("/projects/{atlas}")
+    expect tab.texts(css(".offers button")) == ["Follow up on Staffing", "Follow up on the gap"]
+    for (subject, text) in [("Staffing", "Two testers join in March"), ("the gap", "We'll talk")] {
+      tab.click("Follow up on {subject}")
+      expect tab.value("What will be done?") == ""
+      tab.type("What will be done?", text)
+      tab.click("Open the follow-up")
+    }
+
+    expect tab.count(css(".offers, dialog")) == 0
+    ann = acme.members[0].open_tab("/projects/{atlas}")
+    expect ann.texts(css(".follow-up strong")) == ["The gap", "Staffing"]
+    expect ann.texts(css(".follow-up:last-of-type p")) == [
+      "Two testers join in March",
+      "Opened by Dana on Mar 5, 2027, 12:00 AM",
+      "Open, 0 of 2 good weeks",
+    ]
+    ann.visit("/projects/{beacon}")
+    expect not ann.is_visible("Follow-ups")
+    expect joined("ed").send(Server.board.report(atlas)) fails e and e.kind is :not_found
+  })
+}
+
+test "a follow-up needs a director, an active project, a streak or a run, and a free subject" {
+  play(() => {
+    var acme = Office()
+    atlas = acme.add_project("Atlas")
+    for ticks in [shows_staffing, too_few] { acme.play_ticks(atlas, ticks, lead: :amber) }
+    expect follow_up(acme, atlas, :worry(:scope)) fails e
+      and e.message == "That worry has no streak to follow up."
+    expect follow_up(acme, atlas, :gap) fails e
+      and e.message == "The project has no run, so there's no gap to follow up."
+    expect follow_up(acme, "nowhere", staffing) fails e and e.kind is :not_found
+    expect acme.lena.send(Server.follow_ups.open(atlas, staffing, "Hire")) fails e
+      and e.kind is :forbidden
+    expect acme.lena.open_tab("/projects/{atlas}").count(css(".offers")) == 0
+
+    acme.dana.send(Server.projects.set_archived(atlas, true))
+    expect follow_up(acme, atlas, staffing) fails e
+      and e.message == "That project has been archived."
+    expect acme.dana.open_tab("/projects/{atlas}").count(css(".offers")) == 0
+    acme.dana.send(Server.projects.set_archived(atlas, false))
+
+    _ = follow_up(acme, atlas, staffing)
+    expect follow_up(acme, atlas, staffing) fails e
+      and e.message == "That subject already has an open follow-up."
+  })
+}
+
+test "a follow-up takes 1 to 280 characters, and not just spaces" {
+  play(() => {
+    var acme = Office()
+    atlas = acme.add_project("Atlas")
+    acme.play_weeks([(atlas, "GGG", "AAA")])
+    tab = acme.dana.open_tab("/projects/{atlas}")
+    tab.click("Follow up on the gap")
+    for text in [Text("   "), "é".repeat(281)] {
+      tab.type("What will be done?", text)
+      tab.click("Open the follow-up")
+      expect tab.is_visible("Write 1 to 280 characters, and not just spaces.")
+
+      body = `{"project_id":"` + atlas + `","subject":"gap","text":"` + text + `"}`
+      refusal = acme.dana.post("/_calls/follow_ups/open", body)
+      expect refusal.status() == 400 and refusal.body.contains("1 to 280")
+    }
+
+    tab.type("What will be done?", "é".repeat(280))
+    tab.click("Open the follow-up")
+    expect tab.count(css(".follow-up")) == 1 and tab.is_visible("é".repeat(280))
+  })
+}
