@@ -4,6 +4,7 @@ import server/request_search
 import server/scenarios { anonymous }
 import server/two_worlds
 import ../share/colors { Color }
+import ../share/worries { Worry }
 import ./account { joined, signed_in }
 import ./board
 import ./check_in { DeclarationForm }
@@ -95,12 +96,14 @@ fn set_up_team(name: Str) -> Customer {
     director.send(Server.board.standings()).first_where(it => it.name == "Old {name}") else never
   was = director.send(Server.projects.settings(troubled.id)).setup
   _ = director.send(Server.projects.update(troubled.id, Edit.of(was, Setup { ..was, lead_id })))
-  opening = Server.follow_ups.open(troubled.id, :worry(:scope), "We'll cut {name} down.")
-  _ = director.send(opening)
+  follow_up_ids = [Worry.scope, :quality].map(worry => {
+    director.send(Server.follow_ups.open(troubled.id, :worry(worry), "We'll help {name}."))
+  })
+
   director.send(Server.projects.set_archived(troubled.id, true))
 
-  // Adding and withdrawing only work once, so they come after any other change to the team's
-  // access.
+  // Adding, dropping and withdrawing only work once, so they come after any other change to the
+  // team's access.
   id = director.send(Server.projects.add(Setup {
     name,
     lead_id,
@@ -114,6 +117,7 @@ fn set_up_team(name: Str) -> Customer {
     member.send(Server.check_in.reply(id, week, color, [:scope, :quality]))
   }
 
+  director.send(Server.follow_ups.drop(troubled.id, follow_up_ids[0], "Not for {name}."))
   admin.send(Server.people.withdraw(invitee("gone-{name}")))
 
   Customer {

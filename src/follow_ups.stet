@@ -84,3 +84,28 @@ export mutation open(
   db.follow_ups.insert((project_id, id), opened)
   id
 }
+
+export mutation drop(
+  _: Staff,
+  edit db: State,
+  edit tx: Tx,
+  project_id: Text,
+  id: Text,
+  reason: FollowUpText,
+) {
+  claim succeeds == ((old db).follow_ups.row((project_id, id))?.progress is some(:open(_)))
+  claim if succeeds {
+    db.follow_ups.row((project_id, id))?.progress == :dropped(tx.user_id, reason)
+  }
+
+  saved =
+    db.follow_ups.get((project_id, id)) else fail calls.not_found("There's no such follow-up.")
+  match saved.progress {
+    :open(_) => db.follow_ups.put((project_id, id), FollowUp {
+      ..saved,
+      progress: :dropped(tx.user_id, reason),
+    })
+    :cleared(_) => fail calls.invalid("That follow-up has already been cleared.")
+    :dropped(_, _) => fail calls.invalid("That follow-up has already been dropped.")
+  }
+}

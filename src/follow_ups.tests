@@ -16,6 +16,19 @@ fn follow_up(acme: Office, project_id: Str, subject: Subject) -> Text {
   acme.dana.send(Server.follow_ups.open(project_id, subject, "Two testers join in March"))
 }
 
+fn drop_as(person: TestClient, project_id: Str, id: Str) {
+  person.send(Server.follow_ups.drop(project_id, id, "Waiting for the audit"))
+}
+
+// How each follow-up stands, as Ann reads it on the project's page.
+fn stands(acme: Office, project_id: Str) -> List<Text> {
+  tab = acme.members[0].open_tab("/projects/{project_id}")
+  shown = tab.texts(css(".follow-up .stand"))
+  expect tab.count(css(".follow-up button")) == 0
+  tab.close()
+  shown
+}
+
 test "a director opens follow-ups, which the team sees newest first, and a stranger doesn't" {
   play(() => {
     var acme = Office()
@@ -90,5 +103,36 @@ test "a follow-up takes 1 to 280 characters, and not just spaces" {
     tab.type("What will be done?", "é".repeat(280))
     tab.click("Open the follow-up")
     expect tab.count(css(".follow-up")) == 1 and tab.is_visible("é".repeat(280))
+  })
+}
+
+test "a director drops a follow-up for good, and has to say why" {
+  play(() => {
+    var acme = Office()
+    atlas = acme.add_project("Atlas")
+    acme.play_weeks([(atlas, "GGG", "AAA")])
+    id = follow_up(acme, atlas, :gap)
+    expect drop_as(acme.lena, atlas, id) fails e and e.kind is :forbidden
+    expect drop_as(acme.dana, "nowhere", id) fails e and e.kind is :not_found
+    body = `{"project_id":"` + atlas + `","id":"` + id + `","reason":""}`
+    refusal = acme.dana.post("/_calls/follow_ups/drop", body)
+    expect refusal.status() == 400 and refusal.body.contains("1 to 280")
+    expect stands(acme, atlas) == ["Open, 0 of 2 good weeks"]
+
+    tab = acme.dana.open_tab("/projects/{atlas}")
+    tab.click("Drop the follow-up on the gap")
+    tab.click("Drop it")
+    expect tab.count(css(".field-error")) == 1
+    tab.type("Why is it being dropped?", "Waiting for the audit")
+    tab.click("Drop it")
+    expect tab.count(css(".follow-up button")) == 0 and tab.is_visible("Follow up on the gap")
+    expect tab.is_visible("Two testers join in March")
+    tab.close()
+
+    expect stands(acme, atlas) == ["Dropped by Dana: “Waiting for the audit”"]
+    expect drop_as(acme.dana, atlas, id) fails e
+      and e.message == "That follow-up has already been dropped."
+    acme.play_weeks([(atlas, "GG", "GG")])
+    expect stands(acme, atlas) == ["Dropped by Dana: “Waiting for the audit”"]
   })
 }

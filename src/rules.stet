@@ -236,6 +236,15 @@ fn keep_follow_up_rules(before: State, after: State, edit tx: saved_state.Tx) {
     }),
   )
   proved require kept_opener
+
+  kept_dropper = tx.keeps_rule(
+    "only a director drops a follow-up, and in their own name",
+    follow_ups.all_changes(before.follow_ups, (_, was, now) => {
+      some(:dropped(director_id, _)) = now?.progress else return true
+      now == was or is_by_director(tx, director_id)
+    }),
+  )
+  proved require kept_dropper
 }
 
 fn is_by_director(tx: saved_state.Tx, director_id: Str) -> Bool {

@@ -127,7 +127,7 @@ const mutations = """
   account/change_password account/join account/sign_in check_in/declare check_in/reply closing/close
   people/invite people/set_disabled people/set_role people/withdraw projects/add
   projects/set_archived projects/update reminders/send reset/send_link reset/set_password
-  follow_ups/open
+  follow_ups/drop follow_ups/open
   """
 
 // These aren't passed the State, so the proofs can't change it under them.

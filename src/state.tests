@@ -345,3 +345,11 @@ test "only a director opens a follow-up, in their own name and with no good week
   ahead = follow_up_at(each(Progress.open(1), :cleared(9)))
   expect broken_by("dana", director, db => db.follow_ups.put(key, ahead)) == rule
 }
+
+test "only a director drops a follow-up, and in their own name" {
+  rule = "only a director drops a follow-up, and in their own name"
+  (open, dropped) = (follow_up_at(:open(1)), follow_up_at(:dropped("dana", "No time.")))
+  expect broken_by_follow_up(open, dropped) is none
+  expect broken_by_follow_up(open, dropped, role: 0) == rule
+  expect broken_by_follow_up(open, follow_up_at(:dropped("dirk", "No time."))) == rule
+}

@@ -9,6 +9,7 @@ import ./words
 
 pub view FollowUps(report: Report, is_director: Bool) {
   var opening: Subject? = none
+  var dropping: Listed? = none
   live offered = if is_director and not report.is_archived { unanswered(report) } else { [] }
 
   if not (report.follow_ups.is_empty() and @offered.is_empty()) { <h2>"Follow-ups"</h2> }
@@ -19,7 +20,13 @@ pub view FollowUps(report: Report, is_director: Bool) {
       }
     </div>
   }
-  for shown in report.follow_ups { <FollowUpCard shown={shown}/> }
+  for shown in report.follow_ups {
+    <FollowUpCard shown={shown}>
+      if is_director and shown.status is :open(_) {
+        <button class="small end" aria-label={drop_text(shown)} on.click={@dropping = shown}>"Drop"</button>
+      }
+    </FollowUpCard>
+  }
   if @opening is some(subject) {
     <TextDialog
       title={offer_text(subject)}
@@ -27,6 +34,15 @@ pub view FollowUps(report: Report, is_director: Bool) {
       accept="Open the follow-up"
       on.send={_ = await Server.follow_ups.open(report.id, subject, value.text)}
       on.close={@opening = none}
+    />
+  }
+  if @dropping is some(shown) {
+    <TextDialog
+      title={drop_text(shown)}
+      label="Why is it being dropped?"
+      accept="Drop it"
+      on.send={await Server.follow_ups.drop(report.id, shown.id, value.text)}
+      on.close={@dropping = none}
     />
   }
 }
@@ -37,11 +53,12 @@ fn unanswered(report: Report) -> List<Subject> {
 }
 
 fn offer_text(subject: Subject) -> Text { "Follow up on {in_sentence(subject)}" }
+fn drop_text(shown: Listed) -> Text { "Drop the follow-up on {in_sentence(shown.subject)}" }
 fn in_sentence(subject: Subject) -> Text { if subject is :gap { "the gap" } else { subject.label() } }
 
-pub view FollowUpCard(shown: Listed) {
+pub view FollowUpCard(shown: Listed, children: view() = view() {}) {
   <article class="follow-up">
-    <strong>{shown.subject.label()}</strong>
+    <div class="row"><strong>{shown.subject.label()}</strong> children()</div>
     <p>{shown.text}</p>
     <p class="muted">"Opened by {shown.opener_name} on {locale.date_time(shown.opened_at)}"</p>
     <p class="stand">{status_text(shown.status)}</p>
