@@ -3,7 +3,7 @@ import server/scenarios { TestClient }
 import ../share/worries { Ticks }
 import ./account { joined }
 import ./main { play }
-import ./office { Office, no_worries }
+import ./office { Office, first_week, no_worries, start_of }
 import ./projects
 
 with scenarios, test_tabs
@@ -134,5 +134,72 @@ test "a director drops a follow-up for good, and has to say why" {
       and e.message == "That follow-up has already been dropped."
     acme.play_weeks([(atlas, "GG", "GG")])
     expect stands(acme, atlas) == ["Dropped by Dana: “Waiting for the audit”"]
+  })
+}
+
+test "two good results with no bad one between them clear a follow-up, for good" {
+  play(() => {
+    var acme = Office()
+    atlas = acme.add_project("Atlas")
+    acme.play_ticks(atlas, shows_staffing)
+    id = follow_up(acme, atlas, staffing)
+    for (ticks, good_weeks) in [
+      (no_worries, 1),
+      (shows_staffing, 0),
+      (no_worries, 1),
+      (too_few, 1),
+    ] {
+      acme.play_ticks(atlas, ticks)
+      expect stands(acme, atlas) == ["Open, {good_weeks} of 2 good weeks"]
+    }
+
+    acme.play_ticks(atlas, no_worries)
+    expect stands(acme, atlas) == ["Cleared in the week of Apr 5, 2027"]
+    expect drop_as(acme.dana, atlas, id) fails e
+      and e.message == "That follow-up has already been cleared."
+
+    acme.play_ticks(atlas, shows_staffing)
+    _ = follow_up(acme, atlas, staffing)
+    expect stands(acme, atlas) == ["Open, 0 of 2 good weeks", "Cleared in the week of Apr 5, 2027"]
+  })
+}
+
+test "a follow-up on the gap goes by the lead's color, declared or carried" {
+  play(() => {
+    var acme = Office()
+    atlas = acme.add_project("Atlas")
+    acme.play_weeks([(atlas, "GGG", "AAA")])
+    _ = follow_up(acme, atlas, :gap)
+    for (lead, stand) in [
+      ("-", "Open, 0 of 2 good weeks"),
+      ("A", "Open, 1 of 2 good weeks"),
+      ("-", "Cleared in the week of Apr 5, 2027"),
+    ] {
+      acme.play_weeks([(atlas, lead, "A")])
+      expect stands(acme, atlas) == [stand]
+    }
+  })
+}
+
+test "archiving leaves a follow-up open, and restoring carries on where it was" {
+  has_other_project = each(false, true)
+  play(() => {
+    var acme = Office()
+    atlas = acme.add_project("Atlas")
+    acme.play_ticks(atlas, [[:scope], [:scope], [:quality], [:quality]])
+    _ = follow_up(acme, atlas, :worry(:scope))
+    acme.tick(atlas, [[:quality], [:quality], [:quality], [:quality]])
+    acme.dana.send(Server.projects.set_archived(atlas, true))
+    acme.play_ticks(atlas, [])
+    expect stands(acme, atlas) == ["Open, 1 of 2 good weeks"]
+    expect follow_up(acme, atlas, :worry(:quality)) fails e
+      and e.message == "That project has been archived."
+
+    if has_other_project { acme.play_weeks([(acme.add_project("Beacon"), "GG", "GG")]) }
+    acme.return_at(start_of(first_week + 4))
+    acme.dana.send(Server.projects.set_archived(atlas, false))
+    expect stands(acme, atlas) == ["Open, 1 of 2 good weeks"]
+    acme.play_ticks(atlas, no_worries)
+    expect stands(acme, atlas) == ["Cleared in the week of Mar 29, 2027"]
   })
 }

@@ -245,6 +245,53 @@ fn keep_follow_up_rules(before: State, after: State, edit tx: saved_state.Tx) {
     }),
   )
   proved require kept_dropper
+
+  is_closing = after.open_week != before.open_week
+  kept_between_closes = tx.keeps_rule(
+    "nobody clears a follow-up by hand, or gives it a good week",
+    is_closing or follow_ups.all_changes(before.follow_ups, (_, was, now) => {
+      was is none or now == was or now?.progress is some(:dropped(_, _))
+    }),
+  )
+  proved require kept_between_closes
+
+  kept_at_close = tx.keeps_rule(
+    "two good results with no bad one between them clear a follow-up",
+    not is_closing or before.follow_ups.all().to_list().all(((key, was)) => {
+      outcome = outcome_for(was.subject, after.results, key.0, before.open_week)
+      follow_ups.get(key)?.progress == due_progress(was.progress, outcome, before.open_week)
+    }),
+  )
+  proved require kept_at_close
+}
+
+type Outcome = good | bad | neither
+
+fn due_progress(was: Progress, outcome: Outcome, week: Week) -> Progress {
+  match (was, outcome) {
+    (:open(1), :good) => :cleared(week)
+    (:open(_), :good) => :open(1)
+    (:open(_), :bad) => :open(0)
+    else => was
+  }
+}
+
+fn outcome_for(
+  subject: Subject,
+  results: store.Table<(Text, Week), WeekResult>,
+  project_id: Str,
+  week: Week,
+) -> Outcome {
+  recorded = results.get((project_id, week)) else return :neither
+  team = recorded.team else return :neither
+  if subject is :worry(worry) {
+    return if recorded.worries.has(worry) { :bad } else { :good }
+  }
+
+  match (last_declared(results, project_id), team) {
+    (some(:green), :amber | :red) | (some(:amber), :red) => :bad
+    else => :good
+  }
 }
 
 fn is_by_director(tx: saved_state.Tx, director_id: Str) -> Bool {

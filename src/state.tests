@@ -353,3 +353,34 @@ test "only a director drops a follow-up, and in their own name" {
   expect broken_by_follow_up(open, dropped, role: 0) == rule
   expect broken_by_follow_up(open, follow_up_at(:dropped("dirk", "No time."))) == rule
 }
+
+test "nobody clears a follow-up by hand, or gives it a good week" {
+  rule = "nobody clears a follow-up by hand, or gives it a good week"
+  expect broken_by_follow_up(follow_up_at(:open(0)), follow_up_at(:open(1))) == rule
+  expect broken_by_follow_up(follow_up_at(:open(1)), follow_up_at(:cleared(10))) == rule
+}
+
+// The sample's result shows no worry, and has a green lead with a red team.
+test "two good results with no bad one between them clear a follow-up" {
+  rule = "two good results with no bad one between them clear a follow-up"
+  scope = Subject.worry(:scope)
+  (subject, reply_count, good_weeks, due) = each(
+    (scope, 4, 0, Progress.open(1)),
+    (scope, 4, 1, Progress.cleared(10)),
+    (scope, 3, 1, Progress.open(1)),
+    (Subject.gap, 4, 1, Progress.open(0)),
+  )
+  saved = each(Progress.open(0), :open(1), :cleared(10), :cleared(11))
+  before = sample_with(follow_up_at(:open(good_weeks), subject), four_reds[..reply_count])
+  broken = broken_from(before, "dana", director, db => {
+    force_close(edit db, WeekResult {
+      ..true_result,
+      reply_count,
+      team: if reply_count == 4 { :red } else { none },
+    })
+
+    db.follow_ups.put(follow_up_key, follow_up_at(saved, subject))
+  })
+
+  expect if saved == due { broken is none } else { broken == rule }
+}

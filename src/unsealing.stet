@@ -1,8 +1,8 @@
 // Closing a week. This is the only code that reads a member's reply, which main.stet claims.
 part of state
 
-// Records the results, applies the changes that waited, removes what was sealed, and opens the next
-// week.
+// Records the results, counts them toward follow-ups, applies the changes that waited, removes what
+// was sealed, and opens the next week.
 pub fn State.close_week(edit self, tx: saved_state.Tx) {
   week = @open_week
   project_ids = @projects.all().keys()
@@ -29,6 +29,7 @@ pub fn State.close_week(edit self, tx: saved_state.Tx) {
     @results.insert((project_id, week), @unseal(project_id, project))
   }
 
+  @advance_follow_ups(week)
   @apply_waiting_changes()
   _ = @replies.remove_range(:under(week))
   _ = @declarations.remove_range(:under(week))
