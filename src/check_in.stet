@@ -6,6 +6,7 @@ import ../share/weeks { Week }
 import ../share/worries { Ticks }
 import ./access { Seat }
 import ./account
+import ./follow_ups
 import ./state { Project, State }
 
 pub data DeclarationForm { color: Color, note: state.Note = "" }
@@ -20,6 +21,7 @@ pub data Question {
   declaration: DeclarationForm?,
   reply_count: Int,
   member_names: List<Text>,
+  open_follow_ups: List<follow_ups.Listed>,
 }
 
 pub data CheckIn { week: Week, questions: List<Question> }
@@ -52,6 +54,7 @@ fn question(db: State, user: User, project_id: Str, project: Project) -> Questio
     declaration: own_declaration(db, user, project_id),
     reply_count: db.reply_count(project_id),
     member_names: account.names_of(db, project.member_ids),
+    open_follow_ups: follow_ups.listed(db, db.open_follow_ups(project_id)),
   }
 }
 

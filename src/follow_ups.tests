@@ -29,6 +29,19 @@ fn stands(acme: Office, project_id: Str) -> List<Text> {
   shown
 }
 
+// Returns the texts on Ann's check-in, and checks that Lena's has the same.
+fn on_check_ins(acme: Office) -> List<Text> {
+  [ann, lena] = [acme.members[0], acme.lena].map(person => {
+    tab = person.open_tab("/check-in")
+    texts = tab.texts(css(".follow-up p:first-of-type"))
+    tab.close()
+    texts
+  }) else never
+
+  expect ann == lena
+  ann
+}
+
 test "a director opens follow-ups, which the team sees newest first, and a stranger doesn't" {
   play(() => {
     var acme = Office()
@@ -67,7 +80,7 @@ test "a follow-up needs a director, an active project, a streak or a run, and a 
     expect follow_up(acme, atlas, :gap) fails e
       and e.message == "The project has no run, so there's no gap to follow up."
     expect follow_up(acme, "nowhere", staffing) fails e and e.kind is :not_found
-    expect acme.lena.send(Server.follow_ups.open(atlas, staffing, "Hire")) fails e
+    expect acme.lena.send(Server.follow_ups.open(atlas, each(staffing, :gap), "Hire")) fails e
       and e.kind is :forbidden
     expect acme.lena.open_tab("/projects/{atlas}").count(css(".offers")) == 0
 
@@ -132,6 +145,7 @@ test "a director drops a follow-up for good, and has to say why" {
     expect stands(acme, atlas) == ["Dropped by Dana: “Waiting for the audit”"]
     expect drop_as(acme.dana, atlas, id) fails e
       and e.message == "That follow-up has already been dropped."
+    expect on_check_ins(acme).is_empty()
     acme.play_weeks([(atlas, "GG", "GG")])
     expect stands(acme, atlas) == ["Dropped by Dana: “Waiting for the audit”"]
   })
@@ -143,6 +157,8 @@ test "two good results with no bad one between them clear a follow-up, for good"
     atlas = acme.add_project("Atlas")
     acme.play_ticks(atlas, shows_staffing)
     id = follow_up(acme, atlas, staffing)
+    _ = acme.add_project("Beacon")
+    expect on_check_ins(acme) == ["Two testers join in March"]
     for (ticks, good_weeks) in [
       (no_worries, 1),
       (shows_staffing, 0),
@@ -155,6 +171,7 @@ test "two good results with no bad one between them clear a follow-up, for good"
 
     acme.play_ticks(atlas, no_worries)
     expect stands(acme, atlas) == ["Cleared in the week of Apr 5, 2027"]
+    expect on_check_ins(acme).is_empty()
     expect drop_as(acme.dana, atlas, id) fails e
       and e.message == "That follow-up has already been cleared."
 

@@ -4,6 +4,7 @@ import locale
 import ../../share/weeks { Week }
 import ../../src/check_in { Question }
 import ./check_in_forms { DeclarationEditor, ReplyForm }
+import ./follow_up_list { FollowUpCard }
 import ./layout { Shell }
 import ./turnout { ReplyMeter }
 import ./words
@@ -48,6 +49,8 @@ view QuestionCard(question: Question, week: Week) {
       "Replies so far"
       <ReplyMeter reply_count={question.reply_count} team_size={question.member_names.size}/>
     </div>
+    if not question.open_follow_ups.is_empty() { <h3>"What's being done"</h3> }
+    for shown in question.open_follow_ups { <FollowUpCard shown={shown}/> }
   </section>
 }
 
