@@ -6,12 +6,14 @@ import ../share/ranking { Standing }
 import ../share/streaks
 import ../share/trouble { Trouble }
 import ../share/weeks { Week }
+import ../share/worries { Worry }
 import ./access
 import ./account
 import ./follow_ups
 import ./state { Project, State }
 
 const weeks_on_board = 12
+const weeks_until_follow_up = 3
 
 export query standings(user: User, db: State) -> List<Standing> {
   claim succeeds
@@ -21,6 +23,7 @@ export query standings(user: User, db: State) -> List<Standing> {
     )
 
   claim succeeds and every it in result { shows_history(it, closed_weeks(db, it.id)) }
+  claim succeeds and every it in result { it.needs_follow_up == lacks_follow_up(db, it.id) }
   claim succeeds and ranking.is_in_order(result)
 
   projects = access.active_projects(db, user)
@@ -33,15 +36,19 @@ export query standings(user: User, db: State) -> List<Standing> {
 
 fn standing(db: State, id: Str, project: Project) -> Standing {
   claim result.id == id and shows_history(result, closed_weeks(db, id))
+  claim result.needs_follow_up == lacks_follow_up(db, id)
 
   weeks = closed_weeks(db, id)
+  (run, found) = (history.rosy_run(weeks), streaks.streaks_in(weeks))
+  has_lasted = run >= weeks_until_follow_up or found.any(it => it.weeks >= weeks_until_follow_up)
   Standing {
     id,
     name: project.name,
     lead_name: account.name_of(db, project.lead_id),
-    run: history.rosy_run(weeks),
+    run,
     recent: weeks[max(0, weeks.size - weeks_on_board)..],
-    streaks: streaks.streaks_in(weeks),
+    streaks: found,
+    needs_follow_up: has_lasted and db.open_follow_ups(id).is_empty(),
   }
 }
 
@@ -49,6 +56,12 @@ spec fn shows_history(shown: Standing, weeks: [ClosedWeek]) -> Bool {
   shown.run == history.defined_run(weeks)
     and shown.recent == weeks[max(0, weeks.size - weeks_on_board)..]
     and streaks.lists_streaks(shown.streaks, weeks)
+}
+
+spec fn lacks_follow_up(db: State, project_id: Str) -> Bool {
+  weeks = closed_weeks(db, project_id)
+  (history.defined_run(weeks) >= 3 or any worry: Worry { streaks.defined_streak(weeks, worry) >= 3 })
+    and every id: Text { db.follow_ups.row((project_id, id))?.progress is not some(:open(_)) }
 }
 
 pub data ProjectTrouble { project_id: Text, project_name: Text, trouble: Trouble }

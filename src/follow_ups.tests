@@ -220,3 +220,27 @@ test "archiving leaves a follow-up open, and restoring carries on where it was" 
     expect stands(acme, atlas) == ["Cleared in the week of Mar 29, 2027"]
   })
 }
+
+// The board's run for the only project, and whether it's marked as needing a follow-up.
+fn run_and_mark(acme: Office) -> (Text, Bool) {
+  tab = acme.dana.open_tab("/")
+  shown = (tab.texts(css(".run")).join(""), tab.is_visible("Needs a follow-up"))
+  tab.close()
+  shown
+}
+
+test "a run of three needs a follow-up, for as long as none is open on any subject" {
+  subject = each(Subject.gap, staffing)
+  play(() => {
+    var acme = Office()
+    atlas = acme.add_project("Atlas")
+    acme.play_weeks([(atlas, "GG", "AA")])
+    expect run_and_mark(acme) == ("2 weeks", false)
+    acme.play_ticks(atlas, shows_staffing)
+    expect run_and_mark(acme) == ("3 weeks", true)
+    id = follow_up(acme, atlas, subject)
+    expect run_and_mark(acme) == ("3 weeks", false)
+    drop_as(acme.dana, atlas, id)
+    expect run_and_mark(acme) == ("3 weeks", true)
+  })
+}

@@ -7,11 +7,14 @@ import sim
 import server/scenarios { TestClient, checkpoint, day, kill, set_peer, start, wait }
 import ../share/colors { Color }
 import ../share/history { ClosedWeek }
+import ../share/subjects { Subject }
 import ../share/weeks { Week }
+import ../share/worries { Ticks, Worry }
 import ./account { signed_in }
 import ./board
 import ./check_in { DeclarationForm }
 import ./closing
+import ./follow_ups { Status }
 import ./main { play }
 import ./office { Office, first_week, skip_to, start_of }
 import ./projects { Setup }
@@ -19,6 +22,27 @@ import ./reminders
 
 // People are numbered in this order.
 const names: [Str] = ["Lena", "Ann", "Bo", "Cy", "Di"]
+
+// Only a few worries are drawn, so that they're often shared.
+const tick_choices: [Ticks] = [[], [], [], [:scope], [:staffing], [:staffing, :scope]]
+const subject_choices: [Subject] = [:gap, :worry(:scope), :worry(:staffing), :worry(:quality)]
+
+data ModelFollowUp { id: Text, subject: Subject, earlier_results: Int, is_dropped: Bool = false }
+
+// Keeps the results that have an answer, and says of each whether the subject was a problem.
+fn verdicts(subject: Subject, weeks: [ClosedWeek]) -> List<(Week, Bool)> {
+  weeks.filter_map(
+    closed => closed.team.map(
+      team => (
+        closed.week,
+        match subject {
+          :worry(worry) => closed.worries.has(worry)
+          :gap => (closed.lead else closed.carried) is some(lead) and Int(lead) < Int(team)
+        },
+      )
+    )
+  )
+}
 
 data ModelProject {
   id: Text,
@@ -32,6 +56,8 @@ data ModelProject {
 
   declared: (Int, DeclarationForm)? = none,
   replies: Map<Int, Color> = Map(),
+  ticks: Map<Int, Ticks> = Map(),
+  follow_ups: List<ModelFollowUp> = [],  // newest first
   weeks: List<ClosedWeek> = [],
   asked: List<board.Asked> = [],
 }
@@ -46,6 +72,26 @@ fn ModelProject.declared_by(self, person: Int) -> DeclarationForm? {
 fn ModelProject.awaits(self, person: Int) -> Bool {
   if @is_archived or not @has(person) { return false }
   if @lead == person { @declared_by(person) is none } else { not @replies.has(person) }
+}
+
+fn ModelProject.weeks_running(self, subject: Subject) -> Int {
+  newest_first = verdicts(subject, @weeks).reversed()
+  newest_first.find_where(it => not it.1) else newest_first.size
+}
+
+// The server keeps a count, but this looks through all the results since it was opened.
+fn ModelProject.status(self, follow_up: ModelFollowUp) -> Status {
+  if follow_up.is_dropped { return :dropped("Dana", "Never mind") }
+  since = verdicts(follow_up.subject, @weeks[follow_up.earlier_results..])
+  for i in 1..since.size {
+    if not since[i - 1].1 and not since[i].1 { return :cleared(since[i].0) }
+  }
+
+  :open(if since.last() is some((_, false)) { 1 } else { 0 })
+}
+
+fn ModelProject.open_follow_ups(self) -> List<ModelFollowUp> {
+  @follow_ups.filter(it => @status(it) is :open(_))
 }
 
 fn ModelProject.catch_up(edit self) {
@@ -65,6 +111,10 @@ fn ModelProject.close(edit self, week: Week) {
       team: if sorted.size >= 4 { sorted[sorted.size / 2] } else { none },
       reply_count: sorted.size,
       team_size: @members.size,
+      worries: Worry.all.filter(worry => {
+        count = @ticks.count((_, ticked) => ticked.has(worry))
+        sorted.size >= 4 and count >= 2 and count * 3 >= sorted.size
+      }),
     })
 
     member_names = @members.map(it => Text(names[it]))
@@ -73,6 +123,7 @@ fn ModelProject.close(edit self, week: Week) {
 
   @declared = none
   @replies.clear()
+  @ticks.clear()
   @catch_up()
 }
 
@@ -104,12 +155,15 @@ fn World.pass_days(edit self, count: Int) {
   @people = names.map(name => signed_in(name))
 }
 
-fn World.reply(edit self, at: Int, person: Int, week: Week, color: Color) {
+fn World.reply(edit self, at: Int, person: Int, week: Week, color: Color, ticks: Ticks) {
   edit project = @projects[at]
   is_valid = project.members.has(person) and not project.is_archived and week == @week
-  status = @people[person].post_call(Server.check_in.reply(project.id, week, color)).status()
+  status = @people[person].post_call(Server.check_in.reply(project.id, week, color, ticks)).status()
   expect if is_valid { status == 200 } else { status is 400 | 403 | 404 }
-  if is_valid { project.replies[person] = color }
+  if is_valid {
+    project.replies[person] = color
+    project.ticks[person] = ticks
+  }
 }
 
 fn World.declare(edit self, at: Int, person: Int, week: Week, color: Color) {
@@ -149,12 +203,41 @@ fn World.close(edit self, week: Week) {
   @week = max(week + 1, @this_week() + if is_weekend_near { 1 } else { 0 })
 }
 
+fn any_ticks(edit rng: random.Rng) -> Ticks { tick_choices[rng.below(tick_choices.size)] }
+
+fn World.follow_up_all(edit self, at: Int) {
+  edit project = @projects[at]
+  for subject in subject_choices {
+    opening = Server.follow_ups.open(project.id, subject, "We'll see to it")
+    is_taken = project.open_follow_ups().any(it => it.subject == subject)
+    if project.is_archived or project.weeks_running(subject) == 0 or is_taken {
+      expect @director.post_call(opening).status() == 400
+      continue
+    }
+
+    id = @director.send(opening)
+    project.follow_ups.insert(0, ModelFollowUp { id, subject, earlier_results: project.weeks.size })
+  }
+}
+
+fn World.drop_any(edit self, at: Int, edit rng: random.Rng) {
+  edit project = @projects[at]
+  if project.follow_ups.is_empty() { return }
+  chosen = rng.below(project.follow_ups.size)
+  is_valid = project.status(project.follow_ups[chosen]) is :open(_)
+  dropping = Server.follow_ups.drop(project.id, project.follow_ups[chosen].id, "Never mind")
+  expect @director.post_call(dropping).status() == if is_valid { 200 } else { 400 }
+  if is_valid { project.follow_ups[chosen].is_dropped = true }
+}
+
 fn World.take_step(edit self, edit rng: random.Rng, person: Int) {
   (at, color) = (rng.below(2), Color.all[rng.below(3)])
   week = @week + [-1, 0, 0, 0, 0, 0, 0, 1][rng.below(8)]
-  match rng.below(16) {
-    0..=3 => for everyone in 0..5 { @reply(at, everyone, week, Color.all[rng.below(3)]) }
-    4..=5 => @reply(at, person, week, color)
+  match rng.below(18) {
+    0..=3 => for everyone in 0..5 {
+      @reply(at, everyone, week, Color.all[rng.below(3)], any_ticks(edit rng))
+    }
+    4..=5 => @reply(at, person, week, color, any_ticks(edit rng))
     6..=7 => @declare(at, @projects[at].lead, week, color)
     8 => @declare(at, person, week, color)
     9..=10 => @set_team(at, person, left_out: rng.below(10))
@@ -163,6 +246,8 @@ fn World.take_step(edit self, edit rng: random.Rng, person: Int) {
       @pass_days([0, 1, 3, 6, 7, 7, 7, 20][rng.below(8)])
       @close(week)
     }
+    15 => @follow_up_all(at)
+    16 => @drop_any(at, edit rng)
     else => {
       kill()
       start([])
@@ -191,6 +276,16 @@ fn World.check_director(self) {
   for project in @projects {
     report = @director.send(Server.board.report(project.id))
     expect report.weeks == project.weeks and report.asked == project.asked
+    expect report.follow_ups.map(it => (it.id, it.subject, it.status))
+      == project.follow_ups.map(it => (it.id, it.subject, project.status(it)))
+  }
+
+  for shown in @director.send(Server.board.standings()) {
+    project = @projects.first_where(it => it.id == shown.id) else never
+    streaks = Worry.all.map(it => (it, project.weeks_running(:worry(it)))).filter(it => it.1 > 0)
+    expect shown.streaks.map(it => (it.worry, it.weeks)) == streaks
+    has_lasted = subject_choices.any(it => project.weeks_running(it) >= 3)
+    expect shown.needs_follow_up == (has_lasted and project.open_follow_ups().is_empty())
   }
 }
 
@@ -205,6 +300,7 @@ fn World.check_person(self, person: Int) {
     (is_lead, declaration) = (project.lead == person, project.declared_by(person))
     expect (asked.seat is :lead) == is_lead and asked.declaration == declaration
     expect asked.is_answered != project.awaits(person)
+    expect asked.open_follow_ups.map(it => it.id) == project.open_follow_ups().map(it => it.id)
     expect asked.reply_count == project.replies.size
     expect asked.member_names == project.members.map(it => Text(names[it]))
   }
@@ -219,6 +315,32 @@ test "the server agrees with a plain model" (seed: sim.Seed) with scenarios {
       world.take_step(edit rng, person)
       world.check_director()
       world.check_person(person)
+    }
+  })
+}
+
+// Random steps alone seldom give a project enough answers in a row to clear a follow-up.
+test "the server agrees with the model through many full weeks" (seed: sim.Seed) with scenarios {
+  set_time_limit(2m)
+  play(() => {
+    var world = World(), rng = random.new(seed)
+    for _ in 0..12 {
+      week = copy world.week
+      if rng.below(2) == 0 {
+        world.declare(0, world.projects[0].lead, week, Color.all[rng.below(3)])
+      }
+
+      for person in 0..5 {
+        world.reply(0, person, week, Color.all[rng.below(3)], any_ticks(edit rng))
+      }
+
+      if rng.below(3) == 0 { world.follow_up_all(0) }
+      if rng.below(4) == 0 { world.drop_any(0, edit rng) }
+      world.take_step(edit rng, rng.below(5))
+      world.pass_days(7)
+      world.close(week)
+      world.check_director()
+      world.check_person(rng.below(5))
     }
   })
 }

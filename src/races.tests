@@ -10,6 +10,7 @@ import ./account { signed_in }
 import ./board
 import ./check_in { DeclarationForm }
 import ./closing
+import ./follow_ups
 import ./main { play }
 import ./office { Office, first_week, start_of }
 import ./projects { Setup }
@@ -147,5 +148,44 @@ test "when a change races with a project's first colors, each one that's accepte
     expect (report.weeks[0].lead == :green) == (lena == 200)
     if ann == 200 { expect report.asked[0].member_names == ["Ann"] }
     if bo == 200 { expect report.asked[0].member_names == ["Bo"] }
+  })
+}
+
+test "when two directors follow up on one subject at once, just one is opened" {
+  play(() => {
+    var acme = Office()
+    atlas = acme.add_project("Atlas")
+    acme.play_weeks([(atlas, "G", "R")])
+    opening = Server.follow_ups.open(atlas, :gap, "We'll talk")
+    racing = [acme.dana.new_call(opening), signed_in("admin").new_call(opening)]
+    statuses = simulate(only: [], () => tasks.map_index(2, i => racing[i].send().status()))
+    expect statuses.sorted() == [200, 400]
+    expect acme.dana.send(Server.board.report(atlas)).follow_ups.size == 1
+  })
+}
+
+test "when a drop races with the close that would clear it, the first of them stands" {
+  drop_place = each(0, 1)
+  play(() => {
+    var acme = Office()
+    atlas = acme.add_project("Atlas")
+    acme.play_weeks([(atlas, "G", "R")])
+    id = acme.dana.send(Server.follow_ups.open(atlas, :gap, "We'll talk"))
+    acme.play_weeks([(atlas, "R", "R")])
+    acme.return_at(start_of(first_week + 2))
+    acme.reply(atlas, replies)
+    dropping = signed_in("admin").new_call(Server.follow_ups.drop(atlas, id, "No need"))
+    closing = acme.dana.new_call(Server.closing.close(first_week + 2))
+    statuses = simulate(only: [], () => tasks.map_index(2, i => {
+      if i == drop_place { dropping.send().status() } else { closing.send().status() }
+    }))
+
+    status = acme.dana.send(Server.board.report(atlas)).follow_ups[0].status
+    expect statuses[1 - drop_place] == 200
+    expect if statuses[drop_place] == 200 {
+      status == :dropped("Admin", "No need")
+    } else {
+      statuses[drop_place] == 400 and status == :cleared(first_week + 2)
+    }
   })
 }

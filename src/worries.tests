@@ -5,7 +5,7 @@ import ../share/worries { Ticks }
 import ./check_in { post_worries }
 import ./closing
 import ./main { play }
-import ./office { Office, first_week, no_worries }
+import ./office { Office, first_week }
 import ./people { invited }
 
 with scenarios, test_tabs
@@ -19,14 +19,14 @@ fn history_rows(acme: Office, project_id: Str) -> List<Text> {
   })
 }
 
-// Returns the streaks on the board, and checks that the project's page has the same.
-fn shown_streaks(acme: Office) -> List<Text> {
+// Returns the streaks and marks on the board, and checks that the project's page has those streaks.
+fn board_badges(acme: Office) -> List<Text> {
   tab = acme.dana.open_tab("/")
-  on_board = tab.texts(css(".streaks li"))
+  (streaks, badges) = (tab.texts(css(".streaks li")), tab.texts(css(".ranking .badge")))
   tab.click("Atlas")
-  expect tab.texts(css(".streaks li")) == on_board
+  expect tab.texts(css(".streaks li")) == streaks
   tab.close()
-  on_board
+  badges
 }
 
 fn every_screen(acme: Office, project_id: Str) -> List<Text> {
@@ -58,7 +58,7 @@ test "worries change no screen until the close, which shows the shared ones in t
     start([])
     acme.close()
     expect history_rows(acme, atlas) == ["Amber, 4 of 4: Schedule, Staffing"]
-    expect shown_streaks(acme) == ["Schedule, 1 week", "Staffing, 1 week"]
+    expect board_badges(acme) == ["Schedule, 1 week", "Staffing, 1 week"]
   })
 }
 
@@ -94,7 +94,7 @@ test "a worry needs a third of the replies, and not of the team" {
     for reply_count in [6, 7, 9] { acme.play_ticks(atlas, ticks[..reply_count]) }
     expect history_rows(acme, atlas)
       == ["Amber, 9 of 9: Quality", "Amber, 7 of 9: Quality", "Amber, 6 of 9: Scope, Quality"]
-    expect shown_streaks(acme) == ["Quality, 3 weeks"]
+    expect board_badges(acme) == ["Quality, 3 weeks", "Needs a follow-up"]
   })
 }
 
@@ -120,11 +120,11 @@ test "too few replies neither add to a streak nor end it, and any other week wit
     both: Ticks = [:staffing, :scope]
     acme.play_ticks(atlas, [both, both, both], lead: :amber)
     expect history_rows(acme, atlas)[0] == "Too few replies, 3 of 4: "
-    expect shown_streaks(acme) == ["Staffing, 2 weeks"]
+    expect board_badges(acme) == ["Staffing, 2 weeks"]
 
     acme.play_ticks(atlas, two_of_four, lead: :amber)
-    expect shown_streaks(acme) == ["Staffing, 3 weeks"]
+    expect board_badges(acme) == ["Staffing, 3 weeks", "Needs a follow-up"]
     acme.play_ticks(atlas, [[:staffing], [], [], []], lead: :amber)
-    expect shown_streaks(acme).is_empty()
+    expect board_badges(acme).is_empty()
   })
 }

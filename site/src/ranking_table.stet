@@ -26,7 +26,10 @@ pub view RankingTable(standings: List<Standing>) {
           rank={standing.rank_among(standings)}
           latest_week={@latest_week}
         />
-        ("streak", _) => <Run standing={standing}/>
+        ("streak", _) => <div>
+          <Run standing={standing}/>
+          if standing.needs_follow_up { <div><span class="badge primary">"Needs a follow-up"</span></div> }
+        </div>
         ("lead", some(latest)) => <OfficialLabel closed={latest}/>
         ("team", some(latest)) => <ColorLabel color={latest.team} missing={words.no_answer}/>
         ("strip", some(_)) => <Strip recent={standing.recent}/>
