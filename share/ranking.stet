@@ -6,8 +6,15 @@ import ./streaks { Streak }
 
 // A project as the board lists it. `recent` is the end of its history, and `run` and `streaks` are
 // from all of it.
-pub data Standing { key id: Text, name: Text, lead_name: Text, run: Int, recent: List<ClosedWeek>, streaks: List<Streak> = [],
-  needs_follow_up: Bool = false, }
+pub data Standing {
+  key id: Text,
+  name: Text,
+  lead_name: Text,
+  run: Int,
+  recent: List<ClosedWeek>,
+  streaks: List<Streak> = [],
+  needs_follow_up: Bool = false,
+}
 
 pub Standing is fields.Fields
 

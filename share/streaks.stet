@@ -8,7 +8,9 @@ pub data Streak { key worry: Worry, weeks: Int }
 pub fn streaks_in(history: [ClosedWeek]) -> List<Streak> {
   claim lists_streaks(result, history)
 
-  Worry.all.map(worry => Streak { worry, weeks: streak_of(history, worry) }).filter(it => it.weeks > 0)
+  Worry.all
+    .map(worry => Streak { worry, weeks: streak_of(history, worry) })
+    .filter(it => it.weeks > 0)
 }
 
 // Returns how many results running have shown the worry.

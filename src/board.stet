@@ -60,8 +60,11 @@ spec fn shows_history(shown: Standing, weeks: [ClosedWeek]) -> Bool {
 
 spec fn lacks_follow_up(db: State, project_id: Str) -> Bool {
   weeks = closed_weeks(db, project_id)
-  (history.defined_run(weeks) >= 3 or any worry: Worry { streaks.defined_streak(weeks, worry) >= 3 })
-    and every id: Text { db.follow_ups.row((project_id, id))?.progress is not some(:open(_)) }
+  (history.defined_run(weeks) >= 3
+      or any worry: Worry { streaks.defined_streak(weeks, worry) >= 3 })
+    and every id: Text {
+      db.follow_ups.row((project_id, id))?.progress is not some(:open(_))
+    }
 }
 
 pub data ProjectTrouble { project_id: Text, project_name: Text, trouble: Trouble }

@@ -120,12 +120,7 @@ pub fn Office.play_weeks(edit self, stories: [(Str, Str, Str)]) {
 pub const no_worries: [Ticks] = [[], [], [], []]
 
 // Plays one week with a reply for each of `ticks`, and closes it on its Friday.
-pub fn Office.play_ticks(
-  edit self,
-  project_id: Str,
-  ticks: [Ticks],
-  lead: Color = :green,
-) {
+pub fn Office.play_ticks(edit self, project_id: Str, ticks: [Ticks], lead: Color = :green) {
   @return_at(start_of(@week()) + day * 4)
   @declare(project_id, lead)
   @tick(project_id, ticks)

@@ -48,11 +48,10 @@ test "the chart and the table say who saw each trouble first" {
     expect tab.is_visible(
       "The team saw trouble first in 1 of 3 cases. In 1 more, too few replied to tell."
     )
-    asked = "Led by Lena, with Ann, Bo, Cy, and Di."
     expect tab.texts(css("tbody tr:first-child > *"))
-      == ["Apr 12, 2027", "Amber", "Too few replies", "3 of 4", asked, "Can't tell", "", ""]
+      == ["Apr 12, 2027", "Amber", "Too few replies", "3 of 4", "", "Can't tell", "", ""]
     expect tab.texts(css("tbody tr:nth-child(6) > *"))
-      == ["Mar 8, 2027", "Amber", "Amber", "4 of 4", asked, "Team, 1 week early", "", ""]
+      == ["Mar 8, 2027", "Amber", "Amber", "4 of 4", "", "Team, 1 week early", "", ""]
   })
 }
 
@@ -104,15 +103,23 @@ test "a long link in the lead's note doesn't push the result off a phone" {
   })
 }
 
-test "each week of the history names the people who were asked that week" {
+test "each week of the history names the people who were asked that week, on request" {
   play(() => {
     acme = Office()
     atlas = acme.add_project("Atlas")
     acme.reply(atlas, [:red])
     acme.set_team(atlas, acme.member_ids[0], acme.member_ids[2..])
     for _ in 0..2 { acme.close() }
-    expect acme.dana.open_tab("/projects/{atlas}").texts(css("tbody tr > :nth-child(5)"))
-      == ["Led by Ann, with Cy and Di.", "Led by Lena, with Ann, Bo, Cy, and Di."]
+    tab = acme.dana.open_tab("/projects/{atlas}")
+    expect not tab.has_text(css("table"), "Led by")
+    for (day, roster) in [
+      (8, "Led by Ann, with Cy and Di."),
+      (1, "Led by Lena, with Ann, Bo, Cy, and Di."),
+    ] {
+      tab.click("Who was asked in the week of Mar {day}, 2027")
+      expect tab.texts(css(".roster p")) == [roster]
+      tab.press("escape")
+    }
   })
 }
 

@@ -3,7 +3,6 @@ import test_tabs { css }
 import server/scenarios { kill, start }
 import ../share/worries { Ticks }
 import ./check_in { post_worries }
-import ./closing
 import ./main { play }
 import ./office { Office, first_week }
 import ./people { invited }

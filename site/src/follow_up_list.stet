@@ -23,7 +23,9 @@ pub view FollowUps(report: Report, is_director: Bool) {
   for shown in report.follow_ups {
     <FollowUpCard shown={shown}>
       if is_director and shown.status is :open(_) {
-        <button class="small end" aria-label={drop_text(shown)} on.click={@dropping = shown}>"Drop"</button>
+        <button class="small end" aria-label={drop_text(shown)} on.click={@dropping = shown}>
+          "Drop"
+        </button>
       }
     </FollowUpCard>
   }
@@ -54,7 +56,10 @@ fn unanswered(report: Report) -> List<Subject> {
 
 fn offer_text(subject: Subject) -> Text { "Follow up on {in_sentence(subject)}" }
 fn drop_text(shown: Listed) -> Text { "Drop the follow-up on {in_sentence(shown.subject)}" }
-fn in_sentence(subject: Subject) -> Text { if subject is :gap { "the gap" } else { subject.label() } }
+
+fn in_sentence(subject: Subject) -> Text {
+  if subject is :gap { "the gap" } else { subject.label() }
+}
 
 pub view FollowUpCard(shown: Listed, children: view() = view() {}) {
   <article class="follow-up">

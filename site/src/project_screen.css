@@ -6,3 +6,6 @@
 
 .people { gap: 0.75rem 1.5rem; padding: 0; list-style: none }
 .people li { display: flex; align-items: center; gap: 0.5rem; margin: 0 }
+
+.roster { white-space: normal }
+.roster p { margin: 0.25rem 0 0 }

@@ -1,6 +1,8 @@
 // One project's latest result, its history and its people.
 import avatar { Avatar }
+import icons { Icon }
 import extra/data_table
+import widgets/menus
 import ../../share/history { ClosedWeek }
 import ../../share/streaks { Streak, streaks_in }
 import ../../share/trouble
@@ -31,7 +33,11 @@ view ProjectScreen(id: Text) at "/projects/{id}" in Shell {
       <p class="alert">"This project has been archived, and takes no more replies."</p>
     }
     if @report.weeks.last() is some(latest) {
-      <LatestResult latest={latest} run={history.rosy_run(@report.weeks)} worries={streaks_in(@report.weeks)}/>
+      <LatestResult
+        latest={latest}
+        run={history.rosy_run(@report.weeks)}
+        worries={streaks_in(@report.weeks)}
+      />
       <HistoryChart history={@report.weeks}/>
       <FollowUps report={@report} is_director={@is_director}/>
       <WeekTable weeks={@report.weeks} asked={@report.asked}/>
@@ -80,7 +86,7 @@ view WeekTable(weeks: List<ClosedWeek>, asked: [Asked]) {
     data_table.column("lead", "Lead said", sortable: false),
     data_table.column("team", "Team said", sortable: false),
     data_table.column("replies", "Replies", has_data: false),
-    data_table.column("asked", "Who was asked", cell_class: "wrap", has_data: false),
+    data_table.column("asked", "Asked", has_data: false),
     data_table.column("trouble", "Who saw it first", has_data: false),
     data_table.column("shown", "Worries", cell_class: "wrap", has_data: false),
     data_table.column("note", "Lead's note", sortable: false, cell_class: "wrap"),
@@ -97,7 +103,7 @@ view WeekTable(weeks: List<ClosedWeek>, asked: [Asked]) {
         "team" => <ColorLabel color={closed.team} missing={words.no_answer}/>
         "replies" => "{words.turnout(closed.reply_count, closed.team_size)}"
         "asked" => if asked.first_where(it => it.week == closed.week) is some(found) {
-          {words.roster(found.lead_name, found.member_names)}
+          <AskedButton asked={found}/>
         }
         "trouble" => if @troubles.first_where(it => it.week == closed.week) is some(found) {
           if found.verdict is :team_first(_) { "Team, " }
@@ -109,6 +115,18 @@ view WeekTable(weeks: List<ClosedWeek>, asked: [Asked]) {
     }
   </data_table.Table>
   if @table.page_count > 1 { <data_table.Footer table={@table}/> }
+}
+
+view AskedButton(asked: Asked) {
+  live title = "Who was asked in the week of {words.week_date(asked.week)}"
+
+  <menus.Popover class="ghost icon small" aria-label={@title} popup_label={@title}>
+    view label() { <Icon name={icons.users}/> }
+    <div class="roster">
+      <strong>"Who was asked"</strong>
+      <p>{words.roster(asked.lead_name, asked.member_names)}</p>
+    </div>
+  </menus.Popover>
 }
 
 view Team(report: Report) {

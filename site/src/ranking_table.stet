@@ -28,7 +28,9 @@ pub view RankingTable(standings: List<Standing>) {
         />
         ("streak", _) => <div>
           <Run standing={standing}/>
-          if standing.needs_follow_up { <div><span class="badge primary">"Needs a follow-up"</span></div> }
+          if standing.needs_follow_up {
+            <div><span class="badge primary">"Needs a follow-up"</span></div>
+          }
         </div>
         ("lead", some(latest)) => <OfficialLabel closed={latest}/>
         ("team", some(latest)) => <ColorLabel color={latest.team} missing={words.no_answer}/>
