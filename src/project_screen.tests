@@ -161,3 +161,28 @@ test "a carried color is marked wherever it's shown, and has no note" {
     expect tab.texts(css("tbody tr > :last-child")) == ["", "The vendor is late."]
   })
 }
+
+test "on a phone, the chart cuts no label, and says so if it has earlier weeks" {
+  set_time_limit(2m)
+  play(() => {
+    var acme = Office()
+    atlas = acme.add_project("Atlas")
+    acme.play_weeks([(atlas, "G", "A")])
+
+    // Each week moves the flag a column nearer the edge. Four columns fit.
+    for week_count in 2..=5 {
+      acme.play_weeks([(atlas, "A", "A")])
+      tab = acme.lena.open_tab("/projects/{atlas}")
+      for width in [375, 390, 1200] {
+        tab.resize(width, 800)
+        (label, frame) = (tab.bounding_box(css(".flag text")), tab.bounding_box(css(".scroller")))
+        expect frame.x <= label.x and label.x + label.width <= frame.x + frame.width
+        has_hint = tab.bounding_boxes(css(".earlier p")).any(it => it.height > 0.0)
+        expect has_hint == (week_count == 5 and width < 1200)
+        expect has_hint == tab.overflows_horizontally(css(".scroller"))
+      }
+
+      tab.close()
+    }
+  })
+}

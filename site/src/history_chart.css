@@ -2,12 +2,17 @@ figure { --team: #7a6bea; display: grid; gap: 0.75rem; margin: 0 }
 figcaption { color: inherit; font-size: inherit }
 figcaption > * { margin: 0 }
 
-.plot { display: grid; grid-template-columns: auto minmax(0, 1fr); gap: 0.75rem }
+.plot { --chart-width: calc(var(--week-count) * var(--week-width)); display: grid; grid-template-columns: auto minmax(0, 1fr); gap: 0 0.75rem }
 .axis div { display: flex; align-items: center }
 
-/* A box that runs from right to left starts out scrolled to the latest week. */
-.scroller { overflow-x: auto; direction: rtl }
-svg { display: block; width: 100%; max-width: none; direction: ltr; font-size: 11px }
+/* A box that runs from right to left starts out scrolled to the latest week. It's a whole number
+   of weeks wide, so that its edge cuts no label. */
+.scroller { width: round(down, 100%, var(--week-width)); overflow-x: auto; direction: rtl }
+svg { display: block; width: 100%; min-width: var(--chart-width); max-width: none; direction: ltr; font-size: 11px }
+
+/* This has no height unless the chart is wider than the room for it. */
+.earlier { grid-column: 2; container-type: inline-size }
+.earlier p { height: clamp(0px, (var(--chart-width) - 100cqw) * 1000, 1.5rem); margin: 0; overflow: hidden; font-size: 0.8rem }
 
 .grid { stroke: var(--border) }
 .gap { fill: var(--rosy); shape-rendering: crispEdges }
@@ -19,7 +24,7 @@ circle.carried { fill: var(--card); stroke: var(--color); stroke-width: 3 }
 .team line { stroke-dasharray: 5 3 }
 
 .flag line { stroke: var(--color) }
-.flag text { fill: var(--foreground); font-weight: 600; text-anchor: end }
+.flag text { fill: var(--foreground); font-weight: 600; text-anchor: middle }
 .pole { stroke-dasharray: 2 3 }
 .head-start { stroke-width: 6; stroke-linecap: round }
 

@@ -8,9 +8,9 @@ import ./melon { ColorLabel, color_name }
 import ./words
 
 // Heights are in pixels and widths in percent, so the chart stretches and its text doesn't.
-const height = 290
+const height = 316
 const row_height = 64
-const min_column_width = 54
+const min_column_width = 56
 const dates_y = 210
 
 // The offsets keep the two lines apart when they agree.
@@ -38,7 +38,7 @@ pub view HistoryChart(history: [ClosedWeek]) {
       <h2>"Did the team see it coming?"</h2>
       <p class="muted">{words.track_record(@troubles)}</p>
     </figcaption>
-    <div class="plot">
+    <div class="plot" style.--week-width="{min_column_width}px" style.--week-count="{history.size}">
       <div class="axis" aria-hidden="true">
         for color in Color.all {
           <div style.height="{row_height}px"><ColorLabel color={color}/></div>
@@ -47,7 +47,6 @@ pub view HistoryChart(history: [ClosedWeek]) {
       <div class="scroller" tabindex="0" role="group" aria-label="Chart">
         <svg
           height={height}
-          style.min-width="{history.size * min_column_width}px"
           role="img"
           aria-label="The lead's color and the team's, by week"
         >
@@ -59,6 +58,7 @@ pub view HistoryChart(history: [ClosedWeek]) {
           for voice in Voice.all { <Series history={history} voice={voice}/> }
         </svg>
       </div>
+      <div class="earlier muted" aria-hidden="true"><p>"← Scroll for earlier weeks"</p></div>
     </div>
     <Legend/>
   </figure>
@@ -106,10 +106,11 @@ view Series(history: [ClosedWeek], voice: Voice) {
   </g>
 }
 
-// Amber's flags and red's have a lane each, since their bars can overlap.
+// Amber's flags and red's have a lane each, since their bars can overlap. A label takes two lines,
+// so that it stays inside its week's column, and shows whenever that does.
 view Flag(history: [ClosedWeek], flagged: Trouble) {
   live x = column_x(history, flagged.week)
-  live y = if flagged.color is :red { 278 } else { 246 }
+  live y = if flagged.color is :red { 278 } else { 230 }
 
   <g class="flag" data-color={color_name(flagged.color)}>
     <line class="pole" x1="{@x}%" x2="{@x}%" y1={row_y(flagged.color)} y2={dates_y - 16}/>
@@ -124,7 +125,12 @@ view Flag(history: [ClosedWeek], flagged: Trouble) {
       />
     }
     <circle cx="{@x}%" cy={@y} r="6"/>
-    <text x="{@x}%" y={@y - 10} dx="-6">{words.verdict_text(flagged.verdict)}</text>
+    label = words.verdict_text(flagged.verdict)
+    (first_line, last_word) = label.cut_last(' ')
+    <text x="{@x}%" y={@y + 19}>
+      "{first_line} "
+      <tspan x="{@x}%" dy="13">{last_word else ""}</tspan>
+    </text>
   </g>
 }
 
