@@ -1,6 +1,7 @@
 import test_tabs { css }
 import server/scenarios
 import ./account { joined }
+import ./follow_ups
 import ./main { play }
 import ./office { Office }
 import ./people
@@ -62,7 +63,17 @@ test "each screen fits its window, with every text at its longest and in one wor
     _ = acme.dana.send(Server.projects.add(Setup { name: "Beacon", lead_id: long_id }))
     acme.dana.send(Server.projects.set_archived(acme.add_project("M".repeat(60)), true))
     acme.play_weeks([(id, "G", "R")])
-    acme.declare(id, :red, "W".repeat(280))
+    long_text = "W".repeat(280)
+    opening = Server.follow_ups.open(id, :gap, long_text)
+    acme.dana.send(Server.follow_ups.drop(id, acme.dana.send(opening), long_text))
+    _ = acme.dana.send(opening)
+    acme.declare(id, :red, long_text)
+    acme.tick(id, [
+      [:schedule, :staffing],
+      [:schedule, :direction],
+      [:dependencies, :staffing],
+      [:dependencies, :direction],
+    ])
     acme.close()
     acme.close()
     acme.reply(id, [:red])
@@ -79,9 +90,14 @@ test "each screen fits its window, with every text at its longest and in one wor
         tab.visit(address)
         for width in [390, 1200] {
           tab.resize(width, 800)
-          expect not tab.overflows_horizontally(css("html, main, .card"))
+          expect not tab.overflows_horizontally(css("html, main, .card, .follow-up"))
         }
       }
     }
+
+    phone = acme.lena.open_tab("/projects/{id}")
+    phone.resize(390, 800)
+    phone.click("Who was asked in the week of Mar 1, 2027")
+    expect not phone.overflows_horizontally(css("html, .floating-panel, .roster"))
   })
 }

@@ -4,6 +4,7 @@
 .title small { display: block; font-weight: 400 }
 .rank { min-width: 1.2rem; color: var(--muted-foreground); font: 1.3rem var(--font-heading); text-align: end }
 .run strong { color: var(--destructive); font: 700 1.25rem var(--font-heading) }
+.unanswered { margin-block: 0.3rem; background: var(--foreground); color: var(--background) }
 
 .strip { display: inline-flex; vertical-align: middle }
 .strip > span { display: grid; gap: 0.35rem; padding: 0.4rem 0.24rem }

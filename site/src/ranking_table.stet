@@ -20,7 +20,7 @@ pub view RankingTable(standings: List<Standing>) {
 
   <data_table.Table table={@table} label="Ranking" class="ranking">
     view cell(standing, field) {
-      match (field, standing.recent.last()) {
+      match (field, copy standing.recent.last()) {
         ("name", _) => <Title
           standing={standing}
           rank={standing.rank_among(standings)}
@@ -29,7 +29,7 @@ pub view RankingTable(standings: List<Standing>) {
         ("streak", _) => <div>
           <Run standing={standing}/>
           if standing.needs_follow_up {
-            <div><span class="badge primary">"Needs a follow-up"</span></div>
+            <div><span class="badge unanswered">"Needs a follow-up"</span></div>
           }
         </div>
         ("lead", some(latest)) => <OfficialLabel closed={latest}/>
@@ -48,7 +48,7 @@ pub view RankingTable(standings: List<Standing>) {
     </p>
     <p class="muted">
       "“On hold” means that too few replied in the latest week. Such a week neither adds to a run nor ends it, and nor does one before a project's first declaration."
-      " Too few replies leave a worry's weeks as they were, too."
+      " Nor do too few replies change a worry's weeks."
     </p>
   }
 }
