@@ -22,7 +22,7 @@ view GuideScreen() at "/guide" in Shell {
         "This is the project's official color. It stays sealed, so it can't sway anyone. If there's none, the last one is carried over."
       </Step>
       <Step title="2. The members reply" lead={none} team={:red}>
-        "Each picks a color alone. Others can see how many have replied, but not who or what."
+        "Each picks a color alone, and may tick up to two worries. Others can see how many have replied, but not who or what."
       </Step>
       <Step title="3. A director closes the week" lead={:green} team={:red}>
         "The middle reply appears beside the lead's color, and the replies are removed."
@@ -31,12 +31,29 @@ view GuideScreen() at "/guide" in Shell {
     <Playground/>
     <h2>"A made-up project, three months on"</h2>
     <HistoryChart history={example_history}/>
+    <h2>"Worries"</h2>
+    <p>
+      "With any color, a member may tick up to two of Schedule, Scope, Quality, Staffing, Dependencies and Direction. They're sealed and replaced with the reply. The result shows a worry if at least four replied, and at least two of them, and at least a third, ticked it. It never says who, or how many."
+    </p>
+    <p>
+      "“Staffing, 3 weeks” is a streak: three results running have shown it. A week with too few replies neither adds to a streak nor ends it."
+    </p>
+    <h2>"Follow-ups"</h2>
+    <p>
+      "A director can say what will be done about a worry that has a streak, or about the gap while the lead is more cheerful. Everyone on the project sees that on its page and in their check-in. The board says “Needs a follow-up” once a run or a streak reaches three weeks with none open."
+    </p>
+    <p>
+      "A week is good if the team has an answer, and the worry doesn't show or, for the gap, the lead isn't more cheerful. Two good weeks with no bad one between them clear a follow-up, and too few replies count neither way. A director can drop one, with a reason, but nobody can clear it by hand or reword it."
+    </p>
     <h2>"What it can't hide"</h2>
     <p>
       "A red answer means that at least half of the replies were red. In a small team, people may be able to work out someone else's reply from their own. Whoever runs the server can read its disk."
     </p>
     <p>
-      "A team is fixed from its first color of the week until the close. But a director can still pack it with made-up members before that, to read one person's color, or disable members to keep them from replying. So look at the names in your check-in before you reply."
+      "A worry that shows had at least two ticks, so if four replied and you didn't tick it, at least two of the other three did. If you ticked one that's missing from a result with four to six replies, you know that nobody else did. Four worries from four replies had exactly two ticks each. People who compare their ticks, or weeks with different members, may work out someone else's."
+    </p>
+    <p>
+      "A team is fixed from its first color of the week until the close. But a director can still pack it with made-up members before that, to read one person's color and worries, or disable members to keep them from replying. So look at the names in your check-in before you reply."
     </p>
   </main>
 }
