@@ -3,13 +3,42 @@ part of state
 
 // Counts the results that were just recorded for `week` toward their projects' open follow-ups.
 fn State.advance_follow_ups(edit self, week: Week) {
-  for (key, follow_up) in @follow_ups.all().to_list() {
+  claim every key: (Text, Text) {
+    @follow_ups.row(key) == advanced((old @follow_ups).row(key), @results, key.0, week)
+  }
+
+  rows = @follow_ups.all().to_list()
+  for done, (key, follow_up) in rows {
+    invariant every i in 0..done {
+      @follow_ups.row(rows[i].0) == advanced(rows[i].1, @results, rows[i].0.0, week)
+    }
+
+    invariant every other: (Text, Text) {
+      was = (old @follow_ups).row(other)
+      @follow_ups.row(other) == was
+        or @follow_ups.row(other) == advanced(was, @results, other.0, week)
+    }
+
     progress = @progress_after(key.0, week, follow_up)
     if progress != follow_up.progress { @follow_ups.put(key, FollowUp { ..follow_up, progress }) }
   }
 }
 
+spec fn advanced(
+  row: FollowUp?,
+  results: store.Table<(Text, Week), WeekResult>,
+  project_id: Str,
+  week: Week,
+) -> FollowUp? {
+  was = try row
+  outcome = outcome_for(was.subject, results, project_id, week)
+  FollowUp { ..was, progress: due_progress(was.progress, outcome, week) }
+}
+
 fn State.progress_after(self, project_id: Str, week: Week, follow_up: FollowUp) -> Progress {
+  spec outcome = outcome_for(follow_up.subject, @results, project_id, week)
+  claim result == due_progress(follow_up.progress, outcome, week)
+
   :open(good_weeks) = follow_up.progress else return follow_up.progress
   recorded = @results.get((project_id, week)) else return follow_up.progress
   team = recorded.team else return follow_up.progress
@@ -35,5 +64,17 @@ fn last_declared(results: store.Table<(Text, Week), WeekResult>, project_id: Str
   }
 
   rows = results.all().under(project_id).to_list()
-  rows.last_where(row => row.1.declaration is not none)?.1.declaration?.color
+  prove every row in rows { row.0.0 == project_id }
+  prove every i in 1..rows.size { rows[i - 1].0 < rows[i].0 }
+  last = try rows.find_last_where(row => row.1.declaration is not none)
+  prove results.row((project_id, rows[last].0.1)) == rows[last].1
+  prove every i in 0..rows.size {
+    rows[i].0.1 <= rows[last].0.1 or rows[i].1.declaration is none
+  }
+
+  prove every later: Week {
+    later <= rows[last].0.1 or results.row((project_id, later))?.declaration is none
+  }
+
+  rows[last].1.declaration?.color
 }

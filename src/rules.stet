@@ -246,7 +246,8 @@ fn keep_follow_up_rules(before: State, after: State, edit tx: saved_state.Tx) {
   )
   proved require kept_dropper
 
-  is_closing = after.open_week != before.open_week
+  // Skipping an idle spell moves the week too, but records no result.
+  is_closing = after.open_week != before.open_week and before.is_week_in_use()
   kept_between_closes = tx.keeps_rule(
     "nobody clears a follow-up by hand, or gives it a good week",
     is_closing or follow_ups.all_changes(before.follow_ups, (_, was, now) => {
@@ -343,9 +344,13 @@ fn has_shared_worries(
 // Their order is fixed, so it can't tell which had more ticks.
 fn shared_worries(replies: [Reply]) -> List<Worry> {
   Worry.all.filter(worry => {
-    ticks = replies.count(it => it.worries.any(sealed => sealed == Private(sealed.owner, worry)))
+    ticks = count_sealed_ticks(replies, worry)
     replies.size >= 4 and ticks >= 2 and 3 * ticks >= replies.size
   })
+}
+
+fn count_sealed_ticks(replies: [Reply], worry: Worry) -> Int {
+  replies.count(it => it.worries.any(sealed => sealed == Private(sealed.owner, worry)))
 }
 
 // Whether the open week has an active project, or any sealed color.

@@ -154,6 +154,16 @@ pub fn State.has_color(self, project_id: Str) -> Bool {
 
 // Returns the project's open follow-ups, each with its key.
 pub fn State.open_follow_ups(self, project_id: Str) -> List<((Text, Text), FollowUp)> {
+  claim every row in result {
+    @follow_ups.row((project_id, row.0.1)) == row.1 and row.1.progress is :open(_)
+  }
+
+  claim every id: Text {
+    if @follow_ups.row((project_id, id)) is some(it) and it.progress is :open(_) {
+      any row in result { row.0.1 == id }
+    }
+  }
+
   @follow_ups.all_with_key(it => it.open, project_id).to_list()
 }
 

@@ -22,6 +22,11 @@ pub fn State.close_week(edit self, tx: saved_state.Tx) {
         or (@results.row(key) is some(it) and has_middle_reply(it, @replies, (key.1, key.0)))
     }
 
+    invariant every key: (Text, Week) {
+      identical(@results.row(key), (old @results).row(key))
+        or (@results.row(key) is some(it) and has_shared_worries(it, @replies, (key.1, key.0)))
+    }
+
     project = @projects.get(project_id) else panic("its key was just listed")
 
     // An earlier release could archive a project that had a color.
@@ -63,7 +68,8 @@ fn State.apply_waiting_changes(edit self) {
   }
 }
 
-// What the rules ask of a new result, apart from its answer, which needs an invariant of its own.
+// What the rules ask of a new result, apart from its answer and worries, which need invariants
+// of their own.
 spec fn State.may_record(self, key: (Text, Week), row: WeekResult?) -> Bool {
   (project_id, week) = key
   (some(project), some(recorded)) = (@projects.row(project_id), row) else return false
@@ -83,6 +89,7 @@ fn State.unseal(self, project_id: Str, project: Project) -> WeekResult {
   claim result.reply_count == @replies.count_under((@open_week, project_id))
   claim (result.team is none) == (result.reply_count < 4)
   claim has_middle_reply(result, @replies, (@open_week, project_id))
+  claim has_shared_worries(result, @replies, (@open_week, project_id))
   claim has_declaration(result, @declarations.row((@open_week, project_id)))
 
   replies = @replies.all().under((@open_week, project_id)).values()
@@ -113,8 +120,15 @@ fn unsealed_answer(replies: [Private<Color>]) -> Color? {
 }
 
 fn unsealed_worries(replies: [Reply]) -> List<Worry> {
-  sent = replies.map(reply => reply.worries.map(sealed => opened(sealed)))
-  Worry.all.filter(worry => worries.is_shown(sent.count(ticks => ticks.has(worry)), sent.size))
+  claim result == shared_worries(replies)
+
+  Worry.all.filter(worry => worries.is_shown(tick_count(replies, worry), replies.size))
+}
+
+fn tick_count(replies: [Reply], worry: Worry) -> Size {
+  claim result == count_sealed_ticks(replies, worry)
+
+  replies.count(reply => reply.worries.any(sealed => opened(sealed) == worry))
 }
 
 fn opened<T: Copy + Owned>(sealed: Private<T>) -> T {

@@ -45,11 +45,7 @@ pub view HistoryChart(history: [ClosedWeek]) {
         }
       </div>
       <div class="scroller" tabindex="0" role="group" aria-label="Chart">
-        <svg
-          height={height}
-          role="img"
-          aria-label="The lead's color and the team's, by week"
-        >
+        <svg height={height} role="img" aria-label="The lead's color and the team's, by week">
           for color in Color.all {
             <line class="grid" x1="0" x2="100%" y1={row_y(color)} y2={row_y(color)}/>
           }
