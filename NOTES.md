@@ -48,6 +48,7 @@ There are none.
 - The team saw trouble first if its answer was already that gloomy, and stayed so up to the week before. It keeps the credit if it cheers up in that very week, or has had too few replies ever since its warning.
 - A team's head start counts the project's results, from the first of its unbroken answers that were that gloomy up to, but not including, the week of trouble. A calendar week with no result adds nothing. A week with too few replies doesn't break them, and only those since the lead was last that gloomy count.
 - With no head start, the lead was first if the team's answer that week is less gloomy. If it's as gloomy, they turned together, provided that the team had an answer at the close before. Otherwise there's no verdict.
+- A chart that doesn't fit starts at its latest week, and says to scroll for earlier ones.
 - A lead or a member sees ranks and totals among their own projects only.
 - Once a project has a color for the open week, a change of its lead or members waits until the close has recorded the result, and so does archiving it. Until then, who sees it, sends a color or is reminded stays as it was.
 - Only directors see a change that's waiting, and they can alter it or take it back. The last one saved stands, and saving the week's own people, in any order, takes it back.

@@ -2,6 +2,10 @@
 
 A project health board. Each week a project's lead declares it green, amber or red, and its members each send a sealed color. When a director closes the week, the team's middle answer appears beside the lead's. The board ranks projects by how many weeks running the lead has been more cheerful, and charts show whether the team saw past trouble first. NOTES.md has the rules.
 
+With their color, a member may tick up to two **worries**, such as Staffing. A result shows one if at least four replied, and at least two, and at least a third, ticked it. The board says for how many results running it has.
+
+A director can open a **follow-up** on such a worry, or on the gap between the lead and the team, saying what will be done. The team sees it when they check in. Two results without that worry or gap, and with no bad one between them, clear it. Otherwise it stays open until a director drops it and says why. The board marks a project that has none open after three weeks of a worry or a gap.
+
 ## Starting it
     ADMIN_EMAIL=you@example.com ADMIN_PASSWORD=choose-a-password stet run --watch
 
@@ -13,7 +17,7 @@ The admin is a director who also gives out roles, and can demote or disable anot
 The proofs are about the server's own code. They take Stet's word for its store and for who is signed in, and say nothing of the page or of timing.
 
 **Checking in** (src/check_in.stet, src/rules.stet)
-- A reply is accepted just when it's from a member of an active project, and names the open week. It's saved with the color that was sent, in place of that member's last one, and nothing else changes.
+- A reply is accepted just when it's from a member of an active project, and names the open week. It's saved with the color and the worries that were sent, in place of that member's last one, and nothing else changes.
 - The same goes for the lead's declaration and its note, unless their screen was out of date.
 - A late reply or declaration is refused, and changes nothing.
 - A member's check-in says that their reply is in just when it is.
@@ -23,46 +27,59 @@ The proofs are about the server's own code. They take Stet's word for its store 
 **Closing** (src/closing.stet, src/rules.stet)
 - A director's close is accepted just when it names the open week, that week has begun, and a project is active. One that's refused changes nothing, and no mutation moves on from a week before its Monday.
 - Every project that's active or has a color then gets a result, and no other does. It has that project's declaration and its number of replies. With at least four it has the middle one, or the gloomier of two, and otherwise no answer.
-- A result names that week's lead and all of its members, whoever replied. Question 1 in NOTES.md has the exceptions for a week that an earlier release began.
+- A result shows a worry just when at least four replied, and at least two, and at least a third of them, ticked it. Its worries are always in the same order.
+- A result names that week's lead and all of its members, whoever replied. The end of NOTES.md has the exceptions for a week that an earlier release began.
 - The close then applies every change that was waiting. That the right change is left waiting is only tested.
 - The close removes that week's replies and declarations. The week that it opens isn't over, and it never skips past the coming one.
 - Nor is the open week over when a project becomes active, if there was no active project and no sealed color.
 - A result is only saved as its week closes, and never changes. Only a director changes a project or moves the week on, and it never moves back.
 
+**Follow-ups** (src/follow_ups.stet, src/clearing.stet, src/rules.stet)
+- A director's follow-up with a valid text is accepted just when its project is active, its subject has a streak or a run, and none is open on that subject. It's saved with the subject and the text that were sent, and starts with no good weeks.
+- A director's drop with a valid reason is accepted just when the follow-up is open, and saves that reason. Only a director opens or drops one, and in their own name.
+- Each close counts a project's result toward every follow-up that's open on it. A good result makes it 1 of 2, or clears it as of that week if it was. A bad one puts it back to 0. Too few replies, or no result, leave it alone. Nothing else clears one or changes its count.
+- No mutation rewords or deletes a follow-up, or changes one that's cleared or dropped.
+
 **The board** (src/board.stet, share/)
-- A project's history has the colors, the note and the counts of each of its saved results, in order, and no others. A week with no declaration carries the last color declared, if there is one. Its run on the board is counted from all of that, as NOTES.md says.
+- A project's history has the colors, the worries, the note and the counts of each of its saved results, in order, and no others. A week with no declaration carries the last color declared, if there is one. Its run on the board is counted from all of that, as NOTES.md says.
+- The board has just the worries that have a streak, each counted from the whole history. It marks a project as needing a follow-up just when its run or a streak is 3 or more, and it has none open.
 - The board goes by run, then by the latest gap, and then by name. Given that board, a project's rank is the place of the first one with the same run, and it has none without a run. That the page shows this rank is only tested.
 - The list of past trouble has just the weeks in which a lead's color got worse, each with the verdict and the head start that NOTES.md gives. A head start counts results, whatever their dates.
 
 **Who sees what** (src/access.stet, src/secrecy.stet)
 - A project opens for its lead, its members and the directors, and for nobody else. The board, the archive and past trouble cover just the projects that someone may open. Their check-in has just the active ones that they're on, and a director's week has every active one.
-- All that a query can tell of the open week's replies is how many each project has, and whether the asker's is in. So none gives away a member's color, or who else has replied. Nor does one depend on a lead's sealed color or note, except for that lead. This covers every query but the list of people, and the two that give the asker's role.
+- All that a query can tell of the open week's replies is how many each project has, and whether the asker's is in. So none gives away a member's color or worries, even to that member, or how many ticked one, or who else has replied. Nor does one depend on a lead's sealed color or note, except for that lead. This covers every query but the list of people, and the two that give the asker's role.
 
 ## What's checked
-- The compiler checks that only the close and a lead's own check-in can unseal a color, and that only a member's own check-in and the reminders ask who has replied (src/main.stet). That covers new routes too, but not a new method of State that reads its hidden tables.
+- The compiler checks that only the close and a lead's own check-in can unseal a color or a worry, and that only a member's own check-in and the reminders ask who has replied (src/main.stet). That covers new routes too, but not a new method of State that reads its hidden tables.
+- Types refuse a reply with more than two worries, one twice or an unknown one, and a follow-up's text or reason that's blank or too long. The store refuses a second open follow-up on a subject, whichever mutation saves it.
 - That only a director sets someone else's name is checked on every change, and not proved. The proved rules in src/rules.stet are checked then too.
 
 ## What's only tested
 - That src/secrecy.stet lists every query, by comparing it with the server's routes.
-- That neither those three queries nor any mutation gives away a sealed color, or who replied.
+- That neither those three queries nor any mutation gives away a sealed color or worry, or who replied.
 - That a director's routes refuse everyone else, and that only an admin gives out roles.
 - The names that the queries return, the open week's counts, what a lead is shown of their own declaration, and who is reminded. src/model.tests compares those with a plain model, as teams change, days pass and the server restarts. Of the names, it compares just a check-in's and a result's.
+- Which follow-ups a project's page and a check-in are sent, in what order and with what names, and that no other answer has one. The model covers the lists and their order, and works out how each stands from the whole history.
+- That a reply from before there were worries counts, with none.
 - That a change applies at once when no color is in, that the last one saved is the one that waits, and taking it back.
-- Just which week opens next, setting up projects and accounts, and that no color reaches the log or the mail.
-- Races, lost messages and crashes. Four replies, a declaration and the close are sent in all 720 orders, and race with a second close in about 200 simulated runs. A change of team and archiving race with a project's first colors too.
+- Just which week opens next, setting up projects and accounts, and that no color or worry reaches the log or the mail.
+- Races, lost messages and crashes. Four replies, a declaration and the close are sent in all 720 orders, and race with a second close in about 200 simulated runs. A change of team and archiving race with a project's first colors too, as do two directors who open the same follow-up, and a drop with the close.
 - Everything that the page shows. Every link is followed as each kind of user, and the screens are fitted to a phone with their longest texts.
 
 ## What it can't hide
 A red answer means that at least half of the replies were red. If four replies give green, a member who sent another color knows that the other three sent green. People who pool their own replies may be able to work out another's. Someone who watches the count go up may guess who has just replied, and a full count says that everyone has.
 
-A director can still pack a team with accounts of their own before its first color of the week, and so read one member's color exactly. The check-in and the result name those accounts, though two accounts can have the same name. A director can also disable members at any time, which keeps them from replying, and so can steer an answer or prevent one.
+A worry that shows had at least two ticks, and at least a third of the replies. So with four replies, a member who didn't tick it knows that at least two of the other three did. One that's missing from four to six replies had at most one tick, so a member who ticked it knows that they were alone. A full list can settle the counts: four worries from four replies had exactly two ticks each. People who compare their ticks, or weeks with different members, may work out someone else's. Streaks and follow-ups tell nothing more, since they come from the results alone.
+
+A director can still pack a team with accounts of their own before its first color of the week, and so read one member's color and worries exactly. The check-in and the result name those accounts, though two accounts can have the same name. A director can also disable members at any time, which keeps them from replying, and so can steer an answer or prevent one.
 
 Whoever runs the server can read replies from its disk or its backups, even after the close. Its log and its mail show who replied, though not with what color.
 
 ## The code
 src/ is the server, site/ is the page, and share/ has the calculations that both use. Start at src/state.stet, src/rules.stet and src/access.stet.
 
-The page uses Stet's look, data table, combobox, dialogs, menus, toasts, tooltips, avatars and icons. The charts are drawn by hand, since Stet has no part for them. It leaves out tabs, since each screen has an address of its own, and extra/sortable, since nobody chooses the board's order.
+The page uses Stet's look, data table, combobox, dialogs, menus, popovers, toasts, tooltips, avatars and icons. The charts are drawn by hand, since Stet has no part for them. It leaves out tabs, since each screen has an address of its own, and extra/sortable, since nobody chooses the board's order. Follow-ups are cards and not a table, since they're prose and appear in the check-in too.
 
 ## Putting it online
 Stet's pages are experimental, and `stet doc KNOWN.pages` lists their known bugs.
@@ -74,4 +91,4 @@ For a hosting service, run `stet release --verify --target x86_64-linux-gnu` and
 - ADMIN_EMAIL and ADMIN_PASSWORD add an admin. Use an address that's yours, since its mail can reset the password. If no admin can sign in, a new address adds another.
 - SMTP is the mail relay's HOST:PORT, and SMTP_LOGIN is user:password@HOST if it needs a login. MAIL_FROM is the sender's address, and SITE_URL is where a mail's links lead.
 
-Once a week has closed or a change has waited, a release from before results had names won't start on the data. So take a backup before upgrading from one, and read the questions in NOTES.md.
+Take a backup before upgrading from a release that had no worries, since going back to one needs it. The end of NOTES.md says what becomes of older data.
