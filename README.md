@@ -37,7 +37,7 @@ The proofs are about the server's own code. They take Stet's word for its store 
 **Follow-ups** (src/follow_ups.stet, src/clearing.stet, src/rules.stet)
 - A director's follow-up with a valid text is accepted just when its project is active, its subject has a streak or a run, and none is open on that subject. It's saved with the subject and the text that were sent, and starts with no good weeks.
 - A director's drop with a valid reason is accepted just when the follow-up is open, and saves that reason. Only a director opens or drops one, and in their own name.
-- Each close counts a project's result toward every follow-up that's open on it. A good result makes it 1 of 2, or clears it as of that week if it was. A bad one puts it back to 0. Too few replies, or no result, leave it alone. Nothing else clears one or changes its count.
+- Each close counts a project's result toward every follow-up that's open on it. A good result takes it from 0 of 2 to 1 of 2, or from there to cleared, as of that week. A bad one puts it back to 0. Too few replies, or no result, leave it alone. Nothing else clears one or changes its count.
 - No mutation rewords or deletes a follow-up, or changes one that's cleared or dropped.
 
 **The board** (src/board.stet, share/)
