@@ -1,7 +1,7 @@
 # Notes
 
 ## Open questions
-There are none.
+- Should disabling a member take them off a project that already has a color this week? The ticket says "at once", but a team is fixed from its first color until the close, so that every color comes from someone whom the result names. That rule stands: on just those projects they stay listed and counted until the close, and then leave by themselves. "Disable" says so.
 
 ## Rules that always hold
 ### Who may see and do what
@@ -11,6 +11,8 @@ There are none.
 - A director sees every project. Only a director adds or changes a project, closes a week, or opens or drops a follow-up.
 - Whoever may open a project sees its follow-ups, and nobody else does.
 - An admin is a director who also gives out roles.
+- Disabling someone changes nobody else's place on any project.
+- No director can add a disabled person to a project, or make them its lead.
 
 ### Replies
 - No screen shows a member's color: not to the lead, a director, an admin or the member.
@@ -51,8 +53,8 @@ There are none.
 - A chart that doesn't fit starts at its latest week, and says to scroll for earlier ones.
 - A lead or a member sees ranks and totals among their own projects only.
 - Once a project has a color for the open week, a change of its lead or members waits until the close has recorded the result, and so does archiving it. Until then, who sees it, sends a color or is reminded stays as it was.
-- Only directors see a change that's waiting, and they can alter it or take it back. The last one saved stands, and saving the week's own people, in any order, takes it back.
-- With no color in, changes apply at once. So, always, do a project's name and goal, restoring it, and disabling someone.
+- Only directors see a change that's waiting, and they can alter it or take it back. The last one saved stands, and saving the week's own people, in any order, takes it back. Disabling has the exceptions.
+- With no color in, changes apply at once. So, always, do a project's name and goal, and restoring it.
 - An invitation can't be withdrawn while its person is on a project, or is waiting to join one.
 - A member's check-in names that week's members.
 - A result names that week's lead and members, as they were called at the close. That's who was asked, and never who replied. The history keeps them behind a button in each row.
@@ -60,15 +62,24 @@ There are none.
 - A lead may add a note, which is revealed with their color. Members can't, since their words would give them away.
 - An archived project leaves the board, takes no replies and gets no result at the close. Its history stays, and it can be restored.
 - A director can have a reminder mailed to everyone who hasn't checked in, at most once an hour, and isn't told who got it. If the mail is held up, each person gets one copy, and none if their color is no longer needed, or the relay has been down for three days.
-- A director can invite, disable or enable anyone who isn't a director or an admin. Someone who is disabled stays on their teams, and counts toward their size.
+- A director can invite, disable or enable anyone who isn't a director or an admin.
 - No two projects have the same name, whatever the case of its letters.
+
+### Disabling
+- Disabling someone signs them out at once, and takes them off every project that they're a member of, active or archived, or are due to join as one, however few that leaves.
+- If such a project has a color for the open week, whoever sent it, their leaving is a change that waits for the close, along with any other. A reply that they've sent still counts.
+- A project that they lead, or are due to lead, keeps them until a director chooses someone else.
+- "Disable" asks first. It names the projects that they'll leave, which of those wait for the close, and those that will need a new lead, archived or not, each in order of name, or says that there are none. One whose next lead is already chosen counts as one that they'll leave.
+- Enabling them puts them back on no project, and doesn't stop them leaving one at the close.
+- A project can be saved with a disabled person only in the seat that they'd have after the close anyway. So a disabled lead can't be made a member, and once a disabled person's leaving waits, it can't be taken back.
+- "Keep this week's team" takes back the rest of a change, and isn't offered if there's nothing else. It's refused if it would bring back a disabled lead.
 
 ### Worries
 - With any color, a member may tick up to two of Schedule, Scope, Quality, Staffing, Dependencies and Direction. A reply with more, with one twice, or with anything else is refused whole, and an earlier one stands. Leads tick none.
 - Worries are part of their reply, so they're sealed, replaced, refused and removed with it.
 - Worries are always listed in that order, and never with a count of ticks.
 - A worry's streak is how many results running have shown it. A result with too few replies neither adds to it nor ends it, and nor does a week with no result. Any other result without it ends it.
-- The board and the project's page show each worry that has a streak. The history shows each result's worries.
+- The board and the project's page show each worry that has a streak, and say that those are the team's worries. The history shows each result's worries.
 
 ### Following up
 - A director can open a follow-up on an active project, even one that's waiting to be archived. Its subject is a worry that has a streak, or "The gap" if the project has a run. Either may be on hold. Anything else is refused, with the reason.
@@ -84,4 +95,5 @@ There are none.
 ### Data from earlier releases
 - Older results have no worries, and the oldest have no names. A reply that an earlier release sealed counts, with no worries.
 - If such a release changed a team after a color in the open week, every sealed color counts, even an archived project's, and the result's lead is whoever declared. But someone who replied and was then taken off isn't named, since that would tell who replied. And a lead who was put in after a declaration can still replace it.
+- People whom such a release disabled stay on their teams, and join any that they were due to, until a director takes them off.
 - Weeks that were closed early stay closed. The open week may then be some way off, and can't be closed until its Monday.
