@@ -57,6 +57,10 @@ pub fn Office.set_team(self, project_id: Str, lead_id: Str, member_ids: [Text]) 
   _ = @dana.send(Server.projects.update(project_id, change))
 }
 
+pub fn Office.set_disabled(self, person_id: Str, is_disabled: Bool) {
+  @dana.send(Server.people.set_disabled(person_id, is_disabled))
+}
+
 pub fn Office.week(self) -> Week { @dana.send(Server.check_in.mine()).week }
 
 pub fn Office.declare(self, project_id: Str, color: Color, note: Note = "") {

@@ -40,14 +40,20 @@ export query settings(staff: Staff, db: State, id: Text) -> Settings {
 export mutation add(_: Staff, edit db: State, edit tx: Tx, setup: Setup) -> Text {
   skip_idle_weeks(edit db, tx.now)
   id = tx.new_id()
-  db.projects.insert(id, checked_project(db, id, setup))
+  db.projects.insert(id, checked_project(db, tx, id, setup))
   id
 }
 
-export mutation update(staff: Staff, edit db: State, id: Text, change: Edit<Setup>) -> Setup {
+export mutation update(
+  staff: Staff,
+  edit db: State,
+  edit tx: Tx,
+  id: Text,
+  change: Edit<Setup>,
+) -> Setup {
   saved = access.visible_project(db, User.of_staff(staff), id)
   Project { name, goal, lead_id, member_ids, .. } =
-    checked_project(db, id, change.over(setup_of(saved)))
+    checked_project(db, tx, id, change.over(setup_of(saved)))
   project = if db.has_color(id) {
     Project { ..saved, name, goal, next_team: change_of_team(saved, Team { lead_id, member_ids }) }
   } else {
@@ -91,7 +97,7 @@ fn setup_of(project: Project) -> Setup {
 }
 
 // Returns the project to save under `id`, or says what's wrong with the form.
-fn checked_project(db: State, id: Str, setup: Setup) -> Project {
+fn checked_project(db: State, tx: Tx, id: Str, setup: Setup) -> Project {
   if db.projects.find(it => it.name, unicode.name_key(setup.name)) is some((other_id, _))
       and other_id != id {
     fail calls.invalid("Another project has that name.", field: "name")
@@ -107,5 +113,21 @@ fn checked_project(db: State, id: Str, setup: Setup) -> Project {
     fail calls.invalid("One of those people no longer has an account.")
   }
 
+  // Someone who is disabled may only keep the seat that they'd have after the close anyway.
+  planned = db.projects.get(id).map(it => it.after_close())
+  if is_disabled(tx, lead_id) and planned?.lead_id != lead_id {
+    name = account.name_of(db, lead_id)
+    fail calls.invalid("{name} is disabled, so can't be made the lead.", field: "lead_id")
+  }
+
+  for member_id in member_ids {
+    if is_disabled(tx, member_id) and planned?.member_ids.has(member_id) != true {
+      name = account.name_of(db, member_id)
+      fail calls.invalid("{name} is disabled, so can't be added as a member.", field: "member_ids")
+    }
+  }
+
   Project { name: setup.name, goal: setup.goal, lead_id, member_ids }
 }
+
+fn is_disabled(tx: Tx, person_id: Str) -> Bool { tx.members.get(person_id)?.disabled == true }

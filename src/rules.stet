@@ -31,6 +31,15 @@ pub State is saved_state.Stored {
     )
     proved require kept_projects
 
+    kept_disabled_out = tx.keeps_rule(
+      "nobody who is disabled is added to a project, or made its lead",
+      projects.all_changes(before.projects, (_, was, now) => {
+        project = now else return true
+        seats_nobody_disabled(project, was, tx.members)
+      }),
+    )
+    proved require kept_disabled_out
+
     kept_week = tx.keeps_rule(
       "only a director moves the week, and never back",
       open_week == before.open_week or (is_director and open_week > before.open_week),
@@ -66,6 +75,26 @@ pub State is saved_state.Stored {
     )
     proved require kept_threshold
   }
+}
+
+// Someone who is disabled may keep a seat until the close, and take one that was already due to
+// them. But they can't be planned into one, even if it's theirs for now.
+fn seats_nobody_disabled(now: Project, was: Project?, accounts: members.Members) -> Bool {
+  (next, planned) = (now.after_close(), was.map(it => it.after_close()))
+  may_lead(next.lead_id, planned, accounts)
+    and next.member_ids.all(id => may_be_member(id, planned, accounts))
+    and (now.lead_id == was?.lead_id or may_lead(now.lead_id, planned, accounts))
+    and now.member_ids.all(
+      id => may_be_member(id, was, accounts) or may_be_member(id, planned, accounts)
+    )
+}
+
+fn may_lead(id: Str, earlier: Project?, accounts: members.Members) -> Bool {
+  accounts.get(id)?.disabled != true or (earlier is some(it) and it.lead_id == id)
+}
+
+fn may_be_member(id: Str, earlier: Project?, accounts: members.Members) -> Bool {
+  accounts.get(id)?.disabled != true or (earlier is some(it) and it.member_ids.has(id))
 }
 
 fn keep_check_in_rules(before: State, after: State, edit tx: saved_state.Tx) {

@@ -99,6 +99,39 @@ test "only a director adds or changes a project" {
   expect broken_by("lena", db => db.projects.put(id, renamed)) == rule
 }
 
+// Returns the first rule that Dana breaks by saving `now` in place of `was`, where Ed is disabled.
+fn broken_with_ed(was: Project?, now: Project, tx: saved_state.Tx) -> Text? {
+  var before = State { open_week: 10 }
+  if was is some(project) { before.projects.put("atlas", project) }
+  var after = copy before, checked = copy tx
+  after.projects.put("atlas", now)
+  saved_state.run_rules(before, after, edit checked)
+  "{try checked.broken_rule}"
+}
+
+test "nobody who is disabled is added to a project, or made its lead" {
+  rule = "nobody who is disabled is added to a project, or made its lead"
+  var tx = saved_state.fake_tx("dana", sample_monday, director)
+  ed = members.add_account(edit tx, "ed@example.com", members.no_password(), database).id
+  members.disable(edit tx, ed, members.allowed_by_app(), database)
+
+  seated = each(Project { ..atlas(), lead_id: ed }, Project { ..atlas(), member_ids: ["ann", ed] })
+  due = Project {
+    ..atlas(),
+    next_team: Team { lead_id: seated.lead_id, member_ids: seated.member_ids },
+  }
+
+  leaving = Project { ..seated, next_team: Team { lead_id: "lena", member_ids: ["ann"] } }
+  expect broken_with_ed(none, seated, tx) == rule
+  expect broken_with_ed(atlas(), seated, tx) == rule
+  expect broken_with_ed(atlas(), due, tx) == rule
+  expect broken_with_ed(atlas(), leaving, tx) == rule
+  expect broken_with_ed(leaving, seated, tx) == rule
+  expect broken_with_ed(seated, Project { ..seated, goal: "Land" }, tx) is none
+  expect broken_with_ed(seated, leaving, tx) is none
+  expect broken_with_ed(due, seated, tx) is none
+}
+
 test "only a director moves the week, and never back" {
   rule = "only a director moves the week, and never back"
   expect broken_by("dana", director, db => force_close(edit db)) is none
