@@ -3,12 +3,14 @@ import calls { Edit }
 import server/members
 import server/rules
 import server/saved_state
-import server/scenarios { TestClient, kill, main_host, start }
+import server/scenarios { TestClient, day, kill, main_host, start }
+import ./account { signed_in }
 import ./board
+import ./check_in
 import ./closing
 import ./main { play }
-import ./office { Office }
-import ./people { invited }
+import ./office { Office, first_week, skip_to, start_of }
+import ./people { id_of, invited }
 import ./projects { Setup }
 import ./state { database }
 
@@ -38,6 +40,20 @@ pub fn names_on(acme: Office, project_id: Str) -> Text {
   "{report.lead_name}: {report.member_names.join(" ")}"
 }
 
+// Ann leads Cedar, whose members are Lena and Bo.
+pub fn add_cedar(acme: Office) -> Text {
+  (lead_id, member_ids) = (acme.member_ids[0], [acme.lena_id, acme.member_ids[1]])
+  acme.dana.send(Server.projects.add(Setup { name: "Cedar", lead_id, member_ids }))
+}
+
+fn results(acme: Office, project_id: Str) -> List<Text> {
+  report = acme.dana.send(Server.board.report(project_id))
+  List.filled_by(report.weeks.size, i => {
+    (closed, names) = (report.weeks[i], report.asked[i].member_names.join(" "))
+    "{closed.team?.label else "None"}, {closed.reply_count} of {closed.team_size}: {names}"
+  })
+}
+
 fn turnouts(acme: Office) -> List<Text> {
   open = acme.dana.send(Server.closing.progress())
   open.projects.map(it => "{it.name} {it.reply_count} of {it.team_size}").sorted()
@@ -63,6 +79,131 @@ fn disable_as_before(person_id: Str) {
   })
 
   start([])
+}
+
+test "a disabled member is off every project at once, even if that leaves fewer than four" {
+  play(() => {
+    Firm { acme, atlas, ed_id, .. } = Firm()
+    acme.set_disabled(ed_id, true)
+    expect turnouts(acme) == ["Atlas 0 of 4", "Beacon 0 of 3"]
+
+    kill()
+    start([])
+    questions = acme.members[0].send(Server.check_in.mine()).questions
+    expect questions.map(it => "{it.name}: {it.member_names.join(" ")}")
+      == ["Beacon: Ann Bo Cy", "Atlas: Ann Bo Cy Di"]
+    acme.reply(atlas, [:amber, :amber, :amber, :amber])
+    acme.close()
+    expect results(acme, atlas) == ["Amber, 4 of 4: Ann Bo Cy Di"]
+  })
+}
+
+test "a result from before someone was disabled still counts and names them" {
+  play(() => {
+    Firm { acme, atlas, ed_id, .. } = Firm()
+    acme.declare(atlas, :green)
+    acme.tick(atlas, List.filled(5, [:staffing]), :red)
+    skip_to(start_of(first_week) + day * 4)
+    acme.close()
+    acme.set_disabled(ed_id, true)
+    expect results(acme, atlas) == ["Red, 5 of 5: Ann Bo Cy Di Ed"]
+    expect acme.dana.send(Server.board.standings()).map(it => it.run) == [1, 0]
+    expect acme.week() == first_week + 1 and turnouts(acme) == ["Atlas 0 of 4", "Beacon 0 of 3"]
+  })
+}
+
+test "a disabled member leaves an archived project too, which stays archived" {
+  play(() => {
+    Firm { acme, beacon, ed_id, .. } = Firm()
+    acme.dana.send(Server.projects.set_archived(beacon, true))
+    acme.set_disabled(ed_id, true)
+    expect acme.dana.send(Server.board.report(beacon)).is_archived
+    acme.dana.send(Server.projects.set_archived(beacon, false))
+    expect names_on(acme, beacon) == "Lena: Ann Bo Cy"
+  })
+}
+
+test "someone who is enabled again is on no project, until a director adds them" {
+  play(() => {
+    Firm { acme, atlas, ed_id, .. } = Firm()
+    for is_disabled in [true, false] { acme.set_disabled(ed_id, is_disabled) }
+    expect signed_in("Ed").send(Server.board.standings()).is_empty()
+    acme.set_team(atlas, acme.lena_id, acme.member_ids)
+    expect turnouts(acme) == ["Atlas 0 of 5", "Beacon 0 of 3"]
+  })
+}
+
+test "a disabled lead keeps the projects that they lead, and leaves the others" {
+  play(() => {
+    Firm { acme, atlas, beacon, .. } = Firm()
+    cedar = add_cedar(acme)
+    acme.set_disabled(acme.lena_id, true)
+    expect [atlas, beacon, cedar].map(id => names_on(acme, id))
+      == ["Lena: Ann Bo Cy Di Ed", "Lena: Ann Bo Cy Ed", "Ann: Bo"]
+  })
+}
+
+test "when disabling someone is refused, they stay on their projects" {
+  play(() => {
+    Firm { acme, beacon, ed_id, .. } = Firm()
+    admin_id = id_of(acme.dana, "admin")
+    expect acme.lena.send(Server.people.set_disabled(ed_id, true)) fails e and e.kind is :forbidden
+    acme.set_team(beacon, acme.lena_id, acme.member_ids[..3] + [ed_id, admin_id])
+    expect acme.set_disabled(admin_id, true) fails e and e.kind is :forbidden
+    expect turnouts(acme) == ["Atlas 0 of 5", "Beacon 0 of 5"]
+  })
+}
+
+test "where a color is in, a disabled member leaves at the close, and their reply counts" {
+  (has_replied, is_enabled_again) = (each(false, true), each(false, true))
+  play(() => {
+    Firm { acme, atlas, ed, ed_id, .. } = Firm()
+    acme.declare(atlas, :green)
+    if has_replied { ed.send(Server.check_in.reply(atlas, first_week, :red)) }
+    acme.set_disabled(ed_id, true)
+    expect ed.send(Server.check_in.mine()) fails e and e.kind is :signed_out
+    if is_enabled_again { acme.set_disabled(ed_id, false) }
+    acme.reply(atlas, [:red, :green, :green])
+    expect turnouts(acme) == ["Atlas {if has_replied { 4 } else { 3 }} of 5", "Beacon 0 of 3"]
+
+    kill()
+    start([])
+    set_goal(acme, atlas, "Ship by June")
+    acme.close()
+    answer = if has_replied { "Red, 4" } else { "None, 3" }
+    expect results(acme, atlas) == ["{answer} of 5: Ann Bo Cy Di Ed"]
+    expect names_on(acme, atlas) == "Lena: Ann Bo Cy Di"
+  })
+}
+
+test "someone who was due to join never does, and the rest of that change still waits" {
+  play(() => {
+    Firm { acme, atlas, beacon, fay_id, .. } = Firm()
+    for id in [atlas, beacon] { acme.reply(id, [:red]) }
+    acme.set_team(atlas, acme.lena_id, acme.member_ids + [fay_id])
+    acme.set_team(beacon, acme.member_ids[0], [fay_id, acme.lena_id])
+    acme.dana.send(Server.projects.set_archived(beacon, true))
+    acme.set_disabled(fay_id, true)
+    expect acme.dana.send(Server.projects.settings(atlas)).next_team is none
+    expect names_on(acme, beacon) == "Lena: Ann Bo Cy Ed"
+
+    acme.close()
+    expect [atlas, beacon].map(id => names_on(acme, id)) == ["Lena: Ann Bo Cy Di Ed", "Ann: Lena"]
+    expect acme.dana.send(Server.board.report(beacon)).is_archived
+  })
+}
+
+test "someone who is due to lead still takes over, and a lead who is due to be a member leaves" {
+  play(() => {
+    Firm { acme, atlas, ed_id, .. } = Firm()
+    acme.reply(atlas, [:red])
+    acme.set_team(atlas, ed_id, [acme.lena_id, acme.member_ids[0]])
+    for id in [ed_id, acme.lena_id] { acme.set_disabled(id, true) }
+    set_goal(acme, atlas, "Ship by June")
+    expect names_on(acme, atlas) == "Lena: Ann Bo Cy Di Ed"
+    acme.close()
+    expect names_on(acme, atlas) == "Ed: Ann"
+  })
 }
 
 test "someone who is disabled can't be put on a project, old or new, until they're enabled" {

@@ -54,14 +54,28 @@ export mutation update(
   saved = access.visible_project(db, User.of_staff(staff), id)
   Project { name, goal, lead_id, member_ids, .. } =
     checked_project(db, tx, id, change.over(setup_of(saved)))
-  project = if db.has_color(id) {
-    Project { ..saved, name, goal, next_team: change_of_team(saved, Team { lead_id, member_ids }) }
-  } else {
-    Project { ..saved, name, goal, lead_id, member_ids, next_team: none }
-  }
-
+  team = Team { lead_id, member_ids }
+  project = with_team(Project { ..saved, name, goal }, team, db.has_color(id))
   db.projects.put(id, project)
   setup_of(project)
+}
+
+// Takes someone off every project that they'd be a member of after the close.
+pub fn remove_member(edit db: State, person_id: Str) {
+  for (id, project) in db.projects.all().to_list() {
+    next = project.after_close()
+    if not next.member_ids.has(person_id) { continue }
+    team = Team { lead_id: next.lead_id, member_ids: next.member_ids.filter(it => it != person_id) }
+
+    // This mustn't hurry a change that's already waiting.
+    waits = db.has_color(id) or project.next_team is not none
+    db.projects.put(id, with_team(project, team, waits))
+  }
+}
+
+fn with_team(project: Project, team: Team, waits: Bool) -> Project {
+  if waits { return Project { ..project, next_team: change_of_team(project, team) } }
+  Project { ..project, lead_id: team.lead_id, member_ids: team.member_ids, next_team: none }
 }
 
 // Saving the same people, in any order, takes back a change that was waiting.
