@@ -1,6 +1,7 @@
 import test_tabs { BrowserTab, css, role }
 import server/scenarios
 import ./account { signed_in }
+import ./disabling { Firm, names_on }
 import ./main { play }
 import ./office { Office }
 import ./projects
@@ -92,6 +93,73 @@ test "a director is told that a change of team waits, and can alter it or take i
     acme.close()
     expect acme.dana.send(Server.projects.settings(atlas)).setup
       == projects.Setup { ..acme.setup("Atlas"), goal: "Ship by June" }
+  })
+}
+
+test "taking back a change of team doesn't bring back a disabled member" {
+  play(() => {
+    Firm { acme, atlas, ed_id, fay_id, .. } = Firm()
+    acme.reply(atlas, [:amber])
+    acme.set_team(atlas, acme.lena_id, acme.member_ids[1..] + [fay_id])
+    acme.set_disabled(ed_id, true)
+    tab = acme.dana.open_tab("/projects/{atlas}")
+    notice = "A change of team waits until this week is closed. Led by Lena, with"
+    reason = "Ed is disabled, so can't stay on as a member."
+    expect tab.texts(css(".change p")) == ["{notice} Bo, Cy, Di, and Fay. {reason}"]
+
+    tab.click("Keep this week's team")
+    expect tab.texts(css(".change p")) == ["{notice} Ann, Bo, Cy, and Di. {reason}"]
+    expect not tab.is_visible("Keep this week's team")
+    expect acme.set_team(atlas, acme.lena_id, acme.member_ids) fails e
+      and e.message == "Ed is disabled, so can't be added as a member."
+    acme.close()
+    expect names_on(acme, atlas) == "Lena: Ann Bo Cy Di"
+  })
+}
+
+test "a disabled lead's project is saved by its form, and their replacement can't be taken back" {
+  play(() => {
+    Firm { acme, atlas, .. } = Firm()
+    acme.reply(atlas, [:amber])
+    acme.set_disabled(acme.lena_id, true)
+    tab = acme.dana.open_tab("/projects/{atlas}/edit")
+    tab.type("Goal", "Ship by June")
+    tab.click("Save")
+    expect tab.texts(css("hgroup p")) == ["Ship by June"]
+
+    tab.click("Edit project")
+    pick(tab, "Lead", "Fay")
+    for button in ["Save", "Keep this week's team"] { tab.click(button) }
+    expect tab.has_text(css("body"), "Lena is disabled, so can't be made the lead.")
+    acme.close()
+    expect names_on(acme, atlas) == "Fay: Ann Bo Cy Di Ed"
+  })
+}
+
+test "the form says why it refuses someone who was disabled after they were picked" {
+  (field, reason) = each(("Lead", "made the lead"), ("Members", "added as a member"))
+  play(() => {
+    Firm { acme, atlas, fay_id, .. } = Firm()
+    tab = acme.dana.open_tab("/projects/{atlas}/edit")
+    pick(tab, field, "Fay")
+    acme.set_disabled(fay_id, true)
+    tab.click("Save")
+    expect tab.is_visible("Fay is disabled, so can't be {reason}.")
+    expect names_on(acme, atlas) == "Lena: Ann Bo Cy Di Ed"
+  })
+}
+
+test "a form that was opened before a member was disabled doesn't put them back" {
+  play(() => {
+    Firm { acme, atlas, ed_id, .. } = Firm()
+    tab = acme.dana.open_tab("/projects/{atlas}/edit")
+    tab.type("Goal", "Ship by June")
+    for is_disabled in [true, false] { acme.set_disabled(ed_id, is_disabled) }
+    tab.click("Save")
+    expect tab.address() == "/projects/{atlas}/edit"
+    tab.click("Save")
+    expect tab.texts(css("hgroup p")) == ["Ship by June"]
+    expect tab.texts(css(".people .name")) == ["Lena", "Ann", "Bo", "Cy", "Di"]
   })
 }
 

@@ -74,7 +74,10 @@ pub fn remove_member(edit db: State, person_id: Str) {
 }
 
 fn with_team(project: Project, team: Team, waits: Bool) -> Project {
-  if waits { return Project { ..project, next_team: change_of_team(project, team) } }
+  if waits {
+    return Project { ..project, next_team: change_of_team(project, team) }
+  }
+
   Project { ..project, lead_id: team.lead_id, member_ids: team.member_ids, next_team: none }
 }
 
