@@ -21,7 +21,7 @@
 
 h1 { font-size: 2.1rem; letter-spacing: -0.015em }
 h2 { font-family: var(--font-heading); font-size: 1.4rem }
-main :is(h1, h2, p, .name, .archive a, td.wrap) { overflow-wrap: anywhere }
+main :is(h1, h2, p, .name, .archive a, td.wrap), dialog :is(h2, p) { overflow-wrap: anywhere }
 main form { max-width: none }
 .stats { display: grid; grid-template-columns: repeat(auto-fit, minmax(9rem, 1fr)); column-gap: 1.5rem; margin-bottom: 0.5rem }
 .stats dd:first-of-type { font-family: var(--font-heading); font-size: 2rem }

@@ -99,5 +99,12 @@ test "each screen fits its window, with every text at its longest and in one wor
     phone.resize(390, 800)
     phone.click("Who was asked in the week of Mar 1, 2027")
     expect not phone.overflows_horizontally(css("html, .floating-panel, .roster"))
+
+    office = acme.dana.open_tab("/people")
+    office.resize(390, 800)
+    office.click("Change {"w".repeat(64)}@example.com")
+    office.click("Disable")
+    expect office.count(css("dialog")) == 1
+    expect not office.overflows_horizontally(css("html, dialog"))
   })
 }

@@ -60,6 +60,31 @@ export mutation update(
   setup_of(project)
 }
 
+// The projects that disabling someone would affect, in order of name. `leaving_at_close` is part of
+// `leaving`.
+pub data Departure { leaving: List<Text>, leaving_at_close: List<Text>, needing_lead: List<Text> }
+
+export query departure(staff: Staff, db: State, person_id: Text) -> Departure {
+  rows = access.visible_projects(db, User.of_staff(staff))
+  needing_lead = rows.filter(((_, it)) => it.after_close().lead_id == person_id)
+  leaving = rows.filter(((_, it)) => {
+    next = it.after_close()
+    next.lead_id != person_id and (it.includes(person_id) or next.includes(person_id))
+  })
+
+  Departure {
+    leaving: names_in_order(leaving),
+    leaving_at_close: names_in_order(
+      leaving.filter(((id, it)) => it.includes(person_id) and db.has_color(id))
+    ),
+    needing_lead: names_in_order(needing_lead),
+  }
+}
+
+fn names_in_order(rows: [(Text, Project)]) -> List<Text> {
+  rows.map(((_, project)) => Text(project.name)).sorted_by(name => unicode.lower(name))
+}
+
 // Takes someone off every project that they'd be a member of after the close.
 pub fn remove_member(edit db: State, person_id: Str) {
   for (id, project) in db.projects.all().to_list() {

@@ -22,6 +22,7 @@ pub table Query | route: Str {
   check_in      | "check_in/mine"
   progress      | "closing/progress"
   settings      | "projects/settings"
+  departure     | "projects/departure"
 }
 
 // A query, and any arguments that it may need.
@@ -36,6 +37,7 @@ type Answer =
   | check_in(check_in.CheckIn)
   | progress(closing.OpenWeek)
   | settings(projects.Settings)
+  | departure(projects.Departure)
 
 // `tx` is any member's, and `user` is anyone at all, including that member.
 pub fn reply_is_hidden(
@@ -96,6 +98,7 @@ fn ask(db: State, user: User, asked: Call) -> Answer {
     :check_in => :check_in(check_in.mine(user, db))
     :progress => :progress(closing.progress(staff, db))
     :settings => :settings(projects.settings(staff, db, id))
+    :departure => :departure(projects.departure(staff, db, id))
   }
 }
 

@@ -1,12 +1,14 @@
 // The directors' list of accounts. For anyone else the query is refused, and they get the error
 // page.
 import icons { Icon }
+import locale
 import extra/data_table
 import widgets/dialog
 import widgets/menus
 import widgets/toasts
 import ../../src/account
 import ../../src/people { Person }
+import ../../src/projects { Departure }
 import ../../src/roles { Role }
 import ./layout { Field, Shell }
 
@@ -55,6 +57,16 @@ view PersonName(person: Person) {
 }
 
 view PersonMenu(person: Person, is_admin: Bool) {
+  action disable() {
+    skip if running
+
+    detail = consequences(await Server.projects.departure(person.id))
+    question = "Disable {person.name}?"
+    if await dialog.confirm(question, detail: detail, accept: "Disable", is_destructive: true) {
+      await Server.people.set_disabled(person.id, true)
+    }
+  }
+
   <menus.Menu class="ghost icon small" aria-label="Change {person.email}">
     view label() { <Icon name={icons.ellipsis}/> }
     for role in Role.all.filter(it => is_admin and it != person.role) key role {
@@ -62,15 +74,33 @@ view PersonMenu(person: Person, is_admin: Bool) {
         "Make {role.name}"
       </menus.MenuItem>
     }
-    <menus.MenuItem on.click={Server.people.set_disabled(person.id, not person.is_disabled)}>
-      if person.is_disabled { "Enable" } else { "Disable" }
-    </menus.MenuItem>
+    if person.is_disabled {
+      <menus.MenuItem on.click={Server.people.set_disabled(person.id, false)}>
+        "Enable"
+      </menus.MenuItem>
+    } else {
+      <menus.MenuItem on.click={disable()}>"Disable"</menus.MenuItem>
+    }
     if person.is_invited {
       <menus.MenuItem on.click={Server.people.withdraw(person.id)}>
         "Withdraw invitation"
       </menus.MenuItem>
     }
   </menus.Menu>
+}
+
+fn consequences(departure: Departure) -> Text {
+  Departure { leaving, leaving_at_close, needing_lead } = departure
+  if leaving.is_empty() and needing_lead.is_empty() { return "They're on no project." }
+
+  var text =
+    "They'll leave {if leaving.is_empty() { "no project" } else { locale.list(leaving) }}. "
+  if not leaving_at_close.is_empty() {
+    text += "A color is already in for {locale.list(leaving_at_close)}, so there they'll stay until this week is closed. "
+  }
+
+  led = if needing_lead.is_empty() { "No project" } else { locale.list(needing_lead) }
+  "{text}{led} will need a new lead."
 }
 
 // This stays open after each invitation, since a director usually has a whole team to add.

@@ -1,0 +1,90 @@
+import test_tabs { BrowserTab, css }
+import server/scenarios
+import ./disabling { Firm, add_cedar, names_on }
+import ./main { play }
+import ./projects
+
+with scenarios, test_tabs
+
+// Chooses "Disable" for someone, and returns what the director is told.
+fn ask_to_disable(tab: BrowserTab, name: Str) -> Text {
+  tab.click("Change {name.lower_ascii()}@example.com")
+  tab.click("Disable")
+  expect tab.texts(css("dialog h2")) == ["Disable {name}?"]
+  tab.texts(css("dialog p")).join(" ")
+}
+
+fn confirm(tab: BrowserTab) { tab.click(css("dialog button", text: "Disable")) }
+
+fn disabled_count(tab: BrowserTab) -> Int { tab.count(css(".badge", text: "Disabled")) }
+
+test "disabling asks first, cancelling changes nothing, and enabling doesn't ask" {
+  is_archived = each(false, true)
+  play(() => {
+    Firm { acme, atlas, beacon, .. } = Firm()
+    acme.dana.send(Server.projects.set_archived(beacon, is_archived))
+    tab = acme.dana.open_tab("/people")
+    told = "They'll leave Atlas and Beacon. No project will need a new lead."
+    expect ask_to_disable(tab, "Ed") == told
+    tab.click("Cancel")
+    expect disabled_count(tab) == 0
+    expect [atlas, beacon].map(id => names_on(acme, id))
+      == ["Lena: Ann Bo Cy Di Ed", "Lena: Ann Bo Cy Ed"]
+
+    expect ask_to_disable(tab, "Ed") == told
+    confirm(tab)
+    expect disabled_count(tab) == 1
+    expect [atlas, beacon].map(id => names_on(acme, id))
+      == ["Lena: Ann Bo Cy Di", "Lena: Ann Bo Cy"]
+
+    for item in ["Change ed@example.com", "Enable"] { tab.click(item) }
+    expect disabled_count(tab) == 0
+    expect ask_to_disable(tab, "Ed") == "They're on no project."
+  })
+}
+
+test "the question names the projects that will need a new lead, whatever the case of their letters" {
+  play(() => {
+    acme = Firm().acme
+    tab = acme.dana.open_tab("/people")
+    expect ask_to_disable(tab, "Fay") == "They're on no project."
+    tab.click("Cancel")
+    expect ask_to_disable(tab, "Lena")
+      == "They'll leave no project. Atlas and Beacon will need a new lead."
+    tab.click("Cancel")
+
+    _ = add_cedar(acme)
+    expect ask_to_disable(tab, "Lena")
+      == "They'll leave Cedar. Atlas and Beacon will need a new lead."
+    tab.click("Cancel")
+
+    acme.dana.send(Server.projects.set_archived(acme.add_project("aurora"), true))
+    expect ask_to_disable(tab, "Lena")
+      == "They'll leave Cedar. Atlas, aurora, and Beacon will need a new lead."
+  })
+}
+
+test "the question says where leaving waits for the close, and goes by the changes that are waiting" {
+  play(() => {
+    Firm { acme, atlas, beacon, ed_id, fay_id, .. } = Firm()
+    tab = acme.dana.open_tab("/people")
+    waits = "A color is already in for Atlas, so there they'll stay until this week is closed."
+    acme.reply(atlas, [:red])
+    expect ask_to_disable(tab, "Ed")
+      == "They'll leave Atlas and Beacon. {waits} No project will need a new lead."
+    tab.click("Cancel")
+
+    acme.set_team(atlas, ed_id, [fay_id])
+    for (name, told) in [
+      ("Ed", Text("They'll leave Beacon. Atlas will need a new lead.")),
+      ("Fay", "They'll leave Atlas. No project will need a new lead."),
+      ("Lena", "They'll leave Atlas. {waits} Beacon will need a new lead."),
+    ] {
+      expect ask_to_disable(tab, name) == told
+      confirm(tab)
+    }
+
+    acme.close()
+    expect [atlas, beacon].map(id => names_on(acme, id)) == ["Ed: ", "Lena: Ann Bo Cy"]
+  })
+}
