@@ -4,7 +4,7 @@ import server/scenarios { kill, start }
 import ../share/worries { Ticks }
 import ./check_in { post_worries }
 import ./main { play }
-import ./office { Office, first_week }
+import ./office { Office, first_week, no_worries }
 import ./people { invited }
 
 with scenarios, test_tabs
@@ -125,5 +125,23 @@ test "too few replies neither add to a streak nor end it, and any other week wit
     expect board_badges(acme) == ["Staffing, 3 weeks", "Needs a follow-up"]
     acme.play_ticks(atlas, [[:staffing], [], [], []], lead: :amber)
     expect board_badges(acme).is_empty()
+  })
+}
+
+test "the board and a project's page say that its tags are the team's worries" {
+  play(() => {
+    var acme = Office()
+    (atlas, beacon) = (acme.add_project("Atlas"), acme.add_project("Beacon"))
+    acme.tick(beacon, no_worries)
+    acme.play_ticks(atlas, List.filled(4, [:staffing]))
+    tab = acme.dana.open_tab("/")
+    rows = tab.texts(css(".ranking tbody tr"))
+    expect rows[0].contains("The team's worries: Staffing, 1 week")
+    expect rows[1].contains("Beacon") and not rows[1].lower_ascii().contains("worr")
+
+    tab.click("Atlas")
+    expect tab.texts(css(".latest .streaks")) == ["The team's worries: Staffing, 1 week"]
+    tab.visit("/projects/{beacon}")
+    expect tab.count(css(".latest")) == 1 and tab.count(css(".streaks")) == 0
   })
 }

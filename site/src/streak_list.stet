@@ -4,10 +4,13 @@ import ./words
 
 pub view StreakList(streaks: [Streak]) {
   if not streaks.is_empty() {
-    <ul class="row streaks" aria-label="Worries">
-      for streak in streaks {
-        <li class="badge">"{streak.worry.label}, {words.week_count(streak.weeks)}"</li>
-      }
-    </ul>
+    <div class="streaks">
+      <span class="muted">"The team's worries:"</span>
+      <ul class="row" aria-label="Worries">
+        for streak in streaks {
+          <li class="badge">"{streak.worry.label}, {words.week_count(streak.weeks)}"</li>
+        }
+      </ul>
+    </div>
   }
 }
