@@ -17,7 +17,8 @@ import ./closing
 import ./follow_ups { Status }
 import ./main { play }
 import ./office { Office, first_week, skip_to, start_of }
-import ./projects { Setup }
+import ./people
+import ./projects { Departure, Setup }
 import ./reminders
 
 // People are numbered in this order.
@@ -132,6 +133,7 @@ data World {
   people: List<TestClient>,
   ids: List<Text>,
   projects: List<ModelProject>,
+  disabled: Set<Int> = Set(),
   week: Week = first_week,
   today: Int = 0,  // in days since the first Monday
 }
@@ -152,13 +154,20 @@ fn World.pass_days(edit self, count: Int) {
   @today += count
   skip_to(start_of(first_week) + day * @today)
   @director = signed_in("Dana")
-  @people = names.map(name => signed_in(name))
+  for person, name in names {
+    if not @disabled.has(person) { @people[person] = signed_in(name) }
+  }
 }
 
 fn World.reply(edit self, at: Int, person: Int, week: Week, color: Color, ticks: Ticks) {
   edit project = @projects[at]
   is_valid = project.members.has(person) and not project.is_archived and week == @week
   status = @people[person].post_call(Server.check_in.reply(project.id, week, color, ticks)).status()
+  if @disabled.has(person) {
+    expect status == 401
+    return
+  }
+
   expect if is_valid { status == 200 } else { status is 400 | 403 | 404 }
   if is_valid {
     project.replies[person] = color
@@ -172,6 +181,11 @@ fn World.declare(edit self, at: Int, person: Int, week: Week, color: Color) {
   declaration = DeclarationForm { color, note: "From {person}, in week {week}" }
   change = Edit.of(project.declared_by(person), some(declaration))
   status = @people[person].post_call(Server.check_in.declare(project.id, week, change)).status()
+  if @disabled.has(person) {
+    expect status == 401
+    return
+  }
+
   expect if is_valid { status == 200 } else { status is 400 | 403 | 404 }
   if is_valid { project.declared = (person, declaration) }
 }
@@ -179,11 +193,42 @@ fn World.declare(edit self, at: Int, person: Int, week: Week, color: Color) {
 fn World.set_team(edit self, at: Int, lead: Int, left_out: Int) {
   edit project = @projects[at]
   members = [0, 1, 2, 3, 4].filter(it => it != lead and it != left_out)
-  project.wanted_team = (lead, members)
-  project.catch_up()
+  (last_lead, last_members) = copy project.wanted_team
+  adds_disabled = (@disabled.has(lead) and lead != last_lead)
+    or members.any(it => @disabled.has(it) and not last_members.has(it))
   was = @director.send(Server.projects.settings(project.id)).setup
   setup = Setup { ..was, lead_id: @ids[lead], member_ids: members.map(it => @ids[it]) }
-  _ = @director.send(Server.projects.update(project.id, Edit.of(was, setup)))
+  status = @director.post_call(Server.projects.update(project.id, Edit.of(was, setup))).status()
+  expect status == if adds_disabled { 400 } else { 200 }
+  if adds_disabled { return }
+  project.wanted_team = (lead, members)
+  project.catch_up()
+}
+
+fn World.disable(edit self, person: Int) {
+  var told = Departure { leaving: [], leaving_at_close: [], needing_lead: [] }
+  for at, name in ["Atlas", "Beacon"] {
+    edit project = @projects[at]
+    was_on = project.has(person) or project.wanted_team.1.has(person)
+    project.wanted_team.1.retain(it => it != person)
+    project.catch_up()
+    if project.wanted_team.0 == person {
+      told.needing_lead.push(name)
+    } else if was_on {
+      told.leaving.push(name)
+      if project.has(person) { told.leaving_at_close.push(name) }
+    }
+  }
+
+  expect @director.send(Server.projects.departure(@ids[person])) == told
+  @director.send(Server.people.set_disabled(@ids[person], true))
+  @disabled.add(person)
+}
+
+fn World.enable(edit self, person: Int) {
+  @director.send(Server.people.set_disabled(@ids[person], false))
+  @disabled.swap_remove(person)
+  @people[person] = signed_in(names[person])
 }
 
 fn World.set_archived(edit self, at: Int, is_archived: Bool) {
@@ -275,6 +320,8 @@ fn World.check_director(self) {
       .map(it => (it.id, it.declared is not none, Int(it.replies.size), Int(it.members.size)))
   for project in @projects {
     report = @director.send(Server.board.report(project.id))
+    expect report.lead_name == names[project.lead]
+    expect report.member_names == project.members.map(it => Text(names[it]))
     expect report.weeks == project.weeks and report.asked == project.asked
     expect report.follow_ups.map(it => (it.id, it.subject, it.status))
       == project.follow_ups.map(it => (it.id, it.subject, project.status(it)))
@@ -341,6 +388,27 @@ test "the server agrees with the model through many full weeks" (seed: sim.Seed)
       world.close(week)
       world.check_director()
       world.check_person(rng.below(5))
+    }
+  })
+}
+
+test "the server agrees with the model as people are disabled and enabled" (seed: sim.Seed)
+    with scenarios {
+  set_time_limit(2m)
+  play(() => {
+    var world = World(), rng = random.new(seed)
+    for _ in 0..30 {
+      person = rng.below(5)
+      match rng.below(8) {
+        0 => world.disable(person)
+        1 => world.enable(world.disabled.keys().first() else person)
+        2..=3 =>
+          world.set_team(rng.below(2), person, left_out: world.disabled.keys().first() else 5)
+        else => world.take_step(edit rng, person)
+      }
+
+      world.check_director()
+      if not world.disabled.has(person) { world.check_person(person) }
     }
   })
 }

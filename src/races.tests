@@ -13,6 +13,7 @@ import ./closing
 import ./follow_ups
 import ./main { play }
 import ./office { Office, first_week, start_of }
+import ./people { invited }
 import ./projects { Setup }
 
 with scenarios
@@ -148,6 +149,39 @@ test "when a change races with a project's first colors, each one that's accepte
     expect (report.weeks[0].lead == :green) == (lena == 200)
     if ann == 200 { expect report.asked[0].member_names == ["Ann"] }
     if bo == 200 { expect report.asked[0].member_names == ["Bo"] }
+  })
+}
+
+test "when disabling races with adding them and with their reply, they end up on no project" (
+  seed: sim.Seed,
+) {
+  var order: List<Int> = [0, 1, 2, 3], rng = random.new(seed)
+  rng.shuffle(edit order)
+  play(() => {
+    (acme, admin, (ed, ed_id)) = (Office(), signed_in("admin"), invited("Ed"))
+    atlas = acme.add_project("Atlas")
+    beacon = acme.add_project("Beacon")
+    acme.set_team(atlas, acme.lena_id, acme.member_ids + [ed_id])
+    with_ed = Setup { ..acme.setup("Beacon"), member_ids: acme.member_ids + [ed_id] }
+    racing = [
+      acme.dana.new_call(Server.people.set_disabled(ed_id, true)),
+      admin.new_call(Server.projects.update(beacon, Edit.of(acme.setup("Beacon"), with_ed))),
+      ed.new_call(Server.check_in.reply(atlas, first_week, :red)),
+      acme.members[0].new_call(Server.check_in.reply(beacon, first_week, :red)),
+    ]
+
+    statuses = simulate(only: [], () => tasks.map_index(4, i => racing[order[i]].send().status()))
+    [disabling, adding, by_ed, by_ann] =
+      List.filled_by(4, call => statuses[order.find(call) else never]) else never
+    expect disabling == 200 and by_ann == 200 and adding is 200 | 400 and by_ed is 200 | 401
+
+    acme.close()
+    [of_atlas, of_beacon] =
+      [atlas, beacon].map(id => acme.dana.send(Server.board.report(id))) else never
+    expect [of_atlas, of_beacon].all(it => it.member_names == ["Ann", "Bo", "Cy", "Di"])
+    expect of_atlas.weeks[0].reply_count == if by_ed == 200 { 1 } else { 0 }
+    expect of_atlas.asked[0].member_names.has("Ed") == (by_ed == 200)
+    if adding == 400 { expect not of_beacon.asked[0].member_names.has("Ed") }
   })
 }
 
