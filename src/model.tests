@@ -206,7 +206,7 @@ fn World.set_team(edit self, at: Int, lead: Int, left_out: Int) {
 }
 
 fn World.disable(edit self, person: Int) {
-  var told = Departure { leaving: [], leaving_at_close: [], needing_lead: [] }
+  var told = Departure {}
   for at, name in ["Atlas", "Beacon"] {
     edit project = @projects[at]
     was_on = project.has(person) or project.wanted_team.1.has(person)

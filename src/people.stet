@@ -111,6 +111,16 @@ export mutation set_disabled(
   id: Text,
   is_disabled: Bool,
 ) {
+  claim if fails or not is_disabled { identical(db, old db) }
+  claim identical(db.results, old db.results)
+  claim every project_id: Text {
+    projects.keeps_others(db.projects.row(project_id), (old db).projects.row(project_id), id)
+  }
+
+  claim if succeeds and is_disabled {
+    every project_id: Text { projects.has_left(db, old db, project_id, id) }
+  }
+
   if is_disabled {
     members.disable(edit tx, id, members.as_staff(staff), database)
     projects.remove_member(edit db, id)

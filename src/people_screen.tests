@@ -68,7 +68,7 @@ test "the question says where leaving waits for the close, and goes by the chang
   play(() => {
     Firm { acme, atlas, beacon, ed_id, fay_id, .. } = Firm()
     tab = acme.dana.open_tab("/people")
-    waits = "A color is already in for Atlas, so there they'll stay until this week is closed."
+    waits = "A color is already in for Atlas, so they'll stay there until this week is closed."
     acme.reply(atlas, [:red])
     expect ask_to_disable(tab, "Ed")
       == "They'll leave Atlas and Beacon. {waits} No project will need a new lead."

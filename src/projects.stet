@@ -62,40 +62,94 @@ export mutation update(
 
 // The projects that disabling someone would affect, in order of name. `leaving_at_close` is part of
 // `leaving`.
-pub data Departure { leaving: List<Text>, leaving_at_close: List<Text>, needing_lead: List<Text> }
+pub data Departure {
+  leaving: List<Text> = [],
+  leaving_at_close: List<Text> = [],
+  needing_lead: List<Text> = [],
+}
 
 export query departure(staff: Staff, db: State, person_id: Text) -> Departure {
   rows = access.visible_projects(db, User.of_staff(staff))
-  needing_lead = rows.filter(((_, it)) => it.after_close().lead_id == person_id)
-  leaving = rows.filter(((_, it)) => {
-    next = it.after_close()
-    next.lead_id != person_id and (it.includes(person_id) or next.includes(person_id))
-  })
-
-  Departure {
-    leaving: names_in_order(leaving),
-    leaving_at_close: names_in_order(
-      leaving.filter(((id, it)) => it.includes(person_id) and db.has_color(id))
-    ),
-    needing_lead: names_in_order(needing_lead),
-  }
+  departure_from(rows.map(((id, project)) => (project, db.has_color(id))), person_id)
 }
 
-fn names_in_order(rows: [(Text, Project)]) -> List<Text> {
-  rows.map(((_, project)) => Text(project.name)).sorted_by(name => unicode.lower(name))
+// Each project comes with whether it has a color.
+fn departure_from(projects: [(Project, Bool)], person_id: Str) -> Departure {
+  var found = Departure {}
+  for (project, has_color) in projects.sorted_by(it => unicode.lower(it.0.name)) {
+    next = project.after_close()
+    if next.lead_id == person_id {
+      found.needing_lead.push(project.name)
+    } else if project.lead_id == person_id or project.member_ids.has(person_id) {
+      found.leaving.push(project.name)
+      if has_color { found.leaving_at_close.push(project.name) }
+    } else if next.member_ids.has(person_id) {
+      found.leaving.push(project.name)
+    }
+  }
+
+  found
 }
 
 // Takes someone off every project that they'd be a member of after the close.
 pub fn remove_member(edit db: State, person_id: Str) {
-  for (id, project) in db.projects.all().to_list() {
-    next = project.after_close()
-    if not next.member_ids.has(person_id) { continue }
-    team = Team { lead_id: next.lead_id, member_ids: next.member_ids.filter(it => it != person_id) }
-
-    // This mustn't hurry a change that's already waiting.
-    waits = db.has_color(id) or project.next_team is not none
-    db.projects.put(id, with_team(project, team, waits))
+  claim every id: Text {
+    db.projects.row(id)
+      == (old db).projects.row(id).map(it => without_member(it, person_id, (old db).has_color(id)))
   }
+
+  rows = db.projects.all().to_list()
+  for done, (id, project) in rows {
+    invariant every i in 0..done {
+      db.projects.row(rows[i].0)
+        == without_member(rows[i].1, person_id, (old db).has_color(rows[i].0))
+    }
+
+    invariant every key: Text {
+      was = (old db).projects.row(key)
+      db.projects.row(key) == was
+        or db.projects.row(key)
+          == was.map(it => without_member(it, person_id, (old db).has_color(key)))
+    }
+
+    changed = without_member(project, person_id, db.has_color(id))
+    if changed != project { db.projects.put(id, changed) }
+  }
+}
+
+fn without_member(project: Project, person_id: Str, has_color: Bool) -> Project {
+  claim keeps_others(result, project, person_id)
+
+  next = project.after_close()
+  if not next.member_ids.has(person_id) { return project }
+  team = Team { lead_id: next.lead_id, member_ids: next.member_ids.filter(it => it != person_id) }
+
+  // This mustn't hurry a change that's already waiting.
+  with_team(project, team, has_color or project.next_team is not none)
+}
+
+// Whether nothing about a project has changed, now or from the close, but one person's being a
+// member.
+pub spec fn keeps_others(after: Project?, before: Project?, person_id: Str) -> Bool {
+  (some(now), some(was)) = (after, before) else return after is none and before is none
+  (next, planned) = (now.after_close(), was.after_close())
+  (now.name, now.goal, now.is_archived, now.is_archiving)
+      == (was.name, was.goal, was.is_archived, was.is_archiving)
+    and now.lead_id == was.lead_id
+    and next.lead_id == planned.lead_id
+    and every other: Text {
+      other == person_id
+        or (now.member_ids.has(other) == was.member_ids.has(other)
+          and next.member_ids.has(other) == planned.member_ids.has(other))
+    }
+}
+
+// Whether they're no member from the close, or already if the project had nothing to wait for.
+pub spec fn has_left(db: State, before: State, id: Str, person_id: Str) -> Bool {
+  now = db.projects.row(id) else return true
+  may_wait = before.has_color(id) or before.projects.row(id)?.next_team is not none
+  not now.after_close().member_ids.has(person_id)
+    and (may_wait or not now.member_ids.has(person_id))
 }
 
 fn with_team(project: Project, team: Team, waits: Bool) -> Project {

@@ -390,6 +390,10 @@ pub fn State.is_week_in_use(self) -> Bool {
       or @replies.size() + @declarations.size() > 0
   }
 
+  claim every id: Text {
+    if @projects.row(id)?.is_archived == false { result }
+  }
+
   @projects.all().values().any(project => not project.is_archived)
     or @replies.count_under(@open_week) > 0
     or @declarations.count_under(@open_week) > 0

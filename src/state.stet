@@ -46,10 +46,6 @@ pub data Project {
   is_archiving: Bool = false,
 } where not member_ids.has(lead_id)
 
-pub fn Project.includes(self, person_id: Str) -> Bool {
-  @lead_id == person_id or @member_ids.has(person_id)
-}
-
 pub fn Project.has_waiting_change(self) -> Bool { @next_team is not none or @is_archiving }
 
 pub fn Project.after_close(self) -> Project {

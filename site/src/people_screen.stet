@@ -96,7 +96,7 @@ fn consequences(departure: Departure) -> Text {
   var text =
     "They'll leave {if leaving.is_empty() { "no project" } else { locale.list(leaving) }}. "
   if not leaving_at_close.is_empty() {
-    text += "A color is already in for {locale.list(leaving_at_close)}, so there they'll stay until this week is closed. "
+    text += "A color is already in for {locale.list(leaving_at_close)}, so they'll stay there until this week is closed. "
   }
 
   led = if needing_lead.is_empty() { "No project" } else { locale.list(needing_lead) }
