@@ -53,7 +53,7 @@
 - A chart that doesn't fit starts at its latest week, and says to scroll for earlier ones.
 - A lead or a member sees ranks and totals among their own projects only.
 - Once a project has a color for the open week, a change of its lead or members waits until the close has recorded the result, and so does archiving it. Until then, who sees it, sends a color or is reminded stays as it was.
-- Only directors see a change that's waiting, and they can alter it or take it back. The last one saved stands, and saving the week's own people, in any order, takes it back. Disabling has the exceptions.
+- Only directors see a change that's waiting, and they can alter it or take it back. The last one saved stands, and saving the week's own people, in any order, takes it back. The exceptions are under Disabling.
 - With no color in, changes apply at once. So, always, do a project's name and goal, and restoring it.
 - An invitation can't be withdrawn while its person is on a project, or is waiting to join one.
 - A member's check-in names that week's members.

@@ -6,6 +6,8 @@ With their color, a member may tick up to two **worries**, such as Staffing. A r
 
 A director can open a **follow-up** on such a worry, or on the gap between the lead and the team, saying what will be done. The team sees it when they check in. Two results without that worry or gap, and with no bad one between them, clear it. Otherwise it stays open until a director drops it and says why. The board marks a project that has none open after three weeks of a worry or a gap.
 
+When someone leaves, a director **disables** them under People. That asks first, and names the projects that it affects. It signs them out, and takes them off every project that they're a member of or due to join, even an archived one. Where a color is already in, the team is fixed for the week, so they leave at the close. A project that they lead keeps them until a director chooses someone else. Nobody can add them to a project while they're disabled, and enabling them puts them back on none.
+
 ## Starting it
     ADMIN_EMAIL=you@example.com ADMIN_PASSWORD=choose-a-password stet run --watch
 
@@ -34,6 +36,11 @@ The proofs are about the server's own code. They take Stet's word for its store 
 - Nor is the open week over when a project becomes active, if there was no active project and no sealed color.
 - A result is only saved as its week closes, and never changes. Only a director changes a project or moves the week on, and it never moves back.
 
+**Disabling** (src/people.stet, src/projects.stet, src/rules.stet)
+- Once someone is disabled, no project has them as a member from the close on. One that has no color and no change of team waiting loses them at once.
+- It changes no project's lead, and nobody else's membership, now or from the close. Nor does it change a result, or a project's name, goal or archiving. Enabling someone, or being refused, changes no project.
+- No mutation gives a disabled person a seat, as lead or member, that they didn't have and weren't due to take, or calls off their leaving one. That a project which already has one can still be saved is only tested.
+
 **Follow-ups** (src/follow_ups.stet, src/clearing.stet, src/rules.stet)
 - A director's follow-up with a valid text is accepted just when its project is active, its subject has a streak or a run, and none is open on that subject. It's saved with the subject and the text that were sent, and starts with no good weeks.
 - A director's drop with a valid reason is accepted just when the follow-up is open, and saves that reason. Only a director opens or drops one, and in their own name.
@@ -59,12 +66,13 @@ The proofs are about the server's own code. They take Stet's word for its store 
 - That src/secrecy.stet lists every query, by comparing it with the server's routes.
 - That neither those three queries nor any mutation gives away a sealed color or worry, or who replied.
 - That a director's routes refuse everyone else, and that only an admin gives out roles.
-- The names that the queries return, the open week's counts, what a lead is shown of their own declaration, and who is reminded. src/model.tests compares those with a plain model, as teams change, days pass and the server restarts. Of the names, it compares just a check-in's and a result's.
+- The names that the queries return, the open week's counts, what a lead is shown of their own declaration, and who is reminded. src/model.tests compares those with a plain model, as teams change, people are disabled, days pass and the server restarts. Of the names, it compares just a check-in's, a result's and a project's team.
+- Which projects "Disable" names, which the model covers too, and their order. That someone whom an earlier release disabled stays on their teams.
 - Which follow-ups a project's page and a check-in are sent, in what order and with what names, and that no other answer has one. The model covers the lists and their order, and works out how each stands from the whole history.
 - That a reply from before there were worries counts, with none.
 - That a change applies at once when no color is in, that the last one saved is the one that waits, and taking it back.
 - Just which week opens next, setting up projects and accounts, and that no color or worry reaches the log or the mail.
-- Races, lost messages and crashes. Four replies, a declaration and the close are sent in all 720 orders, and race with a second close in about 200 simulated runs. A change of team and archiving race with a project's first colors too, as do two directors who open the same follow-up, and a drop with the close.
+- Races, lost messages and crashes. Four replies, a declaration and the close are sent in all 720 orders, and race with a second close in about 200 simulated runs. A change of team and archiving race with a project's first colors too, as do two directors who open the same follow-up, a drop with the close, and disabling someone with their reply and with adding them to a team.
 - Everything that the page shows. Every link is followed as each kind of user, and the screens are fitted to a phone with their longest texts.
 
 ## What it can't hide
@@ -72,7 +80,7 @@ A red answer means that at least half of the replies were red. If four replies g
 
 A worry that shows had at least two ticks, and at least a third of the replies. So with four replies, a member who didn't tick it knows that at least two of the other three did. One that's missing from four to six replies had at most one tick, so a member who ticked it knows that they were alone. A full list can settle the counts: four worries from four replies had exactly two ticks each. People who compare their ticks, or weeks with different members, may work out someone else's. Streaks and follow-ups tell nothing more, since they come from the results alone.
 
-A director can still pack a team with accounts of their own before its first color of the week, and so read one member's color and worries exactly. The check-in and the result name those accounts, though two accounts can have the same name. A director can also disable members at any time, which keeps them from replying, and so can steer an answer or prevent one.
+A director can still pack a team with accounts of their own before its first color of the week, and so read one member's color and worries exactly. The check-in and the result name those accounts, though two accounts can have the same name. A director can also disable members at any time, which keeps them from replying, and so can steer an answer or prevent one. Before the week's first color, that also takes them off the team, so its check-in and result don't name them.
 
 Whoever runs the server can read replies from its disk or its backups, even after the close. Its log and its mail show who replied, though not with what color.
 

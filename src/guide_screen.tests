@@ -16,6 +16,7 @@ test "a newcomer tries the middle answer, and sees an example chart" with scenar
     expect tab.has_text(css("main"), "a director can still pack it")
     expect tab.has_text(css("main"), "or disable members")
     expect tab.is_visible("Worries") and tab.is_visible("Follow-ups")
+    expect tab.has_text(css("main"), "takes them off every project")
     expect tab.has_text(css("main"), "you know that nobody else did")
   })
 }

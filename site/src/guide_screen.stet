@@ -45,6 +45,13 @@ view GuideScreen() at "/guide" in Shell {
     <p>
       "A week is good if the team has an answer, and the worry doesn't show or, for the gap, the lead isn't more cheerful. Two good weeks with no bad one between them clear a follow-up, and too few replies count neither way. A director can drop one, with a reason, but nobody can clear it by hand or reword it."
     </p>
+    <h2>"When someone leaves"</h2>
+    <p>
+      "A director disables them, which signs them out and takes them off every project that they're a member of or due to join, even an archived one. If a project already has a color for the week, they stay on it until the close, and any reply of theirs counts. Past results don't change."
+    </p>
+    <p>
+      "A project that they lead, or are due to lead, keeps them until a director chooses someone else. While they're disabled, they can't be added to a project or made its lead. Enabling them again puts them back on no project."
+    </p>
     <h2>"What it can't hide"</h2>
     <p>
       "A red answer means that at least half of the replies were red. In a small team, people may be able to work out someone else's reply from their own. Whoever runs the server can read its disk."
