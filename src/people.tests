@@ -3,6 +3,7 @@ import server/scenarios { TestClient, anonymous, checkpoint }
 import ./account { mailed_code, signed_in }
 import ./main { play }
 import ./people
+import ./projects { Setup }
 import ./reset
 import ./roles { Role }
 
@@ -83,5 +84,16 @@ test "only an admin gives out roles" with scenarios {
     expect not bo.send(Server.account.is_director())
     admin.send(Server.people.set_role(bo_id, :director))
     expect signed_in("bo").send(Server.account.is_director())
+  })
+}
+
+// access.tests can't try this, since the project that it adds has its leaver as a member.
+test "a director who has been disabled can't add a project" with scenarios {
+  play(() => {
+    (admin, (ann, ann_id)) = (signed_in("admin"), invited("ann", :director))
+    adding = Server.projects.add(Setup { name: "Atlas", lead_id: id_of(admin, "admin") })
+    admin.send(Server.people.set_disabled(ann_id, true))
+    expect ann.send(adding) fails e and e.kind is :signed_out
+    _ = admin.send(adding)
   })
 }
