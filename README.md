@@ -16,46 +16,49 @@ That needs Node 22.15 or later. Sign in at http://127.0.0.1:8081, invite a lead 
 The admin is a director who also gives out roles, and can demote or disable another admin. Anyone can join, but sees no project until a director puts them on one. To allow only invitations, change share/joining.stet.
 
 ## What's proved
-The proofs are about the server's own code. They take Stet's word for its store and for who is signed in, and say nothing of the page or of timing.
+The proofs are about the server's own code. They take Stet's word for its store and for who is signed in, and say nothing of the page or of timing. Where a rule says that nothing can happen, it covers every change to the saved data, whichever request or job makes it. The end of NOTES.md has the exceptions for data from earlier releases.
 
 **Checking in** (src/check_in.stet, src/rules.stet)
-- A reply is accepted just when it's from a member of an active project, and names the open week. It's saved with the color and the worries that were sent, in place of that member's last one, and nothing else changes.
-- The same goes for the lead's declaration and its note, unless their screen was out of date.
+- A reply is accepted just when it's from a member of an active project, and is for the open week. It's saved with the color and the worries that were sent, in place of that member's last one, and nothing else changes.
+- The same goes for the lead's declaration and its note, unless their screen was out of date. Telling whether it was is only tested.
 - A late reply or declaration is refused, and changes nothing.
 - A member's check-in says that their reply is in just when it is.
-- No mutation saves a reply unless it's a member's own for the open week, or a declaration unless it's the lead's. None throws one out before the close.
-- From a project's first color of a week until the close, no mutation changes its lead or its members, or archives it.
+- Nothing saves a reply unless it's a member's own for the open week, or a declaration unless it's the lead's. Nothing deletes one before the close.
+- From a project's first color of a week until the close, nothing changes its lead or its members, or archives it.
 
 **Closing** (src/closing.stet, src/rules.stet)
-- A director's close is accepted just when it names the open week, that week has begun, and a project is active. One that's refused changes nothing, and no mutation moves on from a week before its Monday.
-- Every project that's active or has a color then gets a result, and no other does. It has that project's declaration and its number of replies. With at least four it has the middle one, or the gloomier of two, and otherwise no answer.
+- A director's close is accepted just when it's for the open week, that week has begun, and a project is active. One that's refused changes nothing. Nothing ends a week before its Monday.
+- Every project that's active or has a color then gets a result, and no other does. The result has the lead's declaration and the number of replies. With at least four replies, the team's answer is the middle one, or the gloomier of the two in the middle. With fewer, there's no answer.
 - A result shows a worry just when at least four replied, and at least two, and at least a third of them, ticked it. Its worries are always in the same order.
-- A result names that week's lead and all of its members, whoever replied. The end of NOTES.md has the exceptions for a week that an earlier release began.
-- The close then applies every change that was waiting. That the right change is left waiting is only tested.
-- The close removes that week's replies and declarations. The week that it opens isn't over, and it never skips past the coming one.
-- Nor is the open week over when a project becomes active, if there was no active project and no sealed color.
+- A result names that week's lead and all of its members, whether or not they replied.
+- The close applies every change of team, and any archiving, that was waiting for it. That what waits is what the director asked for is only tested.
+- The close removes that week's replies and declarations. It opens a later week, which is the current one or the coming one.
+- After a spell with no active project and no sealed color, adding or restoring a project never leaves a past week open.
 - A result is only saved as its week closes, and never changes. Only a director changes a project or moves the week on, and it never moves back.
 
 **Disabling** (src/people.stet, src/projects.stet, src/rules.stet)
-- Once someone is disabled, no project has them as a member from the close on. One that has no color and no change of team waiting loses them at once.
-- It changes no project's lead, and nobody else's membership, now or from the close. Nor does it change a result, or a project's name, goal or archiving. Enabling someone, or being refused, changes no project.
-- No mutation gives a disabled person a seat, as lead or member, that they didn't have and weren't due to take, or calls off their leaving one. That a project which already has one can still be saved is only tested.
+- Disabling someone leaves them a member of no project from the close on, even one that they were due to join. They stop being a member at once where no color is in and no change of team is waiting.
+- It changes no project's lead, and nobody else's membership, now or from the close. Nor does it change a result, or a project's name, goal or archiving. Enabling someone changes no project, and nor does an attempt that's refused.
+- While someone is disabled, nothing gives them a place on a project, as lead or member, that they didn't have and weren't due to take. Nor does anything call off their leaving one.
+- These proofs cover just the projects. It's only tested that a director can disable someone, that it signs them out, and that a project which still has them can be saved.
 
 **Follow-ups** (src/follow_ups.stet, src/clearing.stet, src/rules.stet)
 - A director's follow-up with a valid text is accepted just when its project is active, its subject has a streak or a run, and none is open on that subject. It's saved with the subject and the text that were sent, and starts with no good weeks.
 - A director's drop with a valid reason is accepted just when the follow-up is open, and saves that reason. Only a director opens or drops one, and in their own name.
-- Each close counts a project's result toward every follow-up that's open on it. A good result takes it from 0 of 2 to 1 of 2, or from there to cleared, as of that week. A bad one puts it back to 0. Too few replies, or no result, leave it alone. Nothing else clears one or changes its count.
-- No mutation rewords or deletes a follow-up, or changes one that's cleared or dropped.
+- Each close counts a project's result toward every follow-up that's open on it. A result without that worry or gap is good, and the second good one clears the follow-up, as of that week. A result with it starts the count again. Too few replies, or no result, leave the count alone. Nothing else clears a follow-up or changes its count.
+- Nothing rewords or deletes a follow-up, or changes one that's cleared or dropped.
 
 **The board** (src/board.stet, share/)
-- A project's history has the colors, the worries, the note and the counts of each of its saved results, in order, and no others. A week with no declaration carries the last color declared, if there is one. Its run on the board is counted from all of that, as NOTES.md says.
-- The board has just the worries that have a streak, each counted from the whole history. It marks a project as needing a follow-up just when its run or a streak is 3 or more, and it has none open.
-- The board goes by run, then by the latest gap, and then by name. Given that board, a project's rank is the place of the first one with the same run, and it has none without a run. That the page shows this rank is only tested.
-- The list of past trouble has just the weeks in which a lead's color got worse, each with the verdict and the head start that NOTES.md gives. A head start counts results, whatever their dates.
+- A project's history has the colors, the worries, the note and the counts of each of its saved results, in order, and no others. A week with no declaration carries the last color declared, if there is one.
+- A project's run on the board is how many weeks running its lead has been more cheerful than its team, counted from that whole history, as NOTES.md says.
+- A worry's streak is how many results running have shown it. The board has just the worries that have one. It marks a project as needing a follow-up just when its run or a streak is 3 or more, and it has none open.
+- The board is in order of run, then of the latest gap, and then of name. Equal runs share the rank of the first of them, and a project with no run has no rank. That the page shows this rank is only tested.
+- The list of past trouble has just the weeks in which a lead declared a gloomier color than the last one declared, each with the verdict and the head start that NOTES.md gives. A head start counts results, whatever their dates, and takes no account of a color that was carried over.
 
 **Who sees what** (src/access.stet, src/secrecy.stet)
 - A project opens for its lead, its members and the directors, and for nobody else. The board, the archive and past trouble cover just the projects that someone may open. Their check-in has just the active ones that they're on, and a director's week has every active one.
-- All that a query can tell of the open week's replies is how many each project has, and whether the asker's is in. So none gives away a member's color or worries, even to that member, or how many ticked one, or who else has replied. Nor does one depend on a lead's sealed color or note, except for that lead. This covers every query but the list of people, and the two that give the asker's role.
+- The page reads from the server by queries. All that a query can tell of the open week's replies is how many each project has, and whether the asker's is in. So none gives away a member's sealed color or worries, even to that member, or how many ticked one, or who else has replied. Nor does one give away a lead's sealed color or note, except to that lead.
+- That proof leaves out three queries: the list of people, and the two that give the asker's role. It also ends at the close, since a result can give a member's color or worries away. See "What it can't hide", below.
 
 ## What's checked
 - The compiler checks that only the close and a lead's own check-in can unseal a color or a worry, and that only a member's own check-in and the reminders ask who has replied (src/main.stet). That covers new routes too, but not a new method of State that reads its hidden tables.
