@@ -25,3 +25,35 @@ README.md or NOTES.md allows each of these. I tried them, and each could hurt so
 4. **A team gets credit for warning of a color that the lead already had.** The lead says amber, nothing, green and amber. The team says amber, amber, too few and amber. That's "2 weeks early", though its only warning came in the week that the chart draws as the lead's amber, carried over. Had the lead declared that amber again, there would be no head start.
 5. **Disabling doesn't take a member off at once if a color is in,** which is the open question in NOTES.md. The result still counts and names them, as in "3 of 5". If they're enabled again that week, they can still open the project and reply.
 6. **The server's log has the account of everyone who replied, and when.** README.md adds that its disk and backups keep the colors after the close, which I didn't try to decode. The app's guide says just that its disk can be read.
+
+## 2027-01-08, at ec5bfdc
+This review looked where the one above didn't. I found three small bugs, and no wrong result, lost reply, leaked color or panic. The code hasn't changed, so the bugs above still stand.
+
+### What I tried
+- **Accounts:** inviting someone twice, or over a director's head; joining with an invited or taken address; a disabled person's sign-in, old session and mailed links; ADMIN_EMAIL naming someone who is disabled, invited or a member; and another person's idempotency key.
+- **Mail, on the built server:** 200 reminders through a relay that refused, deferred or hung on 20 of them, and with a restart partway. Everyone else got one copy, and an invitation wasn't held up.
+- **A shared browser, in Chromium:** signing out and going Back, with a color picked in other tabs; and someone else signing in after a session ended, or after a lead left a note unsent.
+- **On the page:** the follow-up dialog with a reload, a lost answer and a demotion; a late reply overtaken by its replacement; a row that changes page while "Disable" asks; the pickers; 260 weeks of history; dark, high-contrast and print views; and 1,800 random steps as an admin, a lead and a member.
+- **Not tried:** backing up and restoring, since `stet deploy docker` needs a tool that this copy of Stet lacks. `stet release` passes, but `--verify` lacks its tool too.
+
+### Bugs
+1. **When two directors each add a member, one can undo the other's without being shown it.** This is like bug 2 above, but for the members.
+   - Input: in the ticket's office, Dana opens Beacon's form and picks Di. The admin adds Fay to Beacon, and saves. Dana presses Save, "Keep mine" and Save.
+   - Right answer: Beacon gets both, or Dana is told that Fay was added. She's asked to check the change and choose, so she has to be able to see it.
+   - What it did: it said just "This changed while you were editing", and Fay's name was nowhere on the screen. Beacon ended with Ann, Bo, Cy, Ed and Di, so Fay was taken off, and neither director was told.
+2. **A project's form is refused over a person whom it no longer lists.**
+   - Input: Dana invites Gus, and picks Ann and Gus as a new project's members. In another tab she withdraws his invitation. She goes back, and presses "Add project". The form for editing a project does the same.
+   - Right answer: it saves the members that it lists, or names Gus and lets her remove him.
+   - What it did: it listed only Ann, and said "One of those people no longer has an account" at every press, though she and the lead both have one. Picking another member got past it, but nothing says so.
+3. **A name that starts with an accented letter is listed after Z.**
+   - Input: Ann is on Atlas, Écho and Zephyr, and Dana chooses "Disable" for her.
+   - Right answer: Atlas, Écho and Zephyr. The ticket and NOTES.md say "in order of name", and This week lists them that way.
+   - What it did: "They'll leave Atlas, Zephyr, and Écho." The board puts tied projects in that order too.
+
+### For the owner to decide
+NOTES.md allows the first three, and says nothing of the others. I tried each.
+1. **A lead who jumps from green to red gets the credit, though the team warned for weeks.** The lead said green five times while the team said amber. The lead then said red, and the team amber again. The chart says "Lead first", and "The team saw trouble first in 0 of 1 case". By the rules, a lead who had said amber would have given the team a head start of five weeks.
+2. **A lead who never declares is never ranked.** A team said red six weeks running, with no declaration and no worry ticked. The board shows its red, but the project has no rank or "Needs a follow-up", and no follow-up is offered on it.
+3. **Disabling one of four members freezes a project's run and follow-ups.** Atlas had a run of 3 when Di was disabled. For eight weeks its lead then said red, and all three members green. It still ranked first, "on hold", and its follow-up had no good weeks. This week said "0 of 3, needs 4 more". "Disable" doesn't warn that a team will be too small to answer.
+4. **A disabled admin's invitations still work.** An admin invited another address as an admin, and was then disabled. That link still made a working admin. "Disable" doesn't mention invitations, and People doesn't say who sent one.
+5. **Inviting someone again resets their role.** That's the only way to renew an expired link, and the form starts at "member". Gus was invited as a director, and his second invitation made him a member, with no word that it had changed.
