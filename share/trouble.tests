@@ -33,7 +33,7 @@ test "a calendar week with no result adds nothing to a head start" {
 
 test "with no warning, the team either turned with the lead or was behind" {
   expect verdicts("GA", each("GA", "GR")) == [:together]
-  expect verdicts("GR", each("GG", "AA", "-A")) == [:lead_first]
+  expect verdicts("GR", each("GG", "GA", "-A")) == [:lead_first]
 }
 
 test "there's no verdict if too few replied to tell" {
@@ -43,4 +43,22 @@ test "there's no verdict if too few replied to tell" {
 test "trouble and its verdicts go by declared colors alone" {
   expect verdicts("GG---R", "GAR-RG") == [:team_first(3)]
   expect verdicts("--A", "RRR").is_empty()
+}
+
+test "when the lead goes from green to red, the team gets the longer of its two head starts" {
+  expect verdicts("GGGGGR", "AAAAAA") == [:team_first(5)]
+  expect verdicts("GGGGGR", each("GGAARR", "GGA-AA")) == [:team_first(3)]
+  expect verdicts("AAAAGR", "AAAAAA") == [:team_first(1)]
+  expect verdicts("GGAAGR", "GGRRRR") == [:together, :team_first(3)]
+  expect verdicts("GR", "AA") == [:team_first(1)]
+  expect verdicts("G--R", "AAA-") == [:team_first(3)]
+}
+
+test "a jump to red with no warning of either color is judged as red" {
+  expect verdicts("GGGGGR", "GGGGGA") == [:lead_first]
+  expect verdicts("GGGGGR", "AAAAGR") == [:together]
+}
+
+test "a team's amber is no warning to a lead who has already said amber" {
+  expect verdicts(each("AAAAAR", "A----R"), "AAAAAA") == [:lead_first]
 }

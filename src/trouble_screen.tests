@@ -26,3 +26,17 @@ test "past trouble is counted and charted, with each bar in proportion" {
     expect tab.attribute(css(".bar[data-color=red]"), "style") == "width: 100%;"
   })
 }
+
+test "a lead who goes from green to red doesn't take the credit for the team's amber" {
+  play(() => {
+    var acme = Office()
+    atlas = acme.add_project("Atlas")
+    acme.play_weeks([(atlas, "GGGGGR", "AAAAAA")])
+
+    tab = acme.dana.open_tab("/hindsight")
+    expect tab.texts(css("tbody tr > *")) == ["Atlas", "Apr 5, 2027", "Red", "5 weeks early"]
+    tab.click("Atlas")
+    expect tab.is_visible("The team saw trouble first in 1 of 1 case.")
+    expect tab.texts(css(".flag[data-color=red] text")) == ["5 weeks early"]
+  })
+}
