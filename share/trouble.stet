@@ -43,9 +43,9 @@ pub fn troubles_in(history: [ClosedWeek]) -> List<Trouble> {
 fn judge(earlier: [ClosedWeek], closed: ClosedWeek, color: Color) -> Verdict {
   claim is_verdict(result, earlier, closed, color)
 
-  // A team that was ahead of its lead the week before always gets the credit.
+  // A team that was ahead of its green lead the week before always gets the credit.
   claim if earlier.last() is some(last)
-      and last.team == color
+      and last.team is some(:amber | :red)
       and last.lead == :green
       and color != :green {
     result is :team_first(_)
@@ -88,6 +88,17 @@ fn warning_start(earlier: [ClosedWeek], color: Color) -> Int? {
 
 fn reaches(said: Color?, color: Color) -> Bool { said is some(it) and it.gloom >= color.gloom }
 
+// A lead gains nothing by skipping amber. These histories differ only in what was declared last.
+pub proof fn jump_to_red_takes_no_credit(jumped: [ClosedWeek], stepped: [ClosedWeek], last: Int) {
+  require 0 <= last, jumped.size == last + 1, stepped.size == last + 1
+  require jumped[..last] == stepped[..last], last_color(jumped[..last]) == :green
+  require jumped[last].lead == :red, stepped[last].lead == :amber
+
+  claim troubles_in(jumped).last() is some(red)
+    and troubles_in(stepped).last() is some(amber)
+    and (red.weeks_early() else 0) >= (amber.weeks_early() else 0)
+}
+
 // The rest is what NOTES.md says about trouble, for the claims above. It calls none of their code.
 
 // Whether `found` has just the weeks of trouble, in order, each with its color and its verdict.
@@ -112,10 +123,10 @@ spec fn is_verdict(
   closed: ClosedWeek,
   color: Color,
 ) -> Bool {
-  if any i in 0..earlier.size { warns_from(earlier, i, color) } {
-    return verdict is :team_first(weeks_early) and any i in 0..earlier.size {
-      first_warns_at(earlier, i, color) and weeks_early == earlier[i..].size
-    }
+  if any i in 0..earlier.size { earns_credit(earlier, i, color) } {
+    return verdict is :team_first(weeks_early)
+      and earns_credit(earlier, earlier.size - weeks_early, color)
+      and every i in 0..earlier.size - weeks_early { not earns_credit(earlier, i, color) }
   }
 
   match (earlier.last()?.team, closed.team) {
@@ -123,6 +134,12 @@ spec fn is_verdict(
     (some(_), some(_)) => verdict is :together
     else => verdict is :unknown
   }
+}
+
+// Whether the team warned from `start` of `color`, or of an amber that the lead skipped.
+spec fn earns_credit(earlier: [ClosedWeek], start: Int, color: Color) -> Bool {
+  warns_from(earlier, start, color)
+    or (last_color(earlier) == :green and color == :red and warns_from(earlier, start, :amber))
 }
 
 // Whether the team answered at `start`, and has been at `color` or worse ever since, unlike the
