@@ -34,6 +34,7 @@
 
 ### The board
 - Projects are ranked by how many weeks running the lead has been more cheerful than the team.
+- A team's head start is never shorter because its lead went straight from green to red than if the lead had declared amber that week.
 
 ### Follow-ups
 - A follow-up is cleared only by two good results, and is never reworded, deleted or reopened.
@@ -49,6 +50,7 @@
 - Trouble is a week in which the lead declares a gloomier color than the last one declared, so a first color never is. It and its verdicts go by declared colors alone.
 - The team saw trouble first if its answer was already that gloomy, and stayed so up to the week before. It keeps the credit if it cheers up in that very week, or has had too few replies ever since its warning.
 - A team's head start counts the project's results, from the first of its unbroken answers that were that gloomy up to, but not including, the week of trouble. A calendar week with no result adds nothing. A week with too few replies doesn't break them, and only those since the lead was last that gloomy count.
+- When the last color declared was green and the lead declares red, the team gets the longer of its head starts for red and for amber, in past weeks too. It's still one case of trouble, and red.
 - With no head start, the lead was first if the team's answer that week is less gloomy. If it's as gloomy, they turned together, provided that the team had an answer at the close before. Otherwise there's no verdict.
 - A chart that doesn't fit starts at its latest week, and says to scroll for earlier ones.
 - A lead or a member sees ranks and totals among their own projects only.

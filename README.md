@@ -54,6 +54,7 @@ The proofs are about the server's own code. They take Stet's word for its store 
 - A worry's streak is how many results running have shown it. The board has just the worries that have one. It marks a project as needing a follow-up just when its run or a streak is 3 or more, and it has none open.
 - The board is in order of run, then of the latest gap, and then of name. Equal runs share the rank of the first of them, and a project with no run has no rank. That the page shows this rank is only tested.
 - The list of past trouble has just the weeks in which a lead declared a gloomier color than the last one declared, each with the verdict and the head start that NOTES.md gives. A head start counts results, whatever their dates, and takes no account of a color that was carried over.
+- A team's head start is never shorter because its lead went straight from green to red than if the lead had declared amber that week.
 
 **Who sees what** (src/access.stet, src/secrecy.stet)
 - A project opens for its lead, its members and the directors, and for nobody else. The board, the archive and past trouble cover just the projects that someone may open. Their check-in has just the active ones that they're on, and a director's week has every active one.

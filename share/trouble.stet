@@ -30,7 +30,7 @@ pub fn troubles_in(history: [ClosedWeek]) -> List<Trouble> {
       troubles.push(Trouble {
         week: closed.week,
         color,
-        verdict: judge(history[..i], closed, color),
+        verdict: judge(history[..i], closed, previous, color),
       })
     }
 
@@ -40,7 +40,8 @@ pub fn troubles_in(history: [ClosedWeek]) -> List<Trouble> {
   troubles
 }
 
-fn judge(earlier: [ClosedWeek], closed: ClosedWeek, color: Color) -> Verdict {
+fn judge(earlier: [ClosedWeek], closed: ClosedWeek, previous: Color, color: Color) -> Verdict {
+  proved require last_color(earlier) == previous
   claim is_verdict(result, earlier, closed, color)
 
   // A team that was ahead of its green lead the week before always gets the credit.
@@ -54,12 +55,19 @@ fn judge(earlier: [ClosedWeek], closed: ClosedWeek, color: Color) -> Verdict {
   // A head start is never zero, which the chart would divide by, or longer than the record.
   claim if result is :team_first(weeks_early) { 1 <= weeks_early <= earlier.size }
 
-  if warning_start(earlier, color) is some(start) { return :team_first(earlier.size - start) }
+  skips_amber = previous == :green and color == :red
+  weeks_early =
+    max(head_start(earlier, color), if skips_amber { head_start(earlier, :amber) } else { 0 })
+  if weeks_early > 0 { return :team_first(weeks_early) }
   if closed.team is none { return :unknown }
   if not reaches(closed.team, color) { return :lead_first }
 
   // If the team had no answer the week before, it may have known by then.
   if earlier.last()?.team is none { :unknown } else { :together }
+}
+
+fn head_start(earlier: [ClosedWeek], color: Color) -> Int {
+  if warning_start(earlier, color) is some(start) { earlier.size - start } else { 0 }
 }
 
 // Returns the position since which the team's every answer has reached `color`, while the lead's

@@ -41,7 +41,8 @@ test "there's no verdict if too few replied to tell" {
 }
 
 test "trouble and its verdicts go by declared colors alone" {
-  expect verdicts("GG---R", "GAR-RG") == [:team_first(3)]
+  expect verdicts("GG---R", "GGR-RG") == [:team_first(3)]
+  expect verdicts("GG---R", "GAR-RG") == [:team_first(4)]
   expect verdicts("--A", "RRR").is_empty()
 }
 
