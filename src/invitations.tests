@@ -1,4 +1,7 @@
 // Scenes in which an admin is disabled or demoted before their invitees have accepted.
+import random
+import sim
+import tasks
 import server/scenarios { Checkpoint, TestClient, anonymous, checkpoint, kill, start }
 import ./account { mailed_code, signed_in }
 import ./board
@@ -69,5 +72,124 @@ test "a demoted admin's invitees are those whose role they set last, and keep th
     }
 
     expect names_on(acme, beacon) == "Lena: Gus"
+  })
+}
+
+test "whichever comes first, no role that a leaving admin gives an invitee outlasts them" (
+  seed: sim.Seed,
+) {
+  is_disabled = each(false, true)
+  var order: List<Int> = [0, 1, 2], rng = random.new(seed)
+  rng.shuffle(edit order)
+  play(() => {
+    (admin, (max, max_id)) = (signed_in("admin"), invited("Max", :admin))
+    gus_id = invite(admin, "Gus", :member)
+    racing = [
+      if is_disabled {
+        admin.new_call(Server.people.set_disabled(max_id, true))
+      } else {
+        admin.new_call(Server.people.set_role(max_id, :director))
+      },
+      max.new_call(Server.people.set_role(gus_id, :admin)),
+      max.new_call(Server.people.invite("Hal", "hal@example.com", :admin)),
+    ]
+
+    statuses = simulate(only: [], () => tasks.map_index(3, i => racing[order[i]].send().status()))
+    expect statuses[order.find(0) else never] == 200
+    expect statuses.all(it => it is 200 | 401 | 403)
+    expect admin.send(Server.people.list()).all(it => not it.is_invited or it.role == :member)
+  })
+}
+
+// A plain model of an account. `set_by` is who last set its role.
+data Account {
+  id: Text,
+  role: Role,
+  set_by: Text = "",
+  is_disabled: Bool = false,
+  link_since: Checkpoint? = none,
+  client: TestClient? = none,  // An invitee has none.
+}
+
+// `by` is an admin. It does something to the account of `name`, unless that would be refused.
+fn take_step(edit accounts: Map<Text, Account>, by: Str, name: Str, edit rng: random.Rng) {
+  (admin, role) = (copy (accounts.get(by)?.client else never), Role.all[min(rng.below(4), 2)])
+  account = copy (accounts.get(name) else Account { id: "", role: :member })
+  is_invited = account.client is none
+  match if accounts.has(name) { rng.below(8) } else { 0 } {
+    0 if is_invited and not account.is_disabled => {
+      since = checkpoint()
+      accounts[name] = Account {
+        id: invite(admin, name, role),
+        role,
+        set_by: by,
+        link_since: since,
+      }
+
+      _ = mailed_code(name, since)
+    }
+    1 if account.link_since is some(since) => accounts[name] = Account {
+      ..account,
+      link_since: none,
+      client: accept(name, since),
+    }
+    2 if is_invited => {
+      admin.send(Server.people.withdraw(account.id))
+      accounts.swap_remove(name)
+    }
+    3..=4 => {
+      admin.send(Server.people.set_role(account.id, role))
+      accounts[name] = Account { ..account, role, set_by: by }
+    }
+    5 => {
+      admin.send(Server.people.set_disabled(account.id, true))
+      accounts[name] = Account { ..account, is_disabled: true, link_since: none }
+    }
+    else => {
+      admin.send(Server.people.set_disabled(account.id, false))
+      client = if is_invited { none } else { some(signed_in(name)) }
+      accounts[name] = Account { ..account, is_disabled: false, client }
+    }
+  }
+}
+
+fn working_admins(accounts: Map<Text, Account>) -> List<Text> {
+  accounts.keys().filter(name => {
+    accounts.get(name) is some(it)
+      and it.role == :admin
+      and not it.is_disabled
+      and it.client is not none
+  })
+}
+
+test "an invitee has the role that was last set, until whoever set it stops being an admin" (
+  seed: sim.Seed,
+) {
+  set_time_limit(2m)
+  play(() => {
+    var accounts = Map<Text, Account>(), rng = random.new(seed)
+    names: [Str] = ["Max", "Nia", "Oz", "Gus", "Hal", "Ivy"]
+    for name in names[..3] {
+      (client, id) = invited(name, :admin)
+      accounts[name] = Account { id, role: :admin, client }
+    }
+
+    for _ in 0..30 {
+      admins = working_admins(accounts)
+      (by, name) = (admins[rng.below(admins.size)], names[rng.below(names.size)])
+      if by != name { take_step(edit accounts, by, name, edit rng) }
+      if rng.below(15) == 0 {
+        kill()
+        start([])
+      }
+
+      remaining = working_admins(accounts)
+      for _, edit it in accounts {
+        if it.client is none and not remaining.has(it.set_by) { it.role = :member }
+      }
+
+      expect listed(accounts.values().map(it => it.id)) == accounts.values()
+        .map(it => "{if it.client is none { "invited " } else { "" }}{it.role.name}")
+    }
   })
 }
