@@ -11,6 +11,7 @@
 - A director sees every project. Only a director adds or changes a project, closes a week, or opens or drops a follow-up.
 - Whoever may open a project sees its follow-ups, and nobody else does.
 - An admin is a director who also gives out roles.
+- Once an admin is disabled or demoted, no invitation whose role they were the last to set makes a director or an admin. The only exception is under Data from earlier releases.
 - Disabling someone changes nobody else's place on any project.
 - No director can add a disabled person to a project, or make them its lead.
 
@@ -65,6 +66,7 @@
 - An archived project leaves the board, takes no replies and gets no result at the close. Its history stays, and it can be restored.
 - A director can have a reminder mailed to everyone who hasn't checked in, at most once an hour, and isn't told who got it. If the mail is held up, each person gets one copy, and none if their color is no longer needed, or the relay has been down for three days.
 - A director can invite, disable or enable anyone who isn't a director or an admin.
+- When an admin is disabled or demoted, each invitee who hasn't accepted, and whose role that admin was the last to set, becomes a member at once. Inviting someone again sets their role too. Their link and their places on projects stay, and enabling or promoting that admin again doesn't undo it.
 - No two projects have the same name, whatever the case of its letters.
 
 ### Disabling
@@ -98,4 +100,5 @@
 - Older results have no worries, and the oldest have no names. A reply that an earlier release sealed counts, with no worries.
 - If such a release changed a team after a color in the open week, every sealed color counts, even an archived project's, and the result's lead is whoever declared. But someone who replied and was then taken off isn't named, since that would tell who replied. And a lead who was put in after a declaration can still replace it.
 - People whom such a release disabled stay on their teams, and join any that they were due to, until a director takes them off.
+- Such a release didn't record who set an invitee's role, so they keep it whoever is disabled or demoted, unless it has been set again since.
 - Weeks that were closed early stay closed. The open week may then be some way off, and can't be closed until its Monday.

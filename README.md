@@ -15,6 +15,8 @@ That needs Node 22.15 or later. Sign in at http://127.0.0.1:8081, invite a lead 
 
 The admin is a director who also gives out roles, and can demote or disable another admin. Anyone can join, but sees no project until a director puts them on one. To allow only invitations, change share/joining.stet.
 
+When an admin is disabled or demoted, each invitee whose role they were the last to set becomes a member. That has two limits. An account that has been accepted stays as it is, even if it's that admin's own spare. So does an invitation whose role was set before the app recorded who set it. So look through the directors and admins under People when an admin leaves.
+
 ## What's proved
 The proofs are about the server's own code. They take Stet's word for its store and for who is signed in, and say nothing of the page or of timing. Where a rule says that nothing can happen, it covers every change to the saved data, whichever request or job makes it. The end of NOTES.md has the exceptions for data from earlier releases.
 
@@ -63,6 +65,7 @@ The proofs are about the server's own code. They take Stet's word for its store 
 
 ## What's checked
 - The compiler checks that only the close and a lead's own check-in can unseal a color or a worry, and that only a member's own check-in and the reminders ask who has replied (src/main.stet). That covers new routes too, but not a new method of State that reads its hidden tables.
+- It also checks that a role is only set, and an account only disabled, by the functions that look after invitees' roles. That they do so is only tested.
 - Types refuse a reply with more than two worries, one twice or an unknown one, and a follow-up's text or reason that's blank or too long. The store refuses a second open follow-up on a subject, whichever mutation saves it.
 - That only a director sets someone else's name is checked on every change, and not proved. The proved rules in src/rules.stet are checked then too.
 
@@ -70,6 +73,7 @@ The proofs are about the server's own code. They take Stet's word for its store 
 - That src/secrecy.stet lists every query, by comparing it with the server's routes.
 - That neither those three queries nor any mutation gives away a sealed color or worry, or who replied.
 - That a director's routes refuse everyone else, and that only an admin gives out roles.
+- That a disabled or demoted admin's invitees become members, and nobody else's role changes. src/invitations.tests compares every role with a plain model, and races an admin's leaving with their giving roles.
 - The names that the queries return, the open week's counts, what a lead is shown of their own declaration, and who is reminded. src/model.tests compares those with a plain model, as teams change, people are disabled, days pass and the server restarts. Of the names, it compares just a check-in's, a result's and a project's team.
 - Which projects "Disable" names, which the model covers too, and their order. That someone whom an earlier release disabled stays on their teams.
 - Which follow-ups a project's page and a check-in are sent, in what order and with what names, and that no other answer has one. The model covers the lists and their order, and works out how each stands from the whole history.
@@ -103,4 +107,4 @@ For a hosting service, run `stet release --verify --target x86_64-linux-gnu` and
 - ADMIN_EMAIL and ADMIN_PASSWORD add an admin. Use an address that's yours, since its mail can reset the password. If no admin can sign in, a new address adds another.
 - SMTP is the mail relay's HOST:PORT, and SMTP_LOGIN is user:password@HOST if it needs a login. MAIL_FROM is the sender's address, and SITE_URL is where a mail's links lead.
 
-Take a backup before upgrading from a release that had no worries, since going back to one needs it. The end of NOTES.md says what becomes of older data.
+Take a backup before upgrading from a release that didn't record who set an invitee's role, since going back to one needs it. The end of NOTES.md says what becomes of older data.

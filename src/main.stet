@@ -10,6 +10,7 @@ import server/compression
 import server/config
 import server/earlier_pages
 import server/http
+import server/members
 import server/private_rows
 import server/saved_state
 import ./check_in
@@ -35,6 +36,10 @@ claim never uses state.State.has_replied except [
 // A color is only saved by these two mutations, so their claims cover every one.
 claim never uses state.State.put_reply except [check_in.reply]
 claim never uses state.State.put_declaration except [check_in.declare]
+
+// New code can't give a role, demote or disable without the steps that keep invitees' roles right.
+claim never uses members.set_role except [people.give_role, people.demote_invitees]
+claim never uses members.disable except [people.set_disabled]
 
 fn main() {
   system.private_file_modes()  // so that this machine's other users can't read what it saves

@@ -74,7 +74,7 @@ Invitation is backend.Change {
   fn save(self, staff: Staff, edit db: State, edit tx: Tx) -> Text {
     if @role is not :member { roles.check_at_least(staff.role, :admin) }
     member = password_reset.invite(edit tx, @email, members.as_staff(staff), database)
-    members.set_role(edit tx, member.id, @role.rank(), members.as_staff(staff), database)
+    give_role(staff, edit db, edit tx, member.id, @role)
     db.names.put(member.id, @name)
     member.id
   }
@@ -95,12 +95,38 @@ export mutation withdraw(staff: Staff, edit db: State, edit tx: Tx, id: Text) {
   }
 
   db.names.remove(id)
+  db.role_setters.remove(id)
 }
 
-export mutation set_role(staff: Staff, edit _db: State, edit tx: Tx, id: Text, role: Role) {
+export mutation set_role(staff: Staff, edit db: State, edit tx: Tx, id: Text, role: Role) {
   roles.check_at_least(staff.role, :admin)
-  members.set_role(edit tx, id, role.rank(), members.as_staff(staff), database)
+  give_role(staff, edit db, edit tx, id, role)
 }
+
+pub fn give_role(staff: Staff, edit db: State, edit tx: Tx, id: Str, role: Role) {
+  members.set_role(edit tx, id, role.rank(), members.as_staff(staff), database)
+  if role is not :admin { demote_invitees(staff, edit db, edit tx, id) }
+  if role is not :member and is_invited(tx, id) {
+    db.role_setters.put(id, staff.id)
+  } else {
+    db.role_setters.remove(id)
+  }
+}
+
+// Makes a member of each invitee whose role this admin was the last to set. Otherwise the admin
+// could get back in by a link that they'd sent to themselves.
+pub fn demote_invitees(staff: Staff, edit db: State, edit tx: Tx, admin_id: Str) {
+  ids = db.role_setters.all().to_list().filter(it => it.1 == admin_id).map(it => it.0)
+  for id in ids {
+    if is_invited(tx, id) {
+      members.set_role(edit tx, id, Role.member.rank(), members.as_staff(staff), database)
+    }
+  }
+
+  for id in ids { db.role_setters.remove(id) }
+}
+
+fn is_invited(tx: Tx, id: Str) -> Bool { tx.members.get(id)?.invited == true }
 
 // For someone who has left. They're signed out and can't sign in, and stop being a member of any
 // project. Their other rows stay.
@@ -123,6 +149,7 @@ export mutation set_disabled(
 
   if is_disabled {
     members.disable(edit tx, id, members.as_staff(staff), database)
+    demote_invitees(staff, edit db, edit tx, id)
     projects.remove_member(edit db, id)
   } else {
     members.enable(edit tx, id, members.as_staff(staff), database)

@@ -13,6 +13,7 @@ pub State is saved_state.Stored {
       open_week,
       reminded_at: _,
       names,
+      role_setters: _,
       projects,
       declarations: _,
       replies: _,

@@ -129,6 +129,10 @@ pub type State {
 
   // By user id. Show these to others, and not email addresses.
   pub names: store.Table<Text, UserName> = store.Table(),
+
+  // By invitee, the admin who made them a director or an admin. It means nothing once they accept.
+  pub role_setters: store.Table<Text, Text> = store.Table(),
+
   pub projects: store.Table<Text, Project, store.InMemory, ProjectIndexes> = store.Table(),
 
   // By week and project. Each is owned by the lead who made it.
