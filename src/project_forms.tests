@@ -8,7 +8,7 @@ import ./projects
 
 with scenarios, test_tabs
 
-fn pick(tab: BrowserTab, field: Str, name: Str) {
+pub fn pick(tab: BrowserTab, field: Str, name: Str) {
   tab.type(field, "{name}@")
   tab.click(role(:option, name: "{name} ({name.lower_ascii()}@example.com)"))
 }
