@@ -1,4 +1,6 @@
 // Scenes in which someone else changes a project's team while Dana has its form open.
+import random
+import sim
 import test_tabs { BrowserTab, css }
 import server/scenarios { wait }
 import ./account { signed_in }
@@ -6,6 +8,7 @@ import ./disabling { Firm, names_on }
 import ./main { play }
 import ./people { invitee }
 import ./project_forms { pick }
+import ./projects { Setup }
 
 with scenarios, test_tabs
 
@@ -91,5 +94,78 @@ test "the form gives the address of someone who shares their name" {
       "Ann (ann.lee@example.com) was added to the members.",
       "Di and Ed were taken off the members.",
     ]
+  })
+}
+
+const names: [Str] = ["Lena", "Ann", "Bo", "Cy", "Di", "Ed", "Fay"]
+
+fn is_on(setup: Setup, id: Str) -> Bool { setup.lead_id == id or setup.member_ids.has(id) }
+
+fn is_named(told: [Text], name: Str) -> Bool { told.any(it => it.contains(name)) }
+
+test "whatever two directors do, a save takes off nobody unseen, and the form shows no id" (
+  seed: sim.Seed,
+) {
+  set_time_limit(2m)
+  play(() => {
+    Firm { acme, beacon, fay_id, .. } = Firm()
+    (ids, address) = ([acme.lena_id] + acme.member_ids + [fay_id], "/projects/{beacon}/edit")
+    var rng = random.new(seed)
+    if rng.below(2) == 0 { acme.reply(beacon, [:red]) }
+
+    tab = acme.dana.open_tab(address)
+    var opened = acme.dana.send(Server.projects.settings(beacon)).setup
+    var removed_by_hand = Set<Text>()
+    for _ in 0..40 {
+      saved = acme.dana.send(Server.projects.settings(beacon)).setup
+      (at, told) = (rng.below(names.size), news(tab))
+      (id, name) = (ids[at], names[at])
+      label = "{name} ({name.lower_ascii()}@example.com)"
+      (lead_label, has_chip) = (tab.value("Lead"), tab.is_visible("Remove: {label}"))
+      match rng.below(9) {
+        0..=1 if has_chip => {
+          remove(tab, name)
+          removed_by_hand.add(name)
+        }
+        0..=1 if lead_label != label => pick(tab, "Members", name)
+        2 if not has_chip => {
+          pick(tab, "Lead", name)
+          removed_by_hand.add(lead_label.cut(' ').0)
+        }
+        3..=4 => {
+          lead_id = if rng.below(3) == 0 { id } else { saved.lead_id else never }
+          members = ids.filter(it => it != lead_id and saved.member_ids.has(it) != (it == id))
+          acme.set_team(beacon, lead_id, members)
+          if not is_on(saved, id) { removed_by_hand.swap_remove(name) }
+          if rng.below(2) == 0 { wait(5s) }
+        }
+        5..=8 if tab.count(css("button", text: "Keep mine")) == 1 and rng.below(4) > 0 =>
+          tab.click(["Keep mine", "Keep mine", "Use theirs"][rng.below(3)])
+        5..=8 => {
+          tab.click("Save")
+          now = acme.dana.send(Server.projects.settings(beacon)).setup
+          for i, person in ids {
+            if is_on(saved, person) and not is_on(now, person) {
+              expect removed_by_hand.has(names[i]) or is_named(told, names[i])
+            }
+
+            is_news = saved.member_ids.has(person) != opened.member_ids.has(person)
+              or (saved.lead_id == person and opened.lead_id != person)
+            if is_news and tab.count(css("button", text: "Keep mine")) > 0 {
+              expect is_named(news(tab), names[i])
+            }
+          }
+
+          if tab.address() != address {
+            tab.click("Edit project")
+            (opened, removed_by_hand) = (now, Set())
+          }
+        }
+        else => {}
+      }
+
+      screen = tab.screen()
+      expect ids.all(it => not screen.contains(it))
+    }
   })
 }
