@@ -13,6 +13,7 @@
 - An admin is a director who also gives out roles.
 - Once an admin is disabled or demoted, no invitation whose role they were the last to set makes a director or an admin. The only exception is under Data from earlier releases.
 - Disabling someone changes nobody else's place on any project.
+- Saving a project's form takes someone off a project only if the director was shown that.
 - No director can add a disabled person to a project, or make them its lead.
 
 ### Replies
@@ -57,6 +58,7 @@
 - A lead or a member sees ranks and totals among their own projects only.
 - Once a project has a color for the open week, a change of its lead or members waits until the close has recorded the result, and so does archiving it. Until then, who sees it, sends a color or is reminded stays as it was.
 - Only directors see a change that's waiting, and they can alter it or take it back. The last one saved stands, and saving the week's own people, in any order, takes it back. The exceptions are under Disabling.
+- If a project's team changes while its form is open, the form names the lead who was saved meanwhile, each member who was added or taken off, and whoever saving it would take off the project. It adds the address of someone who shares their name, and never shows an account's id.
 - With no color in, changes apply at once. So, always, do a project's name and goal, and restoring it.
 - An invitation can't be withdrawn while its person is on a project, or is waiting to join one.
 - A member's check-in names that week's members.

@@ -81,6 +81,7 @@ The proofs are about the server's own code. They take Stet's word for its store 
 - That a change applies at once when no color is in, that the last one saved is the one that waits, and taking it back.
 - Just which week opens next, setting up projects and accounts, and that no color or worry reaches the log or the mail.
 - Races, lost messages and crashes. Four replies, a declaration and the close are sent in all 720 orders, and race with a second close in about 200 simulated runs. A change of team and archiving race with a project's first colors too, as do two directors who open the same follow-up, a drop with the close, and disabling someone with their reply and with adding them to a team.
+- That a project's form names what someone else has changed in its team, and that a save takes off nobody whom the director neither removed nor was told of. src/two_directors.tests draws both directors' steps.
 - Everything that the page shows. Every link is followed as each kind of user, and the screens are fitted to a phone with their longest texts.
 
 ## What it can't hide

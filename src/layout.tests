@@ -1,5 +1,5 @@
 import test_tabs { css }
-import server/scenarios
+import server/scenarios { becomes_true }
 import ./account { joined }
 import ./follow_ups
 import ./main { play }
@@ -99,6 +99,12 @@ test "each screen fits its window, with every text at its longest and in one wor
     phone.resize(390, 800)
     phone.click("Who was asked in the week of Mar 1, 2027")
     expect not phone.overflows_horizontally(css("html, .floating-panel, .roster"))
+
+    form = acme.dana.open_tab("/projects/{id}/edit")
+    form.resize(390, 800)
+    acme.set_team(id, acme.lena_id, acme.member_ids + [long_id])
+    expect becomes_true(10s, () => form.count(css(".meanwhile")) == 1)
+    expect not form.overflows_horizontally(css("html, .card, .meanwhile"))
 
     office = acme.dana.open_tab("/people")
     office.resize(390, 800)

@@ -13,8 +13,12 @@ pub data Setup { name: ProjectName, goal: Goal = "", lead_id: Text?, member_ids:
 // Who takes over at the close. Saving `taken_back` keeps this week's people instead.
 pub data NextTeam { lead_name: Text, member_names: List<Text>, taken_back: Setup }
 
+pub data Named { id: Text, name: Text }
+pub data Lineup { lead: Named, members: List<Named> }
+
 pub data Settings {
   setup: Setup,
+  lineup: Lineup,  // The people in `setup`, so that the page never has one without their name.
   is_archived: Bool,
   has_color: Bool,
   next_team: NextTeam?,
@@ -26,6 +30,7 @@ export query settings(staff: Staff, db: State, id: Text) -> Settings {
   setup = setup_of(project)
   Settings {
     setup,
+    lineup: lineup_of(db, project.after_close()),
     is_archived: project.is_archived,
     has_color: db.has_color(id),
     next_team: project.next_team.map(team => NextTeam {
@@ -36,6 +41,12 @@ export query settings(staff: Staff, db: State, id: Text) -> Settings {
     is_archiving: project.is_archiving,
   }
 }
+
+fn lineup_of(db: State, project: Project) -> Lineup {
+  Lineup { lead: named(db, project.lead_id), members: project.member_ids.map(id => named(db, id)) }
+}
+
+fn named(db: State, id: Str) -> Named { Named { id, name: account.name_of(db, id) } }
 
 export mutation add(_: Staff, edit db: State, edit tx: Tx, setup: Setup) -> Text {
   skip_idle_weeks(edit db, tx.now)

@@ -97,6 +97,17 @@ test "the form gives the address of someone who shares their name" {
   })
 }
 
+test "a director's own save is no news, however slowly the next screen comes" {
+  play(() => {
+    Firm { acme, beacon, .. } = Firm()
+    tab = acme.dana.open_tab("/projects/{beacon}/edit")
+    pick(tab, "Members", "Di")
+    tab.set_network(:late_reply(5s), only: "board/report")
+    tab.click("Save")
+    expect tab.texts(css("h1")) == ["Edit project"] and news(tab).is_empty()
+  })
+}
+
 const names: [Str] = ["Lena", "Ann", "Bo", "Cy", "Di", "Ed", "Fay"]
 
 fn is_on(setup: Setup, id: Str) -> Bool { setup.lead_id == id or setup.member_ids.has(id) }
@@ -148,11 +159,15 @@ test "whatever two directors do, a save takes off nobody unseen, and the form sh
             if is_on(saved, person) and not is_on(now, person) {
               expect removed_by_hand.has(names[i]) or is_named(told, names[i])
             }
+          }
 
-            is_news = saved.member_ids.has(person) != opened.member_ids.has(person)
-              or (saved.lead_id == person and opened.lead_id != person)
-            if is_news and tab.count(css("button", text: "Keep mine")) > 0 {
-              expect is_named(news(tab), names[i])
+          if tab.count(css("button", text: "Keep mine")) > 0 {
+            wait(5s)  // The page may have asked about one change, with another on its way.
+            asked = news(tab)
+            for i, person in ids {
+              is_news = saved.member_ids.has(person) != opened.member_ids.has(person)
+                or (saved.lead_id == person and opened.lead_id != person)
+              if is_news { expect is_named(asked, names[i]) }
             }
           }
 

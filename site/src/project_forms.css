@@ -1,2 +1,3 @@
 .picker { --gap: 0.4rem }
-.picker > :global(input) { width: 100% }
+.picker :global(#lead) { width: 100% }
+.picker [aria-invalid] :global(input) { border-color: var(--destructive) }

@@ -8,6 +8,7 @@ import ../../share/colors { min_replies }
 import ../../src/people { Person }
 import ../../src/projects { Settings, Setup }
 import ./layout { Field, Shell }
+import ./team_news { TeamNews }
 
 view NewProjectScreen() at "/new-project" in Shell {
   live everyone = await Server.people.list()
@@ -38,6 +39,8 @@ view EditProjectScreen(id: Text) at "/projects/{id}/edit" in Shell {
   live settings = await Server.projects.settings(id)
   live everyone = await Server.people.list()
   var draft = Draft.of(@settings.setup)
+  var save_count = 0  // A director's own save is no news to them.
+  live chosen_ids = [@draft.lead_id.value() else ""] + (@draft.member_ids.value() else [])
 
   <title>"Edit {@settings.setup.name}"</title>
   <main class="flow narrow">
@@ -54,10 +57,17 @@ view EditProjectScreen(id: Text) at "/projects/{id}/edit" in Shell {
       key={id}
       on.submit={
         await Server.projects.update(id, form)
+        @save_count += 1
         router.push("/projects/{id}")
       }
     >
       <SetupFields setup={edit @draft} everyone={@everyone}/>
+      <TeamNews
+        key={@save_count}
+        saved={@settings.lineup}
+        chosen_ids={@chosen_ids}
+        everyone={@everyone}
+      />
       <footer>
         <button class="primary">"Save"</button>
         <button type="button" on.click={router.push("/projects/{id}")}>"Cancel"</button>
@@ -77,13 +87,16 @@ view SetupFields(edit setup: Draft<Setup>, everyone: [Person]) {
   <Field label="Goal" value={edit @setup.goal} placeholder="What would count as on track?"/>
   <div class="stack picker">
     <label for="lead">"Lead"</label>
-    <combobox.SelectField
-      id="lead"
-      value={edit @setup.lead_id}
-      options={matching(everyone, @lead_search)}
-      saved={option_for(everyone, @lead_id else "")}
-      on.search={@lead_search = value}
-    />
+    // This takes the lead's messages, since at the field itself they would quote an account's id.
+    <div form-part={edit @setup.lead_id}>
+      <combobox.SelectField
+        id="lead"
+        value={edit @setup.lead_id}
+        options={matching(everyone, @lead_search)}
+        saved={option_for(everyone, @lead_id else "")}
+        on.search={@lead_search = value}
+      />
+    </div>
   </div>
   <div class="stack picker">
     <label for="members">"Members"</label>

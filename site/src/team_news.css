@@ -1,0 +1,1 @@
+.meanwhile { overflow-wrap: anywhere }
