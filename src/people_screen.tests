@@ -1,5 +1,5 @@
 import test_tabs { BrowserTab, css }
-import server/scenarios
+import server/scenarios { wait }
 import ./disabling { Firm, add_cedar, names_on }
 import ./main { play }
 import ./projects
@@ -11,8 +11,10 @@ fn ask_to_disable(tab: BrowserTab, name: Str) -> Text {
   tab.click("Change {name.lower_ascii()}@example.com")
   tab.click("Disable")
   expect tab.texts(css("dialog h2")) == ["Disable {name}?"]
-  tab.texts(css("dialog p")).join(" ")
+  question(tab)
 }
+
+fn question(tab: BrowserTab) -> Text { tab.texts(css("dialog p")).join(" ") }
 
 fn confirm(tab: BrowserTab) { tab.click(css("dialog button", text: "Disable")) }
 
@@ -86,5 +88,50 @@ test "the question says where leaving waits for the close, and goes by the chang
 
     acme.close()
     expect [atlas, beacon].map(id => names_on(acme, id)) == ["Ed: ", "Lena: Ann Bo Cy"]
+  })
+}
+
+const again = "Their projects have changed since you were asked, so they haven't been disabled yet."
+
+test "a director is asked again if the question is no longer true, and only then" {
+  delay = each(0s, 1m)
+  play(() => {
+    Firm { acme, atlas, beacon, ed_id, fay_id, .. } = Firm()
+    tab = acme.dana.open_tab("/people")
+    expect ask_to_disable(tab, "Fay") == "They're on no project."
+    acme.set_team(atlas, fay_id, acme.member_ids)
+    acme.set_team(beacon, acme.lena_id, acme.member_ids[..3] + [ed_id, fay_id])
+    wait(delay)
+    confirm(tab)
+    expect disabled_count(tab) == 0
+    expect [atlas, beacon].map(id => names_on(acme, id))
+      == ["Fay: Ann Bo Cy Di Ed", "Lena: Ann Bo Cy Ed Fay"]
+    expect question(tab) == "{again} They'll leave Beacon. Atlas will need a new lead."
+    confirm(tab)
+    expect disabled_count(tab) == 1 and names_on(acme, beacon) == "Lena: Ann Bo Cy Ed"
+
+    _ = ask_to_disable(tab, "Ed")
+    acme.reply(atlas, [:green])
+    confirm(tab)
+    waits = "A color is already in for Atlas, so they'll stay there until this week is closed."
+    expect question(tab)
+      == "{again} They'll leave Atlas and Beacon. {waits} No project will need a new lead."
+    acme.reply(atlas, [:green, :red])
+    wait(delay)
+    confirm(tab)
+    expect disabled_count(tab) == 2 and tab.count(css("dialog")) == 0
+  })
+}
+
+test "a double click doesn't answer the second question, and cancelling it changes nothing" {
+  play(() => {
+    Firm { acme, beacon, fay_id, .. } = Firm()
+    tab = acme.dana.open_tab("/people")
+    _ = ask_to_disable(tab, "Fay")
+    acme.set_team(beacon, acme.lena_id, [fay_id])
+    tab.double_click(css("dialog button", text: "Disable"))
+    expect question(tab) == "{again} They'll leave Beacon. No project will need a new lead."
+    tab.click("Cancel")
+    expect disabled_count(tab) == 0 and names_on(acme, beacon) == "Lena: Fay"
   })
 }
