@@ -1,8 +1,10 @@
+import calls { Edit }
 import test_tabs { BrowserTab, css }
 import server/scenarios { wait }
+import ./account { signed_in }
 import ./disabling { Firm, add_cedar, names_on }
 import ./main { play }
-import ./projects
+import ./projects { Setup }
 
 with scenarios, test_tabs
 
@@ -133,5 +135,46 @@ test "a double click doesn't answer the second question, and cancelling it chang
     expect question(tab) == "{again} They'll leave Beacon. No project will need a new lead."
     tab.click("Cancel")
     expect disabled_count(tab) == 0 and names_on(acme, beacon) == "Lena: Fay"
+  })
+}
+
+type Meanwhile = joining | leaving | new_lead | first_color | close | rename | archive | new_project
+
+fn Firm.carry_out(self, change: Meanwhile) {
+  Firm { acme, atlas, beacon, ed_id, fay_id, .. } = self
+  was = acme.dana.send(Server.projects.settings(beacon)).setup
+  match change {
+    :joining => acme.set_team(atlas, acme.lena_id, acme.member_ids + [fay_id])
+    :leaving => acme.set_team(beacon, acme.lena_id, [])
+    :new_lead => acme.set_team(atlas, ed_id, [acme.lena_id])
+    :first_color => acme.declare(beacon, :green)
+    :close => acme.close()
+    :rename =>
+      _ = acme.dana.send(Server.projects.update(beacon, Edit.of(was, Setup { ..was, name: "Bay" })))
+    :archive => acme.dana.send(Server.projects.set_archived(beacon, true))
+    :new_project => _ = acme.add_project("Cedar")
+  }
+}
+
+test "whatever changes meanwhile, a confirmation acts just when a fresh question would be the same" {
+  (change, name) = (each(Meanwhile.all), each("Lena", "Ed", "Fay"))
+  play(() => {
+    firm = Firm()
+    firm.acme.reply(firm.atlas, [:red])
+    tab = firm.acme.dana.open_tab("/people")
+    asked = ask_to_disable(tab, name)
+    firm.carry_out(change)
+
+    ids = [firm.atlas, firm.beacon]
+    before = ids.map(id => firm.acme.dana.send(Server.projects.settings(id)))
+    fresh = ask_to_disable(signed_in("admin").open_tab("/people"), name)
+    confirm(tab)
+    if fresh != asked {
+      expect disabled_count(tab) == 0 and question(tab) == "{again} {fresh}"
+      expect ids.map(id => firm.acme.dana.send(Server.projects.settings(id))) == before
+      confirm(tab)
+    }
+
+    expect disabled_count(tab) == 1 and tab.count(css("dialog")) == 0
   })
 }
