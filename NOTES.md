@@ -1,7 +1,7 @@
 # Notes
 
 ## Open questions
-- Should disabling a member take them off a project that already has a color this week? The ticket says "at once", but a team is fixed from its first color until the close, so that every color comes from someone whom the result names. That rule stands: on just those projects they stay listed and counted until the close, and then leave by themselves. "Disable" says so.
+None.
 
 ## Rules that always hold
 ### Who may see and do what
@@ -13,7 +13,7 @@
 - An admin is a director who also gives out roles.
 - Once an admin is disabled or demoted, no invitation whose role they were the last to set makes a director or an admin. The only exception is under Data from earlier releases.
 - Disabling someone changes nobody else's place on any project.
-- Saving a project's form takes someone off a project only if the director was shown that.
+- Saving a project's form, or confirming "Disable", takes someone off a project only if the director was shown that.
 - No director can add a disabled person to a project, or make them its lead.
 
 ### Replies
@@ -76,6 +76,7 @@
 - If such a project has a color for the open week, whoever sent it, their leaving is a change that waits for the close, along with any other. A reply that they've sent still counts.
 - A project that they lead, or are due to lead, keeps them until a director chooses someone else.
 - "Disable" asks first. It names the projects that they'll leave, which of those wait for the close, and those that will need a new lead, archived or not, each in order of name, or says that there are none. One whose next lead is already chosen counts as one that they'll leave.
+- If what it said is no longer true when the director confirms, nothing changes, and they're asked again with what's true now. A change that leaves it true doesn't stop them.
 - Enabling them puts them back on no project, and doesn't stop them leaving one at the close.
 - A project can be saved with a disabled person only in the seat that they'd have after the close anyway. So a disabled lead can't be made a member, and once a disabled person's leaving waits, it can't be taken back.
 - "Keep this week's team" takes back the rest of a change, and isn't offered if there's nothing else. It's refused if it would bring back a disabled lead.

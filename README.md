@@ -6,7 +6,7 @@ With their color, a member may tick up to two **worries**, such as Staffing. A r
 
 A director can open a **follow-up** on such a worry, or on the gap between the lead and the team, saying what will be done. The team sees it when they check in. Two results without that worry or gap, and with no bad one between them, clear it. Otherwise it stays open until a director drops it and says why. The board marks a project that has none open after three weeks of a worry or a gap.
 
-When someone leaves, a director **disables** them under People. That asks first, and names the projects that it affects. It signs them out, and takes them off every project that they're a member of or due to join, even an archived one. Where a color is already in, the team is fixed for the week, so they leave at the close. A project that they lead keeps them until a director chooses someone else. Nobody can add them to a project while they're disabled, and enabling them puts them back on none.
+When someone leaves, a director **disables** them under People. That asks first, and names the projects that it affects, and asks again if those have changed by the time it's confirmed. It signs them out, and takes them off every project that they're a member of or due to join, even an archived one. Where a color is already in, the team is fixed for the week, so they leave at the close. A project that they lead keeps them until a director chooses someone else. Nobody can add them to a project while they're disabled, and enabling them puts them back on none.
 
 ## Starting it
     ADMIN_EMAIL=you@example.com ADMIN_PASSWORD=choose-a-password stet run --watch
@@ -41,6 +41,7 @@ The proofs are about the server's own code. They take Stet's word for its store 
 **Disabling** (src/people.stet, src/projects.stet, src/rules.stet)
 - Disabling someone leaves them a member of no project from the close on, even one that they were due to join. They stop being a member at once where no color is in and no change of team is waiting.
 - It changes no project's lead, and nobody else's membership, now or from the close. Nor does it change a result, or a project's name, goal or archiving. Enabling someone changes no project, and nor does an attempt that's refused.
+- A request to disable someone says what the director was shown. It changes a project only if that named it as one that they'll leave, and leaves them leading one from the close on only if that named it as needing a new lead. That the page sends what it showed, and asks again just when that's out of date, is only tested.
 - While someone is disabled, nothing gives them a place on a project, as lead or member, that they didn't have and weren't due to take. Nor does anything call off their leaving one.
 - These proofs cover just the projects. It's only tested that a director can disable someone, that it signs them out, and that a project which still has them can be saved.
 
@@ -75,7 +76,7 @@ The proofs are about the server's own code. They take Stet's word for its store 
 - That a director's routes refuse everyone else, and that only an admin gives out roles.
 - That a disabled or demoted admin's invitees become members, and nobody else's role changes. src/invitations.tests compares every role with a plain model, and races an admin's leaving with their giving roles.
 - The names that the queries return, the open week's counts, what a lead is shown of their own declaration, and who is reminded. src/model.tests compares those with a plain model, as teams change, people are disabled, days pass and the server restarts. Of the names, it compares just a check-in's, a result's and a project's team.
-- Which projects "Disable" names, which the model covers too, and their order. That someone whom an earlier release disabled stays on their teams.
+- That "Disable" names no other projects, and which of them wait for the close, which the model covers too, and their order. That someone whom an earlier release disabled stays on their teams.
 - Which follow-ups a project's page and a check-in are sent, in what order and with what names, and that no other answer has one. The model covers the lists and their order, and works out how each stands from the whole history.
 - That a reply from before there were worries counts, with none.
 - That a change applies at once when no color is in, that the last one saved is the one that waits, and taking it back.

@@ -1,4 +1,4 @@
-import calls { Edit }
+import calls { Edit, Seen }
 import server/access_test { Customer }
 import server/request_search
 import server/scenarios { anonymous }
@@ -12,7 +12,7 @@ import ./closing
 import ./follow_ups
 import ./main { play }
 import ./office { first_week, skip_to, start_of }
-import ./people { id_of, invited, invitee }
+import ./people { id_of, invited, invitee, set_disabled }
 import ./projects { Setup }
 
 // This fails if a team can see or change what's another's, or use what's only for directors. It
@@ -51,7 +51,7 @@ test "only directors can tell what a member's email address is" with scenarios {
 // List what a lower role may use after `except`, so that a route that's added later is refused too.
 const only_for_admins = """
   /_calls/people/* except /_calls/people/list /_calls/people/invite /_calls/people/withdraw
-  /_calls/people/set_disabled
+  /_calls/people/disable /_calls/people/enable
   """
 
 // Starts with a project for each team that has been through trouble, and has worries. A week closes
@@ -118,8 +118,11 @@ fn set_up_team(name: Str) -> Customer {
   }
 
   director.send(Server.follow_ups.drop(troubled.id, follow_up_ids[0], "Not for {name}."))
-  admin.send(Server.people.withdraw(invitee("gone-{name}")))
+  gone_id = invitee("gone-{name}")
+  for is_disabled in [true, false] { set_disabled(admin, gone_id, is_disabled) }
+  admin.send(Server.people.withdraw(gone_id))
 
+  shown = Seen.of(admin.send(Server.projects.departure(leaver_id)))
   Customer {
     people: [lead, member],
     staff: [copy admin, copy director],  // They may see every project.
@@ -128,6 +131,6 @@ fn set_up_team(name: Str) -> Customer {
       "/_calls/follow_ups/*",
     ],
     refused: [(signed_out, "/_calls/account/my_name"), (director, only_for_admins)],
-    leavers: [(leaver, admin.new_call(Server.people.set_disabled(leaver_id, true)))],
+    leavers: [(leaver, admin.new_call(Server.people.disable(leaver_id, shown)))],
   }
 }

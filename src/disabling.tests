@@ -1,5 +1,5 @@
 // Scenes in which a director disables someone who has left.
-import calls { Edit }
+import calls { Edit, Seen }
 import server/members
 import server/rules
 import server/saved_state
@@ -147,7 +147,8 @@ test "when disabling someone is refused, they stay on their projects" {
   play(() => {
     Firm { acme, beacon, ed_id, .. } = Firm()
     admin_id = id_of(acme.dana, "admin")
-    expect acme.lena.send(Server.people.set_disabled(ed_id, true)) fails e and e.kind is :forbidden
+    shown = Seen.of(acme.dana.send(Server.projects.departure(ed_id)))
+    expect acme.lena.send(Server.people.disable(ed_id, shown)) fails e and e.kind is :forbidden
     acme.set_team(beacon, acme.lena_id, acme.member_ids[..3] + [ed_id, admin_id])
     expect acme.set_disabled(admin_id, true) fails e and e.kind is :forbidden
     expect turnouts(acme) == ["Atlas 0 of 5", "Beacon 0 of 5"]

@@ -7,7 +7,7 @@ import ./account { mailed_code, signed_in }
 import ./board
 import ./disabling { Firm, names_on }
 import ./main { play }
-import ./people { invited }
+import ./people { invited, on_no_project, set_disabled }
 import ./reset
 import ./roles { Role }
 
@@ -46,7 +46,7 @@ test "a disabled admin's invitees become members, and stay so when that admin is
     kill()
     start([])
     for is_disabled in [true, false] {
-      admin.send(Server.people.set_disabled(max_id, is_disabled))
+      set_disabled(admin, max_id, is_disabled)
       expect listed(ids) == ["invited member", "invited member", "director", "invited director"]
     }
 
@@ -86,7 +86,7 @@ test "whichever comes first, no role that a leaving admin gives an invitee outla
     gus_id = invite(admin, "Gus", :member)
     racing = [
       if is_disabled {
-        admin.new_call(Server.people.set_disabled(max_id, true))
+        admin.new_call(Server.people.disable(max_id, on_no_project()))
       } else {
         admin.new_call(Server.people.set_role(max_id, :director))
       },
@@ -142,11 +142,11 @@ fn take_step(edit accounts: Map<Text, Account>, by: Str, name: Str, edit rng: ra
       accounts[name] = Account { ..account, role, set_by: by }
     }
     5 => {
-      admin.send(Server.people.set_disabled(account.id, true))
+      admin.send(Server.people.disable(account.id, on_no_project()))
       accounts[name] = Account { ..account, is_disabled: true, link_since: none }
     }
     else => {
-      admin.send(Server.people.set_disabled(account.id, false))
+      admin.send(Server.people.enable(account.id))
       client = if is_invited { none } else { some(signed_in(name)) }
       accounts[name] = Account { ..account, is_disabled: false, client }
     }

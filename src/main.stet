@@ -39,7 +39,7 @@ claim never uses state.State.put_declaration except [check_in.declare]
 
 // New code can't give a role, demote or disable without the steps that keep invitees' roles right.
 claim never uses members.set_role except [people.give_role, people.demote_invitees]
-claim never uses members.disable except [people.set_disabled]
+claim never uses members.disable except [people.disable]
 
 fn main() {
   system.private_file_modes()  // so that this machine's other users can't read what it saves

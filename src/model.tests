@@ -1,7 +1,7 @@
 // Takes generated steps on the server and on a plain model of NOTES.md, and compares what each
 // person is told. It's for the cases where features meet, such as a new lead in the middle of a
 // week.
-import calls { Edit }
+import calls { Edit, Seen }
 import random
 import sim
 import server/scenarios { TestClient, checkpoint, day, kill, set_peer, start, wait }
@@ -221,12 +221,12 @@ fn World.disable(edit self, person: Int) {
   }
 
   expect @director.send(Server.projects.departure(@ids[person])) == told
-  @director.send(Server.people.set_disabled(@ids[person], true))
+  @director.send(Server.people.disable(@ids[person], Seen.of(told)))
   @disabled.add(person)
 }
 
 fn World.enable(edit self, person: Int) {
-  @director.send(Server.people.set_disabled(@ids[person], false))
+  @director.send(Server.people.enable(@ids[person]))
   @disabled.swap_remove(person)
   @people[person] = signed_in(names[person])
 }

@@ -58,7 +58,7 @@ pub fn Office.set_team(self, project_id: Str, lead_id: Str, member_ids: [Text]) 
 }
 
 pub fn Office.set_disabled(self, person_id: Str, is_disabled: Bool) {
-  @dana.send(Server.people.set_disabled(person_id, is_disabled))
+  people.set_disabled(@dana, person_id, is_disabled)
 }
 
 pub fn Office.week(self) -> Week { @dana.send(Server.check_in.mine()).week }

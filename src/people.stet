@@ -4,7 +4,7 @@
 //
 // Nothing here sets a password or an address, since whoever can do that can sign in as anyone, and
 // read what's private to them. People choose their own passwords, by a link that's mailed to them.
-import calls
+import calls { Seen }
 import fields
 import server/backend { After, Staff, Tx }
 import server/members
@@ -12,7 +12,7 @@ import server/password_reset
 import ./account
 import ./account { UserName }
 import ./account_mail
-import ./projects
+import ./projects { Departure }
 import ./roles
 import ./roles { Role }
 import ./state { database, State }
@@ -116,6 +116,10 @@ pub fn give_role(staff: Staff, edit db: State, edit tx: Tx, id: Str, role: Role)
 // Makes a member of each invitee whose role this admin was the last to set. Otherwise the admin
 // could get back in by a link that they'd sent to themselves.
 pub fn demote_invitees(staff: Staff, edit db: State, edit tx: Tx, admin_id: Str) {
+  claim if fails { identical(db, old db) }
+  claim identical(db.projects, old db.projects) and identical(db.results, old db.results)
+  claim every id: Text { db.has_color(id) == (old db).has_color(id) }
+
   ids = db.role_setters.all().to_list().filter(it => it.1 == admin_id).map(it => it.0)
   for id in ids {
     if is_invited(tx, id) {
@@ -129,29 +133,48 @@ pub fn demote_invitees(staff: Staff, edit db: State, edit tx: Tx, admin_id: Str)
 fn is_invited(tx: Tx, id: Str) -> Bool { tx.members.get(id)?.invited == true }
 
 // For someone who has left. They're signed out and can't sign in, and stop being a member of any
-// project. Their other rows stay.
-export mutation set_disabled(
+// project. Their other rows stay. `shown` is what the director was told that this would do.
+export mutation disable(
   staff: Staff,
   edit db: State,
   edit tx: Tx,
   id: Text,
-  is_disabled: Bool,
+  shown: Seen<Departure>,
 ) {
-  claim if fails or not is_disabled { identical(db, old db) }
+  claim if fails { identical(db, old db) }
   claim identical(db.results, old db.results)
   claim every project_id: Text {
     projects.keeps_others(db.projects.row(project_id), (old db).projects.row(project_id), id)
   }
 
-  claim if succeeds and is_disabled {
+  claim if succeeds {
     every project_id: Text { projects.has_left(db, old db, project_id, id) }
   }
 
-  if is_disabled {
-    members.disable(edit tx, id, members.as_staff(staff), database)
-    demote_invitees(staff, edit db, edit tx, id)
-    projects.remove_member(edit db, id)
-  } else {
-    members.enable(edit tx, id, members.as_staff(staff), database)
+  // No project changes unless the director was shown that they'd leave it.
+  claim every project_id: Text {
+    if (old db).projects.row(project_id) is some(was) and db.projects.row(project_id) != was {
+      shown.value.leaving.has(was.name)
+    }
   }
+
+  // Nor is one left with a disabled lead unless they were shown that.
+  claim if succeeds {
+    every project_id: Text {
+      if db.projects.row(project_id) is some(now) and now.after_close().lead_id == id {
+        shown.value.needing_lead.has(now.name)
+      }
+    }
+  }
+
+  members.disable(edit tx, id, members.as_staff(staff), database)
+  shown.check_unchanged(projects.departure(staff, db, id))
+  demote_invitees(staff, edit db, edit tx, id)
+  projects.remove_member(edit db, id)
+}
+
+export mutation enable(staff: Staff, edit db: State, edit tx: Tx, id: Text) {
+  claim identical(db, old db)
+
+  members.enable(edit tx, id, members.as_staff(staff), database)
 }

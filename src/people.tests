@@ -1,9 +1,10 @@
+import calls { Seen }
 import test_tabs { css, open_tab }
 import server/scenarios { TestClient, anonymous, checkpoint }
 import ./account { mailed_code, signed_in }
 import ./main { play }
 import ./people
-import ./projects { Setup }
+import ./projects { Departure, Setup }
 import ./reset
 import ./roles { Role }
 
@@ -19,6 +20,15 @@ pub fn invited(name: Str, role: Role = :member) -> (TestClient, Text) {
 pub fn invitee(name: Str) -> Text {
   signed_in("admin").send(Server.people.invite(name, "{name.lower_ascii()}@example.com", :member))
 }
+
+// Disabling first reads what it would do, as the page does.
+pub fn set_disabled(staff: TestClient, id: Str, is_disabled: Bool) {
+  if not is_disabled { return staff.send(Server.people.enable(id)) }
+  shown = staff.send(Server.projects.departure(id))
+  staff.send(Server.people.disable(id, Seen.of(shown)))
+}
+
+pub fn on_no_project() -> Seen<Departure> { Seen.of(Departure {}) }
 
 pub fn id_of(staff: TestClient, name: Str) -> Text {
   everyone = staff.send(Server.people.list())
@@ -57,7 +67,8 @@ test "a director can't give a role, or change their equals or an admin" with sce
     inviting = Server.people.invite("cy", "cy@example.com", :director)
     expect ann.send(inviting) fails e and e.kind is :forbidden
     for person in ann.send(Server.people.list()) {
-      expect ann.send(Server.people.set_disabled(person.id, true)) fails e and e.kind is :forbidden
+      expect ann.send(Server.people.disable(person.id, on_no_project())) fails e
+        and e.kind is :forbidden
     }
   })
 }
@@ -65,9 +76,9 @@ test "a director can't give a role, or change their equals or an admin" with sce
 test "an admin can disable another, even the first, but not themselves" with scenarios {
   play(() => {
     ((ann, ann_id), first) = (invited("ann", :admin), signed_in("admin"))
-    ann.send(Server.people.set_disabled(id_of(ann, "admin"), true))
+    ann.send(Server.people.disable(id_of(ann, "admin"), on_no_project()))
     expect first.send(Server.people.list()) fails e and e.kind is :signed_out
-    expect ann.send(Server.people.set_disabled(ann_id, true)) fails e and e.kind is :forbidden
+    expect ann.send(Server.people.disable(ann_id, on_no_project())) fails e and e.kind is :forbidden
   })
 }
 
@@ -92,7 +103,7 @@ test "a director who has been disabled can't add a project" with scenarios {
   play(() => {
     (admin, (ann, ann_id)) = (signed_in("admin"), invited("ann", :director))
     adding = Server.projects.add(Setup { name: "Atlas", lead_id: id_of(admin, "admin") })
-    admin.send(Server.people.set_disabled(ann_id, true))
+    admin.send(Server.people.disable(ann_id, on_no_project()))
     expect ann.send(adding) fails e and e.kind is :signed_out
     _ = admin.send(adding)
   })

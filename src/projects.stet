@@ -79,15 +79,24 @@ pub data Departure {
   needing_lead: List<Text> = [],
 }
 
-export query departure(staff: Staff, db: State, person_id: Text) -> Departure {
-  rows = access.visible_projects(db, User.of_staff(staff))
+export query departure(_: Staff, db: State, person_id: Text) -> Departure {
+  claim succeeds and every id: Text {
+    if db.projects.row(id) is some(project) { warns_of(result, project, person_id) }
+  }
+
+  rows = db.projects.all().to_list()
   departure_from(rows.map(((id, project)) => (project, db.has_color(id))), person_id)
 }
 
 // Each project comes with whether it has a color.
 fn departure_from(projects: [(Project, Bool)], person_id: Str) -> Departure {
+  claim every it in projects { warns_of(result, it.0, person_id) }
+
   var found = Departure {}
-  for (project, has_color) in projects.sorted_by(it => unicode.lower(it.0.name)) {
+  sorted = projects.sorted_by(it => unicode.lower(it.0.name))
+  for done, (project, has_color) in sorted {
+    invariant every i in 0..done { warns_of(found, sorted[i].0, person_id) }
+
     next = project.after_close()
     if next.lead_id == person_id {
       found.needing_lead.push(project.name)
@@ -100,6 +109,13 @@ fn departure_from(projects: [(Project, Bool)], person_id: Str) -> Departure {
   }
 
   found
+}
+
+// Whether the director is told of this project, if the person is to be its member or its lead.
+pub spec fn warns_of(told: Departure, project: Project, person_id: Str) -> Bool {
+  next = project.after_close()
+  (told.leaving.has(project.name) or not next.member_ids.has(person_id))
+    and (told.needing_lead.has(project.name) or next.lead_id != person_id)
 }
 
 // Takes someone off every project that they'd be a member of after the close.

@@ -1,5 +1,5 @@
 // Colors that are sent just as their week closes.
-import calls { Edit }
+import calls { Edit, Seen }
 import random
 import sim
 import tasks
@@ -163,8 +163,9 @@ test "when disabling races with adding them and with their reply, they end up on
     beacon = acme.add_project("Beacon")
     acme.set_team(atlas, acme.lena_id, acme.member_ids + [ed_id])
     with_ed = Setup { ..acme.setup("Beacon"), member_ids: acme.member_ids + [ed_id] }
+    shown = acme.dana.send(Server.projects.departure(ed_id))
     racing = [
-      acme.dana.new_call(Server.people.set_disabled(ed_id, true)),
+      acme.dana.new_call(Server.people.disable(ed_id, Seen.of(shown))),
       admin.new_call(Server.projects.update(beacon, Edit.of(acme.setup("Beacon"), with_ed))),
       ed.new_call(Server.check_in.reply(atlas, first_week, :red)),
       acme.members[0].new_call(Server.check_in.reply(beacon, first_week, :red)),
@@ -173,7 +174,11 @@ test "when disabling races with adding them and with their reply, they end up on
     statuses = simulate(only: [], () => tasks.map_index(4, i => racing[order[i]].send().status()))
     [disabling, adding, by_ed, by_ann] =
       List.filled_by(4, call => statuses[order.find(call) else never]) else never
-    expect disabling == 200 and by_ann == 200 and adding is 200 | 400 and by_ed is 200 | 401
+    expect by_ann == 200 and adding is 200 | 400 and by_ed is 200 | 401
+
+    // If either of those came first, what Dana was shown is out of date, and she's asked again.
+    expect disabling == if adding == 200 or by_ed == 200 { 400 } else { 200 }
+    if disabling == 400 { acme.set_disabled(ed_id, true) }
 
     acme.close()
     [of_atlas, of_beacon] =

@@ -1,5 +1,6 @@
 // The directors' list of accounts. For anyone else the query is refused, and they get the error
 // page.
+import calls { Seen }
 import icons { Icon }
 import locale
 import extra/data_table
@@ -60,10 +61,24 @@ view PersonMenu(person: Person, is_admin: Bool) {
   action disable() {
     skip if running
 
-    detail = consequences(await Server.projects.departure(person.id))
     question = "Disable {person.name}?"
-    if await dialog.confirm(question, detail: detail, accept: "Disable", is_destructive: true) {
-      await Server.people.set_disabled(person.id, true)
+    var preface = ""
+    loop {
+      departure = await Server.projects.departure(person.id)
+      detail = "{preface}{consequences(departure)}"
+      is_confirmed =
+        await dialog.confirm(question, detail: detail, accept: "Disable", is_destructive: true)
+      if not is_confirmed { return }
+
+      // allow(unchecked-edit): no refresh changes `departure`, which is just what the dialog said.
+      await Server.people.disable(person.id, Seen.of(departure)) catch e {
+        if e.code != "changed_elsewhere" { fail e }
+        preface =
+          "Their projects have changed since you were asked, so they haven't been disabled yet. "
+        continue
+      }
+
+      return
     }
   }
 
@@ -75,9 +90,7 @@ view PersonMenu(person: Person, is_admin: Bool) {
       </menus.MenuItem>
     }
     if person.is_disabled {
-      <menus.MenuItem on.click={Server.people.set_disabled(person.id, false)}>
-        "Enable"
-      </menus.MenuItem>
+      <menus.MenuItem on.click={Server.people.enable(person.id)}>"Enable"</menus.MenuItem>
     } else {
       <menus.MenuItem on.click={disable()}>"Disable"</menus.MenuItem>
     }
