@@ -1,0 +1,105 @@
+// Scenes about which projects' names are the same, and what order they go in.
+import calls { Edit }
+import test_tabs { css }
+import server/http
+import server/rules
+import server/saved_state
+import server/scenarios { kill, main_host, start }
+import ./board
+import ./disabling { Firm }
+import ./main { play }
+import ./office { Office }
+import ./projects { Setup }
+import ./roles { Role }
+import ./state { ProjectName, database }
+
+with scenarios, test_tabs
+
+const taken = "Another project has that name."
+const broken = "A name can't have a line break in it."
+
+fn rename(acme: Office, project_id: Str, name: ProjectName) {
+  was = acme.dana.send(Server.projects.settings(project_id)).setup
+  _ = acme.dana.send(Server.projects.update(project_id, Edit.of(was, Setup { ..was, name })))
+}
+
+fn board_names(acme: Office) -> List<Text> {
+  acme.dana.send(Server.board.standings()).map(it => it.name)
+}
+
+// Earlier releases saved names that this one refuses.
+fn rename_as_before(project_id: Str, name: ProjectName) {
+  kill()
+  main_host().run_function(() => {
+    with saved_state.Store = database.open_in("data", state.store_options) {
+      http.as_staff(Role.director.rank(), staff => {
+        database.change(rules.staff(staff), (db, _) => {
+          _ = db.projects.update(project_id, project => { project.name = name })
+        })
+      })
+
+      database.close()
+    }
+  })
+
+  start([])
+}
+
+test "the board and the question about disabling ignore accents in their order" {
+  play(() => {
+    acme = Firm().acme
+    for name in ["Zephyr", "Écho"] { _ = acme.add_project(name) }
+    tab = acme.dana.open_tab("/")
+    expect tab.texts(css(".ranking .title a")) == ["Atlas", "Beacon", "Écho", "Zephyr"]
+    for target in ["People", "Change ann@example.com", "Disable"] { tab.click(target) }
+    expect tab.has_text(css("dialog p"), "They'll leave Atlas, Beacon, Écho, and Zephyr.")
+  })
+}
+
+test "a name is refused if it has a line break, or differs from another by nothing visible" {
+  play(() => {
+    Firm { acme, beacon, .. } = Firm()
+    for (name, reason) in [
+      ("At\u{200B}las", taken),
+      ("At\u{AD}las", taken),
+      ("North\nStar", broken),
+      ("\u{AD}", "Enter a name of up to 60 characters."),
+    ] {
+      expect acme.add_project(name) fails e and e.message == reason and e.field == "name"
+      expect rename(acme, beacon, name) fails e and e.message == reason
+    }
+  })
+}
+
+test "names differ by an accent, a space, or a letter that only looks like another" {
+  play(() => {
+    acme = Office()
+    names: [Str] = ["Atlas", "At las", "\u{410}tlas", "Écho", "Echo"]  // U+0410 is Cyrillic.
+    for name in names { _ = acme.add_project(name) }
+    expect board_names(acme).size == names.size
+  })
+}
+
+test "a project keeps a name that an earlier release allowed, but no other can take it" {
+  play(() => {
+    Firm { acme, atlas, beacon, .. } = Firm()
+    (twin, north) = (acme.add_project("Twin"), acme.add_project("North"))
+    rename_as_before(twin, "At\u{200B}las")
+    rename_as_before(north, "North\nStar")
+
+    tab = acme.dana.open_tab("/")
+    expect tab.count(css(".ranking .title a")) == 4
+    for id in [atlas, beacon, twin, north] {
+      tab.visit("/projects/{id}/edit")
+      tab.type("Goal", "Ship by June")
+      tab.click("Save")
+      expect tab.texts(css("hgroup p")) == ["Ship by June"]
+    }
+
+    expect board_names(acme) == ["Atlas", "At\u{200B}las", "Beacon", "North\nStar"]
+    expect rename(acme, beacon, "At\u{200B}las") fails e and e.message == taken
+    expect rename(acme, north, "North\nPole") fails e and e.message == broken
+    rename(acme, north, "North Star")
+    rename(acme, twin, "Atlas II")
+  })
+}
