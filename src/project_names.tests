@@ -1,6 +1,9 @@
 // Scenes about which projects' names are the same, and what order they go in.
 import calls { Edit }
+import random
+import sim
 import test_tabs { css }
+import unicode
 import server/http
 import server/rules
 import server/saved_state
@@ -101,5 +104,77 @@ test "a project keeps a name that an earlier release allowed, but no other can t
     expect rename(acme, north, "North\nPole") fails e and e.message == broken
     rename(acme, north, "North Star")
     rename(acme, twin, "Atlas II")
+  })
+}
+
+// A letter has its place in the alphabet, and several ways to be typed.
+table Letter | plain: Str | spellings: Str {
+  a          | "a"        | "a A"
+  e          | "e"        | "e E"
+  e_acute    | "e"        | "é É e\u{301} E\u{301}"
+  o_slash    | "o"        | "ø Ø"
+  z          | "z"        | "z Z"
+}
+
+fn any_invisible(edit rng: random.Rng) -> Char {
+  ranges = unicode.property_ranges("Default_Ignorable_Code_Point") else never
+  at = 2 * rng.below(ranges.size / 2)
+  Char.of(ranges[at + rng.below(2)]) else never
+}
+
+// Returns one of the ways to type these words, with things that don't show between their parts.
+fn any_spelling(words: [List<Letter>], edit rng: random.Rng) -> Text {
+  var plain = "", typed = ""
+  for i, word in words {
+    plain += ["", " ", "  ", "\u{A0}", "\t"][if i == 0 { rng.below(2) } else { 1 + rng.below(4) }]
+    for letter in word {
+      spellings = letter.spellings.words().list()
+      plain += spellings[rng.below(spellings.size)]
+    }
+  }
+
+  for c in "{plain} ".chars {
+    if rng.below(4) == 0 { typed.push_char(any_invisible(edit rng)) }
+    if rng.below(20) == 0 { typed.add(["\u{1}", "\u{7F}", "\u{FFF9}"][rng.below(3)]) }
+    typed.push_char(c)
+  }
+
+  typed
+}
+
+fn plainly(words: [List<Letter>]) -> Text {
+  words.map(word => word.map(it => it.plain).join("")).join(" ")
+}
+
+test "however names are typed, they clash and are ordered just as their letters are" (
+  seed: sim.Seed,
+) {
+  play(() => {
+    acme = Office()
+    var saved = Map<Text, (List<List<Letter>>, Text)>(), rng = random.new(seed)
+    for _ in 0..25 {
+      words = List.filled_by(1 + rng.below(2), _ => {
+        List.filled_by(1 + rng.below(3) / 2, _ => Letter.all[rng.below(Letter.all.size)])
+      })
+
+      has_break = rng.below(6) == 0
+      line_break = ["\n", "\r", "\u{B}", "\u{C}", "\u{85}", "\u{2028}", "\u{2029}"][rng.below(7)]
+      name = "{any_spelling(words, edit rng)}{if has_break { line_break } else { "" }}"
+      renamed = saved.keys().get(rng.below(2 * saved.size + 1))
+      is_taken = saved.any((id, it) => it.0 == words and id != renamed)
+      refusal = {
+        if renamed is some(id) { rename(acme, id, name) }
+        saved[renamed else acme.add_project(name)] = (words, name)
+        Text("")
+      } catch e {
+        e.message
+      }
+
+      expect refusal == if has_break { broken } else if is_taken { taken } else { "" }
+    }
+
+    in_order = saved.values().sorted_by(it => plainly(it.0)).map(it => it.1)
+    expect board_names(acme) == in_order
+    expect acme.dana.send(Server.projects.departure(acme.member_ids[0])).leaving == in_order
   })
 }
