@@ -69,7 +69,9 @@ None.
 - A director can have a reminder mailed to everyone who hasn't checked in, at most once an hour, and isn't told who got it. If the mail is held up, each person gets one copy, and none if their color is no longer needed, or the relay has been down for three days.
 - A director can invite, disable or enable anyone who isn't a director or an admin.
 - When an admin is disabled or demoted, each invitee who hasn't accepted, and whose role that admin was the last to set, becomes a member at once. Inviting someone again sets their role too. Their link and their places on projects stay, and enabling or promoting that admin again doesn't undo it.
-- No two projects have the same name, whatever the case of its letters.
+- No project can be given another's name, even an archived one's. Names are the same if they differ only by case, by invisible characters, or by the kind or number of spaces around their words. Accents count.
+- A name with a line break is refused, with the reason, and so is one with nothing visible in it.
+- Order by name ignores accents, and all that doesn't make names differ. Names that then tie go oldest first.
 
 ### Disabling
 - Disabling someone signs them out at once, and takes them off every project that they're a member of, active or archived, or are due to join as one, however few that leaves.
@@ -104,4 +106,5 @@ None.
 - If such a release changed a team after a color in the open week, every sealed color counts, even an archived project's, and the result's lead is whoever declared. But someone who replied and was then taken off isn't named, since that would tell who replied. And a lead who was put in after a declaration can still replace it.
 - People whom such a release disabled stay on their teams, and join any that they were due to, until a director takes them off.
 - Such a release didn't record who set an invitee's role, so they keep it whoever is disabled or demoted, unless it has been set again since.
+- A project whose name has a line break, or differs from another's only invisibly, still opens, and can be saved under exactly that name.
 - Weeks that were closed early stay closed. The open week may then be some way off, and can't be closed until its Monday.

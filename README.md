@@ -8,6 +8,8 @@ A director can open a **follow-up** on such a worry, or on the gap between the l
 
 When someone leaves, a director **disables** them under People. That asks first, and names the projects that it affects, and asks again if those have changed by the time it's confirmed. It signs them out, and takes them off every project that they're a member of or due to join, even an archived one. Where a color is already in, the team is fixed for the week, so they leave at the close. A project that they lead keeps them until a director chooses someone else. Nobody can add them to a project while they're disabled, and enabling them puts them back on none.
 
+A project can't take another's **name**, even with a change of case, extra spaces or invisible characters. But letters that merely look alike still differ, so "Atlas" can be added again with a Cyrillic А.
+
 ## Starting it
     ADMIN_EMAIL=you@example.com ADMIN_PASSWORD=choose-a-password stet run --watch
 
@@ -55,7 +57,7 @@ The proofs are about the server's own code. They take Stet's word for its store 
 - A project's history has the colors, the worries, the note and the counts of each of its saved results, in order, and no others. A week with no declaration carries the last color declared, if there is one.
 - A project's run on the board is how many weeks running its lead has been more cheerful than its team, counted from that whole history, as NOTES.md says.
 - A worry's streak is how many results running have shown it. The board has just the worries that have one. It marks a project as needing a follow-up just when its run or a streak is 3 or more, and it has none open.
-- The board is in order of run, then of the latest gap, and then of name. Equal runs share the rank of the first of them, and a project with no run has no rank. That the page shows this rank is only tested.
+- The board is in order of run, then of the latest gap, and then of name. Equal runs share the rank of the first of them, and a project with no run has no rank. That the page shows this rank, and that the order of names ignores case and accents, is only tested.
 - The list of past trouble has just the weeks in which a lead declared a gloomier color than the last one declared, each with the verdict and the head start that NOTES.md gives. A head start counts results, whatever their dates, and takes no account of a color that was carried over.
 - A team's head start is never shorter because its lead went straight from green to red than if the lead had declared amber that week.
 
@@ -77,6 +79,7 @@ The proofs are about the server's own code. They take Stet's word for its store 
 - That a disabled or demoted admin's invitees become members, and nobody else's role changes. src/invitations.tests compares every role with a plain model, and races an admin's leaving with their giving roles.
 - The names that the queries return, the open week's counts, what a lead is shown of their own declaration, and who is reminded. src/model.tests compares those with a plain model, as teams change, people are disabled, days pass and the server restarts. Of the names, it compares just a check-in's, a result's and a project's team.
 - That "Disable" names no other projects, and which of them wait for the close, which the model covers too, and their order. That someone whom an earlier release disabled stays on their teams.
+- Which names of projects are refused, and that older ones can still be saved. src/project_names.tests draws many spellings of each name.
 - Which follow-ups a project's page and a check-in are sent, in what order and with what names, and that no other answer has one. The model covers the lists and their order, and works out how each stands from the whole history.
 - That a reply from before there were worries counts, with none.
 - That a change applies at once when no color is in, that the last one saved is the one that waits, and taking it back.

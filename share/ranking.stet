@@ -1,7 +1,7 @@
 // The order of the board.
 import fields
-import unicode
 import ./history { ClosedWeek }
+import ./project_names { sort_key }
 import ./streaks { Streak }
 
 // A project as the board lists it. `recent` is the end of its history, and `run` and `streaks` are
@@ -23,7 +23,7 @@ pub fn ranked(standings: [Standing]) -> List<Standing> {
   claim is_permutation(result, standings)
   claim is_in_order(result)
 
-  standings.sorted_by(it => (-it.run, -it.latest_gap(), unicode.lower(it.name)))
+  standings.sorted_by(it => (-it.run, -it.latest_gap(), sort_key(it.name)))
 }
 
 fn Standing.latest_gap(self) -> Int { @recent.last()?.gap() else 0 }
@@ -35,7 +35,7 @@ pub spec fn is_in_order(board: [Standing]) -> Bool {
 spec fn may_precede(upper: Standing, lower: Standing) -> Bool {
   if upper.run != lower.run { return upper.run > lower.run }
   if defined_gap(upper) != defined_gap(lower) { return defined_gap(upper) > defined_gap(lower) }
-  unicode.lower(upper.name) <= unicode.lower(lower.name)
+  sort_key(upper.name) <= sort_key(lower.name)
 }
 
 spec fn defined_gap(standing: Standing) -> Int {

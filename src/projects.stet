@@ -1,7 +1,7 @@
 // How directors set up projects.
 import calls { Edit }
-import unicode
 import server/backend { Staff, Tx, User }
+import ../share/project_names
 import ../share/weeks
 import ./access
 import ./account
@@ -93,7 +93,7 @@ fn departure_from(projects: [(Project, Bool)], person_id: Str) -> Departure {
   claim every it in projects { warns_of(result, it.0, person_id) }
 
   var found = Departure {}
-  sorted = projects.sorted_by(it => unicode.lower(it.0.name))
+  sorted = projects.sorted_by(it => project_names.sort_key(it.0.name))
   for done, (project, has_color) in sorted {
     invariant every i in 0..done { warns_of(found, sorted[i].0, person_id) }
 
@@ -221,10 +221,8 @@ fn setup_of(project: Project) -> Setup {
 
 // Returns the project to save under `id`, or says what's wrong with the form.
 fn checked_project(db: State, tx: Tx, id: Str, setup: Setup) -> Project {
-  if db.projects.find(it => it.name, unicode.name_key(setup.name)) is some((other_id, _))
-      and other_id != id {
-    fail calls.invalid("Another project has that name.", field: "name")
-  }
+  // A project may keep a name that only an earlier release would have allowed.
+  if db.projects.get(id)?.name != setup.name { check_new_name(db, id, setup.name) }
 
   lead_id = setup.lead_id else fail calls.invalid("Choose a lead.", field: "lead_id")
   member_ids = Set.of(setup.member_ids).into_list()
@@ -251,6 +249,21 @@ fn checked_project(db: State, tx: Tx, id: Str, setup: Setup) -> Project {
   }
 
   Project { name: setup.name, goal: setup.goal, lead_id, member_ids }
+}
+
+fn check_new_name(db: State, id: Str, name: Str) {
+  if project_names.has_line_break(name) {
+    fail calls.invalid("A name can't have a line break in it.", field: "name")
+  }
+
+  key = project_names.key_of(name)
+  if key.is_empty() {
+    fail calls.invalid("Enter a name of up to 60 characters.", field: "name")
+  }
+
+  if db.projects.all_with_key(it => it.read_name, key).keys().any(other_id => other_id != id) {
+    fail calls.invalid("Another project has that name.", field: "name")
+  }
 }
 
 fn is_disabled(tx: Tx, person_id: Str) -> Bool { tx.members.get(person_id)?.disabled == true }

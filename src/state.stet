@@ -13,6 +13,7 @@ import server/private_rows { Private }
 import server/saved_state
 import server/store
 import ../share/colors { Color }
+import ../share/project_names
 import ../share/subjects { Subject }
 import ../share/weeks { Week }
 import ../share/worries { Ticks, Worry }
@@ -60,11 +61,14 @@ pub fn Project.after_close(self) -> Project {
   }
 }
 
-pub data ProjectIndexes { name: store.Index<Text> }
+pub data ProjectIndexes { name: store.Index<Text>, read_name: store.Index<Text> }
 
 pub ProjectIndexes is store.Indexes<Text, Project> {
   fn add_keys(edit self, _id: Text, project: Project) {
     @name.add_unique(unicode.name_key(project.name))
+
+    // This can't be unique, since earlier releases saved names that only look the same.
+    @read_name.add(project_names.key_of(project.name))
   }
 }
 
