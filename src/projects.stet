@@ -155,8 +155,8 @@ fn without_member(project: Project, person_id: Str, has_color: Bool) -> Project 
   with_team(project, team, has_color or project.next_team is not none)
 }
 
-// Whether nothing about a project has changed, now or from the close, but one person's being a
-// member.
+// Whether nothing about a project has changed, now or from the close, but one person's ceasing to
+// be a member.
 pub spec fn keeps_others(after: Project?, before: Project?, person_id: Str) -> Bool {
   (some(now), some(was)) = (after, before) else return after is none and before is none
   (next, planned) = (now.after_close(), was.after_close())
@@ -164,6 +164,7 @@ pub spec fn keeps_others(after: Project?, before: Project?, person_id: Str) -> B
       == (was.name, was.goal, was.is_archived, was.is_archiving)
     and now.lead_id == was.lead_id
     and next.lead_id == planned.lead_id
+    and (was.member_ids.has(person_id) or not now.member_ids.has(person_id))
     and every other: Text {
       other == person_id
         or (now.member_ids.has(other) == was.member_ids.has(other)
