@@ -97,6 +97,24 @@ test "the form gives the address of someone who shares their name" {
   })
 }
 
+test "the form names and keeps newcomers whom its list of people doesn't have yet" {
+  play(() => {
+    Firm { acme, atlas, .. } = Firm()
+    tab = acme.dana.open_tab("/projects/{atlas}/edit")
+    tab.set_network(:lost_reply(50), only: "people/list")
+    acme.set_team(atlas, invitee("Gus"), [invitee("Hal")])
+    wait(5s)
+    expect tab.value("Lead") == "Gus"
+    pick(tab, "Members", "Fay")
+    tab.set_network(:ok)
+    for _ in 0..2 {
+      if tab.is_visible("Save") { tab.click("Save") }
+    }
+
+    expect names_on(acme, atlas) == "Gus: Hal Fay"
+  })
+}
+
 test "a director's own save is no news, however slowly the next screen comes" {
   play(() => {
     Firm { acme, beacon, .. } = Firm()
