@@ -107,10 +107,7 @@ test "the form names and keeps newcomers whom its list of people doesn't have ye
     expect tab.value("Lead") == "Gus"
     pick(tab, "Members", "Fay")
     tab.set_network(:ok)
-    for _ in 0..2 {
-      if tab.is_visible("Save") { tab.click("Save") }
-    }
-
+    tab.click("Save")
     expect names_on(acme, atlas) == "Gus: Hal Fay"
   })
 }

@@ -6,7 +6,7 @@ import widgets/combobox { Option }
 import widgets/dialog
 import ../../share/colors { min_replies }
 import ../../src/people { Person }
-import ../../src/projects { Settings, Setup }
+import ../../src/projects { Named, Settings, Setup }
 import ./layout { Field, Shell }
 import ./team_news { TeamNews }
 
@@ -61,7 +61,7 @@ view EditProjectScreen(id: Text) at "/projects/{id}/edit" in Shell {
         router.push("/projects/{id}")
       }
     >
-      <SetupFields setup={edit @draft} everyone={@everyone}/>
+      <SetupFields setup={edit @draft} everyone={@everyone} saved={[@settings.lineup.lead] + @settings.lineup.members}/>
       <TeamNews
         key={@save_count}
         saved={@settings.lineup}
@@ -77,11 +77,11 @@ view EditProjectScreen(id: Text) at "/projects/{id}/edit" in Shell {
   </main>
 }
 
-view SetupFields(edit setup: Draft<Setup>, everyone: [Person]) {
+view SetupFields(edit setup: Draft<Setup>, everyone: [Person], saved: List<Named> = []) {
   var lead_search = ""
   var member_search = ""
   live lead_id = @setup.lead_id.value()
-  live members = (@setup.member_ids.value() else []).filter_map(id => option_for(everyone, id))
+  live members = (@setup.member_ids.value() else []).filter_map(id => option_for(everyone, saved, id))
 
   <Field label="Name" value={edit @setup.name} required autocomplete="off"/>
   <Field label="Goal" value={edit @setup.goal} placeholder="What would count as on track?"/>
@@ -93,7 +93,7 @@ view SetupFields(edit setup: Draft<Setup>, everyone: [Person]) {
         id="lead"
         value={edit @setup.lead_id}
         options={matching(everyone, @lead_search)}
-        saved={option_for(everyone, @lead_id else "")}
+        saved={option_for(everyone, saved, @lead_id else "")}
         on.search={@lead_search = value}
       />
     </div>
@@ -121,8 +121,10 @@ fn as_option(person: Person) -> Option {
   Option { value: person.id, label: "{person.name} ({person.email})" }
 }
 
-fn option_for(everyone: [Person], id: Str) -> Option? {
-  as_option(try everyone.first_where(person => person.id == id))
+// `everyone` comes from another query, so it may not have all of the saved team yet.
+fn option_for(everyone: [Person], saved: [Named], id: Str) -> Option? {
+  if everyone.first_where(person => person.id == id) is some(person) { return as_option(person) }
+  Option { value: id, label: (try saved.first_where(it => it.id == id)).name }
 }
 
 const max_options = 50
