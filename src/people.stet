@@ -116,6 +116,7 @@ pub fn give_role(staff: Staff, edit db: State, edit tx: Tx, id: Str, role: Role)
 // Makes a member of each invitee whose role this admin was the last to set. Otherwise the admin
 // could get back in by a link that they'd sent to themselves.
 pub fn demote_invitees(staff: Staff, edit db: State, edit tx: Tx, admin_id: Str) {
+  // The claims on `disable` rest on these.
   claim if fails { identical(db, old db) }
   claim identical(db.projects, old db.projects) and identical(db.results, old db.results)
   claim every id: Text { db.has_color(id) == (old db).has_color(id) }

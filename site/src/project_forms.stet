@@ -61,7 +61,11 @@ view EditProjectScreen(id: Text) at "/projects/{id}/edit" in Shell {
         router.push("/projects/{id}")
       }
     >
-      <SetupFields setup={edit @draft} everyone={@everyone} saved={[@settings.lineup.lead] + @settings.lineup.members}/>
+      <SetupFields
+        setup={edit @draft}
+        everyone={@everyone}
+        saved={[@settings.lineup.lead] + @settings.lineup.members}
+      />
       <TeamNews
         key={@save_count}
         saved={@settings.lineup}
@@ -81,7 +85,8 @@ view SetupFields(edit setup: Draft<Setup>, everyone: [Person], saved: List<Named
   var lead_search = ""
   var member_search = ""
   live lead_id = @setup.lead_id.value()
-  live members = (@setup.member_ids.value() else []).filter_map(id => option_for(everyone, saved, id))
+  live members =
+    (@setup.member_ids.value() else []).filter_map(id => option_for(everyone, saved, id))
 
   <Field label="Name" value={edit @setup.name} required autocomplete="off"/>
   <Field label="Goal" value={edit @setup.goal} placeholder="What would count as on track?"/>
