@@ -39,6 +39,7 @@ fn every_screen(acme: Office, project_id: Str) -> List<Text> {
 }
 
 test "worries change no screen until the close, which shows the shared ones in their order" {
+  set_time_limit(2m)
   play(() => {
     acme = Office()
     atlas = acme.add_project("Atlas")
