@@ -2,7 +2,6 @@ import server/scenarios
 import ./account { joined }
 import ./main { play }
 import ./office { Office }
-import ./people { id_of }
 import ./projects { Setup }
 
 with scenarios
@@ -48,7 +47,7 @@ test "a color is carried past a change of lead, and from before the weeks that t
     var acme = Office()
     atlas = acme.add_project("Atlas")
     acme.play_weeks([(atlas, "G", "G")])
-    acme.set_team(atlas, id_of(acme.dana, "Dana"), acme.member_ids)
+    acme.set_team(atlas, acme.id_of("Dana"), acme.member_ids)
     acme.play_weeks([(atlas, "-------------", "AAAAAAAAAAAAA")])
     [shown] = acme.dana.send(Server.board.standings()) else never
     expect shown.run == 13 and shown.recent.all(it => it.carried == :green)

@@ -16,36 +16,6 @@ import ./state { database }
 
 with scenarios
 
-// Lena leads Atlas, whose members are Ann, Bo, Cy, Di and Ed, and Beacon, which has all but Di.
-// Fay is on no project.
-pub data Firm { acme: Office, atlas: Text, beacon: Text, ed: TestClient, ed_id: Text, fay_id: Text }
-
-pub fn Firm.new() -> Firm {
-  var acme = Office()
-  ((ed, ed_id), (_, fay_id)) = (invited("Ed"), invited("Fay"))
-  beacon = acme.dana.send(Server.projects.add(Setup {
-    ..acme.setup("Beacon"),
-    member_ids: acme.member_ids[..3] + [ed_id],
-  }))
-
-  acme.members.push(ed)
-  acme.member_ids.push(ed_id)
-  atlas = acme.add_project("Atlas")
-  Firm { acme, atlas, beacon, ed, ed_id, fay_id }
-}
-
-// Returns the lead's name, and then the members'.
-pub fn names_on(acme: Office, project_id: Str) -> Text {
-  report = acme.dana.send(Server.board.report(project_id))
-  "{report.lead_name}: {report.member_names.join(" ")}"
-}
-
-// Ann leads Cedar, whose members are Lena and Bo.
-pub fn add_cedar(acme: Office) -> Text {
-  (lead_id, member_ids) = (acme.member_ids[0], [acme.lena_id, acme.member_ids[1]])
-  acme.dana.send(Server.projects.add(Setup { name: "Cedar", lead_id, member_ids }))
-}
-
 fn results(acme: Office, project_id: Str) -> List<Text> {
   report = acme.dana.send(Server.board.report(project_id))
   List.filled_by(report.weeks.size, i => {
@@ -83,7 +53,8 @@ fn disable_as_before(person_id: Str) {
 
 test "a disabled member is off every project at once, even if that leaves fewer than four" {
   play(() => {
-    Firm { acme, atlas, ed_id, .. } = Firm()
+    (acme, atlas, _) = Office.with_projects()
+    ed_id = acme.id_of("Ed")
     acme.set_disabled(ed_id, true)
     expect turnouts(acme) == ["Atlas 0 of 4", "Beacon 0 of 3"]
 
@@ -100,7 +71,8 @@ test "a disabled member is off every project at once, even if that leaves fewer 
 
 test "a result from before someone was disabled still counts and names them" {
   play(() => {
-    Firm { acme, atlas, ed_id, .. } = Firm()
+    (acme, atlas, _) = Office.with_projects()
+    ed_id = acme.id_of("Ed")
     acme.declare(atlas, :green)
     acme.tick(atlas, List.filled(5, [:staffing]), :red)
     skip_to(start_of(first_week) + day * 4)
@@ -114,18 +86,20 @@ test "a result from before someone was disabled still counts and names them" {
 
 test "a disabled member leaves an archived project too, which stays archived" {
   play(() => {
-    Firm { acme, beacon, ed_id, .. } = Firm()
+    (acme, _, beacon) = Office.with_projects()
+    ed_id = acme.id_of("Ed")
     acme.dana.send(Server.projects.set_archived(beacon, true))
     acme.set_disabled(ed_id, true)
     expect acme.dana.send(Server.board.report(beacon)).is_archived
     acme.dana.send(Server.projects.set_archived(beacon, false))
-    expect names_on(acme, beacon) == "Lena: Ann Bo Cy"
+    expect acme.names_on(beacon) == "Lena: Ann Bo Cy"
   })
 }
 
 test "someone who is enabled again is on no project, until a director adds them" {
   play(() => {
-    Firm { acme, atlas, ed_id, .. } = Firm()
+    (acme, atlas, _) = Office.with_projects()
+    ed_id = acme.id_of("Ed")
     for is_disabled in [true, false] { acme.set_disabled(ed_id, is_disabled) }
     expect signed_in("Ed").send(Server.board.standings()).is_empty()
     acme.set_team(atlas, acme.lena_id, acme.member_ids)
@@ -135,18 +109,19 @@ test "someone who is enabled again is on no project, until a director adds them"
 
 test "a disabled lead keeps the projects that they lead, and leaves the others" {
   play(() => {
-    Firm { acme, atlas, beacon, .. } = Firm()
-    cedar = add_cedar(acme)
+    (acme, atlas, beacon) = Office.with_projects()
+    cedar = acme.add_cedar()
     acme.set_disabled(acme.lena_id, true)
-    expect [atlas, beacon, cedar].map(id => names_on(acme, id))
+    expect [atlas, beacon, cedar].map(id => acme.names_on(id))
       == ["Lena: Ann Bo Cy Di Ed", "Lena: Ann Bo Cy Ed", "Ann: Bo"]
   })
 }
 
 test "when disabling someone is refused, they stay on their projects" {
   play(() => {
-    Firm { acme, beacon, ed_id, .. } = Firm()
-    admin_id = id_of(acme.dana, "admin")
+    (acme, _, beacon) = Office.with_projects()
+    ed_id = acme.id_of("Ed")
+    admin_id = acme.id_of("admin")
     shown = Seen.of(acme.dana.send(Server.projects.departure(ed_id)))
     expect acme.lena.send(Server.people.disable(ed_id, shown)) fails e and e.kind is :forbidden
     acme.set_team(beacon, acme.lena_id, acme.member_ids[..3] + [ed_id, admin_id])
@@ -158,7 +133,8 @@ test "when disabling someone is refused, they stay on their projects" {
 test "where a color is in, a disabled member leaves at the close, and their reply counts" {
   (has_replied, is_enabled_again) = (each(false, true), each(false, true))
   play(() => {
-    Firm { acme, atlas, ed, ed_id, .. } = Firm()
+    (acme, atlas, _) = Office.with_projects()
+    (ed, ed_id) = (acme.members[4], acme.id_of("Ed"))
     acme.declare(atlas, :green)
     if has_replied { ed.send(Server.check_in.reply(atlas, first_week, :red)) }
     acme.set_disabled(ed_id, true)
@@ -173,44 +149,47 @@ test "where a color is in, a disabled member leaves at the close, and their repl
     acme.close()
     answer = if has_replied { "Red, 4" } else { "None, 3" }
     expect results(acme, atlas) == ["{answer} of 5: Ann Bo Cy Di Ed"]
-    expect names_on(acme, atlas) == "Lena: Ann Bo Cy Di"
+    expect acme.names_on(atlas) == "Lena: Ann Bo Cy Di"
   })
 }
 
 test "someone who was due to join never does, and the rest of that change still waits" {
   play(() => {
-    Firm { acme, atlas, beacon, fay_id, .. } = Firm()
+    (acme, atlas, beacon) = Office.with_projects()
+    fay_id = acme.id_of("Fay")
     for id in [atlas, beacon] { acme.reply(id, [:red]) }
     acme.set_team(atlas, acme.lena_id, acme.member_ids + [fay_id])
     acme.set_team(beacon, acme.member_ids[0], [fay_id, acme.lena_id])
     acme.dana.send(Server.projects.set_archived(beacon, true))
     acme.set_disabled(fay_id, true)
     expect acme.dana.send(Server.projects.settings(atlas)).next_team is none
-    expect names_on(acme, beacon) == "Lena: Ann Bo Cy Ed"
+    expect acme.names_on(beacon) == "Lena: Ann Bo Cy Ed"
 
     acme.close()
-    expect [atlas, beacon].map(id => names_on(acme, id)) == ["Lena: Ann Bo Cy Di Ed", "Ann: Lena"]
+    expect [atlas, beacon].map(id => acme.names_on(id)) == ["Lena: Ann Bo Cy Di Ed", "Ann: Lena"]
     expect acme.dana.send(Server.board.report(beacon)).is_archived
   })
 }
 
 test "someone who is due to lead still takes over, and a lead who is due to be a member leaves" {
   play(() => {
-    Firm { acme, atlas, ed_id, .. } = Firm()
+    (acme, atlas, _) = Office.with_projects()
+    ed_id = acme.id_of("Ed")
     acme.reply(atlas, [:red])
     acme.set_team(atlas, ed_id, [acme.lena_id, acme.member_ids[0]])
     for id in [ed_id, acme.lena_id] { acme.set_disabled(id, true) }
     set_goal(acme, atlas, "Ship by June")
-    expect names_on(acme, atlas) == "Lena: Ann Bo Cy Di Ed"
+    expect acme.names_on(atlas) == "Lena: Ann Bo Cy Di Ed"
     acme.close()
-    expect names_on(acme, atlas) == "Ed: Ann"
+    expect acme.names_on(atlas) == "Ed: Ann"
   })
 }
 
 test "someone who is disabled can't be put on a project, old or new, until they're enabled" {
   has_color = each(false, true)
   play(() => {
-    Firm { acme, atlas, beacon, fay_id, .. } = Firm()
+    (acme, atlas, beacon) = Office.with_projects()
+    fay_id = acme.id_of("Fay")
     if has_color {
       for id in [atlas, beacon] { acme.reply(id, [:red]) }
     }
@@ -232,7 +211,7 @@ test "someone who is disabled can't be put on a project, old or new, until they'
     acme.set_team(beacon, fay_id, [])
     (cedar, delta) = (acme.dana.send(as_lead), acme.dana.send(as_member))
     acme.close()
-    expect [atlas, beacon, cedar, delta].map(id => names_on(acme, id))
+    expect [atlas, beacon, cedar, delta].map(id => acme.names_on(id))
       == ["Lena: Ann Bo Cy Di Ed Fay", "Fay: ", "Fay: ", "Lena: Fay"]
   })
 }
@@ -240,7 +219,8 @@ test "someone who is disabled can't be put on a project, old or new, until they'
 test "a disabled lead's project can be saved, but once they're replaced they get no seat back" {
   has_color = each(false, true)
   play(() => {
-    Firm { acme, atlas, beacon, fay_id, .. } = Firm()
+    (acme, atlas, beacon) = Office.with_projects()
+    fay_id = acme.id_of("Fay")
     if has_color { acme.reply(atlas, [:red]) }
     acme.set_disabled(acme.lena_id, true)
     set_goal(acme, atlas, "Ship by June")
@@ -251,14 +231,15 @@ test "a disabled lead's project can be saved, but once they're replaced they get
     expect acme.set_team(atlas, acme.lena_id, acme.member_ids) fails e
       and e.message == "Lena is disabled, so can't be made the lead."
     acme.close()
-    expect names_on(acme, atlas) == "Fay: Ann Bo Cy Di Ed"
-    expect names_on(acme, beacon) == "Lena: Ann Bo Cy Ed"
+    expect acme.names_on(atlas) == "Fay: Ann Bo Cy Di Ed"
+    expect acme.names_on(beacon) == "Lena: Ann Bo Cy Ed"
   })
 }
 
 test "someone whom an earlier release disabled stays until they're taken off, and can't come back" {
   play(() => {
-    Firm { acme, atlas, beacon, ed_id, .. } = Firm()
+    (acme, atlas, beacon) = Office.with_projects()
+    ed_id = acme.id_of("Ed")
     disable_as_before(ed_id)
     expect turnouts(acme) == ["Atlas 0 of 5", "Beacon 0 of 4"]
     set_goal(acme, atlas, "Ship by June")
@@ -269,7 +250,7 @@ test "someone whom an earlier release disabled stays until they're taken off, an
     expect acme.set_team(atlas, acme.lena_id, acme.member_ids) fails e
       and e.message == "Ed is disabled, so can't be added as a member."
     acme.close()
-    expect names_on(acme, atlas) == "Lena: Ann Bo Cy Di"
-    expect names_on(acme, beacon) == "Lena: Ann Bo Cy Ed"
+    expect acme.names_on(atlas) == "Lena: Ann Bo Cy Di"
+    expect acme.names_on(beacon) == "Lena: Ann Bo Cy Ed"
   })
 }

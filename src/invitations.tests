@@ -5,8 +5,8 @@ import tasks
 import server/scenarios { Checkpoint, TestClient, anonymous, checkpoint, kill, start }
 import ./account { mailed_code, signed_in }
 import ./board
-import ./disabling { Firm, names_on }
 import ./main { play }
+import ./office { Office }
 import ./people { invited, on_no_project, set_disabled }
 import ./reset
 import ./roles { Role }
@@ -33,7 +33,7 @@ fn listed(ids: [Text]) -> List<Text> {
 
 test "a disabled admin's invitees become members, and stay so when that admin is enabled" {
   play(() => {
-    _ = Firm()
+    _ = Office.with_projects()
     (admin, (max, max_id), since) = (signed_in("admin"), invited("Max", :admin), checkpoint())
     ids = [
       invite(max, "Gus", :admin),
@@ -58,7 +58,7 @@ test "a disabled admin's invitees become members, and stay so when that admin is
 
 test "a demoted admin's invitees are those whose role they set last, and keep their projects" {
   play(() => {
-    Firm { acme, beacon, .. } = Firm()
+    (acme, _, beacon) = Office.with_projects()
     (admin, (max, max_id)) = (signed_in("admin"), invited("Max", :admin))
     gus_id = invite(acme.dana, "Gus", :member)
     acme.set_team(beacon, acme.lena_id, [gus_id])
@@ -71,7 +71,7 @@ test "a demoted admin's invitees are those whose role they set last, and keep th
       expect listed([gus_id, hal_id]) == ["invited member", "invited admin"]
     }
 
-    expect names_on(acme, beacon) == "Lena: Gus"
+    expect acme.names_on(beacon) == "Lena: Gus"
   })
 }
 

@@ -1,4 +1,4 @@
-// The people and the project that most scenes begin with.
+// The people and the projects that most scenes begin with.
 import calls { Edit }
 import time
 import server/scenarios { TestClient, checkpoint, day, move_clock }
@@ -43,12 +43,45 @@ pub fn Office.new() -> Office {
   Office { dana, lena, lena_id, members: team.map(it => it.0), member_ids: team.map(it => it.1) }
 }
 
+// Lena leads Atlas, whose members are Ann, Bo, Cy, Di and Ed, and Beacon, which has all but Di.
+// Fay is on no project. Returns the office, and the ids of Atlas and Beacon.
+pub fn Office.with_projects() -> (Office, Text, Text) {
+  var acme = Office()
+  acme.hire("Ed")
+  _ = invited("Fay")
+  member_ids = acme.member_ids[..3] + acme.member_ids[4..]
+  beacon = acme.dana.send(Server.projects.add(Setup { ..acme.setup("Beacon"), member_ids }))
+  atlas = acme.add_project("Atlas")
+  (acme, atlas, beacon)
+}
+
+// Adds someone to `members`, so they're on each project that's added from now on.
+pub fn Office.hire(edit self, name: Str) {
+  (member, id) = invited(name)
+  @members.push(member)
+  @member_ids.push(id)
+}
+
+pub fn Office.id_of(self, name: Str) -> Text { people.id_of(@dana, name) }
+
 pub fn Office.setup(self, name: ProjectName) -> Setup {
   Setup { name, lead_id: @lena_id, member_ids: @member_ids }
 }
 
 pub fn Office.add_project(self, name: ProjectName) -> Text {
   @dana.send(Server.projects.add(@setup(name)))
+}
+
+// Ann leads Cedar, whose members are Lena and Bo.
+pub fn Office.add_cedar(self) -> Text {
+  (lead_id, member_ids) = (@member_ids[0], [@lena_id, @member_ids[1]])
+  @dana.send(Server.projects.add(Setup { name: "Cedar", lead_id, member_ids }))
+}
+
+// Returns the lead's name, and then the members'.
+pub fn Office.names_on(self, project_id: Str) -> Text {
+  report = @dana.send(Server.board.report(project_id))
+  "{report.lead_name}: {report.member_names.join(" ")}"
 }
 
 pub fn Office.set_team(self, project_id: Str, lead_id: Str, member_ids: [Text]) {

@@ -2,8 +2,8 @@ import calls { Edit }
 import test_tabs { BrowserTab, css }
 import server/scenarios { wait }
 import ./account { signed_in }
-import ./disabling { Firm, add_cedar, names_on }
 import ./main { play }
+import ./office { Office }
 import ./projects { Setup }
 
 with scenarios, test_tabs
@@ -25,21 +25,20 @@ fn disabled_count(tab: BrowserTab) -> Int { tab.count(css(".badge", text: "Disab
 test "disabling asks first, cancelling changes nothing, and enabling doesn't ask" {
   is_archived = each(false, true)
   play(() => {
-    Firm { acme, atlas, beacon, .. } = Firm()
+    (acme, atlas, beacon) = Office.with_projects()
     acme.dana.send(Server.projects.set_archived(beacon, is_archived))
     tab = acme.dana.open_tab("/people")
     told = "They'll leave Atlas and Beacon. No project will need a new lead."
     expect ask_to_disable(tab, "Ed") == told
     tab.click("Cancel")
     expect disabled_count(tab) == 0
-    expect [atlas, beacon].map(id => names_on(acme, id))
+    expect [atlas, beacon].map(id => acme.names_on(id))
       == ["Lena: Ann Bo Cy Di Ed", "Lena: Ann Bo Cy Ed"]
 
     expect ask_to_disable(tab, "Ed") == told
     confirm(tab)
     expect disabled_count(tab) == 1
-    expect [atlas, beacon].map(id => names_on(acme, id))
-      == ["Lena: Ann Bo Cy Di", "Lena: Ann Bo Cy"]
+    expect [atlas, beacon].map(id => acme.names_on(id)) == ["Lena: Ann Bo Cy Di", "Lena: Ann Bo Cy"]
 
     for item in ["Change ed@example.com", "Enable"] { tab.click(item) }
     expect disabled_count(tab) == 0
@@ -49,7 +48,7 @@ test "disabling asks first, cancelling changes nothing, and enabling doesn't ask
 
 test "the question names the projects that will need a new lead, whatever the case of their letters" {
   play(() => {
-    acme = Firm().acme
+    (acme, _, _) = Office.with_projects()
     tab = acme.dana.open_tab("/people")
     expect ask_to_disable(tab, "Fay") == "They're on no project."
     tab.click("Cancel")
@@ -57,7 +56,7 @@ test "the question names the projects that will need a new lead, whatever the ca
       == "They'll leave no project. Atlas and Beacon will need a new lead."
     tab.click("Cancel")
 
-    _ = add_cedar(acme)
+    _ = acme.add_cedar()
     expect ask_to_disable(tab, "Lena")
       == "They'll leave Cedar. Atlas and Beacon will need a new lead."
     tab.click("Cancel")
@@ -70,7 +69,8 @@ test "the question names the projects that will need a new lead, whatever the ca
 
 test "the question says where leaving waits for the close, and goes by the changes that are waiting" {
   play(() => {
-    Firm { acme, atlas, beacon, ed_id, fay_id, .. } = Firm()
+    (acme, atlas, beacon) = Office.with_projects()
+    (ed_id, fay_id) = (acme.id_of("Ed"), acme.id_of("Fay"))
     tab = acme.dana.open_tab("/people")
     waits = "A color is already in for Atlas, so they'll stay there until this week is closed."
     acme.reply(atlas, [:red])
@@ -89,7 +89,7 @@ test "the question says where leaving waits for the close, and goes by the chang
     }
 
     acme.close()
-    expect [atlas, beacon].map(id => names_on(acme, id)) == ["Ed: ", "Lena: Ann Bo Cy"]
+    expect [atlas, beacon].map(id => acme.names_on(id)) == ["Ed: ", "Lena: Ann Bo Cy"]
   })
 }
 
@@ -98,7 +98,8 @@ const again = "Their projects have changed since you were asked, so they haven't
 test "a director is asked again if the question is no longer true, and only then" {
   delay = each(0s, 1m)
   play(() => {
-    Firm { acme, atlas, beacon, ed_id, fay_id, .. } = Firm()
+    (acme, atlas, beacon) = Office.with_projects()
+    (ed_id, fay_id) = (acme.id_of("Ed"), acme.id_of("Fay"))
     tab = acme.dana.open_tab("/people")
     expect ask_to_disable(tab, "Fay") == "They're on no project."
     acme.set_team(atlas, fay_id, acme.member_ids)
@@ -106,11 +107,11 @@ test "a director is asked again if the question is no longer true, and only then
     wait(delay)
     confirm(tab)
     expect disabled_count(tab) == 0
-    expect [atlas, beacon].map(id => names_on(acme, id))
+    expect [atlas, beacon].map(id => acme.names_on(id))
       == ["Fay: Ann Bo Cy Di Ed", "Lena: Ann Bo Cy Ed Fay"]
     expect question(tab) == "{again} They'll leave Beacon. Atlas will need a new lead."
     confirm(tab)
-    expect disabled_count(tab) == 1 and names_on(acme, beacon) == "Lena: Ann Bo Cy Ed"
+    expect disabled_count(tab) == 1 and acme.names_on(beacon) == "Lena: Ann Bo Cy Ed"
 
     _ = ask_to_disable(tab, "Ed")
     acme.reply(atlas, [:green])
@@ -127,26 +128,26 @@ test "a director is asked again if the question is no longer true, and only then
 
 test "a double click doesn't answer the second question, and cancelling it changes nothing" {
   play(() => {
-    Firm { acme, beacon, fay_id, .. } = Firm()
+    (acme, _, beacon) = Office.with_projects()
+    fay_id = acme.id_of("Fay")
     tab = acme.dana.open_tab("/people")
     _ = ask_to_disable(tab, "Fay")
     acme.set_team(beacon, acme.lena_id, [fay_id])
     tab.double_click(css("dialog button", text: "Disable"))
     expect question(tab) == "{again} They'll leave Beacon. No project will need a new lead."
     tab.click("Cancel")
-    expect disabled_count(tab) == 0 and names_on(acme, beacon) == "Lena: Fay"
+    expect disabled_count(tab) == 0 and acme.names_on(beacon) == "Lena: Fay"
   })
 }
 
 type Meanwhile = joining | leaving | new_lead | first_color | close | rename | archive | new_project
 
-fn Firm.carry_out(self, change: Meanwhile) {
-  Firm { acme, atlas, beacon, ed_id, fay_id, .. } = self
+fn carry_out(change: Meanwhile, acme: Office, atlas: Str, beacon: Str) {
   was = acme.dana.send(Server.projects.settings(beacon)).setup
   match change {
-    :joining => acme.set_team(atlas, acme.lena_id, acme.member_ids + [fay_id])
+    :joining => acme.set_team(atlas, acme.lena_id, acme.member_ids + [acme.id_of("Fay")])
     :leaving => acme.set_team(beacon, acme.lena_id, [])
-    :new_lead => acme.set_team(atlas, ed_id, [acme.lena_id])
+    :new_lead => acme.set_team(atlas, acme.id_of("Ed"), [acme.lena_id])
     :first_color => acme.declare(beacon, :green)
     :close => acme.close()
     :rename =>
@@ -159,19 +160,19 @@ fn Firm.carry_out(self, change: Meanwhile) {
 test "whatever changes meanwhile, a confirmation acts just when a fresh question would be the same" {
   (change, name) = (each(Meanwhile.all), each("Lena", "Ed", "Fay"))
   play(() => {
-    firm = Firm()
-    firm.acme.reply(firm.atlas, [:red])
-    tab = firm.acme.dana.open_tab("/people")
+    (acme, atlas, beacon) = Office.with_projects()
+    acme.reply(atlas, [:red])
+    tab = acme.dana.open_tab("/people")
     asked = ask_to_disable(tab, name)
-    firm.carry_out(change)
+    carry_out(change, acme, atlas, beacon)
 
-    ids = [firm.atlas, firm.beacon]
-    before = ids.map(id => firm.acme.dana.send(Server.projects.settings(id)))
+    ids = [atlas, beacon]
+    before = ids.map(id => acme.dana.send(Server.projects.settings(id)))
     fresh = ask_to_disable(signed_in("admin").open_tab("/people"), name)
     confirm(tab)
     if fresh != asked {
       expect disabled_count(tab) == 0 and question(tab) == "{again} {fresh}"
-      expect ids.map(id => firm.acme.dana.send(Server.projects.settings(id))) == before
+      expect ids.map(id => acme.dana.send(Server.projects.settings(id))) == before
       confirm(tab)
     }
 

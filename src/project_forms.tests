@@ -1,7 +1,6 @@
 import test_tabs { BrowserTab, css, role }
 import server/scenarios
 import ./account { signed_in }
-import ./disabling { Firm, names_on }
 import ./main { play }
 import ./office { Office }
 import ./projects
@@ -98,7 +97,8 @@ test "a director is told that a change of team waits, and can alter it or take i
 
 test "taking back a change of team doesn't bring back a disabled member" {
   play(() => {
-    Firm { acme, atlas, ed_id, fay_id, .. } = Firm()
+    (acme, atlas, _) = Office.with_projects()
+    (ed_id, fay_id) = (acme.id_of("Ed"), acme.id_of("Fay"))
     acme.reply(atlas, [:amber])
     acme.set_team(atlas, acme.lena_id, acme.member_ids[1..] + [fay_id])
     acme.set_disabled(ed_id, true)
@@ -113,13 +113,13 @@ test "taking back a change of team doesn't bring back a disabled member" {
     expect acme.set_team(atlas, acme.lena_id, acme.member_ids) fails e
       and e.message == "Ed is disabled, so can't be added as a member."
     acme.close()
-    expect names_on(acme, atlas) == "Lena: Ann Bo Cy Di"
+    expect acme.names_on(atlas) == "Lena: Ann Bo Cy Di"
   })
 }
 
 test "a disabled lead's project is saved by its form, and their replacement can't be taken back" {
   play(() => {
-    Firm { acme, atlas, .. } = Firm()
+    (acme, atlas, _) = Office.with_projects()
     acme.reply(atlas, [:amber])
     acme.set_disabled(acme.lena_id, true)
     tab = acme.dana.open_tab("/projects/{atlas}/edit")
@@ -132,26 +132,28 @@ test "a disabled lead's project is saved by its form, and their replacement can'
     for button in ["Save", "Keep this week's team"] { tab.click(button) }
     expect tab.has_text(css("body"), "Lena is disabled, so can't be made the lead.")
     acme.close()
-    expect names_on(acme, atlas) == "Fay: Ann Bo Cy Di Ed"
+    expect acme.names_on(atlas) == "Fay: Ann Bo Cy Di Ed"
   })
 }
 
 test "the form says why it refuses someone who was disabled after they were picked" {
   (field, reason) = each(("Lead", "made the lead"), ("Members", "added as a member"))
   play(() => {
-    Firm { acme, atlas, fay_id, .. } = Firm()
+    (acme, atlas, _) = Office.with_projects()
+    fay_id = acme.id_of("Fay")
     tab = acme.dana.open_tab("/projects/{atlas}/edit")
     pick(tab, field, "Fay")
     acme.set_disabled(fay_id, true)
     tab.click("Save")
     expect tab.is_visible("Fay is disabled, so can't be {reason}.")
-    expect names_on(acme, atlas) == "Lena: Ann Bo Cy Di Ed"
+    expect acme.names_on(atlas) == "Lena: Ann Bo Cy Di Ed"
   })
 }
 
 test "a form that was opened before a member was disabled doesn't put them back" {
   play(() => {
-    Firm { acme, atlas, ed_id, .. } = Firm()
+    (acme, atlas, _) = Office.with_projects()
+    ed_id = acme.id_of("Ed")
     tab = acme.dana.open_tab("/projects/{atlas}/edit")
     tab.type("Goal", "Ship by June")
     for is_disabled in [true, false] { acme.set_disabled(ed_id, is_disabled) }

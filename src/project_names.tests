@@ -9,7 +9,6 @@ import server/rules
 import server/saved_state
 import server/scenarios { kill, main_host, start }
 import ./board
-import ./disabling { Firm }
 import ./main { play }
 import ./office { Office }
 import ./projects { Setup }
@@ -50,7 +49,7 @@ fn rename_as_before(project_id: Str, name: ProjectName) {
 
 test "the board and the question about disabling ignore accents in their order" {
   play(() => {
-    acme = Firm().acme
+    (acme, _, _) = Office.with_projects()
     for name in ["Zephyr", "Écho"] { _ = acme.add_project(name) }
     tab = acme.dana.open_tab("/")
     expect tab.texts(css(".ranking .title a")) == ["Atlas", "Beacon", "Écho", "Zephyr"]
@@ -61,7 +60,7 @@ test "the board and the question about disabling ignore accents in their order" 
 
 test "a name is refused if it has a line break, or differs from another by nothing visible" {
   play(() => {
-    Firm { acme, beacon, .. } = Firm()
+    (acme, _, beacon) = Office.with_projects()
     for (name, reason) in [
       ("At\u{200B}las", taken),
       ("At\u{AD}las", taken),
@@ -85,7 +84,7 @@ test "names differ by an accent, a space, or a letter that only looks like anoth
 
 test "a project keeps a name that an earlier release allowed, but no other can take it" {
   play(() => {
-    Firm { acme, atlas, beacon, .. } = Firm()
+    (acme, atlas, beacon) = Office.with_projects()
     (twin, north) = (acme.add_project("Twin"), acme.add_project("North"))
     rename_as_before(twin, "At\u{200B}las")
     rename_as_before(north, "North\nStar")

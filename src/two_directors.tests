@@ -4,8 +4,8 @@ import sim
 import test_tabs { BrowserTab, css }
 import server/scenarios { wait }
 import ./account { signed_in }
-import ./disabling { Firm, names_on }
 import ./main { play }
+import ./office { Office }
 import ./people { invitee }
 import ./project_forms { pick }
 import ./projects { Setup }
@@ -22,7 +22,7 @@ test "the form names each member who was added or taken off meanwhile" {
   delay = each(0s, 5s)  // With none, the server refuses the save before the page has heard.
   (choice, members) = each(("Use theirs", "Ann Bo Ed Fay"), ("Keep mine", "Ann Bo Cy Ed Di"))
   play(() => {
-    Firm { acme, beacon, .. } = Firm()
+    (acme, _, beacon) = Office.with_projects()
     tab = acme.dana.open_tab("/projects/{beacon}/edit")
     pick(tab, "Members", "Di")
     expect tab.count(css(".meanwhile")) == 0
@@ -33,7 +33,7 @@ test "the form names each member who was added or taken off meanwhile" {
     other.click("Save")
     wait(delay)
     tab.click("Save")
-    expect names_on(acme, beacon) == "Lena: Ann Bo Ed Fay"
+    expect acme.names_on(beacon) == "Lena: Ann Bo Ed Fay"
     expect news(tab) == [
       "Fay was added to the members.",
       "Cy was taken off the members.",
@@ -41,7 +41,7 @@ test "the form names each member who was added or taken off meanwhile" {
     ]
 
     for button in [choice, "Save"] { tab.click(button) }
-    expect names_on(acme, beacon) == "Lena: {members}"
+    expect acme.names_on(beacon) == "Lena: {members}"
   })
 }
 
@@ -49,7 +49,8 @@ test "the form names the lead who was saved meanwhile, and doesn't show their id
   delay = each(0s, 5s)
   (choice, lead) = each(("Keep mine", "Fay"), ("Use theirs", "Ed"))
   play(() => {
-    Firm { acme, atlas, ed_id, .. } = Firm()
+    (acme, atlas, _) = Office.with_projects()
+    ed_id = acme.id_of("Ed")
     tab = acme.dana.open_tab("/projects/{atlas}/edit")
     pick(tab, "Lead", "Fay")
     acme.set_team(atlas, ed_id, acme.member_ids[..4])
@@ -63,13 +64,13 @@ test "the form names the lead who was saved meanwhile, and doesn't show their id
     ]
 
     for button in [choice, "Save"] { tab.click(button) }
-    expect names_on(acme, atlas) == "{lead}: Ann Bo Cy Di"
+    expect acme.names_on(atlas) == "{lead}: Ann Bo Cy Di"
   })
 }
 
 test "the form names someone who came and went, even once their invitation is withdrawn" {
   play(() => {
-    Firm { acme, atlas, .. } = Firm()
+    (acme, atlas, _) = Office.with_projects()
     tab = acme.dana.open_tab("/projects/{atlas}/edit")
     gus_id = invitee("Gus")
     acme.set_team(atlas, acme.lena_id, acme.member_ids + [gus_id])
@@ -85,7 +86,7 @@ test "the form names someone who came and went, even once their invitation is wi
 
 test "the form gives the address of someone who shares their name" {
   play(() => {
-    Firm { acme, atlas, .. } = Firm()
+    (acme, atlas, _) = Office.with_projects()
     tab = acme.dana.open_tab("/projects/{atlas}/edit")
     namesake = acme.dana.send(Server.people.invite("Ann", "ann.lee@example.com", :member))
     acme.set_team(atlas, acme.lena_id, acme.member_ids[..3] + [namesake])
@@ -99,7 +100,7 @@ test "the form gives the address of someone who shares their name" {
 
 test "the form names and keeps newcomers whom its list of people doesn't have yet" {
   play(() => {
-    Firm { acme, atlas, .. } = Firm()
+    (acme, atlas, _) = Office.with_projects()
     tab = acme.dana.open_tab("/projects/{atlas}/edit")
     tab.set_network(:lost_reply(50), only: "people/list")
     acme.set_team(atlas, invitee("Gus"), [invitee("Hal")])
@@ -108,13 +109,13 @@ test "the form names and keeps newcomers whom its list of people doesn't have ye
     pick(tab, "Members", "Fay")
     tab.set_network(:ok)
     tab.click("Save")
-    expect names_on(acme, atlas) == "Gus: Hal Fay"
+    expect acme.names_on(atlas) == "Gus: Hal Fay"
   })
 }
 
 test "a director's own save is no news, however slowly the next screen comes" {
   play(() => {
-    Firm { acme, beacon, .. } = Firm()
+    (acme, _, beacon) = Office.with_projects()
     tab = acme.dana.open_tab("/projects/{beacon}/edit")
     pick(tab, "Members", "Di")
     tab.set_network(:late_reply(5s), only: "board/report")
@@ -134,7 +135,8 @@ test "whatever two directors do, a save takes off nobody unseen, and the form sh
 ) {
   set_time_limit(2m)
   play(() => {
-    Firm { acme, beacon, fay_id, .. } = Firm()
+    (acme, _, beacon) = Office.with_projects()
+    fay_id = acme.id_of("Fay")
     (ids, address) = ([acme.lena_id] + acme.member_ids + [fay_id], "/projects/{beacon}/edit")
     var rng = random.new(seed)
     if rng.below(2) == 0 { acme.reply(beacon, [:red]) }

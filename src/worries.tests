@@ -5,7 +5,6 @@ import ../share/worries { Ticks }
 import ./check_in { post_worries }
 import ./main { play }
 import ./office { Office, first_week, no_worries }
-import ./people { invited }
 
 with scenarios, test_tabs
 
@@ -84,11 +83,7 @@ test "a second reply replaces its sender's worries, unless it's refused" {
 test "a worry needs a third of the replies, and not of the team" {
   play(() => {
     var acme = Office()
-    for (member, id) in ["Ed", "Flo", "Gus", "Hal", "Ida"].map(name => invited(name)) {
-      acme.members.push(member)
-      acme.member_ids.push(id)
-    }
-
+    for name in ["Ed", "Flo", "Gus", "Hal", "Ida"] { acme.hire(name) }
     atlas = acme.add_project("Atlas")
     ticks: [Ticks] = [[:scope], [:scope], [:quality], [:quality], [:quality], [], [], [], []]
     for reply_count in [6, 7, 9] { acme.play_ticks(atlas, ticks[..reply_count]) }
