@@ -12,7 +12,7 @@ import ./closing
 import ./follow_ups
 import ./main { play }
 import ./office { first_week, skip_to, start_of }
-import ./people { id_of, invited, invitee, set_disabled }
+import ./people { ask_and_disable, id_of, invited, send_invitation }
 import ./projects { Setup }
 
 // This fails if a team can see or change what's another's, or use what's only for directors. It
@@ -118,8 +118,9 @@ fn set_up_team(name: Str) -> Customer {
   }
 
   director.send(Server.follow_ups.drop(troubled.id, follow_up_ids[0], "Not for {name}."))
-  gone_id = invitee("gone-{name}")
-  for is_disabled in [true, false] { set_disabled(admin, gone_id, is_disabled) }
+  gone_id = send_invitation(admin, "gone-{name}")
+  ask_and_disable(admin, gone_id)
+  admin.send(Server.people.enable(gone_id))
   admin.send(Server.people.withdraw(gone_id))
 
   shown = Seen.of(admin.send(Server.projects.departure(leaver_id)))

@@ -1,16 +1,16 @@
 // Scenes in which a director disables someone who has left.
-import calls { Edit, Seen }
+import calls { Seen }
 import server/members
 import server/rules
 import server/saved_state
-import server/scenarios { TestClient, day, kill, main_host, start }
+import server/scenarios { day, kill, main_host, start }
 import ./account { signed_in }
 import ./board
 import ./check_in
 import ./closing
 import ./main { play }
 import ./office { Office, first_week, skip_to, start_of }
-import ./people { id_of, invited }
+import ./people
 import ./projects { Setup }
 import ./state { database }
 
@@ -27,12 +27,6 @@ fn results(acme: Office, project_id: Str) -> List<Text> {
 fn turnouts(acme: Office) -> List<Text> {
   open = acme.dana.send(Server.closing.progress())
   open.projects.map(it => "{it.name} {it.reply_count} of {it.team_size}").sorted()
-}
-
-fn set_goal(acme: Office, project_id: Str, goal: state.Goal) {
-  was = acme.dana.send(Server.projects.settings(project_id)).setup
-  saved = acme.dana.send(Server.projects.update(project_id, Edit.of(was, Setup { ..was, goal })))
-  expect saved == Setup { ..was, goal }
 }
 
 // Earlier releases changed just the account.
@@ -54,8 +48,7 @@ fn disable_as_before(person_id: Str) {
 test "a disabled member is off every project at once, even if that leaves fewer than four" {
   play(() => {
     (acme, atlas, _) = Office.with_projects()
-    ed_id = acme.id_of("Ed")
-    acme.set_disabled(ed_id, true)
+    acme.disable("Ed")
     expect turnouts(acme) == ["Atlas 0 of 4", "Beacon 0 of 3"]
 
     kill()
@@ -72,12 +65,11 @@ test "a disabled member is off every project at once, even if that leaves fewer 
 test "a result from before someone was disabled still counts and names them" {
   play(() => {
     (acme, atlas, _) = Office.with_projects()
-    ed_id = acme.id_of("Ed")
     acme.declare(atlas, :green)
     acme.tick(atlas, List.filled(5, [:staffing]), :red)
     skip_to(start_of(first_week) + day * 4)
     acme.close()
-    acme.set_disabled(ed_id, true)
+    acme.disable("Ed")
     expect results(acme, atlas) == ["Red, 5 of 5: Ann Bo Cy Di Ed"]
     expect acme.dana.send(Server.board.standings()).map(it => it.run) == [1, 0]
     expect acme.week() == first_week + 1 and turnouts(acme) == ["Atlas 0 of 4", "Beacon 0 of 3"]
@@ -87,9 +79,8 @@ test "a result from before someone was disabled still counts and names them" {
 test "a disabled member leaves an archived project too, which stays archived" {
   play(() => {
     (acme, _, beacon) = Office.with_projects()
-    ed_id = acme.id_of("Ed")
     acme.dana.send(Server.projects.set_archived(beacon, true))
-    acme.set_disabled(ed_id, true)
+    acme.disable("Ed")
     expect acme.dana.send(Server.board.report(beacon)).is_archived
     acme.dana.send(Server.projects.set_archived(beacon, false))
     expect acme.names_on(beacon) == "Lena: Ann Bo Cy"
@@ -99,8 +90,8 @@ test "a disabled member leaves an archived project too, which stays archived" {
 test "someone who is enabled again is on no project, until a director adds them" {
   play(() => {
     (acme, atlas, _) = Office.with_projects()
-    ed_id = acme.id_of("Ed")
-    for is_disabled in [true, false] { acme.set_disabled(ed_id, is_disabled) }
+    acme.disable("Ed")
+    acme.enable("Ed")
     expect signed_in("Ed").send(Server.board.standings()).is_empty()
     acme.set_team(atlas, acme.lena_id, acme.member_ids)
     expect turnouts(acme) == ["Atlas 0 of 5", "Beacon 0 of 3"]
@@ -111,7 +102,7 @@ test "a disabled lead keeps the projects that they lead, and leaves the others" 
   play(() => {
     (acme, atlas, beacon) = Office.with_projects()
     cedar = acme.add_cedar()
-    acme.set_disabled(acme.lena_id, true)
+    acme.disable("Lena")
     expect [atlas, beacon, cedar].map(id => acme.names_on(id))
       == ["Lena: Ann Bo Cy Di Ed", "Lena: Ann Bo Cy Ed", "Ann: Bo"]
   })
@@ -125,7 +116,7 @@ test "when disabling someone is refused, they stay on their projects" {
     shown = Seen.of(acme.dana.send(Server.projects.departure(ed_id)))
     expect acme.lena.send(Server.people.disable(ed_id, shown)) fails e and e.kind is :forbidden
     acme.set_team(beacon, acme.lena_id, acme.member_ids[..3] + [ed_id, admin_id])
-    expect acme.set_disabled(admin_id, true) fails e and e.kind is :forbidden
+    expect acme.disable("admin") fails e and e.kind is :forbidden
     expect turnouts(acme) == ["Atlas 0 of 5", "Beacon 0 of 5"]
   })
 }
@@ -134,18 +125,18 @@ test "where a color is in, a disabled member leaves at the close, and their repl
   (has_replied, is_enabled_again) = (each(false, true), each(false, true))
   play(() => {
     (acme, atlas, _) = Office.with_projects()
-    (ed, ed_id) = (acme.members[4], acme.id_of("Ed"))
+    ed = acme.members[4]
     acme.declare(atlas, :green)
     if has_replied { ed.send(Server.check_in.reply(atlas, first_week, :red)) }
-    acme.set_disabled(ed_id, true)
+    acme.disable("Ed")
     expect ed.send(Server.check_in.mine()) fails e and e.kind is :signed_out
-    if is_enabled_again { acme.set_disabled(ed_id, false) }
+    if is_enabled_again { acme.enable("Ed") }
     acme.reply(atlas, [:red, :green, :green])
     expect turnouts(acme) == ["Atlas {if has_replied { 4 } else { 3 }} of 5", "Beacon 0 of 3"]
 
     kill()
     start([])
-    set_goal(acme, atlas, "Ship by June")
+    acme.set_goal(atlas, "Ship by June")
     acme.close()
     answer = if has_replied { "Red, 4" } else { "None, 3" }
     expect results(acme, atlas) == ["{answer} of 5: Ann Bo Cy Di Ed"]
@@ -161,7 +152,7 @@ test "someone who was due to join never does, and the rest of that change still 
     acme.set_team(atlas, acme.lena_id, acme.member_ids + [fay_id])
     acme.set_team(beacon, acme.member_ids[0], [fay_id, acme.lena_id])
     acme.dana.send(Server.projects.set_archived(beacon, true))
-    acme.set_disabled(fay_id, true)
+    acme.disable("Fay")
     expect acme.dana.send(Server.projects.settings(atlas)).next_team is none
     expect acme.names_on(beacon) == "Lena: Ann Bo Cy Ed"
 
@@ -177,8 +168,8 @@ test "someone who is due to lead still takes over, and a lead who is due to be a
     ed_id = acme.id_of("Ed")
     acme.reply(atlas, [:red])
     acme.set_team(atlas, ed_id, [acme.lena_id, acme.member_ids[0]])
-    for id in [ed_id, acme.lena_id] { acme.set_disabled(id, true) }
-    set_goal(acme, atlas, "Ship by June")
+    for name in ["Ed", "Lena"] { acme.disable(name) }
+    acme.set_goal(atlas, "Ship by June")
     expect acme.names_on(atlas) == "Lena: Ann Bo Cy Di Ed"
     acme.close()
     expect acme.names_on(atlas) == "Ed: Ann"
@@ -199,14 +190,14 @@ test "someone who is disabled can't be put on a project, old or new, until they'
     not_lead = "Fay is disabled, so can't be made the lead."
     not_member = "Fay is disabled, so can't be added as a member."
 
-    acme.set_disabled(fay_id, true)
+    acme.disable("Fay")
     expect acme.set_team(atlas, acme.lena_id, acme.member_ids + [fay_id]) fails e
       and e.message == not_member
     expect acme.set_team(beacon, fay_id, []) fails e and e.message == not_lead
     expect acme.dana.send(as_lead) fails e and e.message == not_lead
     expect acme.dana.send(as_member) fails e and e.message == not_member
 
-    acme.set_disabled(fay_id, false)
+    acme.enable("Fay")
     acme.set_team(atlas, acme.lena_id, acme.member_ids + [fay_id])
     acme.set_team(beacon, fay_id, [])
     (cedar, delta) = (acme.dana.send(as_lead), acme.dana.send(as_member))
@@ -222,8 +213,8 @@ test "a disabled lead's project can be saved, but once they're replaced they get
     (acme, atlas, beacon) = Office.with_projects()
     fay_id = acme.id_of("Fay")
     if has_color { acme.reply(atlas, [:red]) }
-    acme.set_disabled(acme.lena_id, true)
-    set_goal(acme, atlas, "Ship by June")
+    acme.disable("Lena")
+    acme.set_goal(atlas, "Ship by June")
     expect acme.set_team(atlas, fay_id, [acme.lena_id]) fails e
       and e.message == "Lena is disabled, so can't be added as a member."
 
@@ -242,7 +233,7 @@ test "someone whom an earlier release disabled stays until they're taken off, an
     ed_id = acme.id_of("Ed")
     disable_as_before(ed_id)
     expect turnouts(acme) == ["Atlas 0 of 5", "Beacon 0 of 4"]
-    set_goal(acme, atlas, "Ship by June")
+    acme.set_goal(atlas, "Ship by June")
     expect acme.set_team(atlas, ed_id, []) fails e
       and e.message == "Ed is disabled, so can't be made the lead."
 

@@ -2,25 +2,15 @@
 import random
 import sim
 import tasks
-import server/scenarios { Checkpoint, TestClient, anonymous, checkpoint, kill, start }
+import server/scenarios { Checkpoint, TestClient, checkpoint, kill, start }
 import ./account { mailed_code, signed_in }
 import ./board
 import ./main { play }
 import ./office { Office }
-import ./people { invited, on_no_project, set_disabled }
-import ./reset
+import ./people { accept_invitation, ask_and_disable, invited, on_no_project, send_invitation }
 import ./roles { Role }
 
 with scenarios
-
-fn invite(staff: TestClient, name: Str, role: Role) -> Text {
-  staff.send(Server.people.invite(name, "{name.lower_ascii()}@example.com", role))
-}
-
-fn accept(name: Str, since: Checkpoint) -> TestClient {
-  anonymous().send(Server.reset.set_password(mailed_code(name, since), "a-password"))
-  signed_in(name)
-}
 
 // Returns what People shows of each of them.
 fn listed(ids: [Text]) -> List<Text> {
@@ -36,21 +26,22 @@ test "a disabled admin's invitees become members, and stay so when that admin is
     _ = Office.with_projects()
     (admin, (max, max_id), since) = (signed_in("admin"), invited("Max", :admin), checkpoint())
     ids = [
-      invite(max, "Gus", :admin),
-      invite(max, "Hal", :director),
-      invite(max, "Ivy", :director),
-      invite(admin, "Jo", :director),
+      send_invitation(max, "Gus", :admin),
+      send_invitation(max, "Hal", :director),
+      send_invitation(max, "Ivy", :director),
+      send_invitation(admin, "Jo", :director),
     ]
-    _ = accept("Ivy", since)
+    _ = accept_invitation("Ivy", since)
 
     kill()
     start([])
-    for is_disabled in [true, false] {
-      set_disabled(admin, max_id, is_disabled)
-      expect listed(ids) == ["invited member", "invited member", "director", "invited director"]
-    }
+    demoted: List<Text> = ["invited member", "invited member", "director", "invited director"]
+    ask_and_disable(admin, max_id)
+    expect listed(ids) == demoted
+    admin.send(Server.people.enable(max_id))
+    expect listed(ids) == demoted
 
-    gus = accept("Gus", since)
+    gus = accept_invitation("Gus", since)
     expect gus.send(Server.board.standings()).is_empty()
     expect gus.send(Server.people.list()) fails e and e.kind is :forbidden
   })
@@ -60,10 +51,10 @@ test "a demoted admin's invitees are those whose role they set last, and keep th
   play(() => {
     (acme, _, beacon) = Office.with_projects()
     (admin, (max, max_id)) = (signed_in("admin"), invited("Max", :admin))
-    gus_id = invite(acme.dana, "Gus", :member)
+    gus_id = send_invitation(acme.dana, "Gus")
     acme.set_team(beacon, acme.lena_id, [gus_id])
     max.send(Server.people.set_role(gus_id, :director))
-    hal_id = invite(max, "Hal", :director)
+    hal_id = send_invitation(max, "Hal", :director)
     admin.send(Server.people.set_role(hal_id, :admin))
 
     for role in [Role.director, :admin] {
@@ -83,7 +74,7 @@ test "whichever comes first, no role that a leaving admin gives an invitee outla
   rng.shuffle(edit order)
   play(() => {
     (admin, (max, max_id)) = (signed_in("admin"), invited("Max", :admin))
-    gus_id = invite(admin, "Gus", :member)
+    gus_id = send_invitation(admin, "Gus")
     racing = [
       if is_disabled {
         admin.new_call(Server.people.disable(max_id, on_no_project()))
@@ -120,7 +111,7 @@ fn take_step(edit accounts: Map<Text, Account>, by: Str, name: Str, edit rng: ra
     0 if is_invited and not account.is_disabled => {
       since = checkpoint()
       accounts[name] = Account {
-        id: invite(admin, name, role),
+        id: send_invitation(admin, name, role),
         role,
         set_by: by,
         link_since: since,
@@ -131,7 +122,7 @@ fn take_step(edit accounts: Map<Text, Account>, by: Str, name: Str, edit rng: ra
     1 if account.link_since is some(since) => accounts[name] = Account {
       ..account,
       link_since: none,
-      client: accept(name, since),
+      client: accept_invitation(name, since),
     }
     2 if is_invited => {
       admin.send(Server.people.withdraw(account.id))

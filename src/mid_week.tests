@@ -6,7 +6,7 @@ import ./board
 import ./check_in { DeclarationForm }
 import ./main { play }
 import ./office { Office, first_week }
-import ./people { invited, invitee }
+import ./people { invited, send_invitation }
 import ./projects { Setup }
 
 with scenarios
@@ -113,7 +113,8 @@ test "a change applies at once before the first color, and after it the last one
 test "an invitation isn't withdrawn while its person is waiting to join a project, or to leave it" {
   play(() => {
     var acme = Office()
-    (leaver, joiner, regulars) = (invitee("Ned"), invitee("Oz"), copy acme.member_ids)
+    (leaver, joiner, regulars) =
+      (send_invitation(acme.dana, "Ned"), send_invitation(acme.dana, "Oz"), copy acme.member_ids)
     acme.member_ids.push(leaver)
     atlas = acme.add_project("Atlas")
     acme.reply(atlas, [:red])

@@ -10,9 +10,9 @@ import ./account { signed_in }
 import ./board
 import ./check_in { DeclarationForm }
 import ./closing
-import ./people { invited }
+import ./people { ask_and_disable, invited }
 import ./projects { Setup }
-import ./state { Note, ProjectName }
+import ./state { Goal, Note, ProjectName }
 
 // A scene starts on Monday, March 1, 2027.
 pub const first_week: Week = 2983
@@ -84,15 +84,33 @@ pub fn Office.names_on(self, project_id: Str) -> Text {
   "{report.lead_name}: {report.member_names.join(" ")}"
 }
 
-pub fn Office.set_team(self, project_id: Str, lead_id: Str, member_ids: [Text]) {
-  was = @dana.send(Server.projects.settings(project_id)).setup
-  change = Edit.of(was, Setup { ..was, lead_id, member_ids })
-  _ = @dana.send(Server.projects.update(project_id, change))
+// Returns what the project's form would start with.
+pub fn Office.saved_setup(self, project_id: Str) -> Setup {
+  @dana.send(Server.projects.settings(project_id)).setup
 }
 
-pub fn Office.set_disabled(self, person_id: Str, is_disabled: Bool) {
-  people.set_disabled(@dana, person_id, is_disabled)
+// Dana reads a project's setup, changes it and saves it. Returns what the server saved.
+fn Office.edit_setup(self, project_id: Str, changed: fn(Setup) -> Setup) -> Setup {
+  was = @saved_setup(project_id)
+  @dana.send(Server.projects.update(project_id, Edit.of(was, changed(was))))
 }
+
+pub fn Office.set_team(self, project_id: Str, lead_id: Str, member_ids: [Text]) {
+  _ = @edit_setup(project_id, was => Setup { ..was, lead_id, member_ids })
+}
+
+pub fn Office.rename(self, project_id: Str, name: ProjectName) {
+  _ = @edit_setup(project_id, was => Setup { ..was, name })
+}
+
+// This also checks that nothing else in the setup changes.
+pub fn Office.set_goal(self, project_id: Str, goal: Goal) {
+  wanted = Setup { ..@saved_setup(project_id), goal }
+  expect @edit_setup(project_id, _ => wanted) == wanted
+}
+
+pub fn Office.disable(self, name: Str) { ask_and_disable(@dana, @id_of(name)) }
+pub fn Office.enable(self, name: Str) { @dana.send(Server.people.enable(@id_of(name))) }
 
 pub fn Office.week(self) -> Week { @dana.send(Server.check_in.mine()).week }
 

@@ -1,6 +1,6 @@
 import calls { Seen }
 import test_tabs { css, open_tab }
-import server/scenarios { TestClient, anonymous, checkpoint }
+import server/scenarios { Checkpoint, TestClient, anonymous, checkpoint }
 import ./account { mailed_code, signed_in }
 import ./main { play }
 import ./people
@@ -8,22 +8,26 @@ import ./projects { Departure, Setup }
 import ./reset
 import ./roles { Role }
 
-// Returns someone whom the admin has invited, and their account's id.
+// Returns the id of the invitee's account.
+pub fn send_invitation(staff: TestClient, name: Str, role: Role = :member) -> Text {
+  staff.send(Server.people.invite(name, "{name.lower_ascii()}@example.com", role))
+}
+
+// Uses the link that was mailed after `since`, and signs them in.
+pub fn accept_invitation(name: Str, since: Checkpoint) -> TestClient {
+  anonymous().send(Server.reset.set_password(mailed_code(name, since), "a-password"))
+  signed_in(name)
+}
+
+// Returns someone who has accepted the admin's invitation, and their account's id.
 pub fn invited(name: Str, role: Role = :member) -> (TestClient, Text) {
   (admin, since) = (signed_in("admin"), checkpoint())
-  id = admin.send(Server.people.invite(name, "{name.lower_ascii()}@example.com", role))
-  anonymous().send(Server.reset.set_password(mailed_code(name, since), "a-password"))
-  (signed_in(name), id)
+  id = send_invitation(admin, name, role)
+  (accept_invitation(name, since), id)
 }
 
-// Returns the id of someone whom the admin has invited, and who hasn't accepted.
-pub fn invitee(name: Str) -> Text {
-  signed_in("admin").send(Server.people.invite(name, "{name.lower_ascii()}@example.com", :member))
-}
-
-// Disabling first reads what it would do, as the page does.
-pub fn set_disabled(staff: TestClient, id: Str, is_disabled: Bool) {
-  if not is_disabled { return staff.send(Server.people.enable(id)) }
+// This first reads what disabling them would do, as the page does.
+pub fn ask_and_disable(staff: TestClient, id: Str) {
   shown = staff.send(Server.projects.departure(id))
   staff.send(Server.people.disable(id, Seen.of(shown)))
 }
@@ -47,9 +51,8 @@ test "an admin invites someone as a director, demotes them, and disables them"
     office.type("Their role", "director")
     office.click("Invite")
     office.click("Done")
-    anonymous().send(Server.reset.set_password(mailed_code("ann", since), "a-password"))
 
-    ann = signed_in("ann")
+    ann = accept_invitation("ann", since)
     expect ann.send(Server.people.list()).size == 2
     office.click("Change ann@example.com")
     office.click("Make member")

@@ -1,10 +1,9 @@
-import calls { Edit }
 import test_tabs { BrowserTab, css }
 import server/scenarios { wait }
 import ./account { signed_in }
 import ./main { play }
 import ./office { Office }
-import ./projects { Setup }
+import ./projects
 
 with scenarios, test_tabs
 
@@ -143,15 +142,13 @@ test "a double click doesn't answer the second question, and cancelling it chang
 type Meanwhile = joining | leaving | new_lead | first_color | close | rename | archive | new_project
 
 fn carry_out(change: Meanwhile, acme: Office, atlas: Str, beacon: Str) {
-  was = acme.dana.send(Server.projects.settings(beacon)).setup
   match change {
     :joining => acme.set_team(atlas, acme.lena_id, acme.member_ids + [acme.id_of("Fay")])
     :leaving => acme.set_team(beacon, acme.lena_id, [])
     :new_lead => acme.set_team(atlas, acme.id_of("Ed"), [acme.lena_id])
     :first_color => acme.declare(beacon, :green)
     :close => acme.close()
-    :rename =>
-      _ = acme.dana.send(Server.projects.update(beacon, Edit.of(was, Setup { ..was, name: "Bay" })))
+    :rename => acme.rename(beacon, "Bay")
     :archive => acme.dana.send(Server.projects.set_archived(beacon, true))
     :new_project => _ = acme.add_project("Cedar")
   }

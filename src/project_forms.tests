@@ -45,7 +45,7 @@ test "one director's edit doesn't undo another's" {
     expect second.address() == "/projects/{atlas}/edit"
     second.click("Save")
 
-    saved = acme.dana.send(Server.projects.settings(atlas)).setup
+    saved = acme.saved_setup(atlas)
     expect saved.goal == "Ship by June" and saved.member_ids.size == 5
   })
 }
@@ -90,18 +90,17 @@ test "a director is told that a change of team waits, and can alter it or take i
     tab.click("This week")
     expect not tab.is_visible("Change waiting")
     acme.close()
-    expect acme.dana.send(Server.projects.settings(atlas)).setup
-      == projects.Setup { ..acme.setup("Atlas"), goal: "Ship by June" }
+    expect acme.saved_setup(atlas) == projects.Setup { ..acme.setup("Atlas"), goal: "Ship by June" }
   })
 }
 
 test "taking back a change of team doesn't bring back a disabled member" {
   play(() => {
     (acme, atlas, _) = Office.with_projects()
-    (ed_id, fay_id) = (acme.id_of("Ed"), acme.id_of("Fay"))
+    fay_id = acme.id_of("Fay")
     acme.reply(atlas, [:amber])
     acme.set_team(atlas, acme.lena_id, acme.member_ids[1..] + [fay_id])
-    acme.set_disabled(ed_id, true)
+    acme.disable("Ed")
     tab = acme.dana.open_tab("/projects/{atlas}")
     notice = "A change of team waits until this week is closed. Led by Lena, with"
     reason = "Ed is disabled, so can't stay on as a member."
@@ -121,7 +120,7 @@ test "a disabled lead's project is saved by its form, and their replacement can'
   play(() => {
     (acme, atlas, _) = Office.with_projects()
     acme.reply(atlas, [:amber])
-    acme.set_disabled(acme.lena_id, true)
+    acme.disable("Lena")
     tab = acme.dana.open_tab("/projects/{atlas}/edit")
     tab.type("Goal", "Ship by June")
     tab.click("Save")
@@ -140,10 +139,9 @@ test "the form says why it refuses someone who was disabled after they were pick
   (field, reason) = each(("Lead", "made the lead"), ("Members", "added as a member"))
   play(() => {
     (acme, atlas, _) = Office.with_projects()
-    fay_id = acme.id_of("Fay")
     tab = acme.dana.open_tab("/projects/{atlas}/edit")
     pick(tab, field, "Fay")
-    acme.set_disabled(fay_id, true)
+    acme.disable("Fay")
     tab.click("Save")
     expect tab.is_visible("Fay is disabled, so can't be {reason}.")
     expect acme.names_on(atlas) == "Lena: Ann Bo Cy Di Ed"
@@ -153,10 +151,10 @@ test "the form says why it refuses someone who was disabled after they were pick
 test "a form that was opened before a member was disabled doesn't put them back" {
   play(() => {
     (acme, atlas, _) = Office.with_projects()
-    ed_id = acme.id_of("Ed")
     tab = acme.dana.open_tab("/projects/{atlas}/edit")
     tab.type("Goal", "Ship by June")
-    for is_disabled in [true, false] { acme.set_disabled(ed_id, is_disabled) }
+    acme.disable("Ed")
+    acme.enable("Ed")
     tab.click("Save")
     expect tab.address() == "/projects/{atlas}/edit"
     tab.click("Save")

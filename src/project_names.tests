@@ -1,5 +1,4 @@
 // Scenes about which projects' names are the same, and what order they go in.
-import calls { Edit }
 import random
 import sim
 import test_tabs { css }
@@ -11,7 +10,7 @@ import server/scenarios { kill, main_host, start }
 import ./board
 import ./main { play }
 import ./office { Office }
-import ./projects { Setup }
+import ./projects
 import ./roles { Role }
 import ./state { ProjectName, database }
 
@@ -19,11 +18,6 @@ with scenarios, test_tabs
 
 const taken = "Another project has that name."
 const broken = "A name can't have a line break in it."
-
-fn rename(acme: Office, project_id: Str, name: ProjectName) {
-  was = acme.dana.send(Server.projects.settings(project_id)).setup
-  _ = acme.dana.send(Server.projects.update(project_id, Edit.of(was, Setup { ..was, name })))
-}
 
 fn board_names(acme: Office) -> List<Text> {
   acme.dana.send(Server.board.standings()).map(it => it.name)
@@ -68,7 +62,7 @@ test "a name is refused if it has a line break, or differs from another by nothi
       ("\u{AD}", "Enter a name of up to 60 characters."),
     ] {
       expect acme.add_project(name) fails e and e.message == reason and e.field == "name"
-      expect rename(acme, beacon, name) fails e and e.message == reason
+      expect acme.rename(beacon, name) fails e and e.message == reason
     }
   })
 }
@@ -99,10 +93,10 @@ test "a project keeps a name that an earlier release allowed, but no other can t
     }
 
     expect board_names(acme) == ["Atlas", "At\u{200B}las", "Beacon", "North\nStar"]
-    expect rename(acme, beacon, "At\u{200B}las") fails e and e.message == taken
-    expect rename(acme, north, "North\nPole") fails e and e.message == broken
-    rename(acme, north, "North Star")
-    rename(acme, twin, "Atlas II")
+    expect acme.rename(beacon, "At\u{200B}las") fails e and e.message == taken
+    expect acme.rename(north, "North\nPole") fails e and e.message == broken
+    acme.rename(north, "North Star")
+    acme.rename(twin, "Atlas II")
   })
 }
 
@@ -162,7 +156,7 @@ test "however names are typed, they clash and are ordered just as their letters 
       renamed = saved.keys().get(rng.below(2 * saved.size + 1))
       is_taken = saved.any((id, it) => it.0 == words and id != renamed)
       refusal = {
-        if renamed is some(id) { rename(acme, id, name) }
+        if renamed is some(id) { acme.rename(id, name) }
         saved[renamed else acme.add_project(name)] = (words, name)
         Text("")
       } catch e {

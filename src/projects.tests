@@ -4,7 +4,7 @@ import ./board
 import ./check_in
 import ./main { play }
 import ./office { Office, first_week }
-import ./people { invited }
+import ./people { invited, send_invitation }
 
 with scenarios
 
@@ -49,7 +49,7 @@ test "someone who is listed twice is one member" {
     acme = Office()
     doubled = Setup { ..acme.setup("Atlas"), member_ids: acme.member_ids + acme.member_ids }
     atlas = acme.dana.send(Server.projects.add(doubled))
-    expect acme.dana.send(Server.projects.settings(atlas)).setup == acme.setup("Atlas")
+    expect acme.saved_setup(atlas) == acme.setup("Atlas")
   })
 }
 
@@ -147,18 +147,17 @@ test "an invitation isn't withdrawn while its person is on a project" {
   is_lead = each(true, false)
   play(() => {
     (dana, dana_id) = invited("Dana", :director)
-    _ = dana.send(Server.people.invite("Ned", "ned@example.com", :member))
-    ned = dana.send(Server.people.list()).first_where(it => it.is_invited) else never
+    ned_id = send_invitation(dana, "Ned")
     _ = dana.send(
       Server.projects.add(
         if is_lead {
-          Setup { name: "Atlas", lead_id: ned.id }
+          Setup { name: "Atlas", lead_id: ned_id }
         } else {
-          Setup { name: "Atlas", lead_id: dana_id, member_ids: [ned.id] }
+          Setup { name: "Atlas", lead_id: dana_id, member_ids: [ned_id] }
         }
       )
     )
-    expect dana.send(Server.people.withdraw(ned.id)) fails e
+    expect dana.send(Server.people.withdraw(ned_id)) fails e
       and e.message == "Take them off Atlas first."
   })
 }

@@ -178,7 +178,7 @@ test "when disabling races with adding them and with their reply, they end up on
 
     // If either of those came first, what Dana was shown is out of date, and she's asked again.
     expect disabling == if adding == 200 or by_ed == 200 { 400 } else { 200 }
-    if disabling == 400 { acme.set_disabled(ed_id, true) }
+    if disabling == 400 { acme.disable("Ed") }
 
     acme.close()
     [of_atlas, of_beacon] =

@@ -15,7 +15,7 @@ test "a reminder goes once to each person who hasn't checked in" with test_tabs 
     acme.reply(ids[0], [:red, :red])
     acme.reply(ids[1], [:red])
     acme.declare(ids[0], :green)
-    acme.set_disabled(acme.member_ids[3], true)  // Colors are in, so Di is still on the teams.
+    acme.disable("Di")  // Colors are in, so Di is still on the teams.
 
     (tab, since) = (acme.dana.open_tab("/week"), checkpoint())
     tab.click("Send a reminder")

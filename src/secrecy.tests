@@ -8,7 +8,7 @@ import ./account { joined, signed_in }
 import ./check_in { DeclarationForm }
 import ./main { play }
 import ./office { Office, first_week }
-import ./people { invited, invitee }
+import ./people { invited, send_invitation }
 
 with scenarios
 
@@ -22,7 +22,9 @@ fn post_declaration(lead: TestClient, project_id: Str, color: Color) -> Reply {
 }
 
 // two_worlds only finds an id for people.withdraw if an outsider has used one.
-fn withdraw_someone(director: TestClient) { director.send(Server.people.withdraw(invitee("Ned"))) }
+fn withdraw_someone(director: TestClient) {
+  director.send(Server.people.withdraw(send_invitation(signed_in("admin"), "Ned")))
+}
 
 test "of three replies, nobody learns who sent one or its color, even after the close" {
   set_time_limit(5m)

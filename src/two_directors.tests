@@ -6,7 +6,7 @@ import server/scenarios { wait }
 import ./account { signed_in }
 import ./main { play }
 import ./office { Office }
-import ./people { invitee }
+import ./people { send_invitation }
 import ./project_forms { pick }
 import ./projects { Setup }
 
@@ -72,7 +72,7 @@ test "the form names someone who came and went, even once their invitation is wi
   play(() => {
     (acme, atlas, _) = Office.with_projects()
     tab = acme.dana.open_tab("/projects/{atlas}/edit")
-    gus_id = invitee("Gus")
+    gus_id = send_invitation(acme.dana, "Gus")
     acme.set_team(atlas, acme.lena_id, acme.member_ids + [gus_id])
     wait(5s)
     expect news(tab) == ["Gus was added to the members."]
@@ -103,7 +103,7 @@ test "the form names and keeps newcomers whom its list of people doesn't have ye
     (acme, atlas, _) = Office.with_projects()
     tab = acme.dana.open_tab("/projects/{atlas}/edit")
     tab.set_network(:lost_reply(50), only: "people/list")
-    acme.set_team(atlas, invitee("Gus"), [invitee("Hal")])
+    acme.set_team(atlas, send_invitation(acme.dana, "Gus"), [send_invitation(acme.dana, "Hal")])
     wait(5s)
     expect tab.value("Lead") == "Gus"
     pick(tab, "Members", "Fay")
@@ -142,10 +142,10 @@ test "whatever two directors do, a save takes off nobody unseen, and the form sh
     if rng.below(2) == 0 { acme.reply(beacon, [:red]) }
 
     tab = acme.dana.open_tab(address)
-    var opened = acme.dana.send(Server.projects.settings(beacon)).setup
+    var opened = acme.saved_setup(beacon)
     var removed_by_hand = Set<Text>()
     for _ in 0..40 {
-      saved = acme.dana.send(Server.projects.settings(beacon)).setup
+      saved = acme.saved_setup(beacon)
       (at, told) = (rng.below(names.size), news(tab))
       (id, name) = (ids[at], names[at])
       label = "{name} ({name.lower_ascii()}@example.com)"
@@ -171,7 +171,7 @@ test "whatever two directors do, a save takes off nobody unseen, and the form sh
           tab.click(["Keep mine", "Keep mine", "Use theirs"][rng.below(3)])
         5..=8 => {
           tab.click("Save")
-          now = acme.dana.send(Server.projects.settings(beacon)).setup
+          now = acme.saved_setup(beacon)
           for i, person in ids {
             if is_on(saved, person) and not is_on(now, person) {
               expect removed_by_hand.has(names[i]) or is_named(told, names[i])
