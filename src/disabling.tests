@@ -1,18 +1,15 @@
 // Scenes in which a director disables someone who has left.
 import calls { Seen }
-import server/members
-import server/rules
-import server/saved_state
-import server/scenarios { day, kill, main_host, start }
+import server/scenarios { day, kill, start }
 import ./account { signed_in }
 import ./board
 import ./check_in
 import ./closing
+import ./earlier_releases { disable_as_before }
 import ./main { play }
 import ./office { Office, first_week, skip_to, start_of }
 import ./people
 import ./projects { Setup }
-import ./state { database }
 
 with scenarios
 
@@ -27,22 +24,6 @@ fn results(acme: Office, project_id: Str) -> List<Text> {
 fn turnouts(acme: Office) -> List<Text> {
   open = acme.dana.send(Server.closing.progress())
   open.projects.map(it => "{it.name} {it.reply_count} of {it.team_size}").sorted()
-}
-
-// Earlier releases changed just the account.
-fn disable_as_before(person_id: Str) {
-  kill()
-  main_host().run_function(() => {
-    with saved_state.Store = database.open_in("data", state.store_options) {
-      database.change(rules.no_caller(), (_, tx) => {
-        members.disable(edit tx, person_id, members.allowed_by_app(), database)
-      })
-
-      database.close()
-    }
-  })
-
-  start([])
 }
 
 test "a disabled member is off every project at once, even if that leaves fewer than four" {

@@ -3,16 +3,12 @@ import random
 import sim
 import test_tabs { css }
 import unicode
-import server/http
-import server/rules
-import server/saved_state
-import server/scenarios { kill, main_host, start }
+import server/scenarios
 import ./board
+import ./earlier_releases { rename_as_before }
 import ./main { play }
 import ./office { Office }
 import ./projects
-import ./roles { Role }
-import ./state { ProjectName, database }
 
 with scenarios, test_tabs
 
@@ -21,24 +17,6 @@ const broken = "A name can't have a line break in it."
 
 fn board_names(acme: Office) -> List<Text> {
   acme.dana.send(Server.board.standings()).map(it => it.name)
-}
-
-// Earlier releases saved names that this one refuses.
-fn rename_as_before(project_id: Str, name: ProjectName) {
-  kill()
-  main_host().run_function(() => {
-    with saved_state.Store = database.open_in("data", state.store_options) {
-      http.as_staff(Role.director.rank(), staff => {
-        database.change(rules.staff(staff), (db, _) => {
-          _ = db.projects.update(project_id, project => { project.name = name })
-        })
-      })
-
-      database.close()
-    }
-  })
-
-  start([])
 }
 
 test "the board and the question about disabling ignore accents in their order" {
