@@ -1,11 +1,10 @@
 // Scenes in which an admin is disabled or demoted before their invitees have accepted.
 import random
 import sim
-import tasks
 import server/scenarios { Checkpoint, TestClient, checkpoint, kill, start }
 import ./account { mailed_code, signed_in }
 import ./board
-import ./main { play }
+import ./main { play, send_shuffled }
 import ./office { Office }
 import ./people { accept_invitation, ask_and_disable, invited, on_no_project, send_invitation }
 import ./roles { Role }
@@ -70,8 +69,6 @@ test "whichever comes first, no role that a leaving admin gives an invitee outla
   seed: sim.Seed,
 ) {
   is_disabled = each(false, true)
-  var order: List<Int> = [0, 1, 2], rng = random.new(seed)
-  rng.shuffle(edit order)
   play(() => {
     (admin, (max, max_id)) = (signed_in("admin"), invited("Max", :admin))
     gus_id = send_invitation(admin, "Gus")
@@ -85,8 +82,8 @@ test "whichever comes first, no role that a leaving admin gives an invitee outla
       max.new_call(Server.people.invite("Hal", "hal@example.com", :admin)),
     ]
 
-    statuses = simulate(only: [], () => tasks.map_index(3, i => racing[order[i]].send().status()))
-    expect statuses[order.find(0) else never] == 200
+    statuses = send_shuffled(racing, seed)
+    expect statuses[0] == 200
     expect statuses.all(it => it is 200 | 401 | 403)
     expect admin.send(Server.people.list()).all(it => not it.is_invited or it.role == :member)
   })

@@ -1,5 +1,8 @@
 // Scenes run the real main on a simulated network, disk and clock. office.tests has their people.
-import server/scenarios
+import random
+import sim
+import tasks
+import server/scenarios { Call }
 import ./account { joined }  // so that stet eval has it
 
 // Starts the server and runs a scene. Put any settings that the server needs here, as in "LIMIT=5".
@@ -13,4 +16,18 @@ pub fn play(scene: fn()) {
   ]
 
   scenarios.run(main, settings: settings, scene)
+}
+
+// Sends the calls at once, starting them in an order that the seed picks. Each status is in the
+// same place as its call.
+pub fn send_shuffled(calls: [Call], seed: sim.Seed) -> List<Int> {
+  var order = List.filled_by(calls.size, i => Int(i)), rng = random.new(seed)
+  rng.shuffle(edit order)
+  statuses = send_at_once(order.map(i => calls[i]))
+  List.filled_by(calls.size, i => statuses[order.find(i) else never])
+}
+
+// The rest of the scene runs again for each order in which the server's tasks are tried.
+pub fn send_at_once(calls: [Call]) -> List<Int> {
+  simulate(only: [], () => tasks.map_index(calls.size, i => calls[i].send().status()))
 }

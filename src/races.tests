@@ -1,4 +1,5 @@
-// Colors that are sent just as their week closes.
+// Calls that arrive at the same time: colors and the close, changes to a team, disabling someone,
+// and follow-ups.
 import calls { Edit, Seen }
 import random
 import sim
@@ -11,7 +12,7 @@ import ./board
 import ./check_in { DeclarationForm }
 import ./closing
 import ./follow_ups
-import ./main { play }
+import ./main { play, send_at_once, send_shuffled }
 import ./office { Office, first_week, start_of }
 import ./people { invited }
 import ./projects { Setup }
@@ -114,8 +115,6 @@ test "in all 720 orders of five colors and a close, just those before the close 
 test "when a change races with a project's first colors, each one that's accepted is in its result" (
   seed: sim.Seed,
 ) {
-  var order: List<Int> = [0, 1, 2, 3, 4], rng = random.new(seed)
-  rng.shuffle(edit order)
   play(() => {
     acme = Office()
     (atlas, _) = (acme.add_project("Atlas"), acme.add_project("Beacon"))
@@ -132,9 +131,7 @@ test "when a change races with a project's first colors, each one that's accepte
       acme.dana.new_call(Server.projects.set_archived(atlas, true)),
     ]
 
-    statuses = simulate(only: [], () => tasks.map_index(5, i => racing[order[i]].send().status()))
-    [ann, bo, lena, swap, archiving] =
-      List.filled_by(5, call => statuses[order.find(call) else never]) else never
+    [ann, bo, lena, swap, archiving] = send_shuffled(racing, seed) else never
     expect swap == 200 and archiving == 200 and [ann, bo, lena].all(it => it is 200 | 403 | 404)
 
     acme.close()
@@ -155,8 +152,6 @@ test "when a change races with a project's first colors, each one that's accepte
 test "when disabling races with adding them and with their reply, they end up on no project" (
   seed: sim.Seed,
 ) {
-  var order: List<Int> = [0, 1, 2, 3], rng = random.new(seed)
-  rng.shuffle(edit order)
   play(() => {
     (acme, admin, (ed, ed_id)) = (Office(), signed_in("admin"), invited("Ed"))
     atlas = acme.add_project("Atlas")
@@ -171,9 +166,7 @@ test "when disabling races with adding them and with their reply, they end up on
       acme.members[0].new_call(Server.check_in.reply(beacon, first_week, :red)),
     ]
 
-    statuses = simulate(only: [], () => tasks.map_index(4, i => racing[order[i]].send().status()))
-    [disabling, adding, by_ed, by_ann] =
-      List.filled_by(4, call => statuses[order.find(call) else never]) else never
+    [disabling, adding, by_ed, by_ann] = send_shuffled(racing, seed) else never
     expect by_ann == 200 and adding is 200 | 400 and by_ed is 200 | 401
 
     // If either of those came first, what Dana was shown is out of date, and she's asked again.
@@ -197,7 +190,7 @@ test "when two directors follow up on one subject at once, just one is opened" {
     acme.play_weeks([(atlas, "G", "R")])
     opening = Server.follow_ups.open(atlas, :gap, "We'll talk")
     racing = [acme.dana.new_call(opening), signed_in("admin").new_call(opening)]
-    statuses = simulate(only: [], () => tasks.map_index(2, i => racing[i].send().status()))
+    statuses = send_at_once(racing)
     expect statuses.sorted() == [200, 400]
     expect acme.dana.send(Server.board.report(atlas)).follow_ups.size == 1
   })
@@ -215,9 +208,7 @@ test "when a drop races with the close that would clear it, the first of them st
     acme.reply(atlas, replies)
     dropping = signed_in("admin").new_call(Server.follow_ups.drop(atlas, id, "No need"))
     closing = acme.dana.new_call(Server.closing.close(first_week + 2))
-    statuses = simulate(only: [], () => tasks.map_index(2, i => {
-      if i == drop_place { dropping.send().status() } else { closing.send().status() }
-    }))
+    statuses = send_at_once(if drop_place == 0 { [dropping, closing] } else { [closing, dropping] })
 
     status = acme.dana.send(Server.board.report(atlas)).follow_ups[0].status
     expect statuses[1 - drop_place] == 200
