@@ -1,6 +1,8 @@
 import test_tabs { css }
 import server/scenarios
+import ../share/colors { Color }
 import ./account { joined, signed_in }
+import ./check_in
 import ./main { play }
 import ./office { Office }
 import ./projects
@@ -102,5 +104,30 @@ test "there's no color to carry before the first declaration" {
     expect tab.texts(css(".run")) == ["1 week"] and tab.count(css(".carried")) == 0
     tab.click("Hindsight")
     expect tab.is_visible("No lead's color has got worse yet.")
+  })
+}
+
+test "a member's ranks and totals are among their own projects" {
+  play(() => {
+    var (acme, atlas, beacon) = Office.with_projects()
+    for color in [Color.green, :green, :red] {
+      for id in [atlas, beacon] { acme.declare(id, :green) }
+      acme.reply(atlas, List.filled(5, color))
+      for member in acme.members.filter(it => it.name != "Di") {
+        member.send(Server.check_in.reply(beacon, acme.week(), :amber))
+      }
+
+      acme.close()
+    }
+
+    dana = acme.dana.open_tab("/")
+    expect dana.texts(css(".title a")) == ["Beacon", "Atlas"]
+    expect dana.texts(css(".rank")) == ["1", "2"]
+    expect dana.texts(css(".stats dd")) == ["2 of 2", "1", "3 weeks", "0"]
+
+    di = acme.members[3].open_tab("/")
+    expect di.texts(css("h1")) == ["Your projects"]
+    expect di.texts(css(".title a")) == ["Atlas"] and di.texts(css(".rank")) == ["1"]
+    expect di.texts(css(".stats dd")) == ["1 of 1", "1", "1 week", "0"]
   })
 }

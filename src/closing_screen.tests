@@ -68,6 +68,15 @@ test "the turnout still adds up after someone who replied is taken off the team"
   })
 }
 
+test "a lead who has been disabled can't declare, so their color is still awaited" {
+  play(() => {
+    (acme, atlas, _) = Office.with_projects()
+    acme.disable("Lena")
+    expect acme.declare(atlas, :green) fails e and e.kind is :signed_out
+    expect acme.dana.open_tab("/week").texts(css("td:nth-child(3)")) == ["Not yet", "Not yet"]
+  })
+}
+
 test "a lead isn't offered the screen, and a director with no projects has nothing to close" {
   play(() => {
     acme = Office()

@@ -8,7 +8,7 @@ import ./closing
 import ./earlier_releases { disable_as_before }
 import ./main { play }
 import ./office { Office, first_week, skip_to, start_of }
-import ./people
+import ./people { on_no_project }
 import ./projects { Setup }
 
 with scenarios
@@ -98,6 +98,10 @@ test "when disabling someone is refused, they stay on their projects" {
     expect acme.lena.send(Server.people.disable(ed_id, shown)) fails e and e.kind is :forbidden
     acme.set_team(beacon, acme.lena_id, acme.member_ids[..3] + [ed_id, admin_id])
     expect acme.disable("admin") fails e and e.kind is :forbidden
+
+    // She isn't asked again about someone whom she can't disable anyway.
+    expect acme.dana.send(Server.people.disable(admin_id, on_no_project())) fails e
+      and e.kind is :forbidden
     expect turnouts(acme) == ["Atlas 0 of 5", "Beacon 0 of 5"]
   })
 }

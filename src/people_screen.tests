@@ -3,6 +3,7 @@ import server/scenarios { wait }
 import ./account { signed_in }
 import ./main { play }
 import ./office { Office }
+import ./people { send_invitation }
 import ./projects
 
 with scenarios, test_tabs
@@ -174,5 +175,21 @@ test "whatever changes meanwhile, a confirmation acts just when a fresh question
     }
 
     expect disabled_count(tab) == 1 and tab.count(css("dialog")) == 0
+  })
+}
+
+test "an invitation is withdrawn once its person has been taken off their project" {
+  play(() => {
+    (acme, _, beacon) = Office.with_projects()
+    regulars = acme.saved_setup(beacon).member_ids
+    acme.set_team(beacon, acme.lena_id, regulars + [send_invitation(acme.dana, "Gus")])
+    tab = acme.dana.open_tab("/people")
+    for item in ["Change gus@example.com", "Withdraw invitation"] { tab.click(item) }
+    expect tab.has_text(css("body"), "Take them off Beacon first.")
+    expect tab.has_text(css("table"), "Gus")
+
+    acme.set_team(beacon, acme.lena_id, regulars)
+    for item in ["Change gus@example.com", "Withdraw invitation"] { tab.click(item) }
+    expect not tab.has_text(css("table"), "Gus")
   })
 }

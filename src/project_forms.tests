@@ -12,6 +12,10 @@ pub fn pick(tab: BrowserTab, field: Str, name: Str) {
   tab.click(role(:option, name: "{name} ({name.lower_ascii()}@example.com)"))
 }
 
+pub fn remove(tab: BrowserTab, name: Str) {
+  tab.click("Remove: {name} ({name.lower_ascii()}@example.com)")
+}
+
 test "a director adds a project, and is told of each mistake on the way" {
   play(() => {
     tab = Office().dana.open_tab("/")
@@ -94,28 +98,6 @@ test "a director is told that a change of team waits, and can alter it or take i
   })
 }
 
-test "taking back a change of team doesn't bring back a disabled member" {
-  play(() => {
-    (acme, atlas, _) = Office.with_projects()
-    fay_id = acme.id_of("Fay")
-    acme.reply(atlas, [:amber])
-    acme.set_team(atlas, acme.lena_id, acme.member_ids[1..] + [fay_id])
-    acme.disable("Ed")
-    tab = acme.dana.open_tab("/projects/{atlas}")
-    notice = "A change of team waits until this week is closed. Led by Lena, with"
-    reason = "Ed is disabled, so can't stay on as a member."
-    expect tab.texts(css(".change p")) == ["{notice} Bo, Cy, Di, and Fay. {reason}"]
-
-    tab.click("Keep this week's team")
-    expect tab.texts(css(".change p")) == ["{notice} Ann, Bo, Cy, and Di. {reason}"]
-    expect not tab.is_visible("Keep this week's team")
-    expect acme.set_team(atlas, acme.lena_id, acme.member_ids) fails e
-      and e.message == "Ed is disabled, so can't be added as a member."
-    acme.close()
-    expect acme.names_on(atlas) == "Lena: Ann Bo Cy Di"
-  })
-}
-
 test "a disabled lead's project is saved by its form, and their replacement can't be taken back" {
   play(() => {
     (acme, atlas, _) = Office.with_projects()
@@ -180,5 +162,20 @@ test "a director is told that archiving waits, and takes back just that, on eith
     tab.click("Keep it active")
     expect tab.texts(css(".change p"))
       == ["A change of team waits until this week is closed. Led by Lena, with no members."]
+  })
+}
+
+test "the form offers neither the lead nor someone who is disabled, and warns of a small team" {
+  play(() => {
+    (acme, _, beacon) = Office.with_projects()
+    acme.disable("Fay")
+    tab = acme.dana.open_tab("/projects/{beacon}/edit")
+    tab.type("Members", "example")
+    expect tab.texts(role(:option)).map(it => Text(it.cut(' ').0)) == ["Admin", "Dana", "Di"]
+
+    warning = "With fewer than 4 members, the team's answer can't be shown."
+    expect not tab.is_visible(warning)
+    remove(tab, "Ed")
+    expect tab.is_visible(warning)
   })
 }

@@ -55,6 +55,16 @@ test "the chart and the table say who saw each trouble first" {
   })
 }
 
+test "the chart says when there's no trouble, or too few replied to judge any" {
+  (lead, team, caption) = each(
+    ("G", "G", "No trouble has been declared yet."),
+    ("GA", "G-", "Too few replied to tell who saw the trouble first."),
+  )
+  play(() => {
+    expect open_project(lead, team).texts(css("figcaption p")) == [caption]
+  })
+}
+
 test "the headline says how the lead and the team stand" {
   (lead, team, headline) = each(
     ("GG", "AR", "The lead has been more cheerful for 2 weeks running."),

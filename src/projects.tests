@@ -44,6 +44,22 @@ test "each mistake in a new project is explained" {
   })
 }
 
+test "of several mistakes the first is explained, and a project's own name isn't taken" {
+  play(() => {
+    (acme, atlas, _) = Office.with_projects()
+    acme.disable("Fay")
+    fay_id = acme.id_of("Fay")
+    expect acme.dana.send(Server.projects.add(Setup { name: "atlas", lead_id: none })) fails e
+      and e.message == "Another project has that name."
+    cedar = Setup { name: "Cedar", lead_id: fay_id, member_ids: [fay_id] }
+    expect acme.dana.send(Server.projects.add(cedar)) fails e
+      and e.message == "The lead can't also be one of the members."
+
+    acme.rename(atlas, "ATLAS")
+    expect acme.saved_setup(atlas).name == "ATLAS"
+  })
+}
+
 test "someone who is listed twice is one member" {
   play(() => {
     acme = Office()

@@ -7,14 +7,10 @@ import ./account { signed_in }
 import ./main { play }
 import ./office { Office }
 import ./people { send_invitation }
-import ./project_forms { pick }
+import ./project_forms { pick, remove }
 import ./projects { Setup }
 
 with scenarios, test_tabs
-
-fn remove(tab: BrowserTab, name: Str) {
-  tab.click("Remove: {name} ({name.lower_ascii()}@example.com)")
-}
 
 fn news(tab: BrowserTab) -> List<Text> { tab.texts(css(".meanwhile li")) }
 
