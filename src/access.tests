@@ -9,6 +9,7 @@ import ./account { joined, signed_in }
 import ./board
 import ./check_in { DeclarationForm }
 import ./closing
+import ./disabling
 import ./follow_ups
 import ./main { play }
 import ./office { first_week, skip_to, start_of }
@@ -49,10 +50,8 @@ test "only directors can tell what a member's email address is" with scenarios {
 }
 
 // List what a lower role may use after `except`, so that a route that's added later is refused too.
-const only_for_admins = """
-  /_calls/people/* except /_calls/people/list /_calls/people/invite /_calls/people/withdraw
-  /_calls/people/disable /_calls/people/enable
-  """
+const only_for_admins =
+  "/_calls/people/* except /_calls/people/list /_calls/people/invite /_calls/people/withdraw"
 
 // Starts with a project for each team that has been through trouble, and has worries. A week closes
 // for everyone, so if a team's set-up did this, it would clear the other team's sealed colors.
@@ -120,18 +119,18 @@ fn set_up_team(name: Str) -> Customer {
   director.send(Server.follow_ups.drop(troubled.id, follow_up_ids[0], "Not for {name}."))
   gone_id = send_invitation(admin, "gone-{name}")
   ask_and_disable(admin, gone_id)
-  admin.send(Server.people.enable(gone_id))
+  admin.send(Server.disabling.enable(gone_id))
   admin.send(Server.people.withdraw(gone_id))
 
-  shown = Seen.of(admin.send(Server.projects.departure(leaver_id)))
+  shown = Seen.of(admin.send(Server.disabling.departure(leaver_id)))
   Customer {
     people: [lead, member],
     staff: [copy admin, copy director],  // They may see every project.
     staff_only: [
       "/_calls/people/*", "/_calls/projects/*", "/_calls/closing/*", "/_calls/reminders/*",
-      "/_calls/follow_ups/*",
+      "/_calls/follow_ups/*", "/_calls/disabling/*",
     ],
     refused: [(signed_out, "/_calls/account/my_name"), (director, only_for_admins)],
-    leavers: [(leaver, admin.new_call(Server.people.disable(leaver_id, shown)))],
+    leavers: [(leaver, admin.new_call(Server.disabling.disable(leaver_id, shown)))],
   }
 }

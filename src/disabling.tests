@@ -94,13 +94,13 @@ test "when disabling someone is refused, they stay on their projects" {
     (acme, _, beacon) = Office.with_projects()
     ed_id = acme.id_of("Ed")
     admin_id = acme.id_of("admin")
-    shown = Seen.of(acme.dana.send(Server.projects.departure(ed_id)))
-    expect acme.lena.send(Server.people.disable(ed_id, shown)) fails e and e.kind is :forbidden
+    shown = Seen.of(acme.dana.send(Server.disabling.departure(ed_id)))
+    expect acme.lena.send(Server.disabling.disable(ed_id, shown)) fails e and e.kind is :forbidden
     acme.set_team(beacon, acme.lena_id, acme.member_ids[..3] + [ed_id, admin_id])
     expect acme.disable("admin") fails e and e.kind is :forbidden
 
     // She isn't asked again about someone whom she can't disable anyway.
-    expect acme.dana.send(Server.people.disable(admin_id, on_no_project())) fails e
+    expect acme.dana.send(Server.disabling.disable(admin_id, on_no_project())) fails e
       and e.kind is :forbidden
     expect turnouts(acme) == ["Atlas 0 of 5", "Beacon 0 of 5"]
   })

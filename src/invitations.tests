@@ -4,6 +4,7 @@ import sim
 import server/scenarios { Checkpoint, TestClient, checkpoint, kill, start }
 import ./account { mailed_code, signed_in }
 import ./board
+import ./disabling
 import ./main { play, send_shuffled }
 import ./office { Office }
 import ./people { accept_invitation, ask_and_disable, invited, on_no_project, send_invitation }
@@ -37,7 +38,7 @@ test "a disabled admin's invitees become members, and stay so when that admin is
     demoted: List<Text> = ["invited member", "invited member", "director", "invited director"]
     ask_and_disable(admin, max_id)
     expect listed(ids) == demoted
-    admin.send(Server.people.enable(max_id))
+    admin.send(Server.disabling.enable(max_id))
     expect listed(ids) == demoted
 
     gus = accept_invitation("Gus", since)
@@ -74,7 +75,7 @@ test "whichever comes first, no role that a leaving admin gives an invitee outla
     gus_id = send_invitation(admin, "Gus")
     racing = [
       if is_disabled {
-        admin.new_call(Server.people.disable(max_id, on_no_project()))
+        admin.new_call(Server.disabling.disable(max_id, on_no_project()))
       } else {
         admin.new_call(Server.people.set_role(max_id, :director))
       },
@@ -130,11 +131,11 @@ fn take_step(edit accounts: Map<Text, Account>, by: Str, name: Str, edit rng: ra
       accounts[name] = Account { ..account, role, set_by: by }
     }
     5 => {
-      admin.send(Server.people.disable(account.id, on_no_project()))
+      admin.send(Server.disabling.disable(account.id, on_no_project()))
       accounts[name] = Account { ..account, is_disabled: true, link_since: none }
     }
     else => {
-      admin.send(Server.people.enable(account.id))
+      admin.send(Server.disabling.enable(account.id))
       client = if is_invited { none } else { some(signed_in(name)) }
       accounts[name] = Account { ..account, is_disabled: false, client }
     }

@@ -15,6 +15,7 @@ import server/private_rows
 import server/saved_state
 import ./check_in
 import ./closing
+import ./disabling
 import ./people
 import ./reminders
 import ./routes
@@ -39,7 +40,7 @@ claim never uses state.State.put_declaration except [check_in.declare]
 
 // New code can't give a role, demote or disable without the steps that keep invitees' roles right.
 claim never uses members.set_role except [people.give_role, people.demote_invitees]
-claim never uses members.disable except [people.disable]
+claim never uses members.disable except [disabling.disable]
 
 fn main() {
   system.private_file_modes()  // so that this machine's other users can't read what it saves

@@ -14,11 +14,11 @@ import ./account { signed_in }
 import ./board
 import ./check_in { DeclarationForm }
 import ./closing
+import ./disabling { Departure }
 import ./follow_ups { Status }
 import ./main { play }
 import ./office { Office, first_week, skip_to, start_of }
-import ./people
-import ./projects { Departure, Setup }
+import ./projects { Setup }
 import ./reminders
 
 // People are numbered in this order.
@@ -220,13 +220,13 @@ fn World.disable(edit self, person: Int) {
     }
   }
 
-  expect @director.send(Server.projects.departure(@ids[person])) == told
-  @director.send(Server.people.disable(@ids[person], Seen.of(told)))
+  expect @director.send(Server.disabling.departure(@ids[person])) == told
+  @director.send(Server.disabling.disable(@ids[person], Seen.of(told)))
   @disabled.add(person)
 }
 
 fn World.enable(edit self, person: Int) {
-  @director.send(Server.people.enable(@ids[person]))
+  @director.send(Server.disabling.enable(@ids[person]))
   @disabled.swap_remove(person)
   @people[person] = signed_in(names[person])
 }

@@ -10,6 +10,7 @@ import ./account { signed_in }
 import ./board
 import ./check_in { DeclarationForm }
 import ./closing
+import ./disabling
 import ./people { ask_and_disable, invited }
 import ./projects { Setup }
 import ./state { Goal, Note, ProjectName }
@@ -110,7 +111,7 @@ pub fn Office.set_goal(self, project_id: Str, goal: Goal) {
 }
 
 pub fn Office.disable(self, name: Str) { ask_and_disable(@dana, @id_of(name)) }
-pub fn Office.enable(self, name: Str) { @dana.send(Server.people.enable(@id_of(name))) }
+pub fn Office.enable(self, name: Str) { @dana.send(Server.disabling.enable(@id_of(name))) }
 
 pub fn Office.week(self) -> Week { @dana.send(Server.check_in.mine()).week }
 

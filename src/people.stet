@@ -1,10 +1,10 @@
 // What directors and admins do to other people's accounts. Each can change those of a lower rank,
 // and admins can also demote or disable each other. Nobody can change their own, so an admin is
-// always left.
+// always left. Disabling is in disabling.stet.
 //
 // Nothing here sets a password or an address, since whoever can do that can sign in as anyone, and
 // read what's private to them. People choose their own passwords, by a link that's mailed to them.
-import calls { Seen }
+import calls
 import fields
 import server/backend { After, Staff, Tx }
 import server/members
@@ -12,7 +12,6 @@ import server/password_reset
 import ./account
 import ./account { UserName }
 import ./account_mail
-import ./projects { Departure }
 import ./roles
 import ./roles { Role }
 import ./state { database, State }
@@ -116,7 +115,7 @@ pub fn give_role(staff: Staff, edit db: State, edit tx: Tx, id: Str, role: Role)
 // Makes a member of each invitee whose role this admin was the last to set. Otherwise the admin
 // could get back in by a link that they'd sent to themselves.
 pub fn demote_invitees(staff: Staff, edit db: State, edit tx: Tx, admin_id: Str) {
-  // The claims on `disable` rest on these.
+  // The claims on `disabling.disable` rest on these.
   claim if fails { identical(db, old db) }
   claim identical(db.projects, old db.projects) and identical(db.results, old db.results)
   claim every id: Text { db.has_color(id) == (old db).has_color(id) }
@@ -132,50 +131,3 @@ pub fn demote_invitees(staff: Staff, edit db: State, edit tx: Tx, admin_id: Str)
 }
 
 fn is_invited(tx: Tx, id: Str) -> Bool { tx.members.get(id)?.invited == true }
-
-// For someone who has left. They're signed out and can't sign in, and stop being a member of any
-// project. Their other rows stay. `shown` is what the director was told that this would do.
-export mutation disable(
-  staff: Staff,
-  edit db: State,
-  edit tx: Tx,
-  id: Text,
-  shown: Seen<Departure>,
-) {
-  claim if fails { identical(db, old db) }
-  claim identical(db.results, old db.results)
-  claim every project_id: Text {
-    projects.keeps_others(db.projects.row(project_id), (old db).projects.row(project_id), id)
-  }
-
-  claim if succeeds {
-    every project_id: Text { projects.has_left(db, old db, project_id, id) }
-  }
-
-  // No project changes unless the director was shown that they'd leave it.
-  claim every project_id: Text {
-    if (old db).projects.row(project_id) is some(was) and db.projects.row(project_id) != was {
-      shown.value.leaving.has(was.name)
-    }
-  }
-
-  // Nor is one left with a disabled lead unless they were shown that.
-  claim if succeeds {
-    every project_id: Text {
-      if db.projects.row(project_id) is some(now) and now.after_close().lead_id == id {
-        shown.value.needing_lead.has(now.name)
-      }
-    }
-  }
-
-  members.disable(edit tx, id, members.as_staff(staff), database)
-  shown.check_unchanged(projects.departure(staff, db, id))
-  demote_invitees(staff, edit db, edit tx, id)
-  projects.remove_member(edit db, id)
-}
-
-export mutation enable(staff: Staff, edit db: State, edit tx: Tx, id: Text) {
-  claim identical(db, old db)
-
-  members.enable(edit tx, id, members.as_staff(staff), database)
-}

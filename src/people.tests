@@ -2,9 +2,10 @@ import calls { Seen }
 import test_tabs { css, open_tab }
 import server/scenarios { Checkpoint, TestClient, anonymous, checkpoint }
 import ./account { mailed_code, signed_in }
+import ./disabling { Departure }
 import ./main { play }
 import ./people
-import ./projects { Departure, Setup }
+import ./projects { Setup }
 import ./reset
 import ./roles { Role }
 
@@ -28,8 +29,8 @@ pub fn invited(name: Str, role: Role = :member) -> (TestClient, Text) {
 
 // This first reads what disabling them would do, as the page does.
 pub fn ask_and_disable(staff: TestClient, id: Str) {
-  shown = staff.send(Server.projects.departure(id))
-  staff.send(Server.people.disable(id, Seen.of(shown)))
+  shown = staff.send(Server.disabling.departure(id))
+  staff.send(Server.disabling.disable(id, Seen.of(shown)))
 }
 
 pub fn on_no_project() -> Seen<Departure> { Seen.of(Departure {}) }
@@ -70,7 +71,7 @@ test "a director can't give a role, or change their equals or an admin" with sce
     inviting = Server.people.invite("cy", "cy@example.com", :director)
     expect ann.send(inviting) fails e and e.kind is :forbidden
     for person in ann.send(Server.people.list()) {
-      expect ann.send(Server.people.disable(person.id, on_no_project())) fails e
+      expect ann.send(Server.disabling.disable(person.id, on_no_project())) fails e
         and e.kind is :forbidden
     }
   })
@@ -79,9 +80,10 @@ test "a director can't give a role, or change their equals or an admin" with sce
 test "an admin can disable another, even the first, but not themselves" with scenarios {
   play(() => {
     ((ann, ann_id), first) = (invited("ann", :admin), signed_in("admin"))
-    ann.send(Server.people.disable(id_of(ann, "admin"), on_no_project()))
+    ann.send(Server.disabling.disable(id_of(ann, "admin"), on_no_project()))
     expect first.send(Server.people.list()) fails e and e.kind is :signed_out
-    expect ann.send(Server.people.disable(ann_id, on_no_project())) fails e and e.kind is :forbidden
+    expect ann.send(Server.disabling.disable(ann_id, on_no_project())) fails e
+      and e.kind is :forbidden
   })
 }
 
@@ -106,7 +108,7 @@ test "a director who has been disabled can't add a project" with scenarios {
   play(() => {
     (admin, (ann, ann_id)) = (signed_in("admin"), invited("ann", :director))
     adding = Server.projects.add(Setup { name: "Atlas", lead_id: id_of(admin, "admin") })
-    admin.send(Server.people.disable(ann_id, on_no_project()))
+    admin.send(Server.disabling.disable(ann_id, on_no_project()))
     expect ann.send(adding) fails e and e.kind is :signed_out
     _ = admin.send(adding)
   })

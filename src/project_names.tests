@@ -5,10 +5,10 @@ import test_tabs { css }
 import unicode
 import server/scenarios
 import ./board
+import ./disabling
 import ./earlier_releases { rename_as_before }
 import ./main { play }
 import ./office { Office }
-import ./projects
 
 with scenarios, test_tabs
 
@@ -146,6 +146,6 @@ test "however names are typed, they clash and are ordered just as their letters 
 
     in_order = saved.values().sorted_by(it => plainly(it.0)).map(it => it.1)
     expect board_names(acme) == in_order
-    expect acme.dana.send(Server.projects.departure(acme.member_ids[0])).leaving == in_order
+    expect acme.dana.send(Server.disabling.departure(acme.member_ids[0])).leaving == in_order
   })
 }

@@ -6,6 +6,7 @@ import ../share/weeks
 import ./access
 import ./account
 import ./state { Goal, Project, ProjectName, State, Team }
+import ./waiting_changes
 
 // What a director's form says about a project.
 pub data Setup { name: ProjectName, goal: Goal = "", lead_id: Text?, member_ids: List<Text> = [] }
@@ -66,133 +67,9 @@ export mutation update(
   Project { name, goal, lead_id, member_ids, .. } =
     checked_project(db, tx, id, change.over(setup_of(saved)))
   team = Team { lead_id, member_ids }
-  project = with_team(Project { ..saved, name, goal }, team, db.has_color(id))
+  project = waiting_changes.with_team(Project { ..saved, name, goal }, team, db.has_color(id))
   db.projects.put(id, project)
   setup_of(project)
-}
-
-// The projects that disabling someone would affect, in order of name. `leaving_at_close` is part of
-// `leaving`.
-pub data Departure {
-  leaving: List<Text> = [],
-  leaving_at_close: List<Text> = [],
-  needing_lead: List<Text> = [],
-}
-
-export query departure(_: Staff, db: State, person_id: Text) -> Departure {
-  claim succeeds and every id: Text {
-    if db.projects.row(id) is some(project) { warns_of(result, project, person_id) }
-  }
-
-  rows = db.projects.all().to_list()
-  departure_from(rows.map(((id, project)) => (project, db.has_color(id))), person_id)
-}
-
-// Each project comes with whether it has a color.
-fn departure_from(projects: [(Project, Bool)], person_id: Str) -> Departure {
-  claim every it in projects { warns_of(result, it.0, person_id) }
-
-  var found = Departure {}
-  sorted = projects.sorted_by(it => project_names.sort_key(it.0.name))
-  for done, (project, has_color) in sorted {
-    invariant every i in 0..done { warns_of(found, sorted[i].0, person_id) }
-
-    next = project.after_close()
-    if next.lead_id == person_id {
-      found.needing_lead.push(project.name)
-    } else if project.lead_id == person_id or project.member_ids.has(person_id) {
-      found.leaving.push(project.name)
-      if has_color { found.leaving_at_close.push(project.name) }
-    } else if next.member_ids.has(person_id) {
-      found.leaving.push(project.name)
-    }
-  }
-
-  found
-}
-
-// Whether the director is told of this project, if the person is to be its member or its lead.
-pub spec fn warns_of(told: Departure, project: Project, person_id: Str) -> Bool {
-  next = project.after_close()
-  (told.leaving.has(project.name) or not next.member_ids.has(person_id))
-    and (told.needing_lead.has(project.name) or next.lead_id != person_id)
-}
-
-// Takes someone off every project that they'd be a member of after the close.
-pub fn remove_member(edit db: State, person_id: Str) {
-  claim every id: Text {
-    db.projects.row(id)
-      == (old db).projects.row(id).map(it => without_member(it, person_id, (old db).has_color(id)))
-  }
-
-  rows = db.projects.all().to_list()
-  for done, (id, project) in rows {
-    invariant every i in 0..done {
-      db.projects.row(rows[i].0)
-        == without_member(rows[i].1, person_id, (old db).has_color(rows[i].0))
-    }
-
-    invariant every key: Text {
-      was = (old db).projects.row(key)
-      db.projects.row(key) == was
-        or db.projects.row(key)
-          == was.map(it => without_member(it, person_id, (old db).has_color(key)))
-    }
-
-    changed = without_member(project, person_id, db.has_color(id))
-    if changed != project { db.projects.put(id, changed) }
-  }
-}
-
-fn without_member(project: Project, person_id: Str, has_color: Bool) -> Project {
-  claim keeps_others(result, project, person_id)
-
-  next = project.after_close()
-  if not next.member_ids.has(person_id) { return project }
-  team = Team { lead_id: next.lead_id, member_ids: next.member_ids.filter(it => it != person_id) }
-
-  // This mustn't hurry a change that's already waiting.
-  with_team(project, team, has_color or project.next_team is not none)
-}
-
-// Whether nothing about a project has changed, now or from the close, but one person's ceasing to
-// be a member.
-pub spec fn keeps_others(after: Project?, before: Project?, person_id: Str) -> Bool {
-  (some(now), some(was)) = (after, before) else return after is none and before is none
-  (next, planned) = (now.after_close(), was.after_close())
-  (now.name, now.goal, now.is_archived, now.is_archiving)
-      == (was.name, was.goal, was.is_archived, was.is_archiving)
-    and now.lead_id == was.lead_id
-    and next.lead_id == planned.lead_id
-    and (was.member_ids.has(person_id) or not now.member_ids.has(person_id))
-    and every other: Text {
-      other == person_id
-        or (now.member_ids.has(other) == was.member_ids.has(other)
-          and next.member_ids.has(other) == planned.member_ids.has(other))
-    }
-}
-
-// Whether they're no member from the close, or already if the project had nothing to wait for.
-pub spec fn has_left(db: State, before: State, id: Str, person_id: Str) -> Bool {
-  now = db.projects.row(id) else return true
-  may_wait = before.has_color(id) or before.projects.row(id)?.next_team is not none
-  not now.after_close().member_ids.has(person_id)
-    and (may_wait or not now.member_ids.has(person_id))
-}
-
-fn with_team(project: Project, team: Team, waits: Bool) -> Project {
-  if waits {
-    return Project { ..project, next_team: change_of_team(project, team) }
-  }
-
-  Project { ..project, lead_id: team.lead_id, member_ids: team.member_ids, next_team: none }
-}
-
-// Saving the same people, in any order, takes back a change that was waiting.
-fn change_of_team(project: Project, wanted: Team) -> Team? {
-  is_same =
-    wanted.lead_id == project.lead_id and wanted.member_ids.sorted() == project.member_ids.sorted()
-  if is_same { none } else { wanted }
 }
 
 export mutation set_archived(

@@ -11,6 +11,7 @@ import ./account { signed_in }
 import ./board
 import ./check_in { DeclarationForm }
 import ./closing
+import ./disabling
 import ./follow_ups
 import ./main { play, send_at_once, send_shuffled }
 import ./office { Office, first_week, start_of }
@@ -158,9 +159,9 @@ test "when disabling races with adding them and with their reply, they end up on
     beacon = acme.add_project("Beacon")
     acme.set_team(atlas, acme.lena_id, acme.member_ids + [ed_id])
     with_ed = Setup { ..acme.setup("Beacon"), member_ids: acme.member_ids + [ed_id] }
-    shown = acme.dana.send(Server.projects.departure(ed_id))
+    shown = acme.dana.send(Server.disabling.departure(ed_id))
     racing = [
-      acme.dana.new_call(Server.people.disable(ed_id, Seen.of(shown))),
+      acme.dana.new_call(Server.disabling.disable(ed_id, Seen.of(shown))),
       admin.new_call(Server.projects.update(beacon, Edit.of(acme.setup("Beacon"), with_ed))),
       ed.new_call(Server.check_in.reply(atlas, first_week, :red)),
       acme.members[0].new_call(Server.check_in.reply(beacon, first_week, :red)),

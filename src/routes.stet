@@ -6,6 +6,7 @@ import ./account_mail
 import ./board
 import ./check_in
 import ./closing
+import ./disabling
 import ./follow_ups
 import ./people
 import ./projects
@@ -26,6 +27,7 @@ pub fn add(edit router: backend.Router) {
   board.add_routes(edit router)
   check_in.add_routes(edit router)
   closing.add_routes(edit router)
+  disabling.add_routes(edit router)
   follow_ups.add_routes(edit router)
   people.add_routes(edit router)
   projects.add_routes(edit router)

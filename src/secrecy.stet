@@ -9,6 +9,7 @@ import ./account
 import ./board
 import ./check_in
 import ./closing
+import ./disabling
 import ./projects
 import ./state { Declaration, State }
 
@@ -22,7 +23,7 @@ pub table Query | route: Str {
   check_in      | "check_in/mine"
   progress      | "closing/progress"
   settings      | "projects/settings"
-  departure     | "projects/departure"
+  departure     | "disabling/departure"
 }
 
 // A query, and any arguments that it may need.
@@ -37,7 +38,7 @@ type Answer =
   | check_in(check_in.CheckIn)
   | progress(closing.OpenWeek)
   | settings(projects.Settings)
-  | departure(projects.Departure)
+  | departure(disabling.Departure)
 
 // `tx` is any member's, and `user` is anyone at all, including that member.
 pub fn reply_is_hidden(
@@ -98,7 +99,7 @@ fn ask(db: State, user: User, asked: Call) -> Answer {
     :check_in => :check_in(check_in.mine(user, db))
     :progress => :progress(closing.progress(staff, db))
     :settings => :settings(projects.settings(staff, db, id))
-    :departure => :departure(projects.departure(staff, db, id))
+    :departure => :departure(disabling.departure(staff, db, id))
   }
 }
 

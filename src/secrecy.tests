@@ -127,7 +127,7 @@ test "someone who isn't on a project learns nothing of its closed weeks" {
 
 const mutations = """
   account/change_password account/join account/sign_in check_in/declare check_in/reply closing/close
-  people/disable people/enable people/invite people/set_role people/withdraw projects/add
+  disabling/disable disabling/enable people/invite people/set_role people/withdraw projects/add
   projects/set_archived projects/update reminders/send reset/send_link reset/set_password
   follow_ups/drop follow_ups/open
   """

@@ -8,8 +8,8 @@ import widgets/dialog
 import widgets/menus
 import widgets/toasts
 import ../../src/account
+import ../../src/disabling { Departure }
 import ../../src/people { Person }
-import ../../src/projects { Departure }
 import ../../src/roles { Role }
 import ./layout { Field, Shell }
 
@@ -64,14 +64,14 @@ view PersonMenu(person: Person, is_admin: Bool) {
     question = "Disable {person.name}?"
     var preface = ""
     loop {
-      departure = await Server.projects.departure(person.id)
+      departure = await Server.disabling.departure(person.id)
       detail = "{preface}{consequences(departure)}"
       is_confirmed =
         await dialog.confirm(question, detail: detail, accept: "Disable", is_destructive: true)
       if not is_confirmed { return }
 
       // allow(unchecked-edit): no refresh changes `departure`, which is just what the dialog said.
-      await Server.people.disable(person.id, Seen.of(departure)) catch e {
+      await Server.disabling.disable(person.id, Seen.of(departure)) catch e {
         if e.code != "changed_elsewhere" { fail e }
         preface =
           "Their projects have changed since you were asked, so they haven't been disabled yet. "
@@ -90,7 +90,7 @@ view PersonMenu(person: Person, is_admin: Bool) {
       </menus.MenuItem>
     }
     if person.is_disabled {
-      <menus.MenuItem on.click={Server.people.enable(person.id)}>"Enable"</menus.MenuItem>
+      <menus.MenuItem on.click={Server.disabling.enable(person.id)}>"Enable"</menus.MenuItem>
     } else {
       <menus.MenuItem on.click={disable()}>"Disable"</menus.MenuItem>
     }
