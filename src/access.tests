@@ -14,7 +14,8 @@ import ./follow_ups
 import ./main { play }
 import ./office { first_week, skip_to, start_of }
 import ./people { ask_and_disable, id_of, invited, send_invitation }
-import ./projects { Setup }
+import ./projects
+import ./setups { Setup }
 
 // This fails if a team can see or change what's another's, or use what's only for directors. It
 // finds each export by itself.

@@ -2,7 +2,8 @@ import server/scenarios
 import ./account { joined }
 import ./main { play }
 import ./office { Office }
-import ./projects { Setup }
+import ./projects
+import ./setups { Setup }
 
 with scenarios
 

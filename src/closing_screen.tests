@@ -4,7 +4,8 @@ import server/scenarios { wait }
 import ./account { signed_in }
 import ./main { play }
 import ./office { Office, first_week }
-import ./projects { Setup }
+import ./projects
+import ./setups { Setup }
 
 with scenarios, test_tabs
 

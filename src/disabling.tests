@@ -9,7 +9,8 @@ import ./earlier_releases { disable_as_before }
 import ./main { play }
 import ./office { Office, first_week, skip_to, start_of }
 import ./people { on_no_project }
-import ./projects { Setup }
+import ./projects
+import ./setups { Setup }
 
 with scenarios
 

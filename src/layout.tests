@@ -5,7 +5,8 @@ import ./follow_ups
 import ./main { play }
 import ./office { Office }
 import ./people
-import ./projects { Setup }
+import ./projects
+import ./setups { Setup }
 
 with scenarios, test_tabs
 

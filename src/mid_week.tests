@@ -7,7 +7,8 @@ import ./check_in { DeclarationForm }
 import ./main { play }
 import ./office { Office, first_week }
 import ./people { invited, send_invitation }
-import ./projects { Setup }
+import ./projects
+import ./setups { Setup }
 
 with scenarios
 

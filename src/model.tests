@@ -18,8 +18,9 @@ import ./disabling { Departure }
 import ./follow_ups { Status }
 import ./main { play }
 import ./office { Office, first_week, skip_to, start_of }
-import ./projects { Setup }
+import ./projects
 import ./reminders
+import ./setups { Setup }
 
 // People are numbered in this order.
 const names: [Str] = ["Lena", "Ann", "Bo", "Cy", "Di"]

@@ -12,7 +12,8 @@ import ./check_in { DeclarationForm }
 import ./closing
 import ./disabling
 import ./people { ask_and_disable, invited }
-import ./projects { Setup }
+import ./projects
+import ./setups { Setup }
 import ./state { Goal, Note, ProjectName }
 
 // A scene starts on Monday, March 1, 2027.

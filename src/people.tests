@@ -5,9 +5,10 @@ import ./account { mailed_code, signed_in }
 import ./disabling { Departure }
 import ./main { play }
 import ./people
-import ./projects { Setup }
+import ./projects
 import ./reset
 import ./roles { Role }
+import ./setups { Setup }
 
 // Returns the id of the invitee's account.
 pub fn send_invitation(staff: TestClient, name: Str, role: Role = :member) -> Text {

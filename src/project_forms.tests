@@ -3,7 +3,7 @@ import server/scenarios
 import ./account { signed_in }
 import ./main { play }
 import ./office { Office }
-import ./projects
+import ./setups { Setup }
 
 with scenarios, test_tabs
 
@@ -94,7 +94,7 @@ test "a director is told that a change of team waits, and can alter it or take i
     tab.click("This week")
     expect not tab.is_visible("Change waiting")
     acme.close()
-    expect acme.saved_setup(atlas) == projects.Setup { ..acme.setup("Atlas"), goal: "Ship by June" }
+    expect acme.saved_setup(atlas) == Setup { ..acme.setup("Atlas"), goal: "Ship by June" }
   })
 }
 

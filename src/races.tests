@@ -16,7 +16,8 @@ import ./follow_ups
 import ./main { play, send_at_once, send_shuffled }
 import ./office { Office, first_week, start_of }
 import ./people { invited }
-import ./projects { Setup }
+import ./projects
+import ./setups { Setup }
 
 with scenarios
 

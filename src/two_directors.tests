@@ -8,7 +8,7 @@ import ./main { play }
 import ./office { Office }
 import ./people { send_invitation }
 import ./project_forms { pick, remove }
-import ./projects { Setup }
+import ./setups { Setup }
 
 with scenarios, test_tabs
 

@@ -6,7 +6,8 @@ import widgets/combobox { Option }
 import widgets/dialog
 import ../../share/colors { min_replies }
 import ../../src/people { Person }
-import ../../src/projects { Named, Settings, Setup }
+import ../../src/projects { Named, Settings }
+import ../../src/setups { Setup }
 import ./layout { Field, Shell }
 import ./team_news { TeamNews }
 

@@ -1,7 +1,8 @@
 // Shows a director the changes to a project that wait for the close, and lets them take each back.
 import calls { Edit }
 import ../../src/people
-import ../../src/projects { NextTeam, Setup }
+import ../../src/projects { NextTeam }
+import ../../src/setups { Setup }
 import ./words
 
 pub view WaitingChanges(id: Text) {
