@@ -12,7 +12,7 @@ import ./closing
 import ./disabling
 import ./follow_ups
 import ./main { play }
-import ./office { first_week, skip_to, start_of }
+import ./office { first_week, read_setup, skip_to, start_of }
 import ./people { ask_and_disable, id_of, invited, send_invitation }
 import ./projects
 import ./setups { Setup }
@@ -94,7 +94,7 @@ fn set_up_team(name: Str) -> Customer {
 
   troubled =
     director.send(Server.board.standings()).first_where(it => it.name == "Old {name}") else never
-  was = director.send(Server.projects.settings(troubled.id)).setup
+  was = read_setup(director, troubled.id)
   _ = director.send(Server.projects.update(troubled.id, Edit.of(was, Setup { ..was, lead_id })))
   follow_up_ids = [Worry.scope, :quality].map(worry => {
     director.send(Server.follow_ups.open(troubled.id, :worry(worry), "We'll help {name}."))
@@ -129,7 +129,7 @@ fn set_up_team(name: Str) -> Customer {
     staff: [copy admin, copy director],  // They may see every project.
     staff_only: [
       "/_calls/people/*", "/_calls/projects/*", "/_calls/closing/*", "/_calls/reminders/*",
-      "/_calls/follow_ups/*", "/_calls/disabling/*",
+      "/_calls/follow_ups/*", "/_calls/disabling/*", "/_calls/waiting_changes/*",
     ],
     refused: [(signed_out, "/_calls/account/my_name"), (director, only_for_admins)],
     leavers: [(leaver, admin.new_call(Server.disabling.disable(leaver_id, shown)))],

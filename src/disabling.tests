@@ -139,7 +139,7 @@ test "someone who was due to join never does, and the rest of that change still 
     acme.set_team(beacon, acme.member_ids[0], [fay_id, acme.lena_id])
     acme.dana.send(Server.projects.set_archived(beacon, true))
     acme.disable("Fay")
-    expect acme.dana.send(Server.projects.settings(atlas)).next_team is none
+    expect not acme.dana.send(Server.projects.settings(atlas)).is_team_changing
     expect acme.names_on(beacon) == "Lena: Ann Bo Cy Ed"
 
     acme.close()

@@ -138,6 +138,6 @@ test "saving the week's own people in another order leaves nothing waiting" {
     acme.reply(atlas, [:red])
     acme.set_team(atlas, acme.lena_id, [])
     acme.set_team(atlas, acme.lena_id, acme.member_ids.reversed())
-    expect acme.dana.send(Server.projects.settings(atlas)).next_team is none
+    expect not acme.dana.send(Server.projects.settings(atlas)).is_team_changing
   })
 }

@@ -17,7 +17,7 @@ import ./closing
 import ./disabling { Departure }
 import ./follow_ups { Status }
 import ./main { play }
-import ./office { Office, first_week, skip_to, start_of }
+import ./office { Office, first_week, read_setup, skip_to, start_of }
 import ./projects
 import ./reminders
 import ./setups { Setup }
@@ -197,7 +197,7 @@ fn World.set_team(edit self, at: Int, lead: Int, left_out: Int) {
   (last_lead, last_members) = copy project.wanted_team
   adds_disabled = (@disabled.has(lead) and lead != last_lead)
     or members.any(it => @disabled.has(it) and not last_members.has(it))
-  was = @director.send(Server.projects.settings(project.id)).setup
+  was = read_setup(@director, project.id)
   setup = Setup { ..was, lead_id: @ids[lead], member_ids: members.map(it => @ids[it]) }
   status = @director.post_call(Server.projects.update(project.id, Edit.of(was, setup))).status()
   expect status == if adds_disabled { 400 } else { 200 }

@@ -12,7 +12,7 @@ import ./check_in { DeclarationForm }
 import ./closing
 import ./disabling
 import ./people { ask_and_disable, invited }
-import ./projects
+import ./projects { Settings }
 import ./setups { Setup }
 import ./state { Goal, Note, ProjectName }
 
@@ -87,9 +87,12 @@ pub fn Office.names_on(self, project_id: Str) -> Text {
 }
 
 // Returns what the project's form would start with.
-pub fn Office.saved_setup(self, project_id: Str) -> Setup {
-  @dana.send(Server.projects.settings(project_id)).setup
+pub fn read_setup(director: TestClient, project_id: Str) -> Setup {
+  Settings { name, goal, team, .. } = director.send(Server.projects.settings(project_id))
+  Setup { name, goal, lead_id: team.lead.id, member_ids: team.members.map(it => it.id) }
 }
+
+pub fn Office.saved_setup(self, project_id: Str) -> Setup { read_setup(@dana, project_id) }
 
 // Dana reads a project's setup, changes it and saves it. Returns what the server saved.
 fn Office.edit_setup(self, project_id: Str, changed: fn(Setup) -> Setup) -> Setup {

@@ -3,48 +3,33 @@ import calls { Edit }
 import server/backend { Staff, Tx, User }
 import ../share/weeks
 import ./access
-import ./account
+import ./lineups { Lineup, lineup_of }
 import ./setups { Setup, setup_of }
-import ./state { Project, State, Team }
+import ./state { Goal, Project, ProjectName, State, Team }
 import ./waiting_changes
 
-// Who takes over at the close. Saving `taken_back` keeps this week's people instead.
-pub data NextTeam { lead_name: Text, member_names: List<Text>, taken_back: Setup }
-
-pub data Named { id: Text, name: Text }
-pub data Lineup { lead: Named, members: List<Named> }
-
 pub data Settings {
-  setup: Setup,
-  lineup: Lineup,  // The people in `setup`, so that the page never has one without their name.
-  is_archived: Bool,
+  name: ProjectName,
+  goal: Goal,
+  team: Lineup,  // If a change is waiting, this is who takes over at the close.
   has_color: Bool,
-  next_team: NextTeam?,
+  is_team_changing: Bool,
+  is_archived: Bool,
   is_archiving: Bool,
 }
 
 export query settings(staff: Staff, db: State, id: Text) -> Settings {
   project = access.visible_project(db, User.of_staff(staff), id)
-  setup = setup_of(project)
   Settings {
-    setup,
-    lineup: lineup_of(db, project.after_close()),
-    is_archived: project.is_archived,
+    name: project.name,
+    goal: project.goal,
+    team: lineup_of(db, project.after_close().team()),
     has_color: db.has_color(id),
-    next_team: project.next_team.map(team => NextTeam {
-      lead_name: account.name_of(db, team.lead_id),
-      member_names: account.names_of(db, team.member_ids),
-      taken_back: Setup { ..setup, lead_id: project.lead_id, member_ids: project.member_ids },
-    }),
+    is_team_changing: project.next_team is not none,
+    is_archived: project.is_archived,
     is_archiving: project.is_archiving,
   }
 }
-
-fn lineup_of(db: State, project: Project) -> Lineup {
-  Lineup { lead: named(db, project.lead_id), members: project.member_ids.map(id => named(db, id)) }
-}
-
-fn named(db: State, id: Str) -> Named { Named { id, name: account.name_of(db, id) } }
 
 export mutation add(_: Staff, edit db: State, edit tx: Tx, setup: Setup) -> Text {
   skip_idle_weeks(edit db, tx.now)

@@ -13,6 +13,7 @@ import ./projects
 import ./reminders
 import ./reset
 import ./state { database }
+import ./waiting_changes
 
 // To keep one user from filling the server, add `calls_per_tenant` (`stet doc OVERLOAD`).
 pub fn config() -> http.Config {
@@ -33,6 +34,7 @@ pub fn add(edit router: backend.Router) {
   projects.add_routes(edit router)
   reminders.add_routes(edit router)
   reset.add_routes(edit router)
+  waiting_changes.add_routes(edit router)
   backend.add_sign_out(edit router, database)
   router.background(() => account_mail.send_codes(database))
   router.background(() => account_mail.send_links(database))

@@ -2,6 +2,7 @@
 // calls these functions. Each asks any query twice, with only a secret changed, and claims that the
 // answers match.
 import server/backend { Staff, Tx, User }
+import server/members { Members }
 import ../share/colors { Color }
 import ../share/ranking { Standing }
 import ../share/worries { Ticks }
@@ -12,6 +13,7 @@ import ./closing
 import ./disabling
 import ./projects
 import ./state { Declaration, State }
+import ./waiting_changes
 
 // secrecy.tests fails if the server has a query that's missing here.
 pub table Query | route: Str {
@@ -24,10 +26,11 @@ pub table Query | route: Str {
   progress      | "closing/progress"
   settings      | "projects/settings"
   departure     | "disabling/departure"
+  team_change   | "waiting_changes/team_change"
 }
 
 // A query, and any arguments that it may need.
-pub data Call { query: Query, staff: Staff, id: Text }
+pub data Call { query: Query, staff: Staff, accounts: Members, id: Text }
 
 type Answer =
   | my_name(Text)
@@ -39,6 +42,7 @@ type Answer =
   | progress(closing.OpenWeek)
   | settings(projects.Settings)
   | departure(disabling.Departure)
+  | team_change(waiting_changes.TeamChange?)
 
 // `tx` is any member's, and `user` is anyone at all, including that member.
 pub fn reply_is_hidden(
@@ -89,7 +93,7 @@ pub fn who_replied_is_hidden(db: State, other: State, user: User, asked: Call) -
 }
 
 fn ask(db: State, user: User, asked: Call) -> Answer {
-  Call { query, staff, id } = asked
+  Call { query, staff, accounts, id } = asked
   match query {
     :my_name => :my_name(account.my_name(user, db))
     :standings => :standings(board.standings(user, db))
@@ -100,6 +104,7 @@ fn ask(db: State, user: User, asked: Call) -> Answer {
     :progress => :progress(closing.progress(staff, db))
     :settings => :settings(projects.settings(staff, db, id))
     :departure => :departure(disabling.departure(staff, db, id))
+    :team_change => :team_change(waiting_changes.change_in(staff, db, accounts, id))
   }
 }
 

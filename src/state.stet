@@ -47,10 +47,12 @@ pub data Project {
   is_archiving: Bool = false,
 } where not member_ids.has(lead_id)
 
+pub fn Project.team(self) -> Team { Team { lead_id: @lead_id, member_ids: @member_ids } }
+
 pub fn Project.has_waiting_change(self) -> Bool { @next_team is not none or @is_archiving }
 
 pub fn Project.after_close(self) -> Project {
-  team = @next_team else Team { lead_id: @lead_id, member_ids: @member_ids }
+  team = @next_team else @team()
   Project {
     ..self,
     lead_id: team.lead_id,

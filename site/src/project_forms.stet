@@ -5,8 +5,9 @@ import text_search
 import widgets/combobox { Option }
 import widgets/dialog
 import ../../share/colors { min_replies }
+import ../../src/lineups { Named }
 import ../../src/people { Person }
-import ../../src/projects { Named, Settings }
+import ../../src/projects { Settings }
 import ../../src/setups { Setup }
 import ./layout { Field, Shell }
 import ./team_news { TeamNews }
@@ -39,17 +40,17 @@ view NewProjectScreen() at "/new-project" in Shell {
 view EditProjectScreen(id: Text) at "/projects/{id}/edit" in Shell {
   live settings = await Server.projects.settings(id)
   live everyone = await Server.people.list()
-  var draft = Draft.of(@settings.setup)
+  var draft = Draft.of(setup_of(@settings))
   var save_count = 0  // A director's own save is no news to them.
   live chosen_ids = [@draft.lead_id.value() else ""] + (@draft.member_ids.value() else [])
 
-  <title>"Edit {@settings.setup.name}"</title>
+  <title>"Edit {@settings.name}"</title>
   <main class="flow narrow">
     <h1>"Edit project"</h1>
     if @settings.has_color {
       <p class="alert">
         "A color is already in, so a change of lead or members waits until this week is closed."
-        if @settings.next_team is not none { " The form shows the change that's waiting." }
+        if @settings.is_team_changing { " The form shows the change that's waiting." }
       </p>
     }
     <form
@@ -65,11 +66,11 @@ view EditProjectScreen(id: Text) at "/projects/{id}/edit" in Shell {
       <SetupFields
         setup={edit @draft}
         everyone={@everyone}
-        saved={[@settings.lineup.lead] + @settings.lineup.members}
+        saved={[@settings.team.lead] + @settings.team.members}
       />
       <TeamNews
         key={@save_count}
-        saved={@settings.lineup}
+        saved={@settings.team}
         chosen_ids={@chosen_ids}
         everyone={@everyone}
       />
@@ -80,6 +81,11 @@ view EditProjectScreen(id: Text) at "/projects/{id}/edit" in Shell {
     </form>
     <Archiving id={id} settings={@settings}/>
   </main>
+}
+
+fn setup_of(settings: Settings) -> Setup {
+  Settings { name, goal, team, .. } = settings
+  Setup { name, goal, lead_id: team.lead.id, member_ids: team.members.map(it => it.id) }
 }
 
 view SetupFields(edit setup: Draft<Setup>, everyone: [Person], saved: List<Named> = []) {

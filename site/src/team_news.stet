@@ -1,8 +1,8 @@
 // Tells a director how a project's team has changed since they opened its form. The form itself
 // only says that it has, which isn't enough to choose between "Keep mine" and "Use theirs".
 import locale
+import ../../src/lineups { Lineup, Named }
 import ../../src/people { Person }
-import ../../src/projects { Lineup, Named }
 
 // `chosen_ids` are the lead and the members that the form has now.
 pub view TeamNews(saved: Lineup, chosen_ids: List<Text>, everyone: [Person]) {
