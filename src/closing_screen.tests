@@ -1,11 +1,8 @@
-import calls { Edit }
 import test_tabs { css }
 import server/scenarios { wait }
 import ./account { signed_in }
 import ./main { play }
 import ./office { Office, first_week }
-import ./projects
-import ./setups { Setup }
 
 with scenarios, test_tabs
 
@@ -56,13 +53,12 @@ test "a director who is still deciding when another closes the week doesn't clos
   })
 }
 
-test "the turnout still adds up after someone who replied is taken off the team" {
+test "the turnout counts someone who replied and is due to leave at the close" {
   play(() => {
     acme = Office()
     atlas = acme.add_project("Atlas")
     acme.reply(atlas, [:red, :red, :red, :red])
-    without_ann = Setup { ..acme.setup("Atlas"), member_ids: acme.member_ids[1..] }
-    _ = acme.dana.send(Server.projects.update(atlas, Edit.of(acme.setup("Atlas"), without_ann)))
+    acme.set_team(atlas, acme.lena_id, acme.member_ids[1..])
     tab = acme.dana.open_tab("/week")
     expect tab.texts(css(".meter")) == ["4 of 4"]
     expect tab.texts(css(".stats dd")) == ["0 of 1", "1 of 1", "4 of 4"]

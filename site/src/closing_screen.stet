@@ -10,7 +10,7 @@ import ../../share/weeks { Week }
 import ../../src/closing { OpenWeek, Turnout }
 import ../../src/reminders
 import ./layout { Shell }
-import ./turnout { ReplyMeter }
+import ./turnout { ReplyMeter, asked_count }
 import ./words
 
 view ClosingScreen() at "/week" in Shell {
@@ -80,7 +80,7 @@ fn warnings(open: OpenWeek, current_week: Week) -> List<Text> {
 }
 
 view Totals(projects: [Turnout]) {
-  live asked = projects.sum(it => max(it.team_size, it.reply_count))
+  live asked = projects.sum(it => asked_count(it.reply_count, it.team_size))
 
   <dl class="stats">
     <div>

@@ -13,6 +13,7 @@ import ./history_chart { HistoryChart }
 import ./layout { Shell }
 import ./melon { ColorLabel, Melon, OfficialLabel }
 import ./streak_list { StreakList }
+import ./turnout { turnout_text }
 import ./waiting_changes { WaitingChanges }
 import ./words
 
@@ -101,7 +102,7 @@ view WeekTable(weeks: List<ClosedWeek>, asked: [Asked]) {
         "date" => "{words.week_date(closed.week)}"
         "lead" => <OfficialLabel closed={closed}/>
         "team" => <ColorLabel color={closed.team} missing={words.no_answer}/>
-        "replies" => "{words.turnout(closed.reply_count, closed.team_size)}"
+        "replies" => "{turnout_text(closed.reply_count, closed.team_size)}"
         "asked" => if asked.first_where(it => it.week == closed.week) is some(found) {
           <AskedButton asked={found}/>
         }

@@ -45,8 +45,3 @@ pub fn track_record(troubles: [Trouble]) -> Text {
   record = "The team saw trouble first in {team_first} of {judged.with_noun("case", "cases")}."
   if unknown == 0 { record } else { "{record} In {unknown} more, too few replied to tell." }
 }
-
-// Earlier releases let someone reply and then leave, so there can be more replies than members.
-pub fn turnout(reply_count: Int, team_size: Int) -> Text {
-  "{reply_count} of {max(reply_count, team_size)}"
-}
