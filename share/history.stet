@@ -21,6 +21,8 @@ pub ClosedWeek is fields.Fields
 // The color that stood for the lead that week. Only trouble goes by `lead` alone.
 pub fn ClosedWeek.official(self) -> Color? { @lead else @carried }
 
+pub fn ClosedWeek.is_carried(self) -> Bool { @carried is not none }
+
 // How many steps more cheerful the lead was than the team. It's none if either color is missing.
 pub fn ClosedWeek.gap(self) -> Int? { (try @team).gloom - (try @official()).gloom }
 

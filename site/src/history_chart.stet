@@ -94,7 +94,7 @@ view Series(history: [ClosedWeek], voice: Voice) {
         cx="{x}%"
         cy={y}
         r="5.5"
-        class.carried={voice is :lead and closed.carried is not none}
+        class.carried={voice is :lead and closed.is_carried()}
         data-color={color_name(color)}
         data-tip={words.week_summary(closed)}
       />

@@ -37,17 +37,33 @@ pub view Mark(color: Color?, is_carried: Bool = false) {
 }
 
 // `missing` is what to say if there's no color.
-pub view ColorLabel(color: Color?, missing: Str = "") {
+pub view ColorLabel(color: Color?, missing: Str = "", is_carried: Bool = false) {
   <span class="color-label" class.muted={color is none}>
-    <Mark color={color}/>
-    {color?.label else missing}
+    <Mark color={color} is_carried={is_carried}/>
+    {words.color_text(color, missing, is_carried)}
   </span>
 }
 
-// The lead's color for a week, which says so if it was carried over.
+// The rest draw a closed week, and show whether its lead's color was carried over.
+
+// A project with no result yet gets an empty slice.
+pub view WeekMelon(closed: read ClosedWeek?, width: Int) {
+  <Melon
+    lead={closed?.official()}
+    team={closed?.team}
+    width={width}
+    is_carried={closed?.is_carried() else false}
+  />
+}
+
+pub view OfficialMark(closed: ClosedWeek) {
+  <Mark color={closed.official()} is_carried={closed.is_carried()}/>
+}
+
 pub view OfficialLabel(closed: ClosedWeek) {
-  <span class="color-label" class.muted={closed.official() is none}>
-    <Mark color={closed.official()} is_carried={closed.carried is not none}/>
-    {words.official_color(closed)}
-  </span>
+  <ColorLabel
+    color={closed.official()}
+    missing={words.no_declaration}
+    is_carried={closed.is_carried()}
+  />
 }

@@ -11,7 +11,7 @@ import ../../src/board { Asked, Report }
 import ./follow_up_list { FollowUps }
 import ./history_chart { HistoryChart }
 import ./layout { Shell }
-import ./melon { ColorLabel, Melon, OfficialLabel }
+import ./melon { ColorLabel, OfficialLabel, WeekMelon }
 import ./streak_list { StreakList }
 import ./turnout { turnout_text }
 import ./waiting_changes { WaitingChanges }
@@ -51,12 +51,7 @@ view ProjectScreen(id: Text) at "/projects/{id}" in Shell {
 
 view LatestResult(latest: ClosedWeek, run: Int, worries: [Streak]) {
   <div class="latest">
-    <Melon
-      lead={latest.official()}
-      team={latest.team}
-      width={168}
-      is_carried={latest.carried is not none}
-    />
+    <WeekMelon closed={latest} width={168}/>
     <div>
       <p class="muted">"Week of {words.week_date(latest.week)}"</p>
       <h2>{headline(latest, run)}</h2>

@@ -3,7 +3,7 @@ import extra/data_table
 import ../../share/history { ClosedWeek }
 import ../../share/ranking { Standing }
 import ../../share/weeks { Week }
-import ./melon { ColorLabel, Mark, Melon, OfficialLabel }
+import ./melon { ColorLabel, Mark, OfficialLabel, OfficialMark, WeekMelon }
 import ./streak_list { StreakList }
 import ./words
 
@@ -60,12 +60,7 @@ view Title(standing: Standing, rank: Int?, latest_week: Week?) {
     <span class="rank">
       if rank is some(place) { "{place}" }
     </span>
-    <Melon
-      lead={@latest?.official()}
-      team={@latest?.team}
-      width={56}
-      is_carried={@latest?.carried is not none}
-    />
+    <WeekMelon closed={@latest} width={56}/>
     <div>
       <a href="/projects/{standing.id}">{standing.name}</a>
       <small class="muted">
@@ -99,7 +94,7 @@ view Strip(recent: [ClosedWeek]) {
     for closed in recent {
       summary = words.week_summary(closed)
       <span role="img" aria-label={summary} data-tip={summary} class.rosy={closed.is_rosy()}>
-        <Mark color={closed.official()} is_carried={closed.carried is not none}/>
+        <OfficialMark closed={closed}/>
         <Mark color={closed.team}/>
       </span>
     }

@@ -1,5 +1,6 @@
 // Wording that several screens share.
 import locale
+import ../../share/colors { Color }
 import ../../share/history { ClosedWeek }
 import ../../share/trouble { Trouble, Verdict }
 import ../../share/weeks { Week }
@@ -11,13 +12,15 @@ pub fn week_date(week: Week) -> Text { locale.date(weeks.monday_of(week)) }
 pub fn short_week_date(week: Week) -> Text { locale.date(weeks.monday_of(week), :month_and_day) }
 pub fn week_count(count: Int) -> Text { count.with_noun("week", "weeks") }
 
-pub fn official_color(closed: ClosedWeek) -> Text {
-  if closed.carried is some(color) { return "{color.label}, carried over" }
-  closed.lead?.label else no_declaration
+// `missing` is what to say if there's no color.
+pub fn color_text(color: Color?, missing: Str, is_carried: Bool = false) -> Text {
+  label = color?.label else return missing
+  if is_carried { "{label}, carried over" } else { label }
 }
 
 pub fn week_summary(closed: ClosedWeek) -> Text {
-  (lead, team) = (official_color(closed), closed.team?.label else no_answer)
+  lead = color_text(closed.official(), no_declaration, closed.is_carried())
+  team = color_text(closed.team, no_answer)
   "{short_week_date(closed.week)}. Lead: {lead}. Team: {team}."
 }
 
