@@ -60,7 +60,7 @@ fn question(db: State, user: User, project_id: Str, project: Project) -> Questio
 
 // The reminders go by this too, so they agree with each person's own screen.
 pub fn has_answered(db: State, project_id: Str, project: Project, person_id: Str) -> Bool {
-  if person_id == project.lead_id { return db.has_declared(project_id, person_id) }
+  if person_id == project.lead_id { return db.has_declaration_by(project_id, person_id) }
   db.has_replied(project_id, person_id)
 }
 

@@ -23,7 +23,7 @@ pub Turnout is fields.Fields
 
 pub data OpenWeek { week: Week, projects: List<Turnout> }
 
-export query progress(staff: Staff, db: State) -> OpenWeek {
+export query open_week(staff: Staff, db: State) -> OpenWeek {
   claim if staff.role >= Role.director.rank() {
     succeeds
       and result.projects.map(it => it.project_id) == access.ids_where(db, it => not it.is_archived)
@@ -33,7 +33,7 @@ export query progress(staff: Staff, db: State) -> OpenWeek {
     project_id: id,
     name: project.name,
     lead_name: account.name_of(db, project.lead_id),
-    is_declared: db.is_declared(id),
+    is_declared: db.has_any_declaration(id),
     reply_count: db.reply_count(id),
     team_size: project.member_ids.size,
     has_waiting_change: project.has_waiting_change(),

@@ -41,7 +41,7 @@ test "a color that arrives after the close is refused, and doesn't count toward 
     expect acme.lena.send(Server.check_in.declare(atlas, first_week, change)) fails e
       and e.message == refusal
 
-    turnout = acme.dana.send(Server.closing.progress()).projects[0]
+    turnout = acme.dana.send(Server.closing.open_week()).projects[0]
     expect turnout.reply_count == 0 and not turnout.is_declared
   })
 }
@@ -54,7 +54,7 @@ test "only a director follows a week or closes it, and only while it's open" {
     expect acme.close() fails e and e.message == "Add a project first."
     _ = acme.add_project("Atlas")
     expect acme.lena.send(Server.closing.close(first_week)) fails e and e.kind is :forbidden
-    expect acme.lena.send(Server.closing.progress()) fails e and e.kind is :forbidden
+    expect acme.lena.send(Server.closing.open_week()) fails e and e.kind is :forbidden
     expect acme.dana.send(Server.closing.close(first_week + 1)) fails e
       and e.message == "That week isn't open yet."
   })
@@ -94,7 +94,7 @@ test "a week takes replies before its Monday, but can't be closed until then" {
 
     skip_to(start_of(first_week + 1) - 1m)
     expect acme.dana.send(closing) fails e and e.message == "That week hasn't begun."
-    open = acme.dana.send(Server.closing.progress())
+    open = acme.dana.send(Server.closing.open_week())
     expect open.week == first_week + 1 and open.projects[0].reply_count == 1
 
     skip_to(start_of(first_week + 1))

@@ -12,11 +12,11 @@ pub fn State.put_declaration(
   @declarations.put((week, project_id), Private(lead.id, sent))
 }
 
-pub fn State.is_declared(self, project_id: Str) -> Bool {
+pub fn State.has_any_declaration(self, project_id: Str) -> Bool {
   @declarations.has((@open_week, project_id))
 }
 
-pub fn State.has_declared(self, project_id: Str, lead_id: Str) -> Bool {
+pub fn State.has_declaration_by(self, project_id: Str, lead_id: Str) -> Bool {
   @declarations.get((@open_week, project_id))?.owner == lead_id
 }
 

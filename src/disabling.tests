@@ -23,7 +23,7 @@ fn results(acme: Office, project_id: Str) -> List<Text> {
 }
 
 fn turnouts(acme: Office) -> List<Text> {
-  open = acme.dana.send(Server.closing.progress())
+  open = acme.dana.send(Server.closing.open_week())
   open.projects.map(it => "{it.name} {it.reply_count} of {it.team_size}").sorted()
 }
 

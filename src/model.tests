@@ -313,7 +313,7 @@ fn World.remind(self) -> List<Int> {
 }
 
 fn World.check_director(self) {
-  open = @director.send(Server.closing.progress())
+  open = @director.send(Server.closing.open_week())
   expect open.week == @week
   expect open.projects.map(it => (it.project_id, it.is_declared, it.reply_count, it.team_size))
     == @projects

@@ -74,7 +74,7 @@ fn race(acme: Office, admin: TestClient, atlas: Str, order: [Racer], gap: Durati
     team_size: 4,
   }
 
-  next = acme.dana.send(Server.closing.progress())
+  next = acme.dana.send(Server.closing.open_week())
   expect next.week == week + 1
   expect next.projects[0].reply_count == 0 and not next.projects[0].is_declared
   in_time

@@ -23,7 +23,7 @@ pub table Query | route: Str {
   archive       | "board/archive"
   report        | "board/report"
   check_in      | "check_in/mine"
-  progress      | "closing/progress"
+  open_week     | "closing/open_week"
   settings      | "projects/settings"
   departure     | "disabling/departure"
   team_change   | "waiting_changes/team_change"
@@ -39,7 +39,7 @@ type Answer =
   | archive(List<board.Archived>)
   | report(board.Report)
   | check_in(check_in.CheckIn)
-  | progress(closing.OpenWeek)
+  | open_week(closing.OpenWeek)
   | settings(projects.Settings)
   | departure(disabling.Departure)
   | team_change(waiting_changes.TeamChange?)
@@ -101,7 +101,7 @@ fn ask(db: State, user: User, asked: Call) -> Answer {
     :archive => :archive(board.archive(user, db))
     :report => :report(board.report(user, db, id))
     :check_in => :check_in(check_in.mine(user, db))
-    :progress => :progress(closing.progress(staff, db))
+    :open_week => :open_week(closing.open_week(staff, db))
     :settings => :settings(projects.settings(staff, db, id))
     :departure => :departure(disabling.departure(staff, db, id))
     :team_change => :team_change(waiting_changes.change_in(staff, db, accounts, id))

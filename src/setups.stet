@@ -1,6 +1,7 @@
 // A project's form, and the checks on what's sent in it. Each check fails with what the director is
 // told.
 import calls
+import json
 import server/backend { Tx }
 import ../share/project_names
 import ./account
@@ -24,13 +25,18 @@ pub fn check_name(db: State, project_id: Str, name: Str) {
   }
 
   key = project_names.key_of(name)
-  if key.is_empty() {
-    fail calls.invalid("Enter a name of up to 60 characters.", field: "name")
-  }
+  if key.is_empty() { fail calls.invalid(blank_name_message(), field: "name") }
 
-  if db.projects.all_with_key(it => it.read_name, key).keys().any(id => id != project_id) {
+  if db.projects.all_with_key(it => it.visible_name, key).keys().any(id => id != project_id) {
     fail calls.invalid("Another project has that name.", field: "name")
   }
+}
+
+// A name with nothing visible is refused in ProjectName's words for a blank one. A `where` can't
+// take its message from a constant, so this asks the type.
+fn blank_name_message() -> Text {
+  _ = json.decode<ProjectName>(`""`) catch refusal { return "{refusal.reason}" }
+  panic("a blank name is always refused")
 }
 
 // Returns the team that the form asks for, with each member once.

@@ -63,14 +63,17 @@ pub fn Project.after_close(self) -> Project {
   }
 }
 
-pub data ProjectIndexes { name: store.Index<Text>, read_name: store.Index<Text> }
+pub data ProjectIndexes { unique_name: store.Index<Text>, visible_name: store.Index<Text> }
 
 pub ProjectIndexes is store.Indexes<Text, Project> {
   fn add_keys(edit self, _id: Text, project: Project) {
-    @name.add_unique(unicode.name_key(project.name))
+    // Nothing looks this up. It has the store refuse a name that differs from another only by case,
+    // even if a mutation forgets to check.
+    @unique_name.add_unique(unicode.name_key(project.name))
 
-    // This can't be unique, since earlier releases saved names that only look the same.
-    @read_name.add(project_names.key_of(project.name))
+    // A new name is checked against this, which also ignores what doesn't show. It can't be unique,
+    // since earlier releases saved names that only look the same.
+    @visible_name.add(project_names.key_of(project.name))
   }
 }
 
@@ -159,7 +162,7 @@ pub State is store.Tables
 
 // Whether the project has a reply or a declaration for the open week.
 pub fn State.has_color(self, project_id: Str) -> Bool {
-  @is_declared(project_id) or @reply_count(project_id) > 0
+  @has_any_declaration(project_id) or @reply_count(project_id) > 0
 }
 
 // Returns the project's open follow-ups, each with its key.

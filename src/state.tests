@@ -99,6 +99,12 @@ test "only a director adds or changes a project" {
   expect broken_by("lena", db => db.projects.put(id, renamed)) == rule
 }
 
+test "the store itself refuses a project's name in another case" {
+  projects = sample_state([]).projects
+  expect projects.has_conflict("beacon", Project { ..atlas(), name: "ATLAS" })
+  expect not projects.has_conflict("beacon", Project { ..atlas(), name: "At\u{200B}las" })
+}
+
 // Returns the first rule that Dana breaks by saving `now` in place of `was`, where Ed is disabled.
 fn broken_with_ed(was: Project?, now: Project, tx: saved_state.Tx) -> Text? {
   var before = State { open_week: 10 }

@@ -14,7 +14,7 @@ import ./turnout { ReplyMeter, asked_count }
 import ./words
 
 view ClosingScreen() at "/week" in Shell {
-  live open = await Server.closing.progress()
+  live open = await Server.closing.open_week()
 
   <title>"This week"</title>
   <main class="flow">

@@ -10,7 +10,7 @@ import ./words
 pub view RankingTable(standings: List<Standing>) {
   live columns = [
     data_table.column("name", "Project", sortable: false, cell_class: "wrap"),
-    data_table.column("streak", "Weeks running", has_data: false),
+    data_table.column("run", "Weeks running", has_data: false),
     data_table.column("lead", "Lead said", has_data: false),
     data_table.column("team", "Team said", has_data: false),
     data_table.column("strip", "Recent weeks, lead above team", has_data: false),
@@ -26,7 +26,7 @@ pub view RankingTable(standings: List<Standing>) {
           rank={standing.rank_among(standings)}
           latest_week={@latest_week}
         />
-        ("streak", _) => <div>
+        ("run", _) => <div>
           <Run standing={standing}/>
           if standing.needs_follow_up {
             <div><span class="badge unanswered">"Needs a follow-up"</span></div>

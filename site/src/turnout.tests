@@ -11,7 +11,7 @@ OldData is Server {
       "account/my_name" => `"Dana"`
       "account/is_director" => "true"
       "check_in/mine" => `{"week": 2983, "questions": []}`
-      "closing/progress" => """
+      "closing/open_week" => """
         \{"week": 2983, "projects": [\{
           "project_id": "atlas", "name": "Atlas", "lead_name": "Lena", "is_declared": false,
           "reply_count": 5, "team_size": 3, "has_waiting_change": false
