@@ -73,16 +73,8 @@ fn head_start(earlier: [ClosedWeek], color: Color) -> Int {
 // Returns the position since which the team's every answer has reached `color`, while the lead's
 // hasn't.
 fn warning_start(earlier: [ClosedWeek], color: Color) -> Int? {
-  // A team is never credited with a warning that it didn't give, or took back in an earlier week.
-  claim if result is some(start) {
-    0 <= start < earlier.size
-      and earlier[start].team is not none
-      and every i in start..earlier.size {
-        if earlier[i].team is some(team) { team.gloom >= color.gloom }
-      }
-  }
-
-  // No warning is missed, or dated later than it began.
+  // No warning is missed, or dated later than it began. Nor is a team credited with one that it
+  // didn't give, or took back in an earlier week.
   claim (result is none) == every i in 0..earlier.size { not warns_from(earlier, i, color) }
   claim if result is some(start) { first_warns_at(earlier, start, color) }
 

@@ -5,7 +5,7 @@ import tasks
 import server/scenarios { Call }
 import ./account { joined }  // so that stet eval has it
 
-// Starts the server and runs a scene. Put any settings that the server needs here, as in "LIMIT=5".
+// Starts the server and runs a scene. Mail goes to a simulated relay.
 pub fn play(scene: fn()) {
   settings: [Str] = [
     "ADMIN_EMAIL=admin@example.com",

@@ -96,7 +96,7 @@ test "someone who is taken off a team loses sight of it at the close, and their 
   })
 }
 
-test "a director who makes themselves lead can't read the last lead's color" {
+test "a director who makes themselves lead takes over only once the last lead's color is out" {
   play(() => {
     acme = Office()
     (atlas, (eve, eve_id)) = (acme.add_project("Atlas"), invited("Eve", :director))

@@ -1,5 +1,7 @@
 // These tests break each rule on purpose. The mutations never do, so nothing else would notice if a
-// rule were weakened or removed.
+// rule were weakened or removed. Others start from data that only an earlier release could save.
+import server/backend { fake_user }
+import ./check_in
 
 const director = Role.director.rank()
 
@@ -334,6 +336,14 @@ test "if an earlier release replaced a lead who had declared, the result still n
   db.projects.put("atlas", Project { ..atlas(), lead_id: "bo", member_ids: ["ann"] })
   db.close_week(saved_state.fake_tx("dana", sample_monday, director))
   expect db.results.get(("atlas", 10))?.asked?.lead_name == "Lena"
+}
+
+test "a lead whom an earlier release put in can't read the last lead's sealed color" {
+  var db = sample_state([])
+  expect check_in.mine(fake_user("lena"), db).questions[0].declaration?.color == :green
+  db.projects.put("atlas", Project { ..atlas(), lead_id: "eve" })
+  [asked] = check_in.mine(fake_user("eve"), db).questions else panic("she has one project")
+  expect asked.seat is :lead and asked.declaration is none and not asked.is_answered
 }
 
 test "replies that an earlier release sealed count, with no worries" {
